@@ -1,0 +1,68 @@
+// Accounts. The admin invites each person in a role, and they choose their own password.
+import error
+import json { Json }
+import server/account
+import server/auth
+import server/http { Anyone, Created, NoLimit, Reply, Request, Response, SignedIn, Staff }
+import server/members
+import server/password_reset
+import server/verbs { Verbs }
+import ./state { database, Person, Role }
+
+pub fn add_routes(edit router: http.Router<Text>) {
+  router.write("POST /people", invite)
+  router.write("POST /people/:id/disable", disable)
+  router.write("POST /logout", log_out)
+
+  // These hash a password, so they get a longer time limit.
+  router.with(members.slow, group => {
+    group.write("POST /activate", activate)
+    group.write("POST /login", log_in)
+  })
+}
+
+data NewPerson is Json { name: Text, role: Role }
+data Invitation is Json { id: Text, name: Text, role: Role }
+
+// Inviting someone again, before they have a password, gives them a new code.
+fn invite(admin: Staff<Text>, request: Request, new: NewPerson) -> Response {
+  code = auth.new_token()
+  database.write(request, admin, (state, tx) => {
+    member =
+      password_reset.invite_by_hand(edit tx, new.name, code, members.as_staff(admin), database)
+    if state.people.get(member.id) is some(person) {
+      if person.role != new.role {
+        fail error.conflict("They have another role.", code: "taken")
+      }
+    } else {
+      state.people.insert(member.id, Person { name: member.name, role: new.role })
+    }
+
+    Created(Invitation { id: member.id, name: member.name, role: new.role })
+      .respond()
+      .with_token("code", code)
+  })
+}
+
+// Their messages and decisions stay on record.
+fn disable(admin: Staff<Text>, request: Request, id: Str) -> Response {
+  database.write(request, admin, (state, tx) => {
+    _ = error.found(state.people.get(id))
+    members.disable(edit tx, id, members.as_staff(admin), database)
+    http.empty(204)
+  })
+}
+
+// The library limits these two itself.
+fn activate(_: Anyone<NoLimit>, request: Request) -> Response {
+  (code, password) = (account.text_in(request, "code"), account.password_in(request))
+  password_reset.finish(request, code, password, database, (_, _) => http.empty(204))
+}
+
+fn log_in(_: Anyone<NoLimit>, request: Request) -> Response {
+  members.log_in_by_name(request, database)
+}
+
+fn log_out(caller: SignedIn<Text>, request: Request) -> Response {
+  members.log_out(request, caller, database)
+}

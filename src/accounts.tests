@@ -1,0 +1,47 @@
+import server/scenarios { anonymous, kill, start }
+import ./scenes { accept, invited, join, signed_in, try_log_in, with_server }
+
+with scenarios
+
+test "an invitation works once, and outlasts a crash" {
+  with_server(() => {
+    invitation = invited(signed_in("admin"), "ann", "adviser")
+    expect try_log_in("ann").status() == 401
+    kill()
+    start([])
+    expect accept("ann", invitation).status() == 204
+    expect accept("ann", invitation).status() == 403
+    expect try_log_in("ann").status() == 200
+  })
+}
+
+test "only the admin invites" {
+  with_server(() => {
+    reviewer = join(signed_in("admin"), "rita", "reviewer")
+    expect invited(reviewer, "ann", "adviser").status() == 403
+    expect invited(anonymous(), "ann", "adviser").status() == 401
+  })
+}
+
+test "a second invitation can't change a role or take over an account" {
+  with_server(() => {
+    admin = signed_in("admin")
+    first = invited(admin, "ann", "adviser")
+    expect invited(admin, "ann", "reviewer").status() == 409
+    second = invited(admin, "ann", "adviser")
+    expect accept("ann", first).status() == 403
+    expect accept("ann", second).status() == 204
+    expect invited(admin, "ann", "adviser").status() == 409
+    expect invited(admin, "admin", "reviewer").status() == 409
+  })
+}
+
+test "someone who is disabled is shut out" {
+  with_server(() => {
+    admin = signed_in("admin")
+    ann = join(admin, "ann", "adviser")
+    expect admin.post("/people/{try_log_in("ann").text_at("id")}/disable", "").status() == 204
+    expect ann.post("/logout", "").status() == 401
+    expect try_log_in("ann").status() == 403
+  })
+}

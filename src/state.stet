@@ -1,0 +1,32 @@
+// The stored data, and the rules that every change has to follow.
+import server/saved_state { Tx }
+import server/store
+
+// The library's role for the admin, who manages accounts and has no row in `people`.
+pub const admin_role = 1
+
+pub type Role = client | adviser | reviewer
+pub data Person { name: Text, role: Role }
+
+pub type State {
+  pub people: store.Table<Text, Person> = store.Table(),  // by account id
+}
+
+pub State is store.Tables
+
+pub const database = saved_state.Database<State>.new()
+
+pub State is saved_state.Stored {
+  keeps_members = true
+
+  // This runs after every change, whichever route made it. If a rule is broken, nothing is saved.
+  fn rules(before: State, after: State, edit tx: Tx) {
+    // A new table won't compile until it's listed here.
+    State { people } = after
+
+    // Roles are for good, so nobody can come to review a message that they wrote.
+    roles_are_fixed =
+      people.all_changes(before.people, (_, was, _) => { was is none and tx.role >= admin_role })
+    tx.guard_rule("only the admin gives a role, and it never changes", roles_are_fixed)
+  }
+}

@@ -1,0 +1,28 @@
+// These tests break each rule in `State.rules` on purpose. The routes never do, so nothing else
+// would notice if a rule were weakened or removed.
+
+fn sample_state() -> State {
+  var state = State {}
+  state.people.insert("ann", Person { name: "ann", role: :adviser })
+  state.people.insert("cy", Person { name: "cy", role: :client })
+  state.people.insert("rita", Person { name: "rita", role: :reviewer })
+  state
+}
+
+// Returns whether the rules let `user_id` make this edit.
+fn is_allowed(user_id: Str, make_edit: fn(edit State)) -> Bool {
+  before = sample_state()
+  role = if user_id == "admin" { admin_role } else { 0 }
+  var after = copy before, tx = saved_state.fake_tx(user_id, Moment.epoch(), role)
+  make_edit(edit after)
+  saved_state.run_rules(before, after, edit tx)
+  tx.broken_rule is none
+}
+
+test "only the admin gives a role, and it never changes" {
+  reviewer = Person { name: "rex", role: :reviewer }
+  expect is_allowed("admin", state => state.people.put("rex", reviewer))
+  expect not is_allowed("rita", state => state.people.put("rex", reviewer))
+  expect not is_allowed("admin", state => state.people.put("ann", reviewer))
+  expect not is_allowed("admin", state => state.people.remove("ann"))
+}

@@ -1,0 +1,117 @@
+// Decides whether some wording breaks one of the reviewers' rules.
+import ./words { Words }
+
+// A phrase as a reviewer wrote it, and the words that are looked for.
+pub data Phrase { text: Text, words: List<Text> } where not words.is_empty()
+
+// Returns none if the text has no words.
+pub fn Phrase.from_text(text: Str) -> Phrase? {
+  found = words.split(text).list
+  if found.is_empty() { none } else { Phrase { text, words: found } }
+}
+
+// How many other words may come between a phrase and its excuse.
+pub type Distance = Int where 0 <= it <= 20
+
+pub data Rule {
+  phrase: Phrase,
+  excuses: List<Phrase> = [],
+  distance: Distance = 3,
+  warning: Phrase? = none,
+}
+
+spec fn occurs(phrase: Phrase, text: Words, at: Int) -> Bool {
+  0 <= at
+    and at + phrase.words.size <= text.list.size
+    and every i in 0..phrase.words.size { text.list[at + i] == phrase.words[i] }
+}
+
+// Whether two runs of words are apart, with at most `distance` words between them, and in one
+// sentence. Each goes from its start up to its end.
+spec fn are_near(text: Words, start: Int, end: Int, next_start: Int, distance: Int) -> Bool {
+  0 <= start < end <= next_start < text.sentences.size
+    and next_start - end <= distance
+    and text.sentences[start] == text.sentences[next_start]
+}
+
+spec fn excuses(excuse: Phrase, from: Int, rule: Rule, text: Words, at: Int) -> Bool {
+  occurs(excuse, text, from)
+    and (are_near(text, from, from + excuse.words.size, at, rule.distance)
+      or are_near(text, at, at + rule.phrase.words.size, from, rule.distance))
+}
+
+spec fn has_excuse(rule: Rule, text: Words, at: Int) -> Bool {
+  any excuse in rule.excuses {
+    any from in 0..text.list.size { excuses(excuse, from, rule, text, at) }
+  }
+}
+
+pub fn Rule.is_broken_by(self, text: Words) -> Bool {
+  // Some use of the phrase has no excuse of its own, and no warning makes up for it.
+  claim result
+    == ((any at in 0..text.list.size {
+      occurs(@phrase, text, at) and not has_excuse(self, text, at)
+    })
+      and not (@warning is some(warning)
+        and any at in 0..text.list.size { occurs(warning, text, at) }))
+
+  if not has_unexcused_phrase(self, text) { return false }
+  not (@warning is some(warning) and warning.is_in(text))
+}
+
+fn has_unexcused_phrase(rule: Rule, text: Words) -> Bool {
+  claim result == any at in 0..text.list.size {
+    occurs(rule.phrase, text, at) and not has_excuse(rule, text, at)
+  }
+
+  for at in 0..text.list.size {
+    if rule.phrase.is_at(text, at) and not is_excused(rule, text, at) { return true }
+  }
+
+  false
+}
+
+fn is_excused(rule: Rule, text: Words, at: Int) -> Bool {
+  require 0 <= at < text.list.size
+  claim result == has_excuse(rule, text, at)
+
+  for excuse in rule.excuses {
+    if is_nearby(excuse, rule, text, at) { return true }
+  }
+
+  false
+}
+
+fn is_nearby(excuse: Phrase, rule: Rule, text: Words, at: Int) -> Bool {
+  require 0 <= at < text.list.size
+  claim result == any from in 0..text.list.size { excuses(excuse, from, rule, text, at) }
+
+  (last_before, first_after) = (at - excuse.words.size, at + rule.phrase.words.size)
+  for from in last_before - rule.distance..first_after + rule.distance + 1 {
+    if last_before < from < first_after { continue }  // A phrase can't excuse itself.
+    if excuse.is_at(text, from) and text.sentences[from] == text.sentences[at] { return true }
+  }
+
+  false
+}
+
+fn Phrase.is_in(self, text: Words) -> Bool {
+  claim result == any at in 0..text.list.size { occurs(self, text, at) }
+
+  for at in 0..text.list.size {
+    if @is_at(text, at) { return true }
+  }
+
+  false
+}
+
+fn Phrase.is_at(self, text: Words, at: Int) -> Bool {
+  claim result == occurs(self, text, at)
+
+  if at < 0 or at > text.list.size - @words.size { return false }
+  for i in 0..@words.size {
+    if text.list[at + i] != @words[i] { return false }
+  }
+
+  true
+}

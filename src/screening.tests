@@ -1,0 +1,40 @@
+fn phrase(text: Str) -> Phrase { Phrase.from_text(text) else panic("it has no words") }
+
+fn holds(rule: Rule, text: Str) -> Bool { rule.is_broken_by(words.split(text)) }
+
+test "a phrase is matched as whole words, however it's dressed up" {
+  rule = Rule { phrase: phrase("risk free") }
+  expect holds(rule, each("risk free", "It's RISK-FREE!", "risk.\nfree", "ri\u{200b}sk frée"))
+  expect not holds(rule, each("", "risk", "free risk", "brisk freedom", "risk is free"))
+}
+
+test "an excuse has to be near the phrase, in its sentence" {
+  rule = Rule {
+    phrase: phrase("guaranteed"),
+    excuses: [phrase("not"), phrase("by no means")],
+    distance: 2,
+  }
+
+  expect not holds(rule, each("not guaranteed", "not a b guaranteed", "guaranteed a b not"))
+  expect not holds(rule, each("by no means a b guaranteed", "not 3.5% guaranteed"))
+  expect holds(rule, each("not a b c guaranteed", "guaranteed a b c not", "no means guaranteed"))
+  expect holds(rule, each("Why not? Guaranteed!", "Guaranteed. Not bad", "note guaranteed"))
+}
+
+test "each use of the phrase needs an excuse" {
+  rule = Rule { phrase: phrase("guaranteed"), excuses: [phrase("not")] }
+  expect holds(rule, "Shares are not guaranteed, but this fund of ours is guaranteed")
+}
+
+test "a phrase can't excuse itself" {
+  rule = Rule { phrase: phrase("no risk"), excuses: [phrase("no")] }
+  expect holds(rule, "There is no risk")
+}
+
+test "a warning is needed in full, and only with its phrase" {
+  rule = Rule { phrase: phrase("returns"), warning: phrase("Your capital is at risk.") }
+  expect holds(rule, each("Good returns", "Good returns. Your capital is not at risk."))
+  expect not holds(rule, each("Hello", "Good returns. YOUR CAPITAL IS AT RISK"))
+}
+
+expect Phrase.from_text(" - ") is none

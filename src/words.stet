@@ -1,0 +1,61 @@
+// Splits text into the words that rules compare, so that case, accents, punctuation and invisible
+// characters make no difference.
+import unicode
+
+pub data Words {
+  list: List<Text>,
+  sentences: List<Int>,  // For each word, the number of the sentence that it's in.
+} where list.size == sentences.size
+
+type Kind = letter | whole_word | ignored | gap | sentence_end
+
+fn kind_of(c: Char) -> Kind {
+  if c is 'a'..='z' | '0'..='9' { return :letter }
+  if c is ' ' { return :gap }
+  if c is '.' | '!' | '?' | ';' | '\n' | '\r' | '\u{2028}' | '\u{2029}' | '。' {
+    return :sentence_end
+  }
+
+  if unicode.is_default_ignorable(c) { return :ignored }
+  if unicode.category(c) is :nonspacing_mark | :spacing_mark | :enclosing_mark { return :ignored }
+  if not unicode.is_letter(c) and not unicode.is_digit(c) { return :gap }
+
+  // These are written without spaces, so a phrase may begin at any character.
+  if unicode.script(c) is :han | :hiragana | :katakana | :thai { :whole_word } else { :letter }
+}
+
+pub fn split(text: Str) -> Words {
+  // Decompose first, since a letter such as 𝐆 has no lower case until it is a plain G.
+  chars = unicode.fold_full(unicode.nfkd(text)).char_list()
+  var list = List<Text>(), sentences = List<Int>(), sentence = 0, is_in_word = false
+  for at, c in chars {
+    kind = if is_decimal_point(chars, at) { Kind.gap } else { kind_of(c) }
+    match kind {
+      :letter if is_in_word => list[list.size - 1].push_char(c)
+      :letter | :whole_word => {
+        list.push("{c}")
+        sentences.push(sentence)
+      }
+      :ignored => continue
+      :gap => {}
+      :sentence_end => sentence += 1
+    }
+
+    is_in_word = kind is :letter
+  }
+
+  Words { list, sentences }
+}
+
+fn is_decimal_point(chars: [Char], at: Int) -> Bool {
+  0 < at < chars.size - 1
+    and chars[at] == '.'
+    and chars[at - 1].is_digit()
+    and chars[at + 1].is_digit()
+}
+
+expect split("Risk-FREE, isn’t it?").list == ["risk", "free", "isn", "t", "it"]
+expect split("GUÁRAN\u{200b}T\u{ad}EED ｓａｆｅ 𝐆𝐚𝐢𝐧").list == ["guaranteed", "safe", "gain"]
+expect split("保证a").list == ["保", "证", "a"]
+expect split("Up 3.5%. Not\nnow").sentences == [0, 0, 0, 1, 2]
+expect split(" ?! ").list.is_empty()

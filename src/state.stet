@@ -1,6 +1,7 @@
 // The stored data, and the rules that every change has to follow.
 import server/saved_state { Tx }
 import server/store
+import ./policy { Listed, Policy }
 
 // The library's role for the admin, who manages accounts and has no row in `people`.
 pub const admin_role = 1
@@ -10,9 +11,12 @@ pub data Person { name: Text, role: Role }
 
 pub type State {
   pub people: store.Table<Text, Person> = store.Table(),  // by account id
+  pub policy: Policy = Policy {},
 }
 
 pub State is store.Tables
+
+pub fn State.has_role(self, id: Str, role: Role) -> Bool { @people.get(id)?.role == role }
 
 pub const database = saved_state.Database<State>.new()
 
@@ -22,11 +26,18 @@ pub State is saved_state.Stored {
   // This runs after every change, whichever route made it. If a rule is broken, nothing is saved.
   fn rules(before: State, after: State, edit tx: Tx) {
     // A new table won't compile until it's listed here.
-    State { people } = after
+    State { people, policy } = after
 
     // Roles are for good, so nobody can come to review a message that they wrote.
     roles_are_fixed =
       people.all_changes(before.people, (_, was, _) => { was is none and tx.role >= admin_role })
     tx.guard_rule("only the admin gives a role, and it never changes", roles_are_fixed)
+
+    is_reviewer = before.has_role(tx.user_id, :reviewer)
+    rules_are_kept = policy.rules.all_changes(before.policy.rules, (_, was, now) => {
+      is_reviewer and now is some(listed) and (was is none or was?.rule == listed.rule)
+    })
+
+    tx.guard_rule("only reviewers add or retire a rule, and nobody rewrites one", rules_are_kept)
   }
 }

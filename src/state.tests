@@ -1,11 +1,18 @@
 // These tests break each rule in `State.rules` on purpose. The routes never do, so nothing else
 // would notice if a rule were weakened or removed.
+import ./screening { Phrase, Rule }
+
+fn forbid(text: Str) -> Listed {
+  rule = Rule { phrase: Phrase.from_text(text) else panic("it has no words") }
+  Listed { rule, added_by: "rita", added_at: Moment.epoch() }
+}
 
 fn sample_state() -> State {
   var state = State {}
   state.people.insert("ann", Person { name: "ann", role: :adviser })
   state.people.insert("cy", Person { name: "cy", role: :client })
   state.people.insert("rita", Person { name: "rita", role: :reviewer })
+  state.policy.rules.insert(1, forbid("guaranteed"))
   state
 }
 
@@ -25,4 +32,12 @@ test "only the admin gives a role, and it never changes" {
   expect not is_allowed("rita", state => state.people.put("rex", reviewer))
   expect not is_allowed("admin", state => state.people.put("ann", reviewer))
   expect not is_allowed("admin", state => state.people.remove("ann"))
+}
+
+test "only reviewers add or retire a rule, and nobody rewrites one" {
+  expect is_allowed("rita", state => state.policy.rules.put(2, forbid("safe")))
+  expect not is_allowed("ann", state => state.policy.rules.put(2, forbid("safe")))
+  expect not is_allowed("ann", state => state.policy.retire(1, "ann", Moment.epoch()))
+  expect not is_allowed("rita", state => state.policy.rules.put(1, forbid("safe")))
+  expect not is_allowed("rita", state => state.policy.rules.remove(1))
 }

@@ -1,0 +1,58 @@
+// The reviewers' rules. A rule is never edited or deleted, only retired, so its number always says
+// why a message was held.
+import error
+import server/store
+import ./screening { Rule }
+import ./words
+
+pub const max_rules_in_force = 500
+
+pub data Listed {
+  rule: Rule,
+  added_by: Text,
+  added_at: Moment,
+  retired_by: Text? = none,
+  retired_at: Moment? = none,
+}
+
+pub fn Listed.is_in_force(self) -> Bool { @retired_at is none }
+
+pub data RuleIndexes { in_force: store.Index<Bool> }
+
+pub RuleIndexes is store.Indexes<Int, Listed> {
+  fn add_keys(edit self, _number: Int, listed: Listed) { @in_force.add(listed.is_in_force()) }
+}
+
+pub type Policy {
+  pub rules: store.Table<Int, Listed, store.InMemory, RuleIndexes> = store.Table(),  // from 1
+}
+
+pub Policy is store.Tables
+
+// Returns the new rule's number.
+pub fn Policy.add(edit self, take rule: Rule, reviewer: Str, now: Moment) -> Int {
+  if @rules.count_by(it => it.in_force, true) >= max_rules_in_force {
+    fail error.conflict("There are too many rules. Retire one first.", code: "too_many_rules")
+  }
+
+  number = @rules.size() + 1
+  @rules.insert(number, Listed { rule, added_by: reviewer, added_at: now })
+  number
+}
+
+pub fn Policy.retire(edit self, number: Int, reviewer: Str, now: Moment) {
+  listed = error.found(@rules.get(number))
+  if not listed.is_in_force() { return }
+  @rules.put(number, Listed { ..listed, retired_by: some(reviewer), retired_at: now })
+}
+
+// Returns the numbers of the rules in force that the text breaks.
+pub fn Policy.broken_by(self, text: Str) -> List<Int> {
+  text_words = words.split(text)
+  var broken = List<Int>()
+  for row in @rules.all_with_key(it => it.in_force, true) {
+    if row.value().rule.is_broken_by(text_words) { broken.push(row.key()) }
+  }
+
+  broken
+}

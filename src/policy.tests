@@ -1,0 +1,22 @@
+import ./screening { Phrase }
+
+fn forbid(edit policy: Policy, text: Str) -> Int {
+  policy.add(Rule { phrase: Phrase.from_text(text) else panic("no words") }, "rita", Moment.epoch())
+}
+
+test "a text is tested against each rule that's in force" {
+  var policy = Policy {}
+  for text in ["safe", "sure", "certain"] { _ = forbid(edit policy, text) }
+  expect policy.broken_by("certain, safe and sure") == [1, 2, 3]
+  policy.retire(2, "rita", Moment.epoch())
+  expect policy.broken_by("certain, safe and sure") == [1, 3]
+  expect policy.broken_by("hello").is_empty()
+}
+
+test "only rules in force count toward the limit" {
+  var policy = Policy {}
+  for i in 0..500 { _ = forbid(edit policy, "word{i}") }
+  expect forbid(edit policy, "more") fails error.Error { status: 409, .. }
+  policy.retire(1, "rita", Moment.epoch())
+  expect forbid(edit policy, "more") == 501
+}

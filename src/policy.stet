@@ -3,7 +3,7 @@
 import error
 import server/store
 import ./screening { Rule }
-import ./words
+import ./words { Words }
 
 pub const max_rules_in_force = 500
 
@@ -46,13 +46,29 @@ pub fn Policy.retire(edit self, number: Int, reviewer: Str, now: Moment) {
   @rules.put(number, Listed { ..listed, retired_by: some(reviewer), retired_at: now })
 }
 
-// Returns the numbers of the rules in force that the text breaks.
-pub fn Policy.broken_by(self, text: Str) -> List<Int> {
-  text_words = words.split(text)
-  var broken = List<Int>()
-  for row in @rules.all_with_key(it => it.in_force, true) {
-    if row.value().rule.is_broken_by(text_words) { broken.push(row.key()) }
-  }
+spec fn Policy.forbids(self, number: Int, text: Words) -> Bool {
+  @rules.row(number) is some(listed)
+    and listed.retired_at is none
+    and screening.breaks(listed.rule, text)
+}
 
+pub spec fn Policy.allows(self, text: Words) -> Bool {
+  every number: Int { not @forbids(number, text) }
+}
+
+// Returns the numbers of the rules in force that the text breaks.
+pub fn Policy.broken_by(self, text: Words) -> List<Int> {
+  claim every number: Int { result.has(number) == @forbids(number, text) }
+  claim result.is_empty() == @allows(text)
+
+  in_force = @rules.all_with_key(it => it.in_force, true).keys()
+  broken = in_force.filter(number => @is_broken(number, text))
+  prove if broken.first() is some(number) { @forbids(number, text) }
   broken
+}
+
+fn Policy.is_broken(self, number: Int, text: Words) -> Bool {
+  claim result == @forbids(number, text)
+
+  @rules.read(number, listed => listed.is_in_force() and listed.rule.is_broken_by(text)) == true
 }

@@ -46,14 +46,17 @@ spec fn has_excuse(rule: Rule, text: Words, at: Int) -> Bool {
   }
 }
 
+// Some use of the phrase has no excuse of its own, and no warning makes up for it.
+pub spec fn breaks(rule: Rule, text: Words) -> Bool {
+  (any at in 0..text.list.size {
+    occurs(rule.phrase, text, at) and not has_excuse(rule, text, at)
+  })
+    and not (rule.warning is some(warning)
+      and any at in 0..text.list.size { occurs(warning, text, at) })
+}
+
 pub fn Rule.is_broken_by(self, text: Words) -> Bool {
-  // Some use of the phrase has no excuse of its own, and no warning makes up for it.
-  claim result
-    == ((any at in 0..text.list.size {
-      occurs(@phrase, text, at) and not has_excuse(self, text, at)
-    })
-      and not (@warning is some(warning)
-        and any at in 0..text.list.size { occurs(warning, text, at) }))
+  claim result == breaks(self, text)
 
   if not has_unexcused_phrase(self, text) { return false }
   not (@warning is some(warning) and warning.is_in(text))

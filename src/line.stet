@@ -1,0 +1,159 @@
+// An adviser's messages that haven't reached the client yet, in one conversation. Every message
+// joins the back of the line, and can only be delivered from the front.
+import server/store
+import ./policy { Policy }
+import ./words
+
+pub const max_waiting = 50
+
+pub data Approval { reviewer: Text, at: Moment }
+
+// An approval is part of the wording, so it can't outlast an edit.
+pub data Wording { revision: Int, text: Text, written_at: Moment, approval: Approval? = none }
+
+pub data Draft {
+  number: Int,  // its place among the conversation's messages, in the order written
+  wording: Wording,
+  stands_alone: Bool,  // The writer says that it makes sense without the messages ahead of it.
+  broken_rules: List<Int>,
+}
+
+pub fn Draft.is_held(self) -> Bool { not @broken_rules.is_empty() and @wording.approval is none }
+
+pub type Line { pub readonly waiting: List<Draft> = [], pub readonly last_released: Int = 0 }
+  // allow(slow-guard): a line has at most `max_waiting` messages
+  claim every i in 0..@waiting.size {
+    every j in 0..i { @waiting[j].number < @waiting[i].number }
+  }
+  claim every draft in @waiting { draft.number > @last_released }
+
+pub Line is store.Row
+
+pub fn Line.new() -> Line { Line {} }
+
+pub type Refusal = line_is_full | not_waiting | wording_changed | not_held
+
+pub fn Line.add(
+  edit self,
+  number: Int,
+  text: Str,
+  stands_alone: Bool,
+  policy: Policy,
+  now: Moment,
+) {
+  require number > @last_released and @waiting.all(draft => draft.number < number)
+  claim fails == (old @waiting.size >= 50)
+  claim if succeeds {
+    @waiting.size == old @waiting.size + 1
+      and @waiting[..@waiting.size - 1] == old @waiting
+      and @waiting.last() is some(added)
+      and added.number == number
+      and added.wording.text == text
+      and added.wording.approval is none
+      and added.stands_alone == stands_alone
+      and added.is_held() == not policy.allows(words.split(text))
+  }
+
+  if @waiting.size >= max_waiting { fail Refusal.line_is_full }
+  wording = Wording { revision: 1, text, written_at: now }
+  @waiting.push(Draft {
+    number,
+    wording,
+    stands_alone,
+    broken_rules: policy.broken_by(words.split(text)),
+  })
+}
+
+// Whoever acts on a message says which revision they read, and is refused if there's a newer one.
+fn Line.place_of(self, number: Int, revision: Int) -> Size {
+  claim succeeds == @has(number, revision)
+  claim if succeeds {
+    result < @waiting.size
+      and @waiting[result].number == number
+      and @waiting[result].wording.revision == revision
+  }
+
+  at = @waiting.find_where(draft => draft.number == number) else fail Refusal.not_waiting
+  if @waiting[at].wording.revision != revision { fail Refusal.wording_changed }
+  at
+}
+
+spec fn Line.has(self, number: Int, revision: Int) -> Bool {
+  any draft in @waiting {
+    draft.number == number and draft.wording.revision == revision
+  }
+}
+
+pub fn Line.approve(edit self, number: Int, revision: Int, approval: Approval) {
+  claim succeeds == any draft in old @waiting {
+    draft.number == number and draft.wording.revision == revision and draft.is_held()
+  }
+
+  // Only the wording that the reviewer read is approved, and nothing else changes.
+  claim @waiting.size == old @waiting.size
+  claim every i, was in old @waiting {
+    @waiting[i]
+      == if succeeds and was.number == number and was.wording.revision == revision {
+        Draft { ..was, wording: Wording { ..was.wording, approval: some(approval) } }
+      } else {
+        was
+      }
+  }
+
+  at = @place_of(number, revision)
+  if not @waiting[at].is_held() { fail Refusal.not_held }
+  @waiting[at].wording.approval = some(approval)
+}
+
+// Removes and returns the messages that can be delivered now.
+pub fn Line.release(edit self, policy: Policy) -> List<Draft> {
+  // They come from the front, and the rest keep their places and their wording.
+  claim result.size + @waiting.size == old @waiting.size and result == (old @waiting)[..result.size]
+  claim every i, draft in @waiting {
+    draft == Draft { ..(old @waiting)[result.size + i], broken_rules: draft.broken_rules }
+  }
+
+  // Nothing risky leaves without approval, and nothing that's held leaves at all.
+  claim every draft in result {
+    not draft.is_held()
+      and (draft.wording.approval is not none or policy.allows(words.split(draft.wording.text)))
+  }
+
+  // Whatever is left waits for a reviewer, and with reason.
+  claim if @waiting.first() is some(front) {
+    front.is_held()
+      and ((old @waiting)[result.size].is_held()
+        or not policy.allows(words.split(front.wording.text)))
+  }
+
+  // Each was written after every message that has ever left before it.
+  claim every i, draft in result {
+    old @last_released < draft.number <= @last_released
+      and every j in 0..i { result[j].number < draft.number }
+  }
+
+  claim @last_released >= old @last_released
+
+  var count = 0, newly_broken = List<Int>()
+  while count < @waiting.size and not @waiting[count].is_held() {
+    invariant every i in 0..count {
+      not @waiting[i].is_held()
+        and (@waiting[i].wording.approval is not none
+          or policy.allows(words.split(@waiting[i].wording.text)))
+    }
+
+    invariant newly_broken.is_empty()
+
+    // A rule may have been added while it waited.
+    wording = @waiting[count].wording
+    if wording.approval is none { newly_broken = policy.broken_by(words.split(wording.text)) }
+    if not newly_broken.is_empty() { break }
+    count += 1
+  }
+
+  if not newly_broken.is_empty() { @waiting[count].broken_rules = newly_broken }
+  released = copy @waiting[..count]
+  @waiting = copy @waiting[count..]
+  if released.last() is some(last) { @last_released = last.number }
+  released
+}

@@ -1,0 +1,61 @@
+import ./screening { Phrase, Rule }
+
+const now = Moment.epoch()
+
+fn forbidding(texts: [Str]) -> Policy {
+  var forbidden = Policy {}
+  for text in texts {
+    _ = forbidden.add(Rule { phrase: Phrase.from_text(text) else panic("no words") }, "rita", now)
+  }
+
+  forbidden
+}
+
+// The messages are numbered from 1. "risky" is forbidden, and one that ends in "!" stands alone.
+fn line_of(texts: [Str]) -> Line {
+  var line = Line.new()
+  for i, text in texts {
+    line.add(i + 1, text, text.ends_with("!"), forbidding(["risky"]), now)
+  }
+
+  line
+}
+
+fn Line.released(edit self) -> List<Int> {
+  @release(forbidding(["risky"])).map(draft => draft.number)
+}
+
+fn by_rita() -> Approval { Approval { reviewer: "rita", at: now } }
+
+test "messages wait behind a held one, even once they're approved" {
+  var line = line_of(["hello", "risky", "fine", "risky too", "bye!"])
+  expect line.released() == [1]
+  line.approve(4, 1, by_rita())
+  expect line.released().is_empty()
+  line.approve(2, 1, by_rita())
+  expect line.released() == [2, 3, 4, 5] and line.waiting.is_empty()
+}
+
+test "only a held message can be approved, in the revision that it's at" {
+  var line = line_of(["risky", "fine"])
+  expect line.approve(1, 2, by_rita()) fails :wording_changed
+  expect line.approve(2, 1, by_rita()) fails :not_held
+  expect line.approve(3, 1, by_rita()) fails :not_waiting
+}
+
+test "a rule that's added while a message waits holds it too" {
+  var line = line_of(["risky", "fine", "certain", "bye"])
+  line.approve(1, 1, by_rita())
+  expect line.release(forbidding(["risky", "certain"])).size == 2
+  expect line.waiting.map(draft => draft.is_held()) == [true, false]
+}
+
+test "a held message stays held when its rule is retired" {
+  var line = line_of(["risky"])
+  expect line.release(forbidding([])).is_empty()
+}
+
+test "a line has room for 50" {
+  var line = line_of(List.filled(50, "risky"[..]))
+  expect line.add(51, "more", false, Policy {}, now) fails :line_is_full
+}

@@ -1,9 +1,48 @@
 // Who may do what. Handlers don't test the caller themselves.
 import error
+import ./chats { Side }
 import ./state { Role, State }
 
 pub fn require_role(state: State, caller_id: Str, role: Role) {
   claim succeeds == (state.people.get(caller_id)?.role == role)
 
   if not state.has_role(caller_id, role) { fail error.forbidden(code: "wrong_role") }
+}
+
+pub fn role_of(state: State, caller_id: Str) -> Role {
+  state.people.get(caller_id)?.role else fail error.forbidden(code: "wrong_role")
+}
+
+// Someone's right to a conversation. `role` says which version of it they see.
+pub check Seat { pub readonly conversation: Text, pub readonly role: Role }
+
+// Someone else's conversation gets 404, as if it didn't exist.
+pub fn seat(state: State, caller_id: Str, id: Str) -> Seat {
+  claim succeeds
+    == (state.chats.conversations.get(id) is some(found)
+      and (caller_id == found.client
+        or caller_id == found.adviser
+        or state.people.get(caller_id)?.role == :reviewer))
+  claim if succeeds {
+    result.conversation == id and match result.role {
+      :client => state.chats.conversations.get(id)?.client == caller_id
+      :adviser => state.chats.conversations.get(id)?.adviser == caller_id
+      :reviewer => state.people.get(caller_id)?.role == :reviewer
+    }
+  }
+
+  conversation = error.found(state.chats.conversations.get(id))
+  if caller_id == conversation.client { return Seat { conversation: id, role: :client } }
+  if caller_id == conversation.adviser { return Seat { conversation: id, role: :adviser } }
+  if not state.has_role(caller_id, :reviewer) { fail error.not_found() }
+  Seat { conversation: id, role: :reviewer }
+}
+
+// A reviewer is on neither side, and so can't write in a conversation or mark it as read.
+pub fn Seat.side(self) -> Side {
+  match @role {
+    :client => :client
+    :adviser => :adviser
+    :reviewer => fail error.forbidden(code: "wrong_role")
+  }
 }

@@ -26,3 +26,28 @@ pub fn join(admin: TestClient, name: Str, role: Str) -> TestClient {
   expect accept(name, invited(admin, name, role)).status() == 204
   signed_in(name)
 }
+
+// One person in each role, and the id of the conversation between Ann and her client Cy.
+pub data Bank {
+  admin: TestClient,
+  reviewer: TestClient,
+  adviser: TestClient,
+  client: TestClient,
+  id: Text,
+}
+
+// "guaranteed" is risky unless "not" is near, and "returns" needs a warning.
+pub fn new_bank() -> Bank {
+  admin = signed_in("admin")
+  reviewer = join(admin, "rita", "reviewer")
+  (adviser, client) = (join(admin, "ann", "adviser"), join(admin, "cy", "client"))
+  expect reviewer.post("/rules", `{"phrase":"guaranteed","excuses":["not"]}`).status() == 201
+  expect reviewer.post("/rules", `{"phrase":"returns","warning":"Capital at risk."}`).status()
+    == 201
+  id = adviser.post("/conversations", `{"client":"cy"}`).text_at("id")
+  Bank { admin, reviewer, adviser, client, id }
+}
+
+pub fn with_bank(scene: fn(Bank)) { with_server(() => scene(new_bank())) }
+
+pub fn Bank.path(self) -> Text { "/conversations/{@id}" }

@@ -1,6 +1,7 @@
 // The stored data, and the rules that every change has to follow.
 import server/saved_state { Tx }
 import server/store
+import ./chats { Chats }
 import ./policy { Listed, Policy }
 
 // The library's role for the admin, who manages accounts and has no row in `people`.
@@ -12,11 +13,17 @@ pub data Person { name: Text, role: Role }
 pub type State {
   pub people: store.Table<Text, Person> = store.Table(),  // by account id
   pub policy: Policy = Policy {},
+  pub chats: Chats = Chats {},
 }
 
 pub State is store.Tables
 
 pub fn State.has_role(self, id: Str, role: Role) -> Bool { @people.get(id)?.role == role }
+
+// For an id that was stored in another table.
+pub fn State.name_of(self, id: Str) -> Text {
+  @people.get(id)?.name else panic("nobody is removed from `people`")
+}
 
 pub const database = saved_state.Database<State>.new()
 
@@ -26,7 +33,7 @@ pub State is saved_state.Stored {
   // This runs after every change, whichever route made it. If a rule is broken, nothing is saved.
   fn rules(before: State, after: State, edit tx: Tx) {
     // A new table won't compile until it's listed here.
-    State { people, policy } = after
+    State { people, policy, chats } = after
 
     // Roles are for good, so nobody can come to review a message that they wrote.
     roles_are_fixed =
@@ -39,5 +46,19 @@ pub State is saved_state.Stored {
     })
 
     tx.guard_rule("only reviewers add or retire a rule, and nobody rewrites one", rules_are_kept)
+
+    parties_are_fixed = chats.conversations.all_changes(
+      before.chats.conversations,
+      (_, was, now) => {
+        now is some(row) and match was {
+          some(earlier) => earlier.adviser == row.adviser and earlier.client == row.client
+          none => before.has_role(row.adviser, :adviser) and before.has_role(row.client, :client)
+        }
+      },
+    )
+    tx.guard_rule(
+      "a conversation is between one adviser and one client, for good",
+      parties_are_fixed,
+    )
   }
 }

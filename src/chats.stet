@@ -1,0 +1,73 @@
+// Conversations as their clients know them. Nothing that's waiting or was stopped is kept here, so
+// whatever is worked out from `Chats` alone is safe to show to a client.
+import error
+import server/store
+
+pub type Side = adviser | client
+
+// `active_at` is when it was opened, or last had a message delivered.
+pub data Conversation { adviser: Text, client: Text, active_at: Moment }
+
+pub data ConversationIndexes {
+  pair: store.Index<(Text, Text)>,
+  person: store.Index<(Text, Moment)>,
+}
+
+pub ConversationIndexes is store.Indexes<Text, Conversation> {
+  fn add_keys(edit self, _id: Text, conversation: Conversation) {
+    // With a second conversation, an adviser could write around a held message.
+    @pair.add_unique((conversation.adviser, conversation.client))
+    @person.add((conversation.adviser, conversation.active_at))
+    @person.add((conversation.client, conversation.active_at))
+  }
+}
+
+pub data Delivery { from: Side, text: Text, at: Moment }
+pub data DeliveryIndexes { sender: store.Index<(Text, Text, Int)> }
+
+pub DeliveryIndexes is store.Indexes<(Text, Int), Delivery> {
+  fn add_keys(edit self, key: (Text, Int), delivery: Delivery) {
+    @sender.add((key.0, delivery.from.name, key.1))
+  }
+}
+
+pub type Chats {
+  pub conversations: store.Table<Text, Conversation, store.InMemory, ConversationIndexes> =
+    store.Table(),
+
+  // By conversation and position. Positions count deliveries from 1, so they have no gaps.
+  pub deliveries: store.Table<(Text, Int), Delivery, store.InMemory, DeliveryIndexes> =
+    store.Table(),
+
+  // The last position that's been read, by conversation and side.
+  pub read_marks: store.Table<(Text, Text), Int> = store.Table(),
+}
+
+pub Chats is store.Tables
+
+pub fn Chats.last_position(self, id: Str) -> Int { @deliveries.count_under(id) }
+
+// Returns the message's position.
+pub fn Chats.deliver(edit self, id: Str, take delivery: Delivery) -> Int {
+  if not @conversations.update(id, conversation => { conversation.active_at = delivery.at }) {
+    panic("a message was delivered outside any conversation")
+  }
+
+  position = @last_position(id) + 1
+  @deliveries.insert((id, position), delivery)
+  position
+}
+
+pub fn Chats.unread_count(self, id: Str, reader: Side) -> Int {
+  sender = if reader is :client { Side.adviser } else { Side.client }
+  from_sender = @deliveries.all_by(it => it.sender).under((id, sender.name))
+  from_sender.after((id, sender.name, @read_mark(id, reader))).count()
+}
+
+// The mark never moves back, so a request that arrives late does no harm.
+pub fn Chats.mark_read(edit self, id: Str, reader: Side, position: Size) {
+  error.check(position <= @last_position(id), "No message has that position.")
+  if position > @read_mark(id, reader) { @read_marks.put((id, reader.name), position) }
+}
+
+fn Chats.read_mark(self, id: Str, reader: Side) -> Int { @read_marks.get((id, reader.name)) else 0 }

@@ -47,6 +47,10 @@ pub Chats is store.Tables
 
 pub fn Chats.last_position(self, id: Str) -> Int { @deliveries.count_under(id) }
 
+pub fn Chats.count_from(self, id: Str, sender: Side) -> Int {
+  @deliveries.all_by(it => it.sender).under((id, sender.name)).count()
+}
+
 // Returns the message's position.
 pub fn Chats.deliver(edit self, id: Str, take delivery: Delivery) -> Int {
   if not @conversations.update(id, conversation => { conversation.active_at = delivery.at }) {

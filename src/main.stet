@@ -12,12 +12,14 @@ import server/saved_state
 import ./accounts
 import ./rule_routes
 import ./conversation_routes
+import ./message_routes
 import ./state { admin_role, database }
 
 fn add_routes(edit router: http.Router<Text>) {
   accounts.add_routes(edit router)
   rule_routes.add_routes(edit router)
   conversation_routes.add_routes(edit router)
+  message_routes.add_routes(edit router)
   router.health("/healthz", () => true)
 }
 

@@ -29,6 +29,11 @@ pub type Policy {
 
 pub Policy is store.Tables
 
+// For a number that `broken_by` once returned.
+pub fn Policy.rule(self, number: Int) -> Rule {
+  @rules.get(number)?.rule else panic("rules are never deleted")
+}
+
 // Returns the new rule's number.
 pub fn Policy.add(edit self, take rule: Rule, reviewer: Str, now: Moment) -> Int {
   if @rules.count_by(it => it.in_force, true) >= max_rules_in_force {

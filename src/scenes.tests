@@ -51,3 +51,25 @@ pub fn new_bank() -> Bank {
 pub fn with_bank(scene: fn(Bank)) { with_server(() => scene(new_bank())) }
 
 pub fn Bank.path(self) -> Text { "/conversations/{@id}" }
+
+pub fn Bank.say(self, writer: TestClient, text: Str) -> Reply {
+  writer.post("{@path()}/messages", json.object().put("text", text).finish())
+}
+
+// The adviser writes each of these. One that ends in "!" is marked as standing alone.
+pub fn Bank.advise(self, texts: [Str]) {
+  for text in texts {
+    body = json.object().put("text", text).put("stands_alone", text.ends_with("!")).finish()
+    expect @adviser.post("{@path()}/messages", body).status() == 201
+  }
+}
+
+pub fn Bank.messages(self, reader: TestClient) -> Reply { reader.get("{@path()}/messages") }
+
+// Returns one field of each item in a list, joined by commas.
+pub fn column(list: Reply, field: Str) -> Text {
+  List.filled_by(list.int_at("items.size"), i => list.text_at("items.{i}.{field}")).join(", ")
+}
+
+pub fn Bank.client_sees(self) -> Text { column(@messages(@client), "text") }
+pub fn Bank.statuses(self) -> Text { column(@messages(@adviser), "status") }

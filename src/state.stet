@@ -2,7 +2,9 @@
 import server/saved_state { Tx }
 import server/store
 import ./chats { Chats }
+import ./line { Line }
 import ./policy { Listed, Policy }
+import ./records { Records }
 
 // The library's role for the admin, who manages accounts and has no row in `people`.
 pub const admin_role = 1
@@ -14,6 +16,10 @@ pub type State {
   pub people: store.Table<Text, Person> = store.Table(),  // by account id
   pub policy: Policy = Policy {},
   pub chats: Chats = Chats {},
+
+  // Each message is either in its conversation's line, or in `records`.
+  pub lines: store.Table<Text, Line> = store.Table(),
+  pub records: Records = store.Table(),
 }
 
 pub State is store.Tables
@@ -25,6 +31,11 @@ pub fn State.name_of(self, id: Str) -> Text {
   @people.get(id)?.name else panic("nobody is removed from `people`")
 }
 
+pub fn State.line(self, id: Str) -> Line { @lines.get(id) else Line.new() }
+
+// Numbers count both sides' messages from 1, in the order written.
+pub fn State.last_number(self, id: Str) -> Int { @records.count_under(id) + @line(id).waiting.size }
+
 pub const database = saved_state.Database<State>.new()
 
 pub State is saved_state.Stored {
@@ -33,7 +44,7 @@ pub State is saved_state.Stored {
   // This runs after every change, whichever route made it. If a rule is broken, nothing is saved.
   fn rules(before: State, after: State, edit tx: Tx) {
     // A new table won't compile until it's listed here.
-    State { people, policy, chats } = after
+    State { people, policy, chats, lines: _, records: _ } = after
 
     // Roles are for good, so nobody can come to review a message that they wrote.
     roles_are_fixed =

@@ -1,0 +1,58 @@
+// The routes that write and read a conversation's messages.
+import error
+import json { Json }
+import unicode
+import server/http { Created, Reply, Request, Response, SignedIn }
+import server/verbs { Verbs }
+import ./access
+import ./client_view
+import ./paging { Since }
+import ./posting
+import ./staff_view
+import ./state { database }
+
+pub fn add_routes(edit router: http.Router<Text>) {
+  router.read("GET /conversations/:id/messages", list)
+  router.write("POST /conversations/:id/messages", send)
+}
+
+// These could make a screen show other wording than was screened, as by reversing its letters.
+fn is_misleading(c: Char) -> Bool {
+  c is '\u{202d}' | '\u{202e}' or (unicode.category(c) is :control and c is not '\t' | '\n' | '\r')
+}
+
+type MessageText = Text
+  where not unicode.trim(it).is_empty()
+      and it.char_count() <= 4_000
+      and not it.chars.any(is_misleading),
+    "needs 1 to 4,000 characters, with no control characters or direction overrides"
+
+fn list(caller: SignedIn<Text>, request: Request, id: Str, since: Since) -> Response {
+  database.read(request, state => {
+    seat = access.seat(state, caller.id, id)
+    if seat.role is :client {
+      return http.json_of(200, client_view.messages(state.chats, id, since))
+    }
+
+    http.json_of(200, staff_view.messages(state, seat, since))
+  })
+}
+
+data NewMessage is Json { text: MessageText, stands_alone: Bool = false }
+
+fn send(caller: SignedIn<Text>, request: Request, id: Str, new: NewMessage) -> Response {
+  database.write(request, caller, (state, tx) => {
+    seat = access.seat(state, tx.user_id, id)
+    match seat.side() {
+      :client => {
+        error.check(not new.stands_alone, "A client's message has only a text.")
+        position = posting.send_as_client(edit state, id, new.text, tx.now)
+        Created(client_view.message(state.chats, id, position)).respond()
+      }
+      :adviser => {
+        number = posting.send_as_adviser(edit state, id, new.text, new.stands_alone, tx.now)
+        Created(staff_view.message(state, seat, number)).respond()
+      }
+    }
+  })
+}

@@ -1,0 +1,64 @@
+import server/scenarios
+import ./scenes { column, with_bank }
+
+with scenarios
+
+test "a risky message is held, and later ones queue behind it" {
+  with_bank(bank => {
+    bank.advise(["Hello", "It's not guaranteed", "It's guaranteed", "Call me", "Bye!"])
+    expect bank.statuses() == "delivered, delivered, held, queued, queued"
+    expect bank.client_sees() == "Hello, It's not guaranteed"
+
+    summary = bank.client.get(bank.path())
+    expect summary.int_at("unread") == 2
+      and summary.text_at("preview.text") == "It's not guaranteed"
+    expect bank.client.post("{bank.path()}/read", `{"position":3}`).status() == 400
+    expect bank.client.post("{bank.path()}/read", `{"position":1}`).status() == 204
+    expect bank.client.get(bank.path()).int_at("unread") == 1
+  })
+}
+
+test "a client's message is neither screened nor queued, and its position shows no gap" {
+  with_bank(bank => {
+    bank.advise(["guaranteed"])
+    expect bank.say(bank.client, "Is it guaranteed?").int_at("position") == 1
+    expect bank.statuses() == "held, delivered"
+    expect bank.adviser.get(bank.path()).int_at("unread") == 1
+    expect bank.client.get(bank.path()).int_at("unread") == 0
+  })
+}
+
+test "the adviser learns of a missing warning, and only a reviewer of the phrases" {
+  with_bank(bank => {
+    bank.advise(["Good returns. Capital at risk.", "Guaranteed returns"])
+    (own, reviewed) = (bank.messages(bank.adviser), bank.messages(bank.reviewer))
+    expect own.json_at("items.1.missing_warnings") == `["Capital at risk."]`
+    expect not own.contains("review") and not own.contains("phrase")
+    expect reviewed.json_at("items.1.review.broken_rules")
+      == `[{"number":1,"phrase":"guaranteed"},{"number":2,"phrase":"returns"}]`
+    expect bank.say(bank.reviewer, "Hello").status() == 403
+  })
+}
+
+test "messages come in pages" {
+  with_bank(bank => {
+    bank.advise(["a", "b", "c", "guaranteed"])
+    path = "{bank.path()}/messages?after=1&limit=2"
+    for (reader, has_more) in [(bank.client, "false"), (bank.adviser, "true")] {
+      page = reader.get(path)
+      expect column(page, "text") == "b, c" and page.json_at("has_more") == has_more
+      expect reader.get("{bank.path()}/messages?after=9").int_at("items.size") == 0
+    }
+  })
+}
+
+test "text that's blank, too long or could mislead a screen is refused" {
+  with_bank(bank => {
+    for text in [" \n", "\u{202e}deetnaraug", "guarx\u{8}anteed", "a".repeat(4_001)[..]] {
+      expect bank.say(bank.adviser, text).status() == 400
+    }
+
+    expect bank.say(bank.adviser, "é".repeat(4_000)).status() == 201
+    expect bank.client.get(bank.path()).text_at("preview.text") == "é".repeat(80)
+  })
+}

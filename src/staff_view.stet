@@ -1,0 +1,102 @@
+// The adviser's and the reviewers' versions of a conversation. Each has every message in the order
+// written, so one that's held keeps its place. Only a reviewer's has the `review`.
+import json { Json }
+import ./access { Seat }
+import ./chats { Side }
+import ./line { Draft }
+import ./paging { Messages, Since }
+import ./records { Record }
+import ./state { State }
+
+pub type Status = held | queued | delivered
+
+pub data BrokenRule { number: Int, phrase: Text }
+
+pub data Review {
+  broken_rules: List<BrokenRule>,
+  approved_by: Text? = none,
+  approved_at: Moment? = none,
+}
+
+pub data Message is Json {
+  number: Int,
+  from: Side,
+  status: Status,
+  text: Text,
+  revision: Int,
+  written_at: Moment,
+  stands_alone: Bool,
+  missing_warnings: List<Text>,
+  settled_at: Moment? = none,  // when it was delivered or stopped
+  position: Int? = none,       // where the client sees it
+  review: Review? = none,
+}
+
+pub fn messages(state: State, seat: Seat, since: Since) -> Messages<Message> {
+  proved require seat.role is not :client
+
+  id = seat.conversation
+  waiting = state.line(id).waiting
+  since.page(state.last_number(id), number => {
+    if state.records.get((id, number)) is some(record) { return of_record(state, seat, record) }
+    of_draft(
+      state,
+      seat,
+      waiting.first_where(it => it.number == number) else panic("numbers have no gaps"),
+    )
+  })
+}
+
+pub fn message(state: State, seat: Seat, number: Int) -> Message {
+  proved require seat.role is not :client
+  require 1 <= number <= state.last_number(seat.conversation)
+
+  messages(state, seat, Since { after: number - 1, limit: 1 }).items[0]
+}
+
+pub fn of_draft(state: State, seat: Seat, draft: Draft) -> Message {
+  proved require seat.role is not :client
+  claim if seat.role is not :reviewer { result.review is none }
+
+  Message {
+    number: draft.number,
+    from: :adviser,
+    status: if draft.is_held() { :held } else { :queued },
+    text: draft.wording.text,
+    revision: draft.wording.revision,
+    written_at: draft.wording.written_at,
+    stands_alone: draft.stands_alone,
+    missing_warnings: draft.broken_rules.filter_map(
+      number => state.policy.rule(number).warning?.text
+    ),
+    review: if seat.role is :reviewer { review_of(state, draft) } else { none },
+  }
+}
+
+pub fn of_record(state: State, seat: Seat, record: Record) -> Message {
+  proved require seat.role is not :client
+  claim if seat.role is not :reviewer { result.review is none }
+
+  var view = of_draft(state, seat, record.draft)
+  view.from = record.from
+  view.settled_at = record.settled_at
+  match record.fate {
+    :delivered(position) => {
+      view.status = :delivered
+      view.position = position
+    }
+  }
+
+  view
+}
+
+fn review_of(state: State, draft: Draft) -> Review {
+  Review {
+    broken_rules: draft.broken_rules.map(number => BrokenRule {
+      number,
+      phrase: state.policy.rule(number).phrase.text,
+    }),
+    approved_by: draft.wording.approval.map(approval => state.name_of(approval.reviewer)),
+    approved_at: draft.wording.approval?.at,
+  }
+}

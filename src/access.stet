@@ -46,3 +46,12 @@ pub fn Seat.side(self) -> Side {
     :reviewer => fail error.forbidden(code: "wrong_role")
   }
 }
+
+// Call this before looking for a message, so that a client can't learn which numbers are in use.
+pub fn seat_as(state: State, caller_id: Str, id: Str, role: Role) -> Seat {
+  claim if succeeds { result.role == role and result.conversation == id }
+
+  found = seat(state, caller_id, id)
+  if found.role != role { fail error.forbidden(code: "wrong_role") }
+  found
+}

@@ -31,6 +31,14 @@ pub Line is store.Row
 
 pub fn Line.new() -> Line { Line {} }
 
+pub data LineIndexes { waiting_since: store.Index<Moment> }
+
+pub LineIndexes is store.Indexes<Text, Line> {
+  fn add_keys(edit self, _id: Text, line: Line) {
+    if line.waiting.first() is some(front) { @waiting_since.add(front.wording.written_at) }
+  }
+}
+
 pub type Refusal = line_is_full | not_waiting | wording_changed | not_held
 
 pub fn Line.add(

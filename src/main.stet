@@ -13,6 +13,7 @@ import ./accounts
 import ./rule_routes
 import ./conversation_routes
 import ./message_routes
+import ./review_routes
 import ./state { admin_role, database }
 
 fn add_routes(edit router: http.Router<Text>) {
@@ -20,6 +21,7 @@ fn add_routes(edit router: http.Router<Text>) {
   rule_routes.add_routes(edit router)
   conversation_routes.add_routes(edit router)
   message_routes.add_routes(edit router)
+  review_routes.add_routes(edit router)
   router.health("/healthz", () => true)
 }
 

@@ -1,7 +1,7 @@
 // Moves messages from their writers, through the line, to the conversation.
 import error
 import ./chats { Delivery, Side }
-import ./line { Draft, Line, Refusal, Wording }
+import ./line { Approval, Draft, Line, Refusal, Wording }
 import ./records { Record }
 import ./state { State }
 
@@ -40,6 +40,17 @@ pub fn send_as_adviser(
 
   release_and_save(edit state, id, waiting, now)
   number
+}
+
+pub fn approve(edit state: State, id: Str, number: Int, revision: Int, approval: Approval) {
+  var waiting = line_for_message(state, id, number)
+  waiting.approve(number, revision, approval) catch refusal { fail conflict(refusal) }
+  release_and_save(edit state, id, waiting, approval.at)
+}
+
+fn line_for_message(state: State, id: Str, number: Int) -> Line {
+  if not (1 <= number <= state.last_number(id)) { fail error.not_found() }
+  state.line(id)
 }
 
 fn check_quota(written: Int) {

@@ -73,3 +73,7 @@ pub fn column(list: Reply, field: Str) -> Text {
 
 pub fn Bank.client_sees(self) -> Text { column(@messages(@client), "text") }
 pub fn Bank.statuses(self) -> Text { column(@messages(@adviser), "status") }
+
+pub fn Bank.approve(self, number: Int, revision: Int = 1) -> Reply {
+  @reviewer.post("{@path()}/messages/{number}/approve", "\{\"revision\":{revision}}")
+}

@@ -2,7 +2,7 @@
 import server/saved_state { Tx }
 import server/store
 import ./chats { Chats }
-import ./line { Line }
+import ./line { Line, LineIndexes }
 import ./policy { Listed, Policy }
 import ./records { Records }
 
@@ -18,7 +18,7 @@ pub type State {
   pub chats: Chats = Chats {},
 
   // Each message is either in its conversation's line, or in `records`.
-  pub lines: store.Table<Text, Line> = store.Table(),
+  pub lines: store.Table<Text, Line, store.InMemory, LineIndexes> = store.Table(),
   pub records: Records = store.Table(),
 }
 

@@ -8,6 +8,10 @@ pub type Side = adviser | client
 // `active_at` is when it was opened, or last had a message delivered.
 pub data Conversation { adviser: Text, client: Text, active_at: Moment }
 
+pub fn Conversation.person_on(self, side: Side) -> Text {
+  if side is :adviser { @adviser } else { @client }
+}
+
 pub data ConversationIndexes {
   pair: store.Index<(Text, Text)>,
   person: store.Index<(Text, Moment)>,
@@ -44,6 +48,11 @@ pub type Chats {
 }
 
 pub Chats is store.Tables
+
+// For an id that has already been looked up, or was stored in another table.
+pub fn Chats.conversation(self, id: Str) -> Conversation {
+  @conversations.get(id) else panic("conversations are never deleted")
+}
 
 pub fn Chats.last_position(self, id: Str) -> Int { @deliveries.count_under(id) }
 

@@ -32,7 +32,7 @@ data Summary is Json {
 
 fn summary(state: State, seat: Seat) -> Summary {
   id = seat.conversation
-  conversation = state.chats.conversations.get(id) else panic("a seat has its conversation")
+  conversation = state.chats.conversation(id)
   position = state.chats.last_position(id)
   preview = state.chats.deliveries.get((id, position)).map(last => Preview {
     position,

@@ -20,6 +20,8 @@ pub data Draft {
 
 pub fn Draft.is_held(self) -> Bool { not @broken_rules.is_empty() and @wording.approval is none }
 
+fn Draft.depends_on(self, earlier: Int) -> Bool { @number > earlier and not @stands_alone }
+
 pub type Line { pub readonly waiting: List<Draft> = [], pub readonly last_released: Int = 0 }
   // allow(slow-guard): a line has at most `max_waiting` messages
   claim every i in 0..@waiting.size {
@@ -111,6 +113,40 @@ pub fn Line.approve(edit self, number: Int, revision: Int, approval: Approval) {
   at = @place_of(number, revision)
   if not @waiting[at].is_held() { fail Refusal.not_held }
   @waiting[at].wording.approval = some(approval)
+}
+
+// A message that was taken out of the line, and the follow-ups that came out with it.
+pub data Stopped { draft: Draft, dependents: List<Draft> }
+
+pub fn Line.stop(edit self, number: Int, revision: Int) -> Stopped {
+  claim succeeds == (old self).has(number, revision)
+  claim if fails { @waiting == old @waiting }
+
+  // No follow-up that may depend on it is left to be delivered.
+  claim if succeeds {
+    every draft in @waiting {
+      (old @waiting).has(draft)
+        and (draft.number < number or (draft.number > number and draft.stands_alone))
+    }
+  }
+
+  // Nothing else is taken out, and nothing is lost.
+  claim if succeeds {
+    every draft in result.dependents {
+      (old @waiting).has(draft) and draft.number > number and not draft.stands_alone
+    }
+  }
+
+  claim if succeeds {
+    result.draft.number == number and every draft in old @waiting {
+      draft == result.draft or result.dependents.has(draft) or @waiting.has(draft)
+    }
+  }
+
+  stopped = copy @waiting[@place_of(number, revision)]
+  dependents = @waiting.filter(draft => draft.depends_on(number))
+  @waiting.retain(draft => draft.number != number and not draft.depends_on(number))
+  Stopped { draft: stopped, dependents }
 }
 
 // Removes and returns the messages that can be delivered now.

@@ -59,3 +59,10 @@ test "a line has room for 50" {
   var line = line_of(List.filled(50, "risky"[..]))
   expect line.add(51, "more", false, Policy {}, now) fails :line_is_full
 }
+
+test "stopping a message takes out the later ones that don't stand alone" {
+  var line = line_of(["risky", "fine", "risky", "so", "aside!", "risky aside!", "and so"])
+  expect line.stop(3, 2) fails :wording_changed
+  expect line.stop(3, 1).dependents.map(draft => draft.number) == [4, 7]
+  expect line.waiting.map(draft => draft.number) == [1, 2, 5, 6]
+}

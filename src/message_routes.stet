@@ -6,7 +6,7 @@ import server/http { Created, Reply, Request, Response, SignedIn }
 import server/verbs { Verbs }
 import ./access
 import ./client_view
-import ./paging { Since }
+import ./paging { Page, Since, Wanted }
 import ./posting
 import ./staff_view
 import ./state { database }
@@ -14,6 +14,7 @@ import ./state { database }
 pub fn add_routes(edit router: http.Router<Text>) {
   router.read("GET /conversations/:id/messages", list)
   router.write("POST /conversations/:id/messages", send)
+  router.read("GET /returned", list_returned)
 }
 
 // These could make a screen show other wording than was screened, as by reversing its letters.
@@ -38,21 +39,43 @@ fn list(caller: SignedIn<Text>, request: Request, id: Str, since: Since) -> Resp
   })
 }
 
-data NewMessage is Json { text: MessageText, stands_alone: Bool = false }
+data NewMessage is Json { text: MessageText, stands_alone: Bool = false, follows: Int? = none }
 
 fn send(caller: SignedIn<Text>, request: Request, id: Str, new: NewMessage) -> Response {
   database.write(request, caller, (state, tx) => {
     seat = access.seat(state, tx.user_id, id)
     match seat.side() {
       :client => {
-        error.check(not new.stands_alone, "A client's message has only a text.")
+        error.check(
+          not new.stands_alone and new.follows is none,
+          "A client's message has only a text.",
+        )
         position = posting.send_as_client(edit state, id, new.text, tx.now)
         Created(client_view.message(state.chats, id, position)).respond()
       }
       :adviser => {
+        if new.follows is some(earlier) {
+          error.check(not new.stands_alone, "A message can't both follow another and stand alone.")
+          posting.check_follows(state, id, earlier)
+        }
+
         number = posting.send_as_adviser(edit state, id, new.text, new.stands_alone, tx.now)
         Created(staff_view.message(state, seat, number)).respond()
       }
     }
+  })
+}
+
+data Returned is Json { conversation: Text, message: staff_view.Message }
+
+// The adviser's rejected and returned messages from every conversation, with the latest first.
+fn list_returned(caller: SignedIn<Text>, request: Request, wanted: Wanted) -> Page<Returned> {
+  database.read(request, state => {
+    access.require_role(state, caller.id, :adviser)
+    sent_back = state.records.all_by(it => it.sent_back).under(caller.id).reversed()
+    paging.of(sent_back.page(wanted.from, wanted.limit, ((id, _), record) => {
+      seat = access.seat_as(state, caller.id, id, :adviser)
+      Returned { conversation: id, message: staff_view.of_record(state, seat, record) }
+    }))
   })
 }

@@ -2,7 +2,7 @@
 import error
 import ./chats { Delivery, Side }
 import ./line { Approval, Draft, Line, Refusal, Wording }
-import ./records { Record }
+import ./records { Fate, Record }
 import ./state { State }
 
 // For each side separately, or a client could use the limit to count the messages that were
@@ -48,6 +48,29 @@ pub fn approve(edit state: State, id: Str, number: Int, revision: Int, approval:
   release_and_save(edit state, id, waiting, approval.at)
 }
 
+// Ends a waiting message without delivering it, and returns its dependent follow-ups to the writer.
+pub fn stop(edit state: State, id: Str, number: Int, revision: Int, fate: Fate, now: Moment) {
+  require fate is not :delivered(_)
+
+  var waiting = line_for_message(state, id, number)
+  stopped = waiting.stop(number, revision) catch refusal { fail conflict(refusal) }
+  settle(edit state, id, :adviser, stopped.draft, fate, now)
+  for draft in stopped.dependents {
+    settle(edit state, id, :adviser, draft, :returned(number), now)
+  }
+
+  release_and_save(edit state, id, waiting, now)
+}
+
+// A follow-up may arrive just after the message that it follows was stopped, and before its writer
+// has seen that. It's too late to queue behind that message, so it's refused.
+pub fn check_follows(state: State, id: Str, number: Int) {
+  error.check(1 <= number <= state.last_number(id), "No message has the number in `follows`.")
+  if state.records.get((id, number)) is some(record) and record.fate is not :delivered(_) {
+    fail error.conflict("The message that this follows was stopped.", code: "follows_stopped")
+  }
+}
+
 fn line_for_message(state: State, id: Str, number: Int) -> Line {
   if not (1 <= number <= state.last_number(id)) { fail error.not_found() }
   state.line(id)
@@ -67,9 +90,13 @@ fn release_and_save(edit state: State, id: Str, take changed: Line, now: Moment)
 
 fn deliver(edit state: State, id: Str, from: Side, draft: Draft, now: Moment) -> Int {
   position = state.chats.deliver(id, Delivery { from, text: draft.wording.text, at: now })
-  record = Record { from, draft, fate: :delivered(position), settled_at: now }
-  state.records.insert((id, draft.number), record)
+  settle(edit state, id, from, draft, :delivered(position), now)
   position
+}
+
+fn settle(edit state: State, id: Str, from: Side, draft: Draft, fate: Fate, now: Moment) {
+  writer = state.chats.conversation(id).person_on(from)
+  state.records.insert((id, draft.number), Record { from, writer, draft, fate, settled_at: now })
 }
 
 fn conflict(refusal: Refusal) -> error.Error {

@@ -6,12 +6,14 @@ import ./access
 import ./line { Approval }
 import ./paging { Page, Wanted }
 import ./posting
+import ./records { Rejection }
 import ./staff_view
 import ./state { database }
 
 pub fn add_routes(edit router: http.Router<Text>) {
   router.read("GET /reviews", list)
   router.write("POST /conversations/:id/messages/:number/approve", approve)
+  router.write("POST /conversations/:id/messages/:number/reject", reject)
 }
 
 data ToReview is Json {
@@ -28,7 +30,7 @@ fn list(caller: SignedIn<Text>, request: Request, wanted: Wanted) -> Page<ToRevi
     lines = state.lines.all_by(it => it.waiting_since)
     paging.of(lines.page(wanted.from, wanted.limit, (id, held_up) => {
       seat = access.seat_as(state, caller.id, id, :reviewer)
-      conversation = state.chats.conversations.get(id) else panic("a seat has its conversation")
+      conversation = state.chats.conversation(id)
       ToReview {
         conversation: id,
         adviser: state.name_of(conversation.adviser),
@@ -55,6 +57,27 @@ fn approve(
       at: tx.now,
     })
 
+    http.json_of(200, staff_view.message(state, seat, number))
+  })
+}
+
+type Reason = Text
+  where not it.is_blank() and it.char_count() <= 1_000, "needs 1 to 1,000 characters"
+
+data Rejected is Json { revision: Int, reason: Reason }
+
+// Any message that's waiting can be rejected, even one that no rule caught.
+fn reject(
+  caller: SignedIn<Text>,
+  request: Request,
+  id: Str,
+  number: Int,
+  rejected: Rejected,
+) -> Response {
+  database.write(request, caller, (state, tx) => {
+    seat = access.seat_as(state, tx.user_id, id, :reviewer)
+    rejection = Rejection { reviewer: tx.user_id, reason: rejected.reason }
+    posting.stop(edit state, id, number, rejected.revision, :rejected(rejection), tx.now)
     http.json_of(200, staff_view.message(state, seat, number))
   })
 }

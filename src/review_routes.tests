@@ -54,14 +54,48 @@ test "reviews start with the longest wait, and one conversation doesn't hold up 
   })
 }
 
-test "only a reviewer approves" {
+test "only a reviewer approves or rejects" {
   with_bank(bank => {
     bank.advise(["guaranteed"])
     for reviewer in [bank.adviser, bank.client] {
       expect Bank { ..bank, reviewer }.approve(1).status() == 403
+      expect Bank { ..bank, reviewer }.reject(1).status() == 403
       expect reviewer.get("/reviews").status() == 403
     }
 
     expect bank.approve(2).status() == 404 and bank.statuses() == "held"
+  })
+}
+
+test "a rejection returns the dependent follow-ups, and lets the others go" {
+  with_bank(bank => {
+    bank.advise(["guaranteed", "So sign here", "Happy birthday!", "guaranteed too"])
+    _ = bank.approve(4)
+    expect bank.reject(1).text_at("review.rejected_by") == "rita"
+    expect bank.statuses() == "rejected, returned, delivered, returned"
+    expect bank.client_sees() == "Happy birthday!"
+    expect bank.approve(1).status() == 409 and bank.reject(3).status() == 409
+
+    returned = bank.adviser.get("/returned")
+    expect column(returned, "message.text") == "guaranteed too, So sign here, guaranteed"
+    expect returned.int_at("items.0.message.because_of") == 1
+    expect returned.text_at("items.2.message.reason") == "Too strong"
+      and not returned.contains("rita")
+  })
+}
+
+test "a follow-up that arrives just after the rejection is refused" {
+  with_bank(bank => {
+    path = "{bank.path()}/messages"
+    bank.advise(["guaranteed"])
+    expect bank.adviser.post(path, `{"text":"So","follows":1}`).text_at("status") == "queued"
+    _ = bank.reject(1)
+    for body in [`{"text":"Sign","follows":1}`, `{"text":"Sign","follows":2}`] {
+      expect bank.adviser.post(path, body).text_at("error") == "follows_stopped"
+      expect bank.client.post(path, body).status() == 400
+    }
+
+    expect bank.adviser.post(path, `{"text":"Sign","follows":3}`).status() == 400
+    expect bank.client_sees() == ""
   })
 }

@@ -77,3 +77,8 @@ pub fn Bank.statuses(self) -> Text { column(@messages(@adviser), "status") }
 pub fn Bank.approve(self, number: Int, revision: Int = 1) -> Reply {
   @reviewer.post("{@path()}/messages/{number}/approve", "\{\"revision\":{revision}}")
 }
+
+pub fn Bank.reject(self, number: Int, revision: Int = 1) -> Reply {
+  body = json.object().put("revision", revision).put("reason", "Too strong").finish()
+  @reviewer.post("{@path()}/messages/{number}/reject", body)
+}

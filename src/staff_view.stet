@@ -8,7 +8,7 @@ import ./paging { Messages, Since }
 import ./records { Record }
 import ./state { State }
 
-pub type Status = held | queued | delivered
+pub type Status = held | queued | delivered | rejected | returned
 
 pub data BrokenRule { number: Int, phrase: Text }
 
@@ -16,6 +16,7 @@ pub data Review {
   broken_rules: List<BrokenRule>,
   approved_by: Text? = none,
   approved_at: Moment? = none,
+  rejected_by: Text? = none,
 }
 
 pub data Message is Json {
@@ -29,6 +30,8 @@ pub data Message is Json {
   missing_warnings: List<Text>,
   settled_at: Moment? = none,  // when it was delivered or stopped
   position: Int? = none,       // where the client sees it
+  reason: Text? = none,        // why it was rejected
+  because_of: Int? = none,     // the message that it was returned with
   review: Review? = none,
 }
 
@@ -84,6 +87,15 @@ pub fn of_record(state: State, seat: Seat, record: Record) -> Message {
     :delivered(position) => {
       view.status = :delivered
       view.position = position
+    }
+    :rejected(rejection) => {
+      view.status = :rejected
+      view.reason = some(rejection.reason)
+      if edit view.review is some(review) { review.rejected_by = state.name_of(rejection.reviewer) }
+    }
+    :returned(because_of) => {
+      view.status = :returned
+      view.because_of = because_of
     }
   }
 

@@ -4,7 +4,8 @@ import server/store
 import ./policy { Policy }
 import ./words
 
-pub const max_waiting = 50
+const max_waiting = 50
+const max_revisions = 20
 
 pub data Approval { reviewer: Text, at: Moment }
 
@@ -41,7 +42,7 @@ pub LineIndexes is store.Indexes<Text, Line> {
   }
 }
 
-pub type Refusal = line_is_full | not_waiting | wording_changed | not_held
+pub type Refusal = line_is_full | not_waiting | wording_changed | not_held | too_many_edits
 
 pub fn Line.add(
   edit self,
@@ -113,6 +114,41 @@ pub fn Line.approve(edit self, number: Int, revision: Int, approval: Approval) {
   at = @place_of(number, revision)
   if not @waiting[at].is_held() { fail Refusal.not_held }
   @waiting[at].wording.approval = some(approval)
+}
+
+// The message keeps its place, and is screened afresh. Returns it as it was.
+pub fn Line.reword(
+  edit self,
+  number: Int,
+  revision: Int,
+  text: Str,
+  policy: Policy,
+  now: Moment,
+) -> Draft {
+  claim succeeds == ((old self).has(number, revision) and revision < 20)
+  claim if succeeds { (old @waiting).has(result) and result.number == number }
+
+  // Neither an approval that was given, nor one that's on its way, carries over to the new text.
+  claim @waiting.size == old @waiting.size
+  claim every i, was in old @waiting {
+    if succeeds and was.number == number {
+      @waiting[i].number == number
+        and @waiting[i].stands_alone == was.stands_alone
+        and @waiting[i].wording.text == text
+        and @waiting[i].wording.approval is none
+        and @waiting[i].wording.revision > was.wording.revision
+        and @waiting[i].is_held() == not policy.allows(words.split(text))
+    } else {
+      @waiting[i] == was
+    }
+  }
+
+  at = @place_of(number, revision)
+  if revision >= max_revisions { fail Refusal.too_many_edits }
+  earlier = copy @waiting[at]
+  @waiting[at].wording = Wording { revision: revision + 1, text, written_at: now }
+  @waiting[at].broken_rules = policy.broken_by(words.split(text))
+  earlier
 }
 
 // A message that was taken out of the line, and the follow-ups that came out with it.

@@ -66,3 +66,12 @@ test "stopping a message takes out the later ones that don't stand alone" {
   expect line.stop(3, 1).dependents.map(draft => draft.number) == [4, 7]
   expect line.waiting.map(draft => draft.number) == [1, 2, 5, 6]
 }
+
+test "a message can be edited until its twentieth revision" {
+  var line = line_of(["risky"])
+  for revision in 1..20 {
+    _ = line.reword(1, revision, "risky", forbidding(["risky"]), now)
+  }
+
+  expect line.reword(1, 20, "fine", Policy {}, now) fails :too_many_edits
+}

@@ -14,6 +14,9 @@ import ./state { database }
 pub fn add_routes(edit router: http.Router<Text>) {
   router.read("GET /conversations/:id/messages", list)
   router.write("POST /conversations/:id/messages", send)
+  router.write("PUT /conversations/:id/messages/:number", reword)
+  router.write("POST /conversations/:id/messages/:number/withdraw", withdraw)
+  router.read("GET /conversations/:id/messages/:number/revisions", list_revisions)
   router.read("GET /returned", list_returned)
 }
 
@@ -63,6 +66,48 @@ fn send(caller: SignedIn<Text>, request: Request, id: Str, new: NewMessage) -> R
         Created(staff_view.message(state, seat, number)).respond()
       }
     }
+  })
+}
+
+data NewWording is Json { revision: Int, text: MessageText }
+
+fn reword(
+  caller: SignedIn<Text>,
+  request: Request,
+  id: Str,
+  number: Int,
+  new: NewWording,
+) -> Response {
+  database.write(request, caller, (state, tx) => {
+    seat = access.seat_as(state, tx.user_id, id, :adviser)
+    posting.reword(edit state, id, number, new.revision, new.text, tx.now)
+    http.json_of(200, staff_view.message(state, seat, number))
+  })
+}
+
+data Withdrawal is Json { revision: Int }
+
+fn withdraw(
+  caller: SignedIn<Text>,
+  request: Request,
+  id: Str,
+  number: Int,
+  given: Withdrawal,
+) -> Response {
+  database.write(request, caller, (state, tx) => {
+    seat = access.seat_as(state, tx.user_id, id, :adviser)
+    posting.stop(edit state, id, number, given.revision, :withdrawn, tx.now)
+    http.json_of(200, staff_view.message(state, seat, number))
+  })
+}
+
+data Revisions is Json { items: List<staff_view.Message> }
+
+fn list_revisions(caller: SignedIn<Text>, request: Request, id: Str, number: Int) -> Revisions {
+  database.read(request, state => {
+    seat = access.seat_as(state, caller.id, id, :reviewer)
+    if not state.has_message(id, number) { fail error.not_found() }
+    Revisions { items: staff_view.revisions(state, seat, number) }
   })
 }
 

@@ -1,5 +1,5 @@
 import server/scenarios
-import ./scenes { column, with_bank }
+import ./scenes { Bank, column, with_bank }
 
 with scenarios
 
@@ -60,5 +60,46 @@ test "text that's blank, too long or could mislead a screen is refused" {
 
     expect bank.say(bank.adviser, "é".repeat(4_000)).status() == 201
     expect bank.client.get(bank.path()).text_at("preview.text") == "é".repeat(80)
+  })
+}
+
+test "an edit keeps the message's place, and reviewers can read what it replaced" {
+  with_bank(bank => {
+    bank.advise(["Good returns", "Call me"])
+    expect bank.reword(1, "Good returns. Capital at risk.").text_at("status") == "delivered"
+    expect bank.client_sees() == "Good returns. Capital at risk., Call me"
+    expect bank.reword(1, "guaranteed", revision: 2).text_at("error") == "not_waiting"
+
+    revisions = bank.reviewer.get("{bank.path()}/messages/1/revisions")
+    expect column(revisions, "status") == "replaced, delivered"
+    expect revisions.text_at("items.0.text") == "Good returns"
+    expect bank.reviewer.get("{bank.path()}/messages/3/revisions").status() == 404
+  })
+}
+
+test "an approval is only for the wording that was reviewed" {
+  with_bank(bank => {
+    bank.advise(["guaranteed 1", "guaranteed 2", "three"])
+    _ = bank.approve(2)
+    expect bank.reword(2, "guaranteed to double").text_at("status") == "held"
+    expect bank.reword(3, "guaranteed 3").text_at("status") == "held"
+    _ = bank.reword(1, "guaranteed to triple")
+    expect bank.approve(1).text_at("error") == "wording_changed"
+    expect bank.reject(1).text_at("error") == "wording_changed"
+    expect bank.approve(1, revision: 2).status() == 200
+    expect bank.client_sees() == "guaranteed to triple"
+  })
+}
+
+test "withdrawing a message returns its dependent follow-ups" {
+  with_bank(bank => {
+    bank.advise(["guaranteed", "So sign here", "Happy birthday!"])
+    for adviser in [bank.client, bank.reviewer] {
+      other = Bank { ..bank, adviser }
+      expect other.withdraw(1).status() == 403 and other.reword(1, "a").status() == 403
+    }
+
+    expect bank.withdraw(1).status() == 200
+    expect bank.statuses() == "withdrawn, returned, delivered"
   })
 }

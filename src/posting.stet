@@ -48,6 +48,16 @@ pub fn approve(edit state: State, id: Str, number: Int, revision: Int, approval:
   release_and_save(edit state, id, waiting, approval.at)
 }
 
+pub fn reword(edit state: State, id: Str, number: Int, revision: Int, text: Str, now: Moment) {
+  var waiting = line_for_message(state, id, number)
+  earlier = waiting.reword(number, revision, text, state.policy, now) catch refusal {
+    fail conflict(refusal)
+  }
+
+  state.replaced.insert((id, number, revision), earlier)
+  release_and_save(edit state, id, waiting, now)
+}
+
 // Ends a waiting message without delivering it, and returns its dependent follow-ups to the writer.
 pub fn stop(edit state: State, id: Str, number: Int, revision: Int, fate: Fate, now: Moment) {
   require fate is not :delivered(_)
@@ -65,14 +75,14 @@ pub fn stop(edit state: State, id: Str, number: Int, revision: Int, fate: Fate, 
 // A follow-up may arrive just after the message that it follows was stopped, and before its writer
 // has seen that. It's too late to queue behind that message, so it's refused.
 pub fn check_follows(state: State, id: Str, number: Int) {
-  error.check(1 <= number <= state.last_number(id), "No message has the number in `follows`.")
+  error.check(state.has_message(id, number), "No message has the number in `follows`.")
   if state.records.get((id, number)) is some(record) and record.fate is not :delivered(_) {
     fail error.conflict("The message that this follows was stopped.", code: "follows_stopped")
   }
 }
 
 fn line_for_message(state: State, id: Str, number: Int) -> Line {
-  if not (1 <= number <= state.last_number(id)) { fail error.not_found() }
+  if not state.has_message(id, number) { fail error.not_found() }
   state.line(id)
 }
 
@@ -105,5 +115,6 @@ fn conflict(refusal: Refusal) -> error.Error {
     :not_waiting => error.conflict("That message isn't waiting.", code: "not_waiting")
     :wording_changed => error.conflict("That isn't the latest wording.", code: "wording_changed")
     :not_held => error.conflict("That message isn't held.", code: "not_held")
+    :too_many_edits => error.conflict("Withdraw it, and write a new one.", code: "too_many_edits")
   }
 }

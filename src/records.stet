@@ -8,6 +8,7 @@ pub data Rejection { reviewer: Text, reason: Text }
 pub type Fate =
   | delivered(position: Int)
   | rejected(Rejection)
+  | withdrawn
   | returned(because_of: Int)  // the number of the message that it followed
 
 pub data Record { from: Side, writer: Text, draft: Draft, fate: Fate, settled_at: Moment }
@@ -22,6 +23,7 @@ pub RecordIndexes is store.Indexes<(Text, Int), Record> {
     match record.fate {
       :delivered(position) => @position.add_unique((key.0, position))
       :rejected(_) | :returned(_) => @sent_back.add((record.writer, record.settled_at))
+      :withdrawn => {}
     }
   }
 }

@@ -82,3 +82,12 @@ pub fn Bank.reject(self, number: Int, revision: Int = 1) -> Reply {
   body = json.object().put("revision", revision).put("reason", "Too strong").finish()
   @reviewer.post("{@path()}/messages/{number}/reject", body)
 }
+
+pub fn Bank.reword(self, number: Int, text: Str, revision: Int = 1) -> Reply {
+  body = json.object().put("revision", revision).put("text", text).finish()
+  @adviser.put("{@path()}/messages/{number}", body)
+}
+
+pub fn Bank.withdraw(self, number: Int, revision: Int = 1) -> Reply {
+  @adviser.post("{@path()}/messages/{number}/withdraw", "\{\"revision\":{revision}}")
+}

@@ -8,7 +8,7 @@ import ./paging { Messages, Since }
 import ./records { Record }
 import ./state { State }
 
-pub type Status = held | queued | delivered | rejected | returned
+pub type Status = held | queued | delivered | rejected | withdrawn | returned | replaced
 
 pub data BrokenRule { number: Int, phrase: Text }
 
@@ -52,9 +52,18 @@ pub fn messages(state: State, seat: Seat, since: Since) -> Messages<Message> {
 
 pub fn message(state: State, seat: Seat, number: Int) -> Message {
   proved require seat.role is not :client
-  require 1 <= number <= state.last_number(seat.conversation)
+  require state.has_message(seat.conversation, number)
 
   messages(state, seat, Since { after: number - 1, limit: 1 }).items[0]
+}
+
+// Every wording that the message has had, from the first to the latest.
+pub fn revisions(state: State, seat: Seat, number: Int) -> List<Message> {
+  proved require seat.role is not :client
+
+  earlier = state.replaced.all().under((seat.conversation, number)).values()
+  earlier.map(draft => Message { ..of_draft(state, seat, draft), status: :replaced })
+    + [message(state, seat, number)]
 }
 
 pub fn of_draft(state: State, seat: Seat, draft: Draft) -> Message {
@@ -93,6 +102,7 @@ pub fn of_record(state: State, seat: Seat, record: Record) -> Message {
       view.reason = some(rejection.reason)
       if edit view.review is some(review) { review.rejected_by = state.name_of(rejection.reviewer) }
     }
+    :withdrawn => view.status = :withdrawn
     :returned(because_of) => {
       view.status = :returned
       view.because_of = because_of

@@ -2,7 +2,7 @@
 import server/saved_state { Tx }
 import server/store
 import ./chats { Chats }
-import ./line { Line, LineIndexes }
+import ./line { Draft, Line, LineIndexes }
 import ./policy { Listed, Policy }
 import ./records { Records }
 
@@ -20,6 +20,9 @@ pub type State {
   // Each message is either in its conversation's line, or in `records`.
   pub lines: store.Table<Text, Line, store.InMemory, LineIndexes> = store.Table(),
   pub records: Records = store.Table(),
+
+  // Messages as they were before an edit, by conversation, number and revision.
+  pub replaced: store.Table<(Text, Int, Int), Draft> = store.Table(),
 }
 
 pub State is store.Tables
@@ -36,6 +39,8 @@ pub fn State.line(self, id: Str) -> Line { @lines.get(id) else Line.new() }
 // Numbers count both sides' messages from 1, in the order written.
 pub fn State.last_number(self, id: Str) -> Int { @records.count_under(id) + @line(id).waiting.size }
 
+pub fn State.has_message(self, id: Str, number: Int) -> Bool { 1 <= number <= @last_number(id) }
+
 pub const database = saved_state.Database<State>.new()
 
 pub State is saved_state.Stored {
@@ -44,7 +49,7 @@ pub State is saved_state.Stored {
   // This runs after every change, whichever route made it. If a rule is broken, nothing is saved.
   fn rules(before: State, after: State, edit tx: Tx) {
     // A new table won't compile until it's listed here.
-    State { people, policy, chats, lines: _, records: _ } = after
+    State { people, policy, chats, lines: _, records: _, replaced: _ } = after
 
     // Roles are for good, so nobody can come to review a message that they wrote.
     roles_are_fixed =

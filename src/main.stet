@@ -14,6 +14,7 @@ import ./rule_routes
 import ./conversation_routes
 import ./message_routes
 import ./review_routes
+import ./sample_routes
 import ./state { admin_role, database }
 
 fn add_routes(edit router: http.Router<Text>) {
@@ -22,6 +23,7 @@ fn add_routes(edit router: http.Router<Text>) {
   conversation_routes.add_routes(edit router)
   message_routes.add_routes(edit router)
   review_routes.add_routes(edit router)
+  sample_routes.add_routes(edit router)
   router.health("/healthz", () => true)
 }
 

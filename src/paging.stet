@@ -21,7 +21,11 @@ pub data Since is http.Query { after: Size = 0, limit: PageSize = 50 }
 pub data Messages<Item> { items: List<Item>, has_more: Bool }
 pub Messages<Item: Json> is Json
 
-pub fn Since.page<Item: Owned>(self, last: Int, item_at: fn(Int) -> Item) -> Messages<Item> {
+pub fn Since.page<Item: Owned, E>(
+  self,
+  last: Int,
+  item_at: fn(Int) -> Item fails E,
+) -> Messages<Item> {
   end = min(@after + @limit, last)
   var items = List<Item>()
   for at in @after..end { items.push(item_at(at + 1)) }

@@ -3,6 +3,7 @@ import error
 import ./chats { Delivery, Side }
 import ./line { Approval, Draft, Line, Refusal, Wording }
 import ./records { Fate, Record }
+import ./sampling { MessageId }
 import ./state { State }
 
 // For each side separately, or a client could use the limit to count the messages that were
@@ -94,7 +95,14 @@ fn check_quota(written: Int) {
 
 // Every change to a line ends here, so nothing waits longer than it has to.
 fn release_and_save(edit state: State, id: Str, take changed: Line, now: Moment) {
-  for draft in changed.release(state.policy) { _ = deliver(edit state, id, :adviser, draft, now) }
+  adviser = state.chats.conversation(id).adviser
+  for draft in changed.release(state.policy) {
+    _ = deliver(edit state, id, :adviser, draft, now)
+    if draft.wording.approval is none {
+      state.sampling.add_unreviewed(adviser, MessageId { conversation: id, number: draft.number })
+    }
+  }
+
   state.lines.put(id, changed)
 }
 

@@ -5,6 +5,7 @@ import ./chats { Chats }
 import ./line { Draft, Line, LineIndexes }
 import ./policy { Listed, Policy }
 import ./records { Records }
+import ./sampling { Sampling }
 
 // The library's role for the admin, who manages accounts and has no row in `people`.
 pub const admin_role = 1
@@ -12,8 +13,15 @@ pub const admin_role = 1
 pub type Role = client | adviser | reviewer
 pub data Person { name: Text, role: Role }
 
+pub data PersonIndexes { role: store.Index<Text> }
+
+pub PersonIndexes is store.Indexes<Text, Person> {
+  fn add_keys(edit self, _id: Text, person: Person) { @role.add(person.role.name) }
+}
+
 pub type State {
-  pub people: store.Table<Text, Person> = store.Table(),  // by account id
+  // by account id
+  pub people: store.Table<Text, Person, store.InMemory, PersonIndexes> = store.Table(),
   pub policy: Policy = Policy {},
   pub chats: Chats = Chats {},
 
@@ -23,6 +31,7 @@ pub type State {
 
   // Messages as they were before an edit, by conversation, number and revision.
   pub replaced: store.Table<(Text, Int, Int), Draft> = store.Table(),
+  pub sampling: Sampling = Sampling {},
 }
 
 pub State is store.Tables
@@ -49,7 +58,7 @@ pub State is saved_state.Stored {
   // This runs after every change, whichever route made it. If a rule is broken, nothing is saved.
   fn rules(before: State, after: State, edit tx: Tx) {
     // A new table won't compile until it's listed here.
-    State { people, policy, chats, lines: _, records: _, replaced: _ } = after
+    State { people, policy, chats, lines: _, records: _, replaced: _, sampling: _ } = after
 
     // Roles are for good, so nobody can come to review a message that they wrote.
     roles_are_fixed =

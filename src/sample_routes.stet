@@ -1,0 +1,144 @@
+// The routes with which reviewers set the required share, draw samples and read them.
+import codec
+import error
+import json { Json }
+import server/http { Request, Response, SignedIn }
+import server/verbs { Verbs }
+import ./access
+import ./draw { Percent }
+import ./paging { Messages, Page, Since, Wanted }
+import ./sampling { Sample }
+import ./staff_view
+import ./state { database, Role, State }
+
+pub fn add_routes(edit router: http.Router<Text>) {
+  router.read("GET /sampling", show_share)
+  router.write("PUT /sampling", set_share)
+  router.read("GET /samples", list)
+  router.read("GET /samples/:number/picks", list_picks)
+  router.read("GET /samples/:number/population", list_population)
+  router.with(http.Options { time_limit: 5m }, group => group.write("POST /samples", draw_all))
+}
+
+data Share is Json { percent: Percent }
+
+fn show_share(caller: SignedIn<Text>, request: Request) -> Share {
+  database.read(request, state => {
+    access.require_role(state, caller.id, :reviewer)
+    Share { percent: state.sampling.percent }
+  })
+}
+
+fn set_share(caller: SignedIn<Text>, request: Request, share: Share) -> Response {
+  database.write(request, caller, (state, tx) => {
+    access.require_role(state, tx.user_id, :reviewer)
+    state.sampling.percent = share.percent
+    http.json_of(200, share)
+  })
+}
+
+data SampleView is Json {
+  number: Int,
+  adviser: Text,
+  population: Int,
+  percent: Int,
+  size: Int,
+  seed: Text,
+  drawn_by: Text,
+  drawn_at: Moment,
+}
+
+fn view(state: State, number: Int, sample: Sample) -> SampleView {
+  SampleView {
+    number,
+    adviser: state.name_of(sample.adviser),
+    population: sample.population,
+    percent: sample.percent,
+    size: sample.picks.size,
+    seed: sample.seed,
+    drawn_by: state.name_of(sample.drawn_by),
+    drawn_at: sample.drawn_at,
+  }
+}
+
+data Drawn is Json { items: List<SampleView> }
+
+// Each sample is a change of its own, so that messages needn't wait for the whole draw. If this is
+// cut short, the next call draws the rest.
+fn draw_all(caller: SignedIn<Text>, request: Request) -> Drawn {
+  advisers = database.read(request, state => {
+    access.require_role(state, caller.id, :reviewer)
+    state.people.all_with_key(it => it.role, Role.adviser.name).keys()
+  })
+
+  var items = List<SampleView>()
+  for adviser in advisers {
+    while draw_one(caller, adviser) is some(sample) {
+      items.push(sample)
+      if sample.population < draw.max_population { break }
+    }
+  }
+
+  Drawn { items }
+}
+
+fn draw_one(caller: SignedIn<Text>, adviser: Str) -> SampleView? {
+  database.change(caller, (state, tx) => {
+    access.require_role(state, tx.user_id, :reviewer)
+
+    // The seed is made after the messages were sent, so no adviser can foresee the picks.
+    number = try state.sampling.draw(adviser, codec.hex(Random.bytes(16)), tx.user_id, tx.now)
+    some(view(state, number, state.sampling.samples.get(number) else panic("it was just drawn")))
+  })
+}
+
+fn list(caller: SignedIn<Text>, request: Request, wanted: Wanted) -> Page<SampleView> {
+  database.read(request, state => {
+    access.require_role(state, caller.id, :reviewer)
+    samples = state.sampling.samples.all().reversed()
+    paging.of(
+      samples.page(wanted.from, wanted.limit, (number, sample) => view(state, number, sample))
+    )
+  })
+}
+
+data Placed is Json { place: Int, conversation: Text, message: staff_view.Message }
+
+fn placed(state: State, reviewer: Str, sample: Sample, place: Int) -> Placed {
+  id = state.sampling.message_at(sample, place)
+  seat = access.seat_as(state, reviewer, id.conversation, :reviewer)
+  Placed {
+    place,
+    conversation: id.conversation,
+    message: staff_view.message(state, seat, id.number),
+  }
+}
+
+fn list_picks(
+  caller: SignedIn<Text>,
+  request: Request,
+  number: Int,
+  since: Since,
+) -> Messages<Placed> {
+  database.read(request, state => {
+    access.require_role(state, caller.id, :reviewer)
+    sample = error.found(state.sampling.samples.get(number))
+    since.page(
+      sample.picks.size,
+      count => placed(state, caller.id, sample, sample.picks[count - 1]),
+    )
+  })
+}
+
+fn list_population(
+  caller: SignedIn<Text>,
+  request: Request,
+  number: Int,
+  since: Since,
+) -> Messages<Placed> {
+  database.read(request, state => {
+    access.require_role(state, caller.id, :reviewer)
+    sample = error.found(state.sampling.samples.get(number))
+    since.page(sample.population, count => placed(state, caller.id, sample, count - 1))
+  })
+}

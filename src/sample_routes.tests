@@ -1,0 +1,83 @@
+import tasks
+import server/scenarios { kill, move_clock, start }
+import ./scenes { Bank, column, join, with_bank }
+
+with scenarios
+
+test "each adviser has a sample of their own, rounded up" {
+  with_bank(bank => {
+    adviser = join(bank.admin, "al", "adviser")
+    _ = join(bank.admin, "idle", "adviser")
+    id = adviser.post("/conversations", `{"client":"cy"}`).text_at("id")
+    Bank { ..bank, adviser, id }.advise(["only one"])
+    bank.advise(List.filled(11, "hello"[..]))
+
+    drawn = bank.reviewer.post("/samples", "")
+    shares = List.filled_by(drawn.int_at("items.size"), i => {
+      (
+        drawn.text_at("items.{i}.adviser"),
+        drawn.int_at("items.{i}.population"),
+        drawn.int_at("items.{i}.size"),
+      )
+    })
+
+    expect shares.sorted() == [("al", 1, 1), ("ann", 11, 2)]
+  })
+}
+
+test "a sample covers what reached the client unreviewed since the last one" {
+  with_bank(bank => {
+    _ = bank.reviewer.put("/sampling", `{"percent":100}`)
+    _ = bank.say(bank.client, "Hi")
+    bank.advise(["one", "guaranteed", "returned", "two!", "guaranteed!", "three!"])
+    _ = bank.reject(3)
+    _ = bank.reviewer.post("/samples", "")
+    expect column(bank.reviewer.get("/samples/1/picks"), "message.text") == "one, two!"
+    expect bank.reviewer.post("/samples", "").int_at("items.size") == 0
+
+    move_clock(-48h)
+    _ = bank.approve(6)
+    _ = bank.reviewer.post("/samples", "")
+    expect column(bank.reviewer.get("/samples/2/population"), "message.text") == "three!"
+  })
+}
+
+test "a sample stays as it was drawn, and its seed draws it again" {
+  with_bank(bank => {
+    _ = bank.reviewer.put("/sampling", `{"percent":30}`)
+    bank.advise(["0", "1", "2", "3", "4", "5", "6"])
+    seed = bank.reviewer.post("/samples", "").text_at("items.0.seed")
+    _ = bank.reviewer.put("/sampling", `{"percent":1}`)
+    bank.advise(["7"])
+    kill()
+    start([])
+    expected = draw.picks(seed, 7, 30).map(place => "{place}").join(", ")
+    expect column(bank.reviewer.get("/samples/1/picks"), "message.text") == expected
+    expect bank.reviewer.get("/sampling").int_at("percent") == 1
+  })
+}
+
+test "two draws at once make one sample" {
+  with_bank(bank => {
+    bank.advise(["hello"])
+    replies = simulate(only: [], () => tasks.map_index(2, _ => bank.reviewer.post("/samples", "")))
+    expect replies.sum(reply => reply.int_at("items.size")) == 1
+    expect bank.reviewer.get("/samples").int_at("items.size") == 1
+  })
+}
+
+test "only reviewers deal with samples, and the share is 1 to 100" {
+  with_bank(bank => {
+    for other in [bank.adviser, bank.client, bank.admin] {
+      expect other.post("/samples", "").status() == 403
+      expect other.put("/sampling", `{"percent":1}`).status() == 403
+      for path in ["/sampling", "/samples", "/samples/1/picks", "/samples/1/population"] {
+        expect other.get(path).status() == 403
+      }
+    }
+
+    for body in [`{"percent":0}`, `{"percent":101}`] {
+      expect bank.reviewer.put("/sampling", body).status() == 400
+    }
+  })
+}

@@ -1,0 +1,68 @@
+// The messages that reached clients without a review, and the samples that are drawn from them.
+import server/store
+import ./draw { max_population, Percent, Population }
+
+pub data MessageId { conversation: Text, number: Int }
+
+// A sample's population is the run of its adviser's unreviewed messages that begins at `first`.
+// `picks` are places in that run.
+pub data Sample {
+  adviser: Text,
+  first: Int,
+  population: Population,
+  percent: Percent,
+  seed: Text,
+  picks: List<Int>,
+  drawn_by: Text,
+  drawn_at: Moment,
+}
+
+pub type Sampling {
+  pub percent: Percent = 10,
+
+  // By adviser, and then counted from 0 in the order delivered.
+  pub unreviewed: store.Table<(Text, Int), MessageId> = store.Table(),
+
+  // How many of each adviser's unreviewed messages the samples so far were drawn from. That's a
+  // count and not a date, so no change of the clock can leave a message out.
+  pub covered: store.Table<Text, Int> = store.Table(),
+  pub samples: store.Table<Int, Sample> = store.Table(),  // from 1
+}
+
+pub Sampling is store.Tables
+
+pub fn Sampling.add_unreviewed(edit self, adviser: Str, take message: MessageId) {
+  @unreviewed.insert((adviser, @unreviewed.count_under(adviser)), message)
+}
+
+pub fn Sampling.count_undrawn(self, adviser: Str) -> Int {
+  @unreviewed.count_under(adviser) - (@covered.get(adviser) else 0)
+}
+
+// Draws from the adviser's oldest messages that no sample covers yet, and returns the sample's
+// number. Returns none if there are no such messages.
+pub fn Sampling.draw(edit self, adviser: Str, seed: Str, reviewer: Str, now: Moment) -> Int? {
+  population = min(@count_undrawn(adviser), max_population)
+  if population == 0 { return none }
+  first = @covered.get(adviser) else 0
+  picks = draw.picks(seed, population, @percent)
+  number = @samples.size() + 1
+  @samples.insert(number, Sample {
+    adviser,
+    first,
+    population,
+    percent: @percent,
+    seed,
+    picks,
+    drawn_by: reviewer,
+    drawn_at: now,
+  })
+
+  @covered.put(adviser, first + population)
+  number
+}
+
+pub fn Sampling.message_at(self, sample: Sample, place: Int) -> MessageId {
+  @unreviewed.get((sample.adviser, sample.first + place))
+    else panic("the place is outside the sample's population")
+}

@@ -5,7 +5,8 @@ import ./chats { Chats }
 import ./line { Draft, Line, LineIndexes }
 import ./policy { Listed, Policy }
 import ./records { Records }
-import ./sampling { Sampling }
+import ./safeguards
+import ./sampling { MessageId, Sampling }
 
 // The library's role for the admin, who manages accounts and has no row in `people`.
 pub const admin_role = 1
@@ -56,9 +57,10 @@ pub State is saved_state.Stored {
   keeps_members = true
 
   // This runs after every change, whichever route made it. If a rule is broken, nothing is saved.
+  // Those with a `proved require` are also proved for every route.
   fn rules(before: State, after: State, edit tx: Tx) {
     // A new table won't compile until it's listed here.
-    State { people, policy, chats, lines: _, records: _, replaced: _, sampling: _ } = after
+    State { people, policy, chats, lines, records, replaced, sampling } = after
 
     // Roles are for good, so nobody can come to review a message that they wrote.
     roles_are_fixed =
@@ -85,5 +87,76 @@ pub State is saved_state.Stored {
       "a conversation is between one adviser and one client, for good",
       parties_are_fixed,
     )
+
+    history_is_fixed = chats.deliveries.all_old_rows(before.chats.deliveries, _ => false)
+      and records.all_old_rows(before.records, _ => false)
+      and replaced.all_old_rows(before.replaced, _ => false)
+      and sampling.unreviewed.all_old_rows(before.sampling.unreviewed, _ => false)
+      and sampling.samples.all_old_rows(before.sampling.samples, _ => false)
+    kept_history = tx.keeps_rule("past messages and samples never change", history_is_fixed)
+    proved require kept_history
+
+    only_cleared = chats.deliveries.all_changes(before.chats.deliveries, (key, _, now) => {
+      now is some(delivery) and safeguards.is_cleared(after, key, delivery)
+    })
+
+    tx.guard_rule("only wording that was cleared is delivered", only_cleared)
+
+    in_order = records.all_changes(before.records, ((id, number), _, now) => {
+      now is some(record) and safeguards.is_in_order(after, id, number, record)
+    })
+
+    tx.guard_rule("an adviser's messages are delivered in the order written", in_order)
+
+    reviewer: Str? = if is_reviewer { tx.user_id } else { none }
+    approvals_are_sound = lines.all_changes(before.lines, (id, _, _) => {
+      was_waiting = before.line(id).waiting
+      after.line(id).waiting
+        .all(draft => safeguards.is_approval_sound(was_waiting, draft, reviewer))
+    })
+      and records.all_changes(before.records, ((id, _), _, now) => {
+        now is some(record)
+          and safeguards.is_approval_sound(before.line(id).waiting, record.draft, reviewer)
+      })
+
+    tx.guard_rule(
+      "an approval is a reviewer's, and for the wording that they read",
+      approvals_are_sound,
+    )
+
+    none_lost = lines.all_changes(before.lines, (id, _, _) => {
+      still_waiting = after.line(id).waiting
+      before.line(id).waiting
+        .all(draft => safeguards.is_on_record(after, id, still_waiting, draft.number))
+    })
+
+    tx.guard_rule("a message that leaves the line is put on record", none_lost)
+
+    none_stuck = lines.all_changes(before.lines, (_, _, now) => {
+      now is some(row) and (row.waiting.is_empty() or row.waiting[0].is_held())
+    })
+
+    kept_none_stuck = tx.keeps_rule("messages only wait behind one that's held", none_stuck)
+    proved require kept_none_stuck
+
+    none_escape = records.all_changes(before.records, ((conversation, number), _, now) => {
+      now is some(record)
+        and safeguards.can_be_sampled(before, after, MessageId { conversation, number }, record)
+    })
+
+    tx.guard_rule("every unreviewed message can be sampled", none_escape)
+
+    share_is_met = sampling.samples.all_changes(before.sampling.samples, (_, _, now) => {
+      is_reviewer
+        and now is some(sample)
+        and i128(sample.picks.size) * 100 >= sample.population * before.sampling.percent
+    })
+
+    kept_share = tx.keeps_rule("a reviewer draws each sample, and it meets the share", share_is_met)
+    proved require kept_share
+
+    may_set_share = is_reviewer or sampling.percent == before.sampling.percent
+    kept_setter = tx.keeps_rule("only reviewers set the share", may_set_share)
+    proved require kept_setter
   }
 }

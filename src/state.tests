@@ -1,7 +1,12 @@
 // These tests break each rule in `State.rules` on purpose. The routes never do, so nothing else
 // would notice if a rule were weakened or removed.
-import ./chats { Conversation }
+import ./chats { Conversation, Delivery }
+import ./line { Approval, Wording }
+import ./posting
+import ./records { Record }
 import ./screening { Phrase, Rule }
+
+const epoch = Moment.epoch()
 
 fn forbid(text: Str) -> Listed {
   rule = Rule { phrase: Phrase.from_text(text) else panic("it has no words") }
@@ -12,6 +17,7 @@ fn between(adviser: Str, client: Str) -> Conversation {
   Conversation { adviser, client, active_at: Moment.epoch() }
 }
 
+// Ann's first message was delivered. The second and fourth are held, and the third is queued.
 fn sample_state() -> State {
   var state = State {}
   state.people.insert("ann", Person { name: "ann", role: :adviser })
@@ -20,17 +26,25 @@ fn sample_state() -> State {
   state.people.insert("rita", Person { name: "rita", role: :reviewer })
   state.policy.rules.insert(1, forbid("guaranteed"))
   state.chats.conversations.insert("c", between("ann", "cy"))
+  for text in ["hello", "guaranteed", "bye", "guaranteed too"] {
+    _ = posting.send_as_adviser(edit state, "c", text, false, epoch)
+  }
+
   state
 }
 
-// Returns whether the rules let `user_id` make this edit.
 fn is_allowed(user_id: Str, make_edit: fn(edit State)) -> Bool {
+  broken_by(user_id, make_edit) == ""
+}
+
+// Returns the name of the first rule that `user_id` would break with this edit, or "".
+fn broken_by(user_id: Str, make_edit: fn(edit State)) -> Text {
   before = sample_state()
   role = if user_id == "admin" { admin_role } else { 0 }
   var after = copy before, tx = saved_state.fake_tx(user_id, Moment.epoch(), role)
   make_edit(edit after)
   saved_state.run_rules(before, after, edit tx)
-  tx.broken_rule is none
+  tx.broken_rule.map(rule => rule.text()) else ""
 }
 
 test "only the admin gives a role, and it never changes" {
@@ -55,4 +69,79 @@ test "a conversation is between one adviser and one client, for good" {
   expect not is_allowed("rita", state => state.chats.conversations.put("d", between("rita", "cy")))
   expect not is_allowed("ann", state => state.chats.conversations.put("c", between("ann", "cleo")))
   expect not is_allowed("ann", state => state.chats.conversations.remove("c"))
+}
+
+// Delivers a message as a faulty route might, without going through the line.
+fn slip_past(edit state: State, number: Int, text: Str, broken_rules: List<Int> = []) {
+  wording = Wording { revision: 1, text, written_at: epoch }
+  draft = Draft { number, wording, stands_alone: false, broken_rules }
+  position = state.chats.deliver("c", Delivery { from: :adviser, text, at: epoch })
+  record = Record {
+    from: :adviser,
+    writer: "ann",
+    draft,
+    fate: :delivered(position),
+    settled_at: epoch,
+  }
+
+  state.records.insert(("c", number), record)
+}
+
+fn approve(edit state: State, number: Int, reviewer: Str) {
+  posting.approve(edit state, "c", number, 1, Approval { reviewer, at: epoch })
+}
+
+test "past messages never change" {
+  expect broken_by("rita", state => state.chats.deliveries.remove(("c", 1)))
+    .contains("never change")
+  expect broken_by("rita", state => state.records.remove(("c", 1))).contains("never change")
+}
+
+test "only wording that was cleared is delivered" {
+  off_record = Delivery { from: :adviser, text: "hi", at: epoch }
+  expect broken_by("ann", state => { _ = state.chats.deliver("c", off_record) }).contains("cleared")
+  expect broken_by("ann", state => slip_past(edit state, 2, "guaranteed", [1])).contains("cleared")
+  expect broken_by("rita", state => {
+    approve(edit state, 2, "rita")
+    state.chats.deliveries.put(("c", 2), off_record)
+  }).contains("cleared")
+}
+
+test "an adviser's messages are delivered in the order written" {
+  expect broken_by("ann", state => slip_past(edit state, each(0, 3), "bye")).contains("order")
+}
+
+test "an approval is a reviewer's, and for the wording that they read" {
+  number = each(2, 4)
+  expect is_allowed("rita", state => approve(edit state, number, "rita"))
+  expect broken_by("ann", state => approve(edit state, number, each("ann", "rita")))
+    .contains("approval")
+  expect broken_by("rita", state => {
+    posting.reword(edit state, "c", number, 1, "guaranteed to double", epoch)
+    posting.approve(edit state, "c", number, 2, Approval { reviewer: "rita", at: epoch })
+  }).contains("approval")
+}
+
+test "no message is lost or stuck" {
+  expect broken_by("ann", state => state.lines.put("c", Line.new())).contains("on record")
+  expect broken_by("rita", state => {
+    _ = state.lines.update("c", row => row.approve(2, 1, Approval { reviewer: "rita", at: epoch }))
+  }).contains("only wait")
+}
+
+test "every unreviewed message can be sampled" {
+  expect broken_by("rita", state => {
+    approve(edit state, 2, "rita")
+    state.sampling.unreviewed.remove(("ann", 1))
+  }).contains("sampled")
+}
+
+test "only reviewers set the share or draw a sample, which has to meet it" {
+  expect is_allowed("rita", state => { _ = state.sampling.draw("ann", "seed", "rita", epoch) })
+  expect not is_allowed("ann", state => { _ = state.sampling.draw("ann", "seed", "ann", epoch) })
+  expect not is_allowed("ann", state => { state.sampling.percent = 1 })
+  expect broken_by("rita", state => {
+    _ = state.sampling.draw("ann", "seed", "rita", epoch)
+    _ = state.sampling.samples.update(1, sample => sample.picks.clear())
+  }).contains("meets the share")
 }

@@ -1,0 +1,48 @@
+// Tests that every change has to pass before it's saved. line.stet proves what a line releases, and
+// these check that nothing goes around it on the way to the stored conversation.
+import ./chats { Delivery }
+import ./line { Draft }
+import ./records { Record }
+import ./sampling { MessageId }
+import ./state { State }
+
+// The delivery is on record in these words, and either the client wrote it or it wasn't held.
+pub fn is_cleared(after: State, key: (Text, Int), delivery: Delivery) -> Bool {
+  (_, record) = after.records.find(it => it.position, key) else return false
+  record.from == delivery.from
+    and record.draft.wording.text == delivery.text
+    and (record.draft.broken_rules.is_empty() or record.draft.wording.approval is not none)
+}
+
+// An adviser's message comes after their last delivery, and ahead of all that's still waiting.
+pub fn is_in_order(after: State, id: Str, number: Int, record: Record) -> Bool {
+  :delivered(position) = record.fate else return true
+  if record.from is :client { return true }
+  if after.line(id).waiting.any(draft => draft.number < number) { return false }
+
+  from_adviser = after.chats.deliveries.all_by(it => it.sender).under((id, record.from.name))
+  from_adviser.before((id, record.from.name, position)).reversed().limit(1).keys().all(previous => {
+    after.records.find(it => it.position, previous) is some(((_, earlier), _)) and earlier < number
+  })
+}
+
+// The message has no approval, or it had this one already, or `reviewer` is giving it now. Either
+// way, its text is the one that was waiting before the change.
+pub fn is_approval_sound(waiting: [Draft], draft: Draft, reviewer: Str?) -> Bool {
+  approval = draft.wording.approval else return true
+  was = waiting.first_where(it => it.number == draft.number) else return false
+  was.wording.text == draft.wording.text
+    and (was.wording.approval == approval or reviewer == approval.reviewer[..])
+}
+
+pub fn is_on_record(after: State, id: Str, waiting: [Draft], number: Int) -> Bool {
+  after.records.has((id, number)) or waiting.any(draft => draft.number == number)
+}
+
+// If the message reached the client without a review, this change made it eligible for a sample.
+pub fn can_be_sampled(before: State, after: State, message: MessageId, record: Record) -> Bool {
+  if record.from is :client or record.fate is not :delivered(_) { return true }
+  if record.draft.wording.approval is not none { return true }
+  first_new = (record.writer, before.sampling.unreviewed.count_under(record.writer))
+  after.sampling.unreviewed.all().under(record.writer).from(first_new).values().has(message)
+}

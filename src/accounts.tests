@@ -1,4 +1,4 @@
-import server/scenarios { anonymous, kill, start }
+import server/scenarios { anonymous, day, kill, move_clock, start }
 import ./scenes { accept, invited, join, signed_in, try_log_in, with_server }
 
 with scenarios
@@ -43,5 +43,16 @@ test "someone who is disabled is shut out" {
     expect admin.post("/people/{try_log_in("ann").text_at("id")}/disable", "").status() == 204
     expect ann.post("/logout", "").status() == 401
     expect try_log_in("ann").status() == 403
+  })
+}
+
+test "an invitation ends when its person is disabled, or after a week" {
+  with_server(() => {
+    admin = signed_in("admin")
+    (for_ann, for_al) = (invited(admin, "ann", "adviser"), invited(admin, "al", "adviser"))
+    expect admin.post("/people/{for_ann.text_at("id")}/disable", "").status() == 204
+    expect accept("ann", for_ann).status() == 403
+    move_clock(day * 8)
+    expect accept("al", for_al).status() == 403
   })
 }

@@ -1,0 +1,134 @@
+// Tests of the whole server: races, faults, and who can learn what.
+import tasks
+import server/access_test { Customer }
+import server/request_search
+import server/scenarios { Reply, anonymous }
+import server/two_worlds
+import ./scenes { Bank, column, join, new_bank, signed_in, with_bank, with_server }
+
+with scenarios
+
+test "when an edit races an approval, the new wording never goes out" {
+  with_bank(bank => {
+    bank.advise(["guaranteed"])
+    (edited, approved) = simulate(
+      only: [],
+      () => tasks.all(() => bank.reword(1, "guaranteed to double"), () => bank.approve(1)),
+    )
+    expect [edited.status(), approved.status()].sorted() == [200, 409]
+    expect bank.client_sees() == if approved.status() == 200 { "guaranteed" } else { "" }
+  })
+}
+
+test "when an approval, a rejection and a follow-up race, they agree on one outcome" {
+  with_bank(bank => {
+    bank.advise(["guaranteed", "two"])
+    (approved, rejected, _) = simulate(
+      only: [],
+      () => tasks.all(
+        () => bank.approve(1),
+        () => bank.reject(1),
+        () => bank.adviser.post("{bank.path()}/messages", `{"text":"three","follows":1}`),
+      ),
+    )
+    expect [approved.status(), rejected.status()].sorted() == [200, 409]
+    expect bank.client_sees()
+      == if approved.status() == 200 { "guaranteed, two, three" } else { "" }
+  })
+}
+
+fn send_once(bank: Bank, text: Str) -> Reply {
+  bank.say(bank.adviser.with_header("idempotency-key", text), text)
+}
+
+test "whatever fails, a release is all or nothing, and a retry delivers nothing twice" {
+  set_time_limit(5m)
+  with_bank(bank => {
+    bank.advise(["guaranteed", "two"])
+    (sent, approved) =
+      simulate(() => tasks.all(() => send_once(bank, "three"), () => bank.approve(1)))
+
+    seen = bank.client_sees()
+    expect seen == "" or seen == "guaranteed, two" or seen == "guaranteed, two, three"
+    if approved.end is :status(200) { expect seen != "" }
+    if sent.end is :status(201) { expect bank.messages(bank.adviser).int_at("items.size") == 3 }
+
+    expect send_once(bank, "three").status() == 201
+    expect bank.approve(1).status() == if seen == "" { 200 } else { 409 }
+    expect bank.client_sees() == "guaranteed, two, three"
+  })
+}
+
+test "a client can't tell that messages were held, queued, edited or rejected" {
+  set_time_limit(5m)
+  two_worlds.run(with_server, worlds => {
+    bank = new_bank()
+    bank.advise(["hello"])
+    _ = worlds.secretly(owner: bank.adviser, outsiders: [bank.client, anonymous()], () => {
+      bank.advise(["guaranteed", "so sign", "guaranteed again!", "bye"])
+      _ = bank.reject(2)
+      bank.reword(4, "guaranteed once more")
+    })
+
+    _ = bank.say(bank.client, "Any news?")
+    _ = bank.client.post("{bank.path()}/read", `{"position":2}`)
+  })
+}
+
+// Reviewers and rules are shared by every customer, so they're made once for each server.
+fn with_staff(scene: fn()) {
+  with_server(() => {
+    reviewer = join(signed_in("admin"), "rita", "reviewer")
+    expect reviewer.post("/rules", `{"phrase":"guaranteed"}`).status() == 201
+    scene()
+  })
+}
+
+// A customer here is an adviser and their client, with a message in each state.
+fn set_up_customer(name: Str) -> Customer {
+  (admin, reviewer) = (signed_in("admin"), signed_in("rita"))
+  (adviser, client) = (join(admin, name, "adviser"), join(admin, "{name}-client", "client"))
+  id = adviser.post("/conversations", "\{\"client\":\"{name}-client\"}").text_at("id")
+  bank = Bank { admin, reviewer, adviser, client, id }
+  bank.advise(List.filled(5, "guaranteed for {name}!") + ["and so, {name}!"])
+  replies = [bank.approve(1), bank.reject(2), bank.withdraw(3), bank.reword(4, "hello {name}")]
+  expect replies.all(reply => reply.status() == 200)
+  _ = adviser.post("{bank.path()}/messages", "\{\"text\":\"then, {name}\",\"follows\":1}")
+  _ = bank.say(client, "thanks from {name}")
+  _ = client.post("{bank.path()}/read", `{"position":1}`)
+  _ = reviewer.post("/samples", "")
+
+  spare = signed_in(name)
+  Customer {
+    people: [adviser, client],
+    staff: [reviewer, admin],
+    staff_only: [
+      "/people/*",
+      "/rules/*",
+      "/reviews",
+      "/sampling",
+      "/samples/*",
+      "/conversations/:id/messages/:number/approve",
+      "/conversations/:id/messages/:number/reject",
+      "/conversations/:id/messages/:number/revisions",
+    ],
+    refused: [(client, "/returned"), (client, "/conversations/:id/messages/:number/*")],
+    leavers: [(spare, spare.new_request("POST", "/logout", ""))],
+  }
+}
+
+test "each route keeps customers apart" {
+  set_time_limit(10m)
+  access_test.run(with_staff, set_up_customer, [
+    // Any adviser may open a conversation with any client.
+    :shared_input("POST /conversations", "client"),
+    // A code is for whoever holds it, signed in or not. accounts.tests has the cases that end one.
+    :shared_input("POST /activate", "code"),
+    :outlives_removal("POST /activate"),
+  ])
+}
+
+test "no sequence of requests breaks a rule or causes a panic" (seed: request_search.Seed) {
+  set_time_limit(5m)
+  request_search.run(with_staff, seed, set_up_customer)
+}

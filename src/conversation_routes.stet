@@ -7,6 +7,7 @@ import server/http { Created, Reply, Request, Response, SignedIn }
 import server/verbs { Verbs }
 import ./access { Seat }
 import ./chats { Conversation, Side }
+import ./line { Line }
 import ./paging { Page, Wanted }
 import ./state { database, State }
 
@@ -46,7 +47,11 @@ fn summary(state: State, seat: Seat) -> Summary {
     adviser: Named { id: conversation.adviser, name: state.name_of(conversation.adviser) },
     client: Named { id: conversation.client, name: state.name_of(conversation.client) },
     preview,
-    unread: if seat.role is :reviewer { none } else { state.chats.unread_count(id, seat.side()) },
+    unread: match seat.role {
+      :client => some(state.chats.unread_count(id, :client))
+      :adviser => some(state.chats.unread_count(id, :adviser))
+      :reviewer => none
+    },
   }
 }
 
@@ -65,6 +70,17 @@ fn list(caller: SignedIn<Text>, request: Request, wanted: Wanted) -> Page<Summar
       summary(state, access.seat(state, caller.id, id))
     }))
   })
+}
+
+// Whatever is waiting, in this conversation or another, makes no difference to a preview or an
+// unread count. Nothing calls this. It's here for its claim.
+pub fn summary_ignores_lines(edit state: State, seat: Seat, id: Str, other: Line) -> Bool
+    fails nothing {
+  claim result
+
+  before = summary(state, seat)
+  state.lines.put(id, other)
+  summary(state, seat) == before
 }
 
 fn show(caller: SignedIn<Text>, request: Request, id: Str) -> Summary {

@@ -5,6 +5,7 @@ import ./line { Approval, Draft, Line, Refusal, Wording }
 import ./records { Fate, Record }
 import ./sampling { MessageId }
 import ./state { State }
+import ./words
 
 // For each side separately, or a client could use the limit to count the messages that were
 // stopped.
@@ -32,6 +33,13 @@ pub fn send_as_adviser(
   stands_alone: Bool,
   now: Moment,
 ) -> Int {
+  // A message that's risky, or comes behind one that's held, changes nothing that a client can see.
+  claim if (old state).line(id).waiting.first() is some(front) {
+    if front.is_held() { identical(state.chats, old state.chats) }
+  } else if not state.policy.allows(words.split(text)) {
+    identical(state.chats, old state.chats)
+  }
+
   check_quota(state.last_number(id) - state.chats.count_from(id, :client))
   number = state.last_number(id) + 1
   var waiting = state.line(id)

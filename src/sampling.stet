@@ -42,6 +42,16 @@ pub fn Sampling.count_undrawn(self, adviser: Str) -> Int {
 // Draws from the adviser's oldest messages that no sample covers yet, and returns the sample's
 // number. Returns none if there are no such messages.
 pub fn Sampling.draw(edit self, adviser: Str, seed: Str, reviewer: Str, now: Moment) -> Int? {
+  // The sample begins where the last one ended, so no message is passed over or counted twice.
+  claim (result is none) == ((old self).count_undrawn(adviser) == 0)
+  claim if result is some(number) {
+    @samples.row(number) is some(sample)
+      and sample.adviser == adviser
+      and sample.first == (old @covered.row(adviser) else 0)
+      and sample.population == min((old self).count_undrawn(adviser), 10_000)
+      and @covered.row(adviser) == sample.first + sample.population
+  }
+
   population = min(@count_undrawn(adviser), max_population)
   if population == 0 { return none }
   first = @covered.get(adviser) else 0

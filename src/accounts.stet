@@ -7,9 +7,11 @@ import server/http { Anyone, Created, NoLimit, Reply, Request, Response, SignedI
 import server/members
 import server/password_reset
 import server/verbs { Verbs }
+import ./paging { Page, Wanted }
 import ./state { database, Person, Role }
 
 pub fn add_routes(edit router: http.Router<Text>) {
+  router.read("GET /people", list)
   router.write("POST /people", invite)
   router.write("POST /people/:id/disable", disable)
   router.write("POST /logout", log_out)
@@ -21,8 +23,17 @@ pub fn add_routes(edit router: http.Router<Text>) {
   })
 }
 
+data PersonView is Json { id: Text, name: Text, role: Role }
+
+fn list(_: Staff<Text>, request: Request, wanted: Wanted) -> Page<PersonView> {
+  database.read(request, state => {
+    paging.of(state.people.all().page(wanted.from, wanted.limit, (id, person) => {
+      PersonView { id, name: person.name, role: person.role }
+    }))
+  })
+}
+
 data NewPerson is Json { name: Text, role: Role }
-data Invitation is Json { id: Text, name: Text, role: Role }
 
 // Inviting someone again, before they have a password, gives them a new code.
 fn invite(admin: Staff<Text>, request: Request, new: NewPerson) -> Response {
@@ -38,7 +49,7 @@ fn invite(admin: Staff<Text>, request: Request, new: NewPerson) -> Response {
       state.people.insert(member.id, Person { name: member.name, role: new.role })
     }
 
-    Created(Invitation { id: member.id, name: member.name, role: new.role })
+    Created(PersonView { id: member.id, name: member.name, role: new.role })
       .respond()
       .with_token("code", code)
   })

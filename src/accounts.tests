@@ -40,7 +40,9 @@ test "someone who is disabled is shut out" {
   with_server(() => {
     admin = signed_in("admin")
     ann = join(admin, "ann", "adviser")
-    expect admin.post("/people/{try_log_in("ann").text_at("id")}/disable", "").status() == 204
+    expect ann.get("/people").status() == 403
+    id = admin.get("/people").text_at("items.0.id")
+    expect admin.post("/people/{id}/disable", "").status() == 204
     expect ann.post("/logout", "").status() == 401
     expect try_log_in("ann").status() == 403
   })

@@ -97,6 +97,8 @@ fn set_up_customer(name: Str) -> Customer {
   _ = bank.say(client, "thanks from {name}")
   _ = client.post("{bank.path()}/read", `{"position":1}`)
   _ = reviewer.post("/samples", "")
+  _ = bank.approve(5)  // This leaves something for the next sample.
+  bank.advise(["guaranteed again, {name}", "queued for {name}"])
 
   spare = signed_in(name)
   Customer {

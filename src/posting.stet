@@ -43,6 +43,8 @@ pub fn send_as_adviser(
   check_quota(state.last_number(id) - state.chats.count_from(id, :client))
   number = state.last_number(id) + 1
   var waiting = state.line(id)
+
+  // allow(slow-guard): a line has at most 50 messages
   waiting.add(number, text, stands_alone, state.policy, now) catch refusal {
     fail conflict(refusal)
   }

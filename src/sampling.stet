@@ -42,13 +42,17 @@ pub fn Sampling.count_undrawn(self, adviser: Str) -> Int {
 // Draws from the adviser's oldest messages that no sample covers yet, and returns the sample's
 // number. Returns none if there are no such messages.
 pub fn Sampling.draw(edit self, adviser: Str, seed: Str, reviewer: Str, now: Moment) -> Int? {
-  // The sample begins where the last one ended, so no message is passed over or counted twice.
+  // The sample begins where the last one ended, so no message is passed over or counted twice,
+  // and its own fields are enough to draw it again.
   claim (result is none) == ((old self).count_undrawn(adviser) == 0)
   claim if result is some(number) {
     @samples.row(number) is some(sample)
       and sample.adviser == adviser
       and sample.first == (old @covered.row(adviser) else 0)
       and sample.population == min((old self).count_undrawn(adviser), 10_000)
+      and sample.seed == seed
+      and sample.percent == old @percent
+      and sample.picks == draw.picks(sample.seed, sample.population, sample.percent)
       and @covered.row(adviser) == sample.first + sample.population
   }
 

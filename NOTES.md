@@ -26,3 +26,43 @@ SPEC.md is a brief, so these were decided without asking.
    same seed draws it again.
 7. Only its client, its adviser and reviewers can read a conversation, and only reviewers decide on
    messages, rules and samples.
+
+## Other rules
+Screening
+- Phrases, excuses and warnings match whole words, whatever their case, accents, punctuation or
+  invisible characters. Other forms of a word, misspellings, look-alike letters from another
+  alphabet and a phrase that's split over two messages aren't caught.
+- Each use of a phrase needs an excuse in its own sentence, before or after it, with at most
+  `distance` words between them (0 to 20, and 3 by default). `.` `!` `?` `;` and a new line end one.
+- A warning may be anywhere in the message. Its own words are screened like any others.
+- A queued message is screened again as it leaves. An approved one isn't, and retiring a rule doesn't
+  release what it held.
+- Clients' messages aren't screened or sampled, and never wait.
+
+Conversations
+- An adviser and a client have one conversation. Any adviser may open one with any client.
+- A message that `stands_alone` still waits its turn.
+- A message that `follows` the number of one that was stopped is refused with 409 `follows_stopped`.
+  Without `follows`, one that's sent after a rejection is taken as new.
+- Only a waiting message can be edited, withdrawn or rejected, and only a held one approved.
+- Withdrawing a message returns its follow-ups as a rejection does, even approved ones. To send a
+  returned message again, the adviser writes it as a new one.
+- An adviser sees the reason for a rejection, but not who decided, or what was sampled.
+- A preview is the first 80 characters of the last delivered message, for every role.
+
+Samples
+- Messages that a reviewer approved aren't sampled. An adviser with nothing new gets no sample.
+- A sample covers at most 10,000 messages, so a larger backlog gets several, each rounded up.
+- What a reviewer concludes about a sampled message isn't recorded here.
+
+Accounts
+- A role never changes, and the admin can't read conversations. But the admin sees each invitation's
+  code, which lasts a week, and could use it first. There's no change or reset of a password.
+- A disabled person's messages stay, and those that are waiting can still be reviewed.
+
+Limits
+- A message has up to 4,000 characters, with no direction overrides, and no control characters but
+  tabs and line ends. It has up to 20 revisions.
+- In one conversation, 50 messages can wait, and each side can write 10,000.
+- 500 rules can be in force, each with 20 excuses. A phrase or an excuse has up to 200 characters, and
+  a warning or a rejection's reason 1,000.

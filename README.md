@@ -1,4 +1,110 @@
 # Held Messages Keep Their Place
 
-An HTTP service for advisers' conversations with their clients. SPEC.md says what it's for, and
-NOTES.md lists its rules.
+An HTTP service for a bank's advisers and their clients. It holds an adviser's risky wording for a
+reviewer, queues their later messages behind it, and draws a repeatable sample of the rest. NOTES.md
+has its rules, and the questions that are still open.
+
+## Running it
+Build it with `stet build`, and start it with a name and password for the first admin:
+
+    ADMIN_NAME=admin ADMIN_PASSWORD='admin password' tmp/main
+
+It listens on `HOST` and `PORT` (127.0.0.1:8080), and saves its data in `DATA` (./data). All of the
+data is also kept in memory. In another shell:
+
+```sh
+api() { curl -s "127.0.0.1:8080$2" -H "Authorization: Bearer $1" ${3:+--json "$3"}; echo; }
+field() { python3 -c "import json, sys; print(json.load(sys.stdin)['$1'])"; }
+login() { curl -s 127.0.0.1:8080/login -d "name=$1&password=$1+password" | field token; }
+join() {
+  code=$(api "$admin" /people "{\"name\":\"$1\",\"role\":\"$2\"}" | field code)
+  curl -s 127.0.0.1:8080/activate -d "code=$code&password=$1+password"; login "$1"
+}
+admin=$(login admin); rita=$(join rita reviewer); ann=$(join ann adviser); cy=$(join cy client)
+
+api "$rita" /rules '{"phrase":"guaranteed","excuses":["not"]}'
+chat=/conversations/$(api "$ann" /conversations '{"client":"cy"}' | field id)
+api "$ann" "$chat/messages" '{"text":"Your deposit is guaranteed."}'  # held
+api "$ann" "$chat/messages" '{"text":"Shall I call you?"}'            # queued
+api "$cy" "$chat/messages"                                            # nothing yet
+api "$rita" "$chat/messages/1/approve" '{"revision":1}'
+api "$cy" "$chat/messages"                                            # both, in order
+api "$rita" /samples '{}'                                             # 1 of 1 unreviewed
+```
+
+## Routes
+Bodies are JSON, and a `?` marks an optional field. `…` stands for `/conversations/:id`.
+
+| Who | Route | Body, or what it returns |
+|-|-|-|
+| Admin | `POST /people` | `name`, `role` (client, adviser or reviewer). Returns a `code` to hand over |
+| | `GET /people`, `POST /people/:id/disable` | |
+| Anyone | `POST /activate` | `code`, `password` |
+| | `POST /login`, `POST /logout` | `name`, `password`. Returns a bearer `token` |
+| All three roles | `GET /conversations`, `GET …` | Previews and unread counts |
+| | `GET …/messages` | The caller's version of the conversation |
+| Client, adviser | `POST …/messages` | `text`. An adviser may add `stands_alone` or `follows` |
+| | `POST …/read` | The `position` that they've read up to |
+| Adviser | `POST /conversations` | The `client`'s name |
+| | `PUT …/messages/:number` | `revision`, `text` |
+| | `POST …/messages/:number/withdraw` | `revision` |
+| | `GET /returned` | Their rejected and returned messages |
+| Reviewer | `POST /rules` | `phrase`, `excuses?`, `distance?`, `warning?` |
+| | `GET /rules`, `DELETE /rules/:number` | A deleted rule stays listed, as retired |
+| | `GET /reviews` | Conversations with held messages, longest wait first |
+| | `POST …/messages/:number/approve` | `revision` |
+| | `POST …/messages/:number/reject` | `revision`, `reason` |
+| | `GET …/messages/:number/revisions` | Every wording that it has had |
+| | `GET /sampling`, `PUT /sampling` | `percent`, the required share: 1 to 100, and 10 at first |
+| | `POST /samples`, `GET /samples` | Draws for every adviser, or lists what's been drawn |
+| | `GET /samples/:number/picks`, `GET /samples/:number/population` | Its messages |
+
+- Staff know a message by its `number`, in the order written. Its `status` is held, queued,
+  delivered, rejected, withdrawn or returned. A client sees only a `position`, in the order delivered.
+- A `revision` is the one that the caller read. If there's a newer one, they get 409 `wording_changed`.
+- Lists take `limit` (1 to 200). A conversation's or a sample's messages take `after`, the count to
+  skip, and other lists take `from`, the `next` of the page before.
+- Send an `Idempotency-Key` header with a message, so that a retry doesn't write it twice.
+
+An auditor can repeat a draw from the sample's own fields. This returns the `place` of each pick:
+
+```python
+import hashlib
+
+def picks(seed, population, percent):
+    wanted, picked = -(-population * percent // 100), []
+    for place in range(population):
+        roll = int.from_bytes(hashlib.sha256(f"{seed}:{place}".encode()).digest()[:6], "big")
+        if roll % (population - place) < wanted - len(picked):
+            picked.append(place)
+    return picked
+```
+
+## How sure it is
+A *line* is the adviser's waiting messages in one conversation. The proofs take the store's word for
+what it saves.
+
+**Proved**
+- A new or edited message is held exactly when its words break a rule in force. Splitting text into
+  words and sentences is only tested.
+- A line releases only from the front, in the order written, and only wording that was approved or
+  breaks no rule in force. After every change, whatever still waits is behind a held message.
+- An approval goes only to the revision that it names. An edit removes it and makes a new revision.
+- Rejecting or withdrawing a message takes exactly its dependent follow-ups out of the line.
+- Sending a message that's held or queued changes none of the data that clients are shown, and a
+  preview or an unread count doesn't depend on what's in any line.
+- A sample has the required share of its population, rounded up, with no message twice. It begins
+  where the adviser's last one ended, and its stored seed gives the same picks again. Only reviewers
+  draw samples or set the share. Counting the population, and reaching every adviser, are only tested.
+- Delivered messages, replaced wordings and samples never change.
+- The check for a conversation admits just its client, its adviser and reviewers. That each route
+  makes the check is only tested.
+
+**Checked on every change,** which isn't saved if it fails: what's stored as delivered is the wording
+that was cleared, in order; each approval is a reviewer's, for that text; a message that leaves a line
+is on record; and every unreviewed delivery can be sampled.
+
+**Only tested:** the contents of each reply, including the unread counts and who sees which fields;
+that a client can't tell from any route that messages were held or stopped; that picks are evenly
+spread and match the Python above; accounts; and races, crashes and disk faults. The whole server is
+also compared with a plain model.

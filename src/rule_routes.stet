@@ -7,7 +7,7 @@ import ./access
 import ./paging { Page, Wanted }
 import ./policy { Listed }
 import ./screening { Distance, Phrase, Rule }
-import ./state { database }
+import ./state { database, State }
 
 pub fn add_routes(edit router: http.Router<Text>) {
   router.read("GET /rules", list)
@@ -29,7 +29,7 @@ data RuleView {
 
 RuleView is Json
 
-fn view(number: Int, listed: Listed) -> RuleView {
+fn view(state: State, number: Int, listed: Listed) -> RuleView {
   Listed { rule, added_by, added_at, retired_by, retired_at } = listed
   RuleView {
     number,
@@ -37,9 +37,9 @@ fn view(number: Int, listed: Listed) -> RuleView {
     excuses: rule.excuses.map(excuse => excuse.text),
     distance: rule.distance,
     warning: rule.warning?.text,
-    added_by,
+    added_by: state.name_of(added_by),
     added_at,
-    retired_by,
+    retired_by: retired_by.map(id => state.name_of(id)),
     retired_at,
   }
 }
@@ -48,7 +48,9 @@ fn list(caller: SignedIn<Text>, request: Request, wanted: Wanted) -> Page<RuleVi
   database.read(request, state => {
     access.require_role(state, caller.id, :reviewer)
     rules = state.policy.rules.all()
-    paging.of(rules.page(wanted.from, wanted.limit, (number, listed) => view(number, listed)))
+    paging.of(
+      rules.page(wanted.from, wanted.limit, (number, listed) => view(state, number, listed))
+    )
   })
 }
 
@@ -78,7 +80,8 @@ fn add(caller: SignedIn<Text>, request: Request, new: NewRule) -> Response {
     }
 
     number = state.policy.add(rule, tx.user_id, tx.now)
-    Created(view(number, state.policy.rules.get(number) else panic("it was just added"))).respond()
+    Created(view(state, number, state.policy.rules.get(number) else panic("it was just added")))
+      .respond()
   })
 }
 

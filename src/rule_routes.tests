@@ -12,6 +12,7 @@ test "a reviewer adds a rule and retires it, and it stays on record" {
 
     expect rita.delete("/rules/1").status() == 204
     expect rita.get("/rules").is_time_near("items.0.retired_at", 0s)
+    expect rita.get("/rules").text_at("items.0.retired_by") == "rita"
     expect rita.delete("/rules/2").status() == 404
   })
 }

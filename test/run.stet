@@ -64,8 +64,8 @@ fn main() {
   client = join(url, admin, "cyril", "client")
 
   _ = reviewer.post("/rules", :json(json.encode(NewRule { phrase: "guaranteed" })))
-  excuses = List.filled_by(20, i => "excuse {i}")
   for i in 1..500 {
+    excuses = List.filled_by(20, j => "excuse {j}")
     rule = NewRule { phrase: "fox {i}", excuses, warning: "warn ".repeat(200) }
     _ = reviewer.post("/rules", :json(json.encode(rule)))
   }

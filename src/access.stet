@@ -16,6 +16,15 @@ pub fn role_of(state: State, caller_id: Str) -> Role {
 // Someone's right to a conversation. `role` says which version of it they see.
 pub check Seat { pub readonly conversation: Text, pub readonly role: Role }
 
+// Whether the caller is this conversation's client, its adviser or a reviewer, as `role` says.
+spec fn has_place(state: State, caller_id: Str, id: Str, role: Role) -> Bool {
+  state.chats.conversations.row(id) is some(found) and match role {
+    :client => caller_id == found.client
+    :adviser => caller_id == found.adviser
+    :reviewer => state.people.row(caller_id)?.role == :reviewer
+  }
+}
+
 // Someone else's conversation gets 404, as if it didn't exist.
 pub fn seat(state: State, caller_id: Str, id: Str) -> Seat {
   claim succeeds
@@ -24,11 +33,7 @@ pub fn seat(state: State, caller_id: Str, id: Str) -> Seat {
         or caller_id == found.adviser
         or state.people.get(caller_id)?.role == :reviewer))
   claim if succeeds {
-    result.conversation == id and match result.role {
-      :client => state.chats.conversations.get(id)?.client == caller_id
-      :adviser => state.chats.conversations.get(id)?.adviser == caller_id
-      :reviewer => state.people.get(caller_id)?.role == :reviewer
-    }
+    result.conversation == id and has_place(state, caller_id, id, result.role)
   }
 
   conversation = error.found(state.chats.conversations.get(id))
@@ -49,7 +54,14 @@ pub fn Seat.side(self) -> Side {
 
 // Call this before looking for a message, so that a client can't learn which numbers are in use.
 pub fn seat_as(state: State, caller_id: Str, id: Str, role: Role) -> Seat {
-  claim if succeeds { result.role == role and result.conversation == id }
+  claim if succeeds {
+    result.role == role and result.conversation == id and has_place(state, caller_id, id, role)
+  }
+
+  // Whoever has that place, and no other, is let in.
+  claim if every place: Role { has_place(state, caller_id, id, place) == (place == role) } {
+    succeeds
+  }
 
   found = seat(state, caller_id, id)
   if found.role != role { fail error.forbidden(code: "wrong_role") }

@@ -1,0 +1,106 @@
+// Every proof about screening starts from what `split` returns, so these tests are all that checks
+// it. They try every character, and drawn text.
+
+fn chars_where(is_wanted: fn(Char) -> Bool) -> List<Char> {
+  var found = List<Char>()
+  for code in 0..=0x10ffff {
+    if Char.of(u32(code)) is some(c) and is_wanted(c) { found.push(c) }
+  }
+
+  found
+}
+
+fn has_words(text: Str, wanted: [Str]) -> Bool { split(text).list.join(" ") == wanted.join(" ") }
+
+test "each ASCII character is part of a word, a gap or the end of a sentence" {
+  for c in chars_where(c => Int(c) < 128) {
+    expected = match c {
+      'a'..='z' | 'A'..='Z' | '0'..='9' => Words { list: ["a{c.lower_ascii()}b"], sentences: [0] }
+      '.' | '!' | '?' | ';' | '\n' | '\r' => Words { list: ["a", "b"], sentences: [0, 1] }
+      else => Words { list: ["a", "b"], sentences: [0, 0] }
+    }
+
+    expect split("a{c}b") == expected
+  }
+}
+
+test "every punctuation mark and space separates words, and is no part of one" {
+  for c in chars_where(c => unicode.category(c).label[0] is 'P' | 'Z') {
+    expect has_words("{c}risk{c}free{c}", ["risk", "free"])
+  }
+}
+
+test "no character hides a word that has spaces around it, or splits differently once composed" {
+  for c in chars_where(c => unicode.category(c) is not :unassigned | :private_use) {
+    text = "{c} safe {c}"
+    expect split(text).list.has("safe")
+    if unicode.nfd(text) != text { expect split(unicode.nfd(text)) == split(text) }
+  }
+}
+
+test "a full stop ends a sentence unless it's between two digits" {
+  expect split(each("3.5", "３．５")).sentences == [0, 0]
+  expect split(each("3. 5", "3 .5", "a.5", "3.a", "3!5")).sentences == [0, 1]
+  expect split(".5 or 5.").sentences == [1, 1, 1]
+}
+
+// Text is drawn as words and breaks, so what it should split into is known from how it was made.
+table Word | text: Str {
+  risk     | "risk"
+  free     | "free"
+  a        | "a"
+  class    | "class"
+  year     | "y2k"
+  russian  | "риск"
+  greek    | "κερδοσ"
+}
+
+table Break | text: Str  | ends_sentence: Bool {
+  space     | " "        | false
+  no_break  | "\u{a0}"   | false
+  tab       | "\t"       | false
+  hyphen    | "-"        | false
+  comma     | ", "       | false
+  quote     | "’"        | false
+  emoji     | "🙂"       | false
+  stop      | "."        | true
+  wide_stop | "。"       | true
+  question  | "？"       | true
+  new_line  | "\n"       | true
+  paragraph | "\u{2029}" | true
+}
+
+type Dress = plain | upper | wide | accented | stacked | joined | soft_hyphen
+
+fn Dress.put_on(self, c: Char) -> Text {
+  match self {
+    :plain => "{c}"
+    :upper => unicode.upper("{c}")
+    :wide if Int(c) < 128 => "{Char.of(u32(Int(c) + 0xfee0)) else panic("ASCII has wide forms")}"
+    :wide => "{c}"
+    :accented => unicode.nfc("{c}\u{301}")
+    :stacked => unicode.nfc("{unicode.upper_char(c)}\u{308}\u{323}\u{20dd}")
+    :joined => "\u{200d}{c}\u{fe0f}"
+    :soft_hyphen => "{c}\u{ad}"
+  }
+}
+
+test "words come back as they were, however they're dressed and whatever is between them" (
+  parts: List<(Word, [Dress; 6], Break)>,
+) {
+  var text = "", list = List<Text>(), sentences = List<Int>(), sentence = 0
+  for (word, dresses, after) in parts {
+    for at, c in word.text.char_list() { text.add(dresses[at].put_on(c)) }
+    text.add(after.text)
+    list.push(word.text)
+    sentences.push(sentence)
+    if after.ends_sentence { sentence += 1 }
+  }
+
+  expect split(text) == Words { list, sentences }
+}
+
+test "a phrase is found wherever it's quoted" (before: Text, phrase: Text, after: Text) {
+  expect split("{before} {phrase} {after}").list
+    == split(before).list + split(phrase).list + split(after).list
+}

@@ -1,8 +1,21 @@
 // Decides whether some wording breaks one of the reviewers' rules.
+import server/store
 import ./words { Words }
 
 // A phrase as a reviewer wrote it, and the words that are looked for.
 pub data Phrase { text: Text, words: List<Text> } where not words.is_empty()
+
+// A saved phrase keeps its words, and would stop matching if messages were split another way. So
+// each change to `words.split` needs a new version here, which splits the phrase again.
+pub Phrase is store.Row {
+  version = 2
+  fn upgrade(take old: PhraseV1) -> Phrase {
+    Phrase.from_text(old.text) else Phrase { text: old.text, words: old.words }
+  }
+}
+
+data PhraseV1 { text: Text, words: List<Text> } where not words.is_empty()
+pub PhraseV1 is store.Row
 
 // Returns none if the text has no words.
 pub fn Phrase.from_text(text: Str) -> Phrase? {

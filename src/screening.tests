@@ -38,3 +38,8 @@ test "a warning is needed in full, and only with its phrase" {
 }
 
 expect Phrase.from_text(" - ") is none
+
+test "a phrase that an earlier release saved is split again" {
+  saved = PhraseV1 { text: "Zysk płynny", words: ["zysk", "płynny"] }
+  expect holds(Rule { phrase: Phrase.upgrade(saved) }, each("zysk płynny", "ZYSK PLYNNY"))
+}

@@ -1,5 +1,6 @@
 // Splits text into the words that rules compare, so that case, accents, punctuation and invisible
 // characters make no difference.
+import text_search
 import unicode
 
 pub data Words {
@@ -7,7 +8,7 @@ pub data Words {
   sentences: List<Int>,  // For each word, the number of the sentence that it's in.
 } where list.size == sentences.size
 
-type Kind = letter | whole_word | ignored | gap | sentence_end
+type Kind = letter | whole_word | gap | sentence_end
 
 fn kind_of(c: Char) -> Kind {
   if c is 'a'..='z' | '0'..='9' { return :letter }
@@ -16,17 +17,46 @@ fn kind_of(c: Char) -> Kind {
     return :sentence_end
   }
 
-  if unicode.is_default_ignorable(c) { return :ignored }
-  if unicode.category(c) is :nonspacing_mark | :spacing_mark | :enclosing_mark { return :ignored }
   if not unicode.is_letter(c) and not unicode.is_digit(c) { return :gap }
 
   // These are written without spaces, so a phrase may begin at any character.
   if unicode.script(c) is :han | :hiragana | :katakana | :thai { :whole_word } else { :letter }
 }
 
+const last_latin_letter = '\u{2af}'  // of those in everyday use
+const tatweel = '\u{640}'            // It only stretches an Arabic word.
+
+fn is_ignored(c: Char) -> Bool {
+  unicode.category(c) is :nonspacing_mark | :spacing_mark | :enclosing_mark | :format
+    or unicode.is_default_ignorable(c)
+    or c == tatweel
+}
+
+// Returns the text in lower case, with no accents or invisible characters.
+fn plain_chars(text: Str) -> List<Char> {
+  // Case comes last, since 𝐆 has no lower case until it is a plain G, and one accent has a letter
+  // for its lower case.
+  var chars = List<Char>()
+  for c in unicode.nfkd(text).chars {
+    if Int(c) < 128 {
+      chars.push(c.lower_ascii())
+    } else if not is_ignored(c) {
+      lower = unicode.fold_char(c)
+
+      // Unicode doesn't take Latin letters such as ø, ł, ı and ß apart.
+      if lower <= last_latin_letter {
+        chars.append(text_search.fold("{lower}").char_list())
+      } else {
+        chars.push(lower)
+      }
+    }
+  }
+
+  chars
+}
+
 pub fn split(text: Str) -> Words {
-  // Decompose first, since a letter such as 𝐆 has no lower case until it is a plain G.
-  chars = unicode.fold_full(unicode.nfkd(text)).char_list()
+  chars = plain_chars(text)
   var list = List<Text>(), sentences = List<Int>(), sentence = 0, is_in_word = false
   for at, c in chars {
     kind = if is_decimal_point(chars, at) { Kind.gap } else { kind_of(c) }
@@ -36,7 +66,6 @@ pub fn split(text: Str) -> Words {
         list.push("{c}")
         sentences.push(sentence)
       }
-      :ignored => continue
       :gap => {}
       :sentence_end => sentence += 1
     }

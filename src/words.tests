@@ -30,6 +30,41 @@ test "every punctuation mark and space separates words, and is no part of one" {
   }
 }
 
+fn is_accent_or_invisible(c: Char) -> Bool {
+  unicode.category(c).label[0] == 'M'
+    or unicode.category(c) is :format
+    or unicode.is_default_ignorable(c)
+}
+
+test "no accent or invisible character makes a difference, wherever it's put" {
+  plain = "Not 3.5% safe. 保证"
+  for c in chars_where(is_accent_or_invisible) {
+    expect split(plain.chars.map(each => "{c}{each}{c}").join("")) == split(plain)
+  }
+}
+
+test "every letter is the same in each of its cases" {
+  for c in chars_where(c => unicode.is_upper(c) or unicode.is_lower(c) or unicode.is_letter(c)) {
+    if is_accent_or_invisible(c) { continue }
+    text = "a{c}"
+    for other in [unicode.upper_char(c), unicode.lower_char(c), unicode.title_char(c)] {
+      if other != c { expect split("a{other}") == split(text) }
+    }
+
+    // Greek's iota subscript is an accent here, though `upper` writes it out as a letter.
+    if not unicode.nfd(text).contains("\u{345}") {
+      expect split(unicode.upper(text)) == split(text)
+    }
+
+    expect split(unicode.lower(text)) == split(text)
+  }
+}
+
+test "accents that Unicode doesn't take apart make no difference either" {
+  expect split("Zysk płynny, sıfır RİSK, høj đồng") == split("zysk plynny, sifir risk, hoj dong")
+  expect split("مضمــون") == split("مضمون")
+}
+
 test "no character hides a word that has spaces around it, or splits differently once composed" {
   for c in chars_where(c => unicode.category(c) is not :unassigned | :private_use) {
     text = "{c} safe {c}"

@@ -18,6 +18,20 @@ test "a risky message is held, and later ones queue behind it" {
   })
 }
 
+test "a risky word is held whatever is stuck on it or hidden in it" {
+  with_bank(bank => {
+    for text in [
+      "Guaranteed™",
+      "guaranteed¹",
+      "guaranteed\u{02ee}",
+      "guaranteed\u{345}",
+      "guaran\u{fff9}teed",
+    ] {
+      expect bank.say(bank.adviser, text).text_at("status") == "held"
+    }
+  })
+}
+
 test "a client's message is neither screened nor queued, and its position shows no gap" {
   with_bank(bank => {
     bank.advise(["guaranteed"])

@@ -20,7 +20,13 @@ fn kind_of(c: Char) -> Kind {
   if not unicode.is_letter(c) and not unicode.is_digit(c) { return :gap }
 
   // These are written without spaces, so a phrase may begin at any character.
-  if unicode.script(c) is :han | :hiragana | :katakana | :thai { :whole_word } else { :letter }
+  script = unicode.script(c)
+  if script is :han | :hiragana | :katakana | :thai or c is 'ー' | '〱'..='〵' {
+    return :whole_word
+  }
+
+  // Unicode calls some quotes and accents letters, such as ʼ and ˆ, but they belong to no script.
+  if script is :common and unicode.is_letter(c) { :gap } else { :letter }
 }
 
 const last_latin_letter = '\u{2af}'  // of those in everyday use
@@ -32,12 +38,35 @@ fn is_ignored(c: Char) -> Bool {
     or c == tatweel
 }
 
+// A sign may stand for letters or digits, as ™ and ¹ do, but a reader doesn't take them as part of
+// the word beside it. That isn't so of a subscript, or of a Latin letter in a circle.
+fn is_sign(c: Char) -> Bool {
+  if Int(c) < 128 or c is '₀'..='₉' { return false }
+  if unicode.category(c) is not :other_number | :currency_symbol | :other_symbol { return false }
+  not (unicode.nfkd("{c}").char_list() is ['a'..='z' | 'A'..='Z'])
+}
+
+// Puts a space on each side of a run of signs.
+fn set_signs_apart(text: Str) -> Text {
+  var spaced = "", was_sign = false
+  for c in text.chars {
+    if is_sign(c) != was_sign and not is_ignored(c) {
+      spaced.push(' ')
+      was_sign = not was_sign
+    }
+
+    spaced.push_char(c)
+  }
+
+  spaced
+}
+
 // Returns the text in lower case, with no accents or invisible characters.
 fn plain_chars(text: Str) -> List<Char> {
   // Case comes last, since 𝐆 has no lower case until it is a plain G, and one accent has a letter
   // for its lower case.
   var chars = List<Char>()
-  for c in unicode.nfkd(text).chars {
+  for c in unicode.nfkd(set_signs_apart(text)).chars {
     if Int(c) < 128 {
       chars.push(c.lower_ascii())
     } else if not is_ignored(c) {

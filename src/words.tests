@@ -10,7 +10,7 @@ fn chars_where(is_wanted: fn(Char) -> Bool) -> List<Char> {
   found
 }
 
-fn has_words(text: Str, wanted: [Str]) -> Bool { split(text).list.join(" ") == wanted.join(" ") }
+fn words_in(text: Str) -> Text { split(text).list.join(" ") }
 
 test "each ASCII character is part of a word, a gap or the end of a sentence" {
   for c in chars_where(c => Int(c) < 128) {
@@ -26,8 +26,35 @@ test "each ASCII character is part of a word, a gap or the end of a sentence" {
 
 test "every punctuation mark and space separates words, and is no part of one" {
   for c in chars_where(c => unicode.category(c).label[0] is 'P' | 'Z') {
-    expect has_words("{c}risk{c}free{c}", ["risk", "free"])
+    expect words_in("{c}risk{c}free{c}") == "risk free"
   }
+}
+
+test "no sign, such as ™ or a footnote's number, becomes part of the word beside it" {
+  for c in chars_where(c => unicode.category(c).label[0] is 'S' | 'N') {
+    if unicode.is_digit(c) or is_spelling(c) { continue }
+    expect split("{c}safe{c}").list.has("safe")
+  }
+}
+
+// Roman numerals, subscripts, and Latin letters in a circle or a box can be used to spell a word.
+fn is_spelling(c: Char) -> Bool {
+  c is 'Ⅰ'..='ⅿ' | '₀'..='₉' | 'Ⓐ'..='ⓩ' | '🄫' | '🄬' | '🄰'..='🅉' | '\u{1ccd6}'..='\u{1ccef}'
+}
+
+test "signs still spell what they stand for" {
+  expect words_in("ⓈⒶⒻⒺ ⓢafe ⅽash CO₂ ¹⁰⁰% fund™") == "safe safe cash co2 100 fund tm"
+}
+
+test "no letter that looks like a quote or an accent becomes part of the word beside it" {
+  for c in chars_where(
+    c => unicode.category(c) is :modifier_letter and unicode.script(c) is :common
+  ) {
+    expect split("{c}safe{c}").list.has("safe")
+  }
+
+  expect split("canʼt") == split("can't")
+  expect split("ビール") != split("ビル")
 }
 
 fn is_accent_or_invisible(c: Char) -> Bool {

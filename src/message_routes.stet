@@ -22,14 +22,21 @@ pub fn add_routes(edit router: http.Router<Text>) {
 
 // These could make a screen show other wording than was screened, as by reversing its letters.
 fn is_misleading(c: Char) -> Bool {
-  c is '\u{202d}' | '\u{202e}' or (unicode.category(c) is :control and c is not '\t' | '\n' | '\r')
+  match c {
+    '\u{202d}' | '\u{202e}' => true
+
+    // Hangul's fillers are drawn as a space on some screens, and as nothing on others.
+    '\u{115f}' | '\u{1160}' | '\u{3164}' | '\u{ffa0}' => true
+    '\t' | '\n' | '\r' => false
+    else => unicode.category(c) is :control
+  }
 }
 
 type MessageText = Text
   where not unicode.trim(it).is_empty()
       and it.char_count() <= 4_000
       and not it.chars.any(is_misleading),
-    "needs 1 to 4,000 characters, with no control characters or direction overrides"
+    "needs 1 to 4,000 characters, with no control characters, fillers or direction overrides"
 
 fn list(caller: SignedIn<Text>, request: Request, id: Str, since: Since) -> Response {
   database.read(request, state => {

@@ -77,6 +77,16 @@ test "text that's blank, too long or could mislead a screen is refused" {
   })
 }
 
+test "a filler that looks like a space, but joins two words, is refused in a message or an edit" {
+  with_bank(bank => {
+    bank.advise(["guaranteed"])
+    for filler in "\u{115f}\u{1160}\u{3164}\u{ffa0}".chars {
+      text = "It is{filler}guaranteed"
+      expect bank.say(bank.adviser, text).status() == 400 and bank.reword(1, text).status() == 400
+    }
+  })
+}
+
 test "an edit keeps the message's place, and reviewers can read what it replaced" {
   with_bank(bank => {
     bank.advise(["Good returns", "Call me"])

@@ -70,6 +70,19 @@ test "no accent or invisible character makes a difference, wherever it's put" {
   }
 }
 
+fn is_of_a_script(c: Char) -> Bool {
+  unicode.is_letter(c) and unicode.script(c) is not :common and not is_accent_or_invisible(c)
+}
+
+// Some letters only stand for an accent or a colon, so this goes by what each stands for.
+test "every digit, and every letter of a script, makes a word" {
+  for c in chars_where(c => unicode.is_letter(c) or unicode.is_digit(c)) {
+    if unicode.is_digit(c) or unicode.nfkd("{c}").chars.any(is_of_a_script) {
+      expect split("{c}").list.size > 0
+    }
+  }
+}
+
 test "every letter is the same in each of its cases" {
   for c in chars_where(c => unicode.is_upper(c) or unicode.is_lower(c) or unicode.is_letter(c)) {
     if is_accent_or_invisible(c) { continue }

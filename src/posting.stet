@@ -3,6 +3,7 @@ import error
 import ./chats { Delivery, Side }
 import ./line { Approval, Draft, Line, Refusal, Wording }
 import ./records { Fate, Record }
+import ./safeguards
 import ./sampling { MessageId }
 import ./state { State }
 import ./words
@@ -40,6 +41,12 @@ pub fn send_as_adviser(
     identical(state.chats, old state.chats)
   }
 
+  claim if succeeds {
+    every caller: Text {
+      safeguards.delivers_nothing_risky(old state, state, caller, false)
+    }
+  }
+
   check_quota(state.last_number(id) - state.chats.count_from(id, :client))
   number = state.last_number(id) + 1
   var waiting = state.line(id)
@@ -54,12 +61,22 @@ pub fn send_as_adviser(
 }
 
 pub fn approve(edit state: State, id: Str, number: Int, revision: Int, approval: Approval) {
+  claim if succeeds {
+    safeguards.delivers_nothing_risky(old state, state, approval.reviewer, true)
+  }
+
   var waiting = line_for_message(state, id, number)
   waiting.approve(number, revision, approval) catch refusal { fail conflict(refusal) }
   release_and_save(edit state, id, waiting, approval.at)
 }
 
 pub fn reword(edit state: State, id: Str, number: Int, revision: Int, text: Str, now: Moment) {
+  claim if succeeds {
+    every caller: Text {
+      safeguards.delivers_nothing_risky(old state, state, caller, false)
+    }
+  }
+
   var waiting = line_for_message(state, id, number)
   earlier = waiting.reword(number, revision, text, state.policy, now) catch refusal {
     fail conflict(refusal)
@@ -72,6 +89,11 @@ pub fn reword(edit state: State, id: Str, number: Int, revision: Int, text: Str,
 // Ends a waiting message without delivering it, and returns its dependent follow-ups to the writer.
 pub fn stop(edit state: State, id: Str, number: Int, revision: Int, fate: Fate, now: Moment) {
   require fate is not :delivered(_)
+  claim if succeeds {
+    every caller: Text {
+      safeguards.delivers_nothing_risky(old state, state, caller, false)
+    }
+  }
 
   var waiting = line_for_message(state, id, number)
   stopped = waiting.stop(number, revision) catch refusal { fail conflict(refusal) }
@@ -103,10 +125,28 @@ fn check_quota(written: Int) {
   }
 }
 
+// Each delivery that `was` lacks is in this conversation, in the words of one of these drafts,
+// which is on record. Either that was approved or it breaks no rule.
+spec fn delivers_only(state: State, was: State, id: Str, drafts: [Draft]) -> Bool {
+  every key: (Text, Int) {
+    if state.chats.deliveries.row(key) is some(delivery) and was.chats.deliveries.row(key) is none {
+      key.0 == id and delivery.from is :adviser and any draft in drafts {
+        draft.wording.text == delivery.text
+          and state.records.row((id, draft.number))?.draft == draft
+          and (draft.wording.approval is not none or was.policy.allows(words.split(delivery.text)))
+      }
+    }
+  }
+}
+
 // Every change to a line ends here, so nothing waits longer than it has to.
 fn release_and_save(edit state: State, id: Str, take changed: Line, now: Moment) {
+  claim delivers_only(state, old state, id, old changed.waiting)
+
   adviser = state.chats.conversation(id).adviser
   for draft in changed.release(state.policy) {
+    invariant delivers_only(state, old state, id, old changed.waiting)
+
     _ = deliver(edit state, id, :adviser, draft, now)
     if draft.wording.approval is none {
       state.sampling.add_unreviewed(adviser, MessageId { conversation: id, number: draft.number })

@@ -5,6 +5,7 @@ import ./line { Draft }
 import ./records { Record }
 import ./sampling { MessageId }
 import ./state { State }
+import ./words
 
 // The delivery is on record in these words, and either the client wrote it or it wasn't held.
 pub fn is_cleared(after: State, key: (Text, Int), delivery: Delivery) -> Bool {
@@ -12,6 +13,32 @@ pub fn is_cleared(after: State, key: (Text, Int), delivery: Delivery) -> Bool {
   record.from == delivery.from
     and record.draft.wording.text == delivery.text
     and (record.draft.broken_rules.is_empty() or record.draft.wording.approval is not none)
+}
+
+// Whatever the change delivered, either the conversation's client wrote it, or it breaks no rule in
+// force, or it was waiting in just these words and has been approved. This is for proofs, since
+// screening each delivery once more would double the time that a long release takes.
+pub spec fn delivers_nothing_risky(
+  before: State,
+  after: State,
+  caller: Str,
+  is_reviewer: Bool,
+) -> Bool {
+  every key: (Text, Int) {
+    if after.chats.deliveries.row(key) is some(delivery)
+        and before.chats.deliveries.row(key) is none {
+      match delivery.from {
+        :client => before.chats.conversations.row(key.0)?.client == caller
+        :adviser => (if words.split(delivery.text) returns found { after.policy.allows(found) })
+          or any draft in before.line(key.0).waiting {
+            approval = after.records.row((key.0, draft.number))?.draft.wording.approval
+            draft.wording.text == delivery.text
+              and (draft.wording.approval is not none
+                or (is_reviewer and approval?.reviewer == caller))
+          }
+      }
+    }
+  }
 }
 
 // An adviser's message comes after their last delivery, and ahead of all that's still waiting.

@@ -102,6 +102,11 @@ pub State is saved_state.Stored {
 
     tx.guard_rule("only wording that was cleared is delivered", only_cleared)
 
+    // That rule believes what a message says of itself. This one goes by its text and the caller.
+    if not tx.skips_proof {
+      proved require safeguards.delivers_nothing_risky(before, after, tx.user_id, is_reviewer)
+    }
+
     in_order = records.all_changes(before.records, ((id, number), _, now) => {
       now is some(record) and safeguards.is_in_order(after, id, number, record)
     })

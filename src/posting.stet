@@ -88,7 +88,36 @@ pub fn reword(edit state: State, id: Str, number: Int, revision: Int, text: Str,
 
 // Ends a waiting message without delivering it, and returns its dependent follow-ups to the writer.
 pub fn stop(edit state: State, id: Str, number: Int, revision: Int, fate: Fate, now: Moment) {
-  require fate is not :delivered(_)
+  require fate is :rejected(_) | :withdrawn
+
+  // The message has this fate, and each follow-up that depends on it is returned.
+  claim if succeeds {
+    state.records.row((id, number))?.fate == fate and every draft in (old state).line(id).waiting {
+      if draft.number > number and not draft.stands_alone {
+        safeguards.is_returned(state, id, draft, number)
+      }
+    }
+  }
+
+  claim if succeeds {
+    every draft in state.line(id).waiting { draft.number < number or draft.stands_alone }
+  }
+
+  // No other message is stopped.
+  claim if succeeds {
+    every key: (Text, Int) {
+      if state.records.row(key) is some(record)
+          and old state.records.row(key) is none
+          and record.fate is not :delivered(_) {
+        key.0 == id
+          and (key.1 == number
+            or (key.1 > number
+              and record.fate == :returned(number)
+              and not record.draft.stands_alone))
+      }
+    }
+  }
+
   claim if succeeds {
     every caller: Text {
       safeguards.delivers_nothing_risky(old state, state, caller, false)
@@ -98,11 +127,23 @@ pub fn stop(edit state: State, id: Str, number: Int, revision: Int, fate: Fate, 
   var waiting = line_for_message(state, id, number)
   stopped = waiting.stop(number, revision) catch refusal { fail conflict(refusal) }
   settle(edit state, id, :adviser, stopped.draft, fate, now)
-  for draft in stopped.dependents {
-    settle(edit state, id, :adviser, draft, :returned(number), now)
-  }
-
+  return_to_writer(edit state, id, stopped.dependents, number, now)
   release_and_save(edit state, id, waiting, now)
+}
+
+fn return_to_writer(edit state: State, id: Str, drafts: [Draft], because_of: Int, now: Moment) {
+  claim every draft in drafts { safeguards.is_returned(state, id, draft, because_of) }
+  claim records_only(state, old state, id, drafts, some(because_of))
+
+  for done, draft in drafts {
+    invariant every earlier in drafts[..done] {
+      safeguards.is_returned(state, id, earlier, because_of)
+    }
+
+    invariant records_only(state, old state, id, drafts, some(because_of))
+
+    settle(edit state, id, :adviser, draft, :returned(because_of), now)
+  }
 }
 
 // A follow-up may arrive just after the message that it follows was stopped, and before its writer
@@ -139,13 +180,39 @@ spec fn delivers_only(state: State, was: State, id: Str, drafts: [Draft]) -> Boo
   }
 }
 
+// The records are as they were, apart from new ones for some of these drafts. Those say that they
+// were returned with message `because_of`, or if that's none, that they were delivered.
+spec fn records_only(state: State, was: State, id: Str, drafts: [Draft], because_of: Int?) -> Bool {
+  every key: (Text, Int) {
+    if was.records.row(key) is some(record) {
+      state.records.row(key) == record
+    } else if state.records.row(key) is some(record) {
+      key.0 == id
+        and key.1 == record.draft.number
+        and drafts.has(record.draft)
+        and record.from is :adviser
+        and match record.fate {
+          :delivered(_) => because_of is none
+          :returned(number) => because_of == number
+          :rejected(_) | :withdrawn => false
+        }
+    }
+  }
+}
+
 // Every change to a line ends here, so nothing waits longer than it has to.
 fn release_and_save(edit state: State, id: Str, take changed: Line, now: Moment) {
   claim delivers_only(state, old state, id, old changed.waiting)
+  claim records_only(state, old state, id, old changed.waiting, none)
+  claim state.lines.differs_only_at(old state.lines, id)
+  claim every draft in state.line(id).waiting {
+    any was in old changed.waiting { draft == Draft { ..was, broken_rules: draft.broken_rules } }
+  }
 
   adviser = state.chats.conversation(id).adviser
   for draft in changed.release(state.policy) {
     invariant delivers_only(state, old state, id, old changed.waiting)
+    invariant records_only(state, old state, id, old changed.waiting, none)
 
     _ = deliver(edit state, id, :adviser, draft, now)
     if draft.wording.approval is none {

@@ -2,7 +2,7 @@
 // these check that nothing goes around it on the way to the stored conversation.
 import ./chats { Delivery }
 import ./line { Draft }
-import ./records { Record }
+import ./records { Fate, Record }
 import ./sampling { MessageId }
 import ./state { State }
 import ./words
@@ -60,6 +60,43 @@ pub fn is_approval_sound(waiting: [Draft], draft: Draft, reviewer: Str?) -> Bool
   was = waiting.first_where(it => it.number == draft.number) else return false
   was.wording.text == draft.wording.text
     and (was.wording.approval == approval or reviewer == approval.reviewer[..])
+}
+
+// Whoever ended the message's wait had the right to: a reviewer for a rejection, and its writer for
+// a withdrawal. A message is only returned along with an earlier one that this change stopped.
+pub fn is_rightly_stopped(
+  before: State,
+  after: State,
+  caller: Str,
+  key: (Text, Int),
+  record: Record,
+) -> Bool {
+  match record.fate {
+    :delivered(_) => true
+    :rejected(rejection) => before.has_role(caller, :reviewer) and rejection.reviewer == caller
+    :withdrawn => before.chats.conversations.get(key.0)?.adviser == caller
+    :returned(earlier) => earlier < key.1
+      and not record.draft.stands_alone
+      and not before.records.has((key.0, earlier))
+      and after.records.get((key.0, earlier))?.fate is some(:rejected(_) | :withdrawn)
+  }
+}
+
+// The draft is on record as sent back to the conversation's adviser, with an earlier message.
+pub fn is_returned(state: State, id: Str, draft: Draft, because_of: Int) -> Bool {
+  state.records.get((id, draft.number)) is some(record)
+    and record.fate == :returned(because_of)
+    and record.draft == draft
+    and state.chats.conversations.get(id)?.adviser == record.writer
+}
+
+// If the message was rejected or withdrawn, each one that waited behind it either stands alone, or
+// was returned and waits no longer.
+pub fn returns_follow_ups(before: State, after: State, id: Str, number: Int, fate: Fate) -> Bool {
+  if fate is not :rejected(_) | :withdrawn { return true }
+  before.line(id).waiting.all(draft => {
+    draft.number <= number or draft.stands_alone or is_returned(after, id, draft, number)
+  }) and after.line(id).waiting.all(draft => draft.number < number or draft.stands_alone)
 }
 
 pub fn is_on_record(after: State, id: Str, waiting: [Draft], number: Int) -> Bool {

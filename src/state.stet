@@ -129,6 +129,24 @@ pub State is saved_state.Stored {
       approvals_are_sound,
     )
 
+    rightly_stopped = records.all_changes(before.records, (key, _, now) => {
+      now is some(record) and safeguards.is_rightly_stopped(before, after, tx.user_id, key, record)
+    })
+
+    kept_stoppers = tx.keeps_rule(
+      "only a reviewer rejects a message, and only its writer withdraws it",
+      rightly_stopped,
+    )
+    proved require kept_stoppers
+
+    follow_ups_go_back = records.all_changes(before.records, ((id, number), _, now) => {
+      now is some(record) and safeguards.returns_follow_ups(before, after, id, number, record.fate)
+    })
+
+    kept_follow_ups =
+      tx.keeps_rule("a stopped message's follow-ups go back to their writer", follow_ups_go_back)
+    proved require kept_follow_ups
+
     none_lost = lines.all_changes(before.lines, (id, _, _) => {
       still_waiting = after.line(id).waiting
       before.line(id).waiting

@@ -3,7 +3,7 @@
 import ./chats { Conversation, Delivery }
 import ./line { Approval, Wording }
 import ./posting
-import ./records { Record }
+import ./records { Fate, Record, Rejection }
 import ./screening { Phrase, Rule }
 
 const epoch = Moment.epoch()
@@ -21,6 +21,7 @@ fn between(adviser: Str, client: Str) -> Conversation {
 fn sample_state() -> State {
   var state = State {}
   state.people.insert("ann", Person { name: "ann", role: :adviser })
+  state.people.insert("al", Person { name: "al", role: :adviser })
   state.people.insert("cy", Person { name: "cy", role: :client })
   state.people.insert("cleo", Person { name: "cleo", role: :client })
   state.people.insert("rita", Person { name: "rita", role: :reviewer })
@@ -120,6 +121,61 @@ test "an approval is a reviewer's, and for the wording that they read" {
     posting.reword(edit state, "c", number, 1, "guaranteed to double", epoch)
     posting.approve(edit state, "c", number, 2, Approval { reviewer: "rita", at: epoch })
   }).contains("approval")
+}
+
+fn stop(edit state: State, number: Int, fate: Fate) {
+  posting.stop(edit state, "c", number, 1, fate, epoch)
+}
+
+fn rejected_by(reviewer: Str) -> Fate { :rejected(Rejection { reviewer, reason: "Too strong" }) }
+
+fn alter_record(edit state: State, number: Int, alter: fn(edit Record)) {
+  expect state.records.update(("c", number), alter)
+}
+
+test "only a reviewer rejects a message, and only its writer withdraws it" {
+  expect is_allowed("rita", state => stop(edit state, 2, rejected_by("rita")))
+  expect is_allowed("ann", state => stop(edit state, 2, :withdrawn))
+  for (caller, fate) in [
+    ("ann", rejected_by("ann")),
+    ("ann", rejected_by("rita")),
+    ("rita", rejected_by("rex")),
+    ("rita", Fate.withdrawn),
+    ("cy", Fate.withdrawn),
+    ("al", Fate.withdrawn),
+  ] {
+    expect broken_by(caller, state => stop(edit state, 2, fate)).contains("only a reviewer rejects")
+  }
+}
+
+test "a message is only returned along with an earlier one that it depends on" {
+  expect broken_by("ann", state => {
+    stop(edit state, 4, :withdrawn)
+    alter_record(edit state, 4, record => { record.fate = :returned(each(1, 2, 4)) })
+  }).contains("only a reviewer rejects")
+
+  expect broken_by("ann", state => {
+    stop(edit state, 2, :withdrawn)
+    alter_record(edit state, 3, record => { record.draft.stands_alone = true })
+  }).contains("only a reviewer rejects")
+}
+
+test "a stopped message's follow-ups go back to their writer" {
+  expect broken_by("rita", state => {
+    stop(edit state, 2, rejected_by("rita"))
+    match each("lost", "misfiled", "to another", "reworded", "still waiting") {
+      "lost" => state.records.remove(("c", 3))
+      "misfiled" => alter_record(edit state, 3, record => { record.fate = rejected_by("rita") })
+      "to another" => alter_record(edit state, 3, record => { record.writer = "al" })
+      "reworded" => alter_record(edit state, 3, record => { record.draft.wording.text = "" })
+      else => {
+        _ = state.lines.update(
+          "c",
+          row => row.add(4, "guaranteed too", false, sample_state().policy, epoch),
+        )
+      }
+    }
+  }).contains("follow-ups")
 }
 
 test "no message is lost or stuck" {

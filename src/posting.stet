@@ -14,6 +14,10 @@ const max_messages = 10_000
 
 // A client's message is never screened and never waits. Returns its position.
 pub fn send_as_client(edit state: State, id: Str, text: Str, now: Moment) -> Int {
+  claim if succeeds and old state.chats.conversations.row(id) is some(found) {
+    safeguards.has_only_own_words(old state, state, found.client)
+  }
+
   check_quota(state.chats.count_from(id, :client))
   wording = Wording { revision: 1, text, written_at: now }
   draft = Draft {
@@ -47,6 +51,10 @@ pub fn send_as_adviser(
     }
   }
 
+  claim if succeeds and old state.chats.conversations.row(id) is some(found) {
+    safeguards.has_only_own_words(old state, state, found.adviser)
+  }
+
   check_quota(state.last_number(id) - state.chats.count_from(id, :client))
   number = state.last_number(id) + 1
   var waiting = state.line(id)
@@ -65,6 +73,10 @@ pub fn approve(edit state: State, id: Str, number: Int, revision: Int, approval:
     safeguards.delivers_nothing_risky(old state, state, approval.reviewer, true)
   }
 
+  claim if succeeds {
+    every caller: Text { safeguards.has_only_own_words(old state, state, caller) }
+  }
+
   var waiting = line_for_message(state, id, number)
   waiting.approve(number, revision, approval) catch refusal { fail conflict(refusal) }
   release_and_save(edit state, id, waiting, approval.at)
@@ -75,6 +87,10 @@ pub fn reword(edit state: State, id: Str, number: Int, revision: Int, text: Str,
     every caller: Text {
       safeguards.delivers_nothing_risky(old state, state, caller, false)
     }
+  }
+
+  claim if succeeds and old state.chats.conversations.row(id) is some(found) {
+    safeguards.has_only_own_words(old state, state, found.adviser)
   }
 
   var waiting = line_for_message(state, id, number)
@@ -122,6 +138,10 @@ pub fn stop(edit state: State, id: Str, number: Int, revision: Int, fate: Fate, 
     every caller: Text {
       safeguards.delivers_nothing_risky(old state, state, caller, false)
     }
+  }
+
+  claim if succeeds {
+    every caller: Text { safeguards.has_only_own_words(old state, state, caller) }
   }
 
   var waiting = line_for_message(state, id, number)
@@ -191,6 +211,7 @@ spec fn records_only(state: State, was: State, id: Str, drafts: [Draft], because
         and key.1 == record.draft.number
         and drafts.has(record.draft)
         and record.from is :adviser
+        and was.chats.conversations.row(id)?.adviser == record.writer
         and match record.fate {
           :delivered(_) => because_of is none
           :returned(number) => because_of == number
@@ -213,6 +234,7 @@ fn release_and_save(edit state: State, id: Str, take changed: Line, now: Moment)
   for draft in changed.release(state.policy) {
     invariant delivers_only(state, old state, id, old changed.waiting)
     invariant records_only(state, old state, id, old changed.waiting, none)
+    invariant state.chats.conversations.row(id)?.adviser == adviser
 
     _ = deliver(edit state, id, :adviser, draft, now)
     if draft.wording.approval is none {

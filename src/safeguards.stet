@@ -62,6 +62,49 @@ pub fn is_approval_sound(waiting: [Draft], draft: Draft, reviewer: Str?) -> Bool
     and (was.wording.approval == approval or reviewer == approval.reviewer[..])
 }
 
+// The message is as it was when it last waited, or else its writer is the one who's changing it. An
+// edit has to be a later revision, or a reviewer could approve wording that they hadn't read.
+pub fn is_writers_own(waiting: [Draft], draft: Draft, is_by_writer: Bool) -> Bool {
+  if is_by_writer and waiting.all(was => was.number != draft.number) { return true }
+  waiting.any(was => {
+    is_unedited =
+      was.wording.text == draft.wording.text and was.wording.revision == draft.wording.revision
+    was.number == draft.number
+      and was.stands_alone == draft.stands_alone
+      and (is_unedited or (is_by_writer and draft.wording.revision > was.wording.revision))
+  })
+}
+
+// The record names the person on its side of the conversation, and only they chose its words.
+pub fn is_rightly_credited(before: State, caller: Str, id: Str, record: Record) -> Bool {
+  conversation = before.chats.conversations.get(id) else return false
+  match record.from {
+    :client => record.writer == conversation.client and caller == conversation.client
+    :adviser => record.writer == conversation.adviser
+      and is_writers_own(before.line(id).waiting, record.draft, caller == conversation.adviser)
+  }
+}
+
+// The two tests above, of every message that a change touched.
+pub spec fn has_only_own_words(before: State, after: State, caller: Str) -> Bool {
+  (every id: Text {
+    if after.lines.row(id) is some(now) and before.lines.row(id) != now {
+      every draft in now.waiting {
+        is_writers_own(
+          before.line(id).waiting,
+          draft,
+          before.chats.conversations.row(id)?.adviser == caller,
+        )
+      }
+    }
+  })
+    and every key: (Text, Int) {
+      if after.records.row(key) is some(record) and before.records.row(key) != record {
+        is_rightly_credited(before, caller, key.0, record)
+      }
+    }
+}
+
 // Whoever ended the message's wait had the right to: a reviewer for a rejection, and its writer for
 // a withdrawal. A message is only returned along with an earlier one that this change stopped.
 pub fn is_rightly_stopped(

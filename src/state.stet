@@ -147,6 +147,19 @@ pub State is saved_state.Stored {
       tx.keeps_rule("a stopped message's follow-ups go back to their writer", follow_ups_go_back)
     proved require kept_follow_ups
 
+    only_writers = lines.all_changes(before.lines, (id, _, _) => {
+      was_waiting = before.line(id).waiting
+      is_by_writer = before.chats.conversations.get(id)?.adviser == tx.user_id
+      after.line(id).waiting
+        .all(draft => safeguards.is_writers_own(was_waiting, draft, is_by_writer))
+    })
+      and records.all_changes(before.records, ((id, _), _, now) => {
+        now is some(record) and safeguards.is_rightly_credited(before, tx.user_id, id, record)
+      })
+
+    kept_writers = tx.keeps_rule("only its writer writes or edits a message", only_writers)
+    proved require kept_writers
+
     none_lost = lines.all_changes(before.lines, (id, _, _) => {
       still_waiting = after.line(id).waiting
       before.line(id).waiting

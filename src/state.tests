@@ -133,6 +133,42 @@ fn alter_record(edit state: State, number: Int, alter: fn(edit Record)) {
   expect state.records.update(("c", number), alter)
 }
 
+test "only its writer writes or edits a message" {
+  // The first wording is delivered at once, and the second is held.
+  text = each("hello again", "guaranteed again")
+  for caller in ["ann", "al", "cy", "rita"] {
+    for broken in [
+      broken_by(caller, state => posting.reword(edit state, "c", 2, 1, text, epoch)),
+      broken_by(caller, state => {
+        _ = posting.send_as_adviser(edit state, "c", text, false, epoch)
+      }),
+    ] {
+      expect broken
+        == if caller == "ann" { "" } else { "only its writer writes or edits a message" }
+    }
+  }
+}
+
+test "nobody gets around screening by writing as the client" {
+  caller = each("cy", "ann", "rita", "cleo")
+  broken = broken_by(caller, state => {
+    _ = posting.send_as_client(edit state, "c", "guaranteed", epoch)
+  })
+
+  expect broken == if caller == "cy" { "" } else { "only its writer writes or edits a message" }
+}
+
+test "not even its writer changes a message without a new revision, or credits it to another" {
+  expect broken_by("ann", state => {
+    stop(edit state, 4, :withdrawn)
+    alter_record(edit state, 4, record => match each("text", "stands_alone", "writer") {
+      "text" => record.draft.wording.text = "hello"
+      "stands_alone" => record.draft.stands_alone = true
+      else => record.writer = "al"
+    })
+  }).contains("only its writer writes")
+}
+
 test "only a reviewer rejects a message, and only its writer withdraws it" {
   expect is_allowed("rita", state => stop(edit state, 2, rejected_by("rita")))
   expect is_allowed("ann", state => stop(edit state, 2, :withdrawn))

@@ -15,7 +15,7 @@ const max_messages = 10_000
 // A client's message is never screened and never waits. Returns its position.
 pub fn send_as_client(edit state: State, id: Str, text: Str, now: Moment) -> Int {
   claim if succeeds and old state.chats.conversations.row(id) is some(found) {
-    safeguards.has_only_own_words(old state, state, found.client)
+    safeguards.is_sound(old state, state, found.client, false)
   }
 
   check_quota(state.chats.count_from(id, :client))
@@ -45,14 +45,8 @@ pub fn send_as_adviser(
     identical(state.chats, old state.chats)
   }
 
-  claim if succeeds {
-    every caller: Text {
-      safeguards.delivers_nothing_risky(old state, state, caller, false)
-    }
-  }
-
   claim if succeeds and old state.chats.conversations.row(id) is some(found) {
-    safeguards.has_only_own_words(old state, state, found.adviser)
+    safeguards.is_sound(old state, state, found.adviser, false)
   }
 
   check_quota(state.last_number(id) - state.chats.count_from(id, :client))
@@ -70,11 +64,7 @@ pub fn send_as_adviser(
 
 pub fn approve(edit state: State, id: Str, number: Int, revision: Int, approval: Approval) {
   claim if succeeds {
-    safeguards.delivers_nothing_risky(old state, state, approval.reviewer, true)
-  }
-
-  claim if succeeds {
-    every caller: Text { safeguards.has_only_own_words(old state, state, caller) }
+    safeguards.is_sound(old state, state, approval.reviewer, true)
   }
 
   var waiting = line_for_message(state, id, number)
@@ -83,14 +73,8 @@ pub fn approve(edit state: State, id: Str, number: Int, revision: Int, approval:
 }
 
 pub fn reword(edit state: State, id: Str, number: Int, revision: Int, text: Str, now: Moment) {
-  claim if succeeds {
-    every caller: Text {
-      safeguards.delivers_nothing_risky(old state, state, caller, false)
-    }
-  }
-
   claim if succeeds and old state.chats.conversations.row(id) is some(found) {
-    safeguards.has_only_own_words(old state, state, found.adviser)
+    safeguards.is_sound(old state, state, found.adviser, false)
   }
 
   var waiting = line_for_message(state, id, number)
@@ -135,13 +119,7 @@ pub fn stop(edit state: State, id: Str, number: Int, revision: Int, fate: Fate, 
   }
 
   claim if succeeds {
-    every caller: Text {
-      safeguards.delivers_nothing_risky(old state, state, caller, false)
-    }
-  }
-
-  claim if succeeds {
-    every caller: Text { safeguards.has_only_own_words(old state, state, caller) }
+    every caller: Text { safeguards.is_sound(old state, state, caller, false) }
   }
 
   var waiting = line_for_message(state, id, number)
@@ -230,8 +208,17 @@ fn release_and_save(edit state: State, id: Str, take changed: Line, now: Moment)
     any was in old changed.waiting { draft == Draft { ..was, broken_rules: draft.broken_rules } }
   }
 
+  claim every was in old changed.waiting {
+    safeguards.is_on_record(state, id, state.line(id).waiting, was.number)
+  }
+
   adviser = state.chats.conversation(id).adviser
-  for draft in changed.release(state.policy) {
+  released = changed.release(state.policy)
+  for done, draft in released {
+    invariant every earlier in released[..done] {
+      state.records.row((id, earlier.number)) is not none
+    }
+
     invariant delivers_only(state, old state, id, old changed.waiting)
     invariant records_only(state, old state, id, old changed.waiting, none)
     invariant state.chats.conversations.row(id)?.adviser == adviser

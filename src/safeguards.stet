@@ -57,9 +57,11 @@ pub fn is_in_order(after: State, id: Str, number: Int, record: Record) -> Bool {
 // way, its text is the one that was waiting before the change.
 pub fn is_approval_sound(waiting: [Draft], draft: Draft, reviewer: Str?) -> Bool {
   approval = draft.wording.approval else return true
-  was = waiting.first_where(it => it.number == draft.number) else return false
-  was.wording.text == draft.wording.text
-    and (was.wording.approval == approval or reviewer == approval.reviewer[..])
+  waiting.any(was => {
+    was.number == draft.number
+      and was.wording.text == draft.wording.text
+      and (was.wording.approval == approval or reviewer == approval.reviewer[..])
+  })
 }
 
 // The message is as it was when it last waited, or else its writer is the one who's changing it. An
@@ -83,26 +85,6 @@ pub fn is_rightly_credited(before: State, caller: Str, id: Str, record: Record) 
     :adviser => record.writer == conversation.adviser
       and is_writers_own(before.line(id).waiting, record.draft, caller == conversation.adviser)
   }
-}
-
-// The two tests above, of every message that a change touched.
-pub spec fn has_only_own_words(before: State, after: State, caller: Str) -> Bool {
-  (every id: Text {
-    if after.lines.row(id) is some(now) and before.lines.row(id) != now {
-      every draft in now.waiting {
-        is_writers_own(
-          before.line(id).waiting,
-          draft,
-          before.chats.conversations.row(id)?.adviser == caller,
-        )
-      }
-    }
-  })
-    and every key: (Text, Int) {
-      if after.records.row(key) is some(record) and before.records.row(key) != record {
-        is_rightly_credited(before, caller, key.0, record)
-      }
-    }
 }
 
 // Whoever ended the message's wait had the right to: a reviewer for a rejection, and its writer for
@@ -152,4 +134,29 @@ pub fn can_be_sampled(before: State, after: State, message: MessageId, record: R
   if record.draft.wording.approval is not none { return true }
   first_new = (record.writer, before.sampling.unreviewed.count_under(record.writer))
   after.sampling.unreviewed.all().under(record.writer).from(first_new).values().has(message)
+}
+
+// What `State.rules` needs to know about the messages in a change. Each function in posting.stet
+// claims it, so that the rules are proved one function at a time.
+pub spec fn is_sound(before: State, after: State, caller: Str, is_reviewer: Bool) -> Bool {
+  reviewer: Str? = if is_reviewer { caller } else { none }
+  delivers_nothing_risky(before, after, caller, is_reviewer)
+    and (every id: Text {
+      if after.lines.row(id) != before.lines.row(id) {
+        is_by_writer = before.chats.conversations.row(id)?.adviser == caller
+        (every draft in after.line(id).waiting {
+          is_writers_own(before.line(id).waiting, draft, is_by_writer)
+            and is_approval_sound(before.line(id).waiting, draft, reviewer)
+        })
+          and every draft in before.line(id).waiting {
+            is_on_record(after, id, after.line(id).waiting, draft.number)
+          }
+      }
+    })
+    and every key: (Text, Int) {
+      if after.records.row(key) is some(record) and before.records.row(key) != record {
+        is_rightly_credited(before, caller, key.0, record)
+          and is_approval_sound(before.line(key.0).waiting, record.draft, reviewer)
+      }
+    }
 }

@@ -124,10 +124,12 @@ pub State is saved_state.Stored {
           and safeguards.is_approval_sound(before.line(id).waiting, record.draft, reviewer)
       })
 
-    tx.guard_rule(
+    kept_approvals = tx.keeps_rule(
       "an approval is a reviewer's, and for the wording that they read",
       approvals_are_sound,
     )
+
+    proved require kept_approvals
 
     rightly_stopped = records.all_changes(before.records, (key, _, now) => {
       now is some(record) and safeguards.is_rightly_stopped(before, after, tx.user_id, key, record)
@@ -166,7 +168,8 @@ pub State is saved_state.Stored {
         .all(draft => safeguards.is_on_record(after, id, still_waiting, draft.number))
     })
 
-    tx.guard_rule("a message that leaves the line is put on record", none_lost)
+    kept_none_lost = tx.keeps_rule("a message that leaves the line is put on record", none_lost)
+    proved require kept_none_lost
 
     none_stuck = lines.all_changes(before.lines, (_, _, now) => {
       now is some(row) and (row.waiting.is_empty() or row.waiting[0].is_held())

@@ -2,7 +2,7 @@
 import tasks
 import server/access_test { Customer }
 import server/request_search
-import server/scenarios { Reply, anonymous }
+import server/scenarios { Reply, anonymous, wait }
 import server/two_worlds
 import ./scenes { Bank, column, join, new_bank, signed_in, with_bank, with_server }
 
@@ -72,6 +72,55 @@ test "a client can't tell that messages were held, queued, edited or rejected" {
 
     _ = bank.say(bank.client, "Any news?")
     _ = bank.client.post("{bank.path()}/read", `{"position":2}`)
+  })
+}
+
+test "a client can't tell that messages were withdrawn, or approved behind a held one" {
+  set_time_limit(5m)
+  two_worlds.run(with_server, worlds => {
+    bank = new_bank()
+
+    // With a second conversation, the order of the client's list could tell too.
+    other = join(bank.admin, "al", "adviser")
+    bank.advise(["hello"])
+    wait(1s)
+    _ = other.post("/conversations", `{"client":"cy"}`)
+    _ = worlds.secretly(owner: bank.adviser, outsiders: [bank.client, other], () => {
+      wait(1s)
+      bank.advise(["guaranteed", "so sign", "guaranteed 4!", "guaranteed 5!", "aside!", "bye"])
+      replies = [
+        bank.approve(5),
+        bank.withdraw(2),
+        bank.reword(4, "guaranteed to double"),
+        bank.reword(5, "harmless"),
+        bank.withdraw(6),
+      ]
+      expect replies.all(reply => reply.status() == 200)
+      expect bank.statuses() == "delivered, withdrawn, returned, held, queued, withdrawn, returned"
+      bank.say(bank.adviser, "one more")
+    })
+
+    // These need a number and a revision that agree, which the test wouldn't think of.
+    as_client = Bank { ..bank, adviser: bank.client, reviewer: bank.client }
+    _ = [
+      as_client.approve(4, 2),
+      as_client.reject(4, 2),
+      as_client.withdraw(4, 2),
+      as_client.reword(4, "a", 2),
+    ]
+    _ = bank.say(bank.client, "Any news?")
+  })
+}
+
+test "neither an adviser nor their client can tell what was sampled" {
+  set_time_limit(5m)
+  two_worlds.run(with_server, worlds => {
+    bank = new_bank()
+    bank.advise(["one", "two", "guaranteed"])
+    _ = worlds.secretly(owner: bank.reviewer, outsiders: [bank.adviser, bank.client], () => {
+      _ = bank.reviewer.put("/sampling", `{"percent":50}`)
+      bank.reviewer.post("/samples", "")
+    })
   })
 }
 

@@ -62,7 +62,14 @@ pub fn send_as_adviser(
   number
 }
 
+spec fn is_behind_held(line: Line, number: Int) -> Bool {
+  line.waiting.first() is some(front) and front.is_held() and front.number != number
+}
+
 pub fn approve(edit state: State, id: Str, number: Int, revision: Int, approval: Approval) {
+  // An approval behind a message that's held changes nothing that a client can see.
+  claim if is_behind_held((old state).line(id), number) { identical(state.chats, old state.chats) }
+
   claim if succeeds {
     safeguards.is_sound(old state, state, approval.reviewer, true)
   }
@@ -73,6 +80,13 @@ pub fn approve(edit state: State, id: Str, number: Int, revision: Int, approval:
 }
 
 pub fn reword(edit state: State, id: Str, number: Int, revision: Int, text: Str, now: Moment) {
+  // Nor does an edit behind one that's held, or one that leaves the first message risky.
+  claim if is_behind_held((old state).line(id), number)
+      or ((old state).line(id).waiting.first()?.number == number
+        and not state.policy.allows(words.split(text))) {
+    identical(state.chats, old state.chats)
+  }
+
   claim if succeeds and old state.chats.conversations.row(id) is some(found) {
     safeguards.is_sound(old state, state, found.adviser, false)
   }
@@ -89,6 +103,16 @@ pub fn reword(edit state: State, id: Str, number: Int, revision: Int, text: Str,
 // Ends a waiting message without delivering it, and returns its dependent follow-ups to the writer.
 pub fn stop(edit state: State, id: Str, number: Int, revision: Int, fate: Fate, now: Moment) {
   require fate is :rejected(_) | :withdrawn
+
+  // A client sees no change, unless the first message that's left isn't held, and so can now go.
+  claim if (old state).line(id).waiting
+        .first_where(draft => {
+          draft.number < number or (draft.number > number and draft.stands_alone)
+        })
+        .map(draft => draft.is_held())
+      != false {
+    identical(state.chats, old state.chats)
+  }
 
   // The message has this fate, and each follow-up that depends on it is returned.
   claim if succeeds {
@@ -201,6 +225,10 @@ spec fn records_only(state: State, was: State, id: Str, drafts: [Draft], because
 
 // Every change to a line ends here, so nothing waits longer than it has to.
 fn release_and_save(edit state: State, id: Str, take changed: Line, now: Moment) {
+  claim if old changed.waiting.is_empty() or old changed.waiting[0].is_held() {
+    identical(state.chats, old state.chats)
+  }
+
   claim delivers_only(state, old state, id, old changed.waiting)
   claim records_only(state, old state, id, old changed.waiting, none)
   claim state.lines.differs_only_at(old state.lines, id)
@@ -214,11 +242,13 @@ fn release_and_save(edit state: State, id: Str, take changed: Line, now: Moment)
 
   adviser = state.chats.conversation(id).adviser
   released = changed.release(state.policy)
+  prove every draft in released { (old changed.waiting).has(draft) }
   for done, draft in released {
     invariant every earlier in released[..done] {
       state.records.row((id, earlier.number)) is not none
     }
 
+    invariant if done == 0 { identical(state.chats, old state.chats) }
     invariant delivers_only(state, old state, id, old changed.waiting)
     invariant records_only(state, old state, id, old changed.waiting, none)
     invariant state.chats.conversations.row(id)?.adviser == adviser
@@ -233,6 +263,10 @@ fn release_and_save(edit state: State, id: Str, take changed: Line, now: Moment)
 }
 
 fn deliver(edit state: State, id: Str, from: Side, draft: Draft, now: Moment) -> Int {
+  claim state.chats.deliveries.differs_only_at(old state.chats.deliveries, (id, result))
+    and state.chats.deliveries.row((id, result))
+      == Delivery { from, text: draft.wording.text, at: now }
+
   position = state.chats.deliver(id, Delivery { from, text: draft.wording.text, at: now })
   settle(edit state, id, from, draft, :delivered(position), now)
   position

@@ -88,6 +88,23 @@ pub State is saved_state.Stored {
       parties_are_fixed,
     )
 
+    // Its time of activity orders the client's list, so anything else would show what was held.
+    only_deliveries_show = chats.conversations.all_changes(
+      before.chats.conversations,
+      (id, was, _) => {
+        was is none or chats.last_position(id) > before.chats.last_position(id)
+      },
+    )
+
+    tx.guard_rule("a conversation only changes when a message is delivered", only_deliveries_show)
+
+    own_marks = chats.read_marks.all_changes(before.chats.read_marks, ((id, side), _, _) => {
+      chats.conversations.get(id) is some(row)
+        and tx.user_id == if side == "client" { row.client } else { row.adviser }
+    })
+
+    tx.guard_rule("each side marks only its own reading", own_marks)
+
     history_is_fixed = chats.deliveries.all_old_rows(before.chats.deliveries, _ => false)
       and records.all_old_rows(before.records, _ => false)
       and replaced.all_old_rows(before.replaced, _ => false)

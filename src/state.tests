@@ -1,6 +1,6 @@
 // These tests break each rule in `State.rules` on purpose. The routes never do, so nothing else
 // would notice if a rule were weakened or removed.
-import ./chats { Conversation, Delivery }
+import ./chats { Conversation, Delivery, Side }
 import ./line { Approval, Wording }
 import ./posting
 import ./records { Fate, Record, Rejection }
@@ -70,6 +70,23 @@ test "a conversation is between one adviser and one client, for good" {
   expect not is_allowed("rita", state => state.chats.conversations.put("d", between("rita", "cy")))
   expect not is_allowed("ann", state => state.chats.conversations.put("c", between("ann", "cleo")))
   expect not is_allowed("ann", state => state.chats.conversations.remove("c"))
+}
+
+test "a conversation only changes when a message is delivered" {
+  expect broken_by("ann", state => {
+    _ = posting.send_as_adviser(edit state, "c", "queued", false, epoch + 1s)
+    _ = state.chats.conversations.update("c", row => { row.active_at = epoch + 1s })
+  }).contains("only changes")
+
+  expect is_allowed("cy", state => {
+    _ = posting.send_as_client(edit state, "c", "hi", epoch + 1s)
+  })
+}
+
+test "each side marks only its own reading" {
+  (caller, side) = (each("ann", "al", "cy", "cleo", "rita"), each(Side.all))
+  expect is_allowed(caller, state => state.chats.mark_read("c", side, 1))
+    == (caller == if side is :client { "cy" } else { "ann" })
 }
 
 // Delivers a message as a faulty route might, without going through the line.

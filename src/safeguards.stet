@@ -1,9 +1,10 @@
 // Tests that every change has to pass before it's saved. line.stet proves what a line releases, and
 // these check that nothing goes around it on the way to the stored conversation.
 import ./chats { Delivery }
+import ./draw
 import ./line { Draft }
 import ./records { Fate, Record }
-import ./sampling { MessageId }
+import ./sampling { MessageId, Sample, Sampling }
 import ./state { State }
 import ./words
 
@@ -134,6 +135,15 @@ pub fn can_be_sampled(before: State, after: State, message: MessageId, record: R
   if record.draft.wording.approval is not none { return true }
   first_new = (record.writer, before.sampling.unreviewed.count_under(record.writer))
   after.sampling.unreviewed.all().under(record.writer).from(first_new).values().has(message)
+}
+
+// The sample is of the adviser's oldest messages that no other covers, and its seed gives its
+// picks.
+pub fn is_next_sample(before: Sampling, sample: Sample) -> Bool {
+  sample.first == (before.covered.get(sample.adviser) else 0)
+    and sample.population == min(before.count_undrawn(sample.adviser), draw.max_population)
+    and sample.percent == before.percent
+    and sample.picks == draw.picks(sample.seed, sample.population, sample.percent)
 }
 
 // What `State.rules` needs to know about the messages in a change. Each function in posting.stet

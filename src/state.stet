@@ -211,6 +211,23 @@ pub State is saved_state.Stored {
     kept_share = tx.keeps_rule("a reviewer draws each sample, and it meets the share", share_is_met)
     proved require kept_share
 
+    // Each sample begins where its adviser's last one ended, and nothing else moves that mark.
+    none_skipped = sampling.samples.all_changes(before.sampling.samples, (_, _, now) => {
+      now is some(sample) and safeguards.is_next_sample(before.sampling, sample)
+    })
+      and sampling.samples.totals_match(
+        before.sampling.samples,
+        key: sample => sample.adviser,
+        amount: sample => sample.population,
+        totals: sampling.covered,
+        totals_before: before.sampling.covered,
+        total: count => count,
+      )
+
+    kept_none_skipped =
+      tx.keeps_rule("samples skip no message, and each can be drawn again", none_skipped)
+    proved require kept_none_skipped
+
     may_set_share = is_reviewer or sampling.percent == before.sampling.percent
     kept_setter = tx.keeps_rule("only reviewers set the share", may_set_share)
     proved require kept_setter

@@ -4,6 +4,7 @@ import ./chats { Conversation, Delivery, Side }
 import ./line { Approval, Wording }
 import ./posting
 import ./records { Fate, Record, Rejection }
+import ./sampling { Sample }
 import ./screening { Phrase, Rule }
 
 const epoch = Moment.epoch()
@@ -253,4 +254,29 @@ test "only reviewers set the share or draw a sample, which has to meet it" {
     _ = state.sampling.draw("ann", "seed", "rita", epoch)
     _ = state.sampling.samples.update(1, sample => sample.picks.clear())
   }).contains("meets the share")
+}
+
+test "samples skip no message, and each can be drawn again" {
+  expect broken_by("rita", state => state.sampling.covered.put("ann", 1)).contains("skip")
+  expect broken_by("rita", state => {
+    _ = state.sampling.draw("ann", "seed", "rita", epoch)
+    match each("mark", "first", "population", "percent", "picks") {
+      "mark" => state.sampling.covered.put("ann", each(0, 2))
+      "first" => alter_sample(edit state, sample => { sample.first = 1 })
+      "population" => {
+        alter_sample(edit state, sample => {
+          sample.population = 0
+          sample.picks = []
+        })
+
+        state.sampling.covered.put("ann", 0)
+      }
+      "percent" => alter_sample(edit state, sample => { sample.percent = 100 })
+      else => alter_sample(edit state, sample => { sample.picks = [5] })
+    }
+  }).contains("skip")
+}
+
+fn alter_sample(edit state: State, alter: fn(edit Sample)) {
+  expect state.sampling.samples.update(1, alter)
 }

@@ -1,7 +1,8 @@
 // Runs generated steps on the server and on a plain model, which calls none of the server's code,
 // and compares what each person sees after every step.
-import server/scenarios { Reply, kill, start }
-import ./scenes { Bank, column, with_bank }
+import sha256
+import server/scenarios { Reply, TestClient, kill, start }
+import ./scenes { Bank, column, join, with_bank }
 
 with scenarios
 
@@ -13,26 +14,41 @@ table Wording | text: Str {
   doubtful    | "sure"  // risky only after the step `add_rule`
 }
 
+// The conversations. Ann has two, and so does her client Cy.
+table Pair | adviser: Str | client: Str {
+  ann_cy   | "ann"        | "cy"
+  ann_cleo | "ann"        | "cleo"
+  al_cy    | "al"         | "cy"
+}
+
+type Side = adviser | client
+
 // Which message a step is about, counting back from the latest.
 type Back = Int where 0 <= it <= 3
+type Share = Int where 1 <= it <= 100
 
+// Steps stay in one conversation until `turn_to`, so that its line has time to grow.
 type Step =
   | advise(Wording, stands_alone: Bool)
   | advise_risky
+  | advise_everyone
   | ask
   | approve(Back, revision_is_stale: Bool)
   | approve_first
   | reject(Back)
   | withdraw(Back)
   | reword(Back, Wording)
+  | mark_read(Side, Back)
+  | turn_to(Pair)
   | add_rule
-  | read_all
+  | set_share(Share)
   | draw
   | crash
 
-type Steps = List<Step> where it.size <= 24
+type Steps = List<Step> where it.size <= 40
 
 data Message {
+  from: Side = :adviser,
   wording: Wording = :plain,
   stands_alone: Bool = false,
   revision: Int = 1,
@@ -42,50 +58,71 @@ data Message {
 
 fn Message.is_waiting(self) -> Bool { @status == "held" or @status == "queued" }
 
-data Model {
+data Rules { has_third_rule: Bool = false }
+
+fn Message.screen(edit self, rules: Rules) {
+  is_risky = @wording is :risky | :unwarned or (@wording is :doubtful and rules.has_third_rule)
+  @status = if is_risky and not @is_approved { "held" } else { "queued" }
+}
+
+data Chat {
+  pair: Pair,
+  bank: Bank,
   messages: List<Message> = [],
-  seen: List<Text> = [],  // by the client
-  unread: Int = 0,
-  unsampled: Int = 0,
-  has_third_rule: Bool = false,
+  delivered: List<Int> = [],  // places in `messages`, in the order that the client got them
+  marks: [Int; 2] = [0, 0],   // how many of those each side has read
 }
 
-fn Model.screen(edit self, at: Int) {
-  wording = @messages[at].wording
-  is_risky = wording is :risky | :unwarned or (wording is :doubtful and @has_third_rule)
-  @messages[at].status = if is_risky and not @messages[at].is_approved { "held" } else { "queued" }
+// Every message has its own text, so that one can't pass for another.
+fn Chat.text_of(self, wording: Wording, at: Int) -> Text { "{wording.text} {@pair.name} #{at}" }
+fn Chat.text(self, at: Int) -> Text { @text_of(@messages[at].wording, at) }
+
+fn Chat.find(self, back: Back) -> Int? {
+  if @messages.is_empty() { none } else { max(@messages.size - 1 - back, 0) }
 }
 
-fn Model.text(self, at: Int) -> Text { "{@messages[at].wording.text} #{at}" }
+fn Chat.person(self, side: Side) -> TestClient {
+  if side is :adviser { @bank.adviser } else { @bank.client }
+}
 
-fn Model.deliver(edit self) {
+// Returns the texts that went out with no review.
+fn Chat.deliver(edit self, rules: Rules) -> List<Text> {
+  var unreviewed = List<Text>()
   for at in 0..@messages.size {
-    if @messages[at].status == "queued" { @screen(at) }
-    if @messages[at].status == "held" { return }
+    if @messages[at].status == "queued" { @messages[at].screen(rules) }
+    if @messages[at].status == "held" { break }
     if @messages[at].status != "queued" { continue }
     @messages[at].status = "delivered"
-    @seen.push(@text(at))
-    @unread += 1
-    if not @messages[at].is_approved { @unsampled += 1 }
+    @delivered.push(at)
+    if not @messages[at].is_approved { unreviewed.push(@text(at)) }
   }
+
+  unreviewed
 }
 
-fn Model.advise(edit self, bank: Bank, wording: Wording, stands_alone: Bool) {
+fn Chat.advise(edit self, wording: Wording, stands_alone: Bool, rules: Rules) {
   at = @messages.size
   @messages.push(Message { wording, stands_alone })
-  @screen(at)
+  @messages[at].screen(rules)
   body = "\{\"text\":\"{@text(at)}\",\"stands_alone\":{stands_alone}}"
-  expect bank.adviser.post("{bank.path()}/messages", body).status() == 201
+  expect @bank.adviser.post("{@bank.path()}/messages", body).status() == 201
 }
 
-fn Model.approve(edit self, bank: Bank, at: Int, is_stale: Bool) {
-  reply = bank.approve(at + 1, @messages[at].revision - if is_stale { 1 } else { 0 })
+fn Chat.ask(edit self) {
+  at = @messages.size
+  @messages.push(Message { from: :client, wording: :risky, status: "delivered" })
+  @delivered.push(at)
+  expect @bank.say(@bank.client, @text(at)).status() == 201
+}
+
+fn Chat.approve(edit self, at: Int, is_stale: Bool) {
+  reply = @bank.approve(at + 1, @messages[at].revision - if is_stale { 1 } else { 0 })
   if not did_work(reply, @messages[at].status == "held" and not is_stale) { return }
   @messages[at].is_approved = true
   @messages[at].status = "queued"
 }
 
-fn Model.stop(edit self, reply: Reply, at: Int, status: Str) {
+fn Chat.stop(edit self, reply: Reply, at: Int, status: Str) {
   if not did_work(reply, @messages[at].is_waiting()) { return }
   @messages[at].status = status
   for edit later in @messages[at + 1..] {
@@ -93,14 +130,18 @@ fn Model.stop(edit self, reply: Reply, at: Int, status: Str) {
   }
 }
 
-fn Model.reword(edit self, bank: Bank, at: Int, wording: Wording) {
+fn Chat.reword(edit self, at: Int, wording: Wording, rules: Rules) {
   was = copy @messages[at]
-  if not did_work(bank.reword(at + 1, "{wording.text} #{at}", was.revision), was.is_waiting()) {
-    return
-  }
-
+  reply = @bank.reword(at + 1, @text_of(wording, at), was.revision)
+  if not did_work(reply, was.is_waiting()) { return }
   @messages[at] = Message { wording, stands_alone: was.stands_alone, revision: was.revision + 1 }
-  @screen(at)
+  @messages[at].screen(rules)
+}
+
+fn Chat.mark_read(edit self, side: Side, back: Back) {
+  position = max(@delivered.size - back, 0)
+  expect @person(side).post("{@bank.path()}/read", "\{\"position\":{position}}").status() == 204
+  @marks[Int(side)] = max(@marks[Int(side)], position)
 }
 
 fn did_work(reply: Reply, should_work: Bool) -> Bool {
@@ -108,68 +149,131 @@ fn did_work(reply: Reply, should_work: Bool) -> Bool {
   should_work
 }
 
-fn Model.find(self, back: Back) -> Int? {
-  if @messages.is_empty() { none } else { max(@messages.size - 1 - back, 0) }
+fn Chat.compare(self) {
+  expect @bank.client_sees() == @delivered.map(at => @text(at)).join(", ")
+  for staff in [@bank.adviser, @bank.reviewer] {
+    listed = @bank.messages(staff)
+    expect column(listed, "status") == @messages.map(message => message.status).join(", ")
+    expect column(listed, "text") == List.filled_by(@messages.size, at => @text(at)).join(", ")
+  }
+
+  for side in Side.all {
+    summary = @person(side).get(@bank.path())
+    expect summary.int_at("unread")
+      == @delivered[@marks[Int(side)]..].count(at => @messages[at].from != side)
+    if @delivered.last() is some(last) {
+      expect summary.text_at("preview.text") == @text(last)
+    } else {
+      expect not summary.contains("preview")
+    }
+  }
 }
 
-fn Model.run(edit self, bank: Bank, step: Step) {
+data Model {
+  chats: List<Chat>,
+  current: Pair = :ann_cy,
+  rules: Rules = Rules {},
+  share: Int = 10,
+  unsampled: Map<Text, List<Text>> = Map(),  // by adviser
+}
+
+fn new_model(bank: Bank) -> Model {
+  (al, cleo) = (join(bank.admin, "al", "adviser"), join(bank.admin, "cleo", "client"))
+  with_cleo = bank.adviser.post("/conversations", `{"client":"cleo"}`).text_at("id")
+  with_al = al.post("/conversations", `{"client":"cy"}`).text_at("id")
+  Model {
+    chats: [
+      Chat { pair: :ann_cy, bank },
+      Chat { pair: :ann_cleo, bank: Bank { ..bank, client: cleo, id: with_cleo } },
+      Chat { pair: :al_cy, bank: Bank { ..bank, adviser: al, id: with_al } },
+    ],
+  }
+}
+
+// This follows the Python that README.md gives to auditors.
+fn audit(seed: Str, population: [Text], share: Int) -> List<Text> {
+  wanted = (population.size * share + 99) / 100
+  var picked = List<Text>()
+  for place, text in population {
+    var roll = 0
+    for byte in sha256.sha256("{seed}:{place}")[..6] { roll = roll * 256 + Int(byte) }
+    if roll % (population.size - place) < wanted - picked.size { picked.push(text) }
+  }
+
+  picked
+}
+
+fn Model.draw(edit self, reviewer: TestClient) {
+  drawn = reviewer.post("/samples", "")
+  for i in 0..drawn.int_at("items.size") {
+    population = @unsampled.swap_remove(drawn.text_at("items.{i}.adviser")) else []
+    picks = audit(drawn.text_at("items.{i}.seed"), population, @share)
+    expect drawn.int_at("items.{i}.population") == population.size > 0
+    expect drawn.int_at("items.{i}.size") == picks.size
+
+    path = "/samples/{drawn.int_at("items.{i}.number")}"
+    expect column(reviewer.get("{path}/population?limit=200"), "message.text")
+      == population.join(", ")
+    expect column(reviewer.get("{path}/picks?limit=200"), "message.text") == picks.join(", ")
+  }
+
+  expect @unsampled.is_empty()
+}
+
+fn Model.run(edit self, reviewer: TestClient, step: Step) {
+  edit chat = @chats[Int(@current)]
   match step {
-    :advise(wording, stands_alone) => @advise(bank, wording, stands_alone)
-    :advise_risky => @advise(bank, :risky, false)
-    :ask => {
-      @messages.push(Message { wording: :risky, status: "delivered" })
-      @seen.push(@text(@messages.size - 1))
-      expect bank.say(bank.client, @text(@messages.size - 1)).status() == 201
+    :advise(wording, stands_alone) => chat.advise(wording, stands_alone, @rules)
+    :advise_risky => chat.advise(:risky, false, @rules)
+    :advise_everyone => for edit each in @chats { each.advise(:plain, false, @rules) }
+    :ask => chat.ask()
+    :approve(back, is_stale) => if chat.find(back) is some(at) { chat.approve(at, is_stale) }
+    :approve_first => if chat.messages.find_where(it => it.is_waiting()) is some(at) {
+      chat.approve(at, false)
     }
-    :approve(back, is_stale) => if @find(back) is some(at) { @approve(bank, at, is_stale) }
-    :approve_first => if @messages.find_where(it => it.is_waiting()) is some(at) {
-      @approve(bank, at, false)
+    :reject(back) => if chat.find(back) is some(at) {
+      chat.stop(chat.bank.reject(at + 1, chat.messages[at].revision), at, "rejected")
     }
-    :reject(back) => if @find(back) is some(at) {
-      @stop(bank.reject(at + 1, @messages[at].revision), at, "rejected")
+    :withdraw(back) => if chat.find(back) is some(at) {
+      chat.stop(chat.bank.withdraw(at + 1, chat.messages[at].revision), at, "withdrawn")
     }
-    :withdraw(back) => if @find(back) is some(at) {
-      @stop(bank.withdraw(at + 1, @messages[at].revision), at, "withdrawn")
-    }
-    :reword(back, wording) => if @find(back) is some(at) { @reword(bank, at, wording) }
+    :reword(back, wording) => if chat.find(back) is some(at) { chat.reword(at, wording, @rules) }
+    :mark_read(side, back) => chat.mark_read(side, back)
+    :turn_to(pair) => @current = pair
     :add_rule => {
-      expect bank.reviewer.post("/rules", `{"phrase":"sure"}`).status() == 201
-      @has_third_rule = true
+      expect reviewer.post("/rules", `{"phrase":"sure"}`).status() == 201
+      @rules.has_third_rule = true
     }
-    :read_all => {
-      expect bank.client.post("{bank.path()}/read", "\{\"position\":{@seen.size}}").status() == 204
-      @unread = 0
+    :set_share(share) => {
+      expect reviewer.put("/sampling", "\{\"percent\":{share}}").status() == 200
+      @share = share
     }
-    :draw => {
-      drawn = bank.reviewer.post("/samples", "")
-      expect column(drawn, "population") == if @unsampled == 0 { "" } else { "{@unsampled}" }
-      expect column(drawn, "size") == if @unsampled == 0 { "" } else { "{(@unsampled + 9) / 10}" }
-      @unsampled = 0
-    }
+    :draw => @draw(reviewer)
     :crash => {
       kill()
       start([])
     }
   }
 
-  @deliver()
+  for edit each in @chats {
+    for text in each.deliver(@rules) { @unsampled.get_or_insert(each.pair.adviser, []).push(text) }
+  }
+}
+
+fn check_against_model(steps: [Step]) {
+  with_bank(bank => {
+    var model = new_model(bank)
+    for step in steps {
+      model.run(bank.reviewer, step)
+      for chat in model.chats { chat.compare() }
+    }
+
+    // Whatever went out unreviewed, and hasn't been in a sample, has to be in this one.
+    model.draw(bank.reviewer)
+  })
 }
 
 test "the server agrees with a plain model" (steps: Steps) {
-  set_time_limit(2m)
-  with_bank(bank => {
-    var model = Model {}
-    for step in steps {
-      model.run(bank, step)
-      expect bank.statuses() == model.messages.map(message => message.status).join(", ")
-      expect bank.client_sees() == model.seen.join(", ")
-      summary = bank.client.get(bank.path())
-      expect summary.int_at("unread") == model.unread
-      if model.seen.last() is some(last) {
-        expect summary.text_at("preview.text") == last
-      } else {
-        expect not summary.contains("preview")
-      }
-    }
-  })
+  set_time_limit(5m)
+  check_against_model(steps)
 }

@@ -6,12 +6,14 @@ import ./scenes { Bank, column, join, with_bank }
 
 with scenarios
 
-table Wording | text: Str {
-  plain       | "hello"
-  excused     | "not guaranteed"
-  risky       | "guaranteed"
-  unwarned    | "returns"
-  doubtful    | "sure"  // risky only after the step `add_rule`
+// `breaks` is the phrase of the rules that it breaks, while one of those is in force.
+table Wording | text: Str                  | breaks: Str? {
+  plain       | "hello"                    | none
+  excused     | "not guaranteed"           | none
+  risky       | "guaranteed"               | "guaranteed"
+  unwarned    | "returns"                  | "returns"
+  warned      | "returns, capital at risk" | none
+  doubtful    | "sure"                     | "sure"
 }
 
 // The conversations. Ann has two, and so does her client Cy.
@@ -25,6 +27,7 @@ type Side = adviser | client
 
 // Which message a step is about, counting back from the latest.
 type Back = Int where 0 <= it <= 3
+type RuleNumber = Int where 1 <= it <= 4
 type Share = Int where 1 <= it <= 100
 
 // Steps stay in one conversation until `turn_to`, so that its line has time to grow.
@@ -32,6 +35,7 @@ type Step =
   | advise(Wording, stands_alone: Bool)
   | advise_risky
   | advise_everyone
+  | follow(Back, Wording)
   | ask
   | approve(Back, revision_is_stale: Bool)
   | approve_first
@@ -41,6 +45,7 @@ type Step =
   | mark_read(Side, Back)
   | turn_to(Pair)
   | add_rule
+  | retire(RuleNumber)
   | set_share(Share)
   | draw
   | crash
@@ -58,10 +63,11 @@ data Message {
 
 fn Message.is_waiting(self) -> Bool { @status == "held" or @status == "queued" }
 
-data Rules { has_third_rule: Bool = false }
+// Each rule's phrase, in the order added, or none once it's retired.
+data Rules { phrases: List<Text?> = ["guaranteed", "returns"] }
 
 fn Message.screen(edit self, rules: Rules) {
-  is_risky = @wording is :risky | :unwarned or (@wording is :doubtful and rules.has_third_rule)
+  is_risky = @wording.breaks is some(broken) and rules.phrases.any(phrase => phrase == broken)
   @status = if is_risky and not @is_approved { "held" } else { "queued" }
 }
 
@@ -76,6 +82,15 @@ data Chat {
 // Every message has its own text, so that one can't pass for another.
 fn Chat.text_of(self, wording: Wording, at: Int) -> Text { "{wording.text} {@pair.name} #{at}" }
 fn Chat.text(self, at: Int) -> Text { @text_of(@messages[at].wording, at) }
+
+fn Chat.texts_with(self, statuses: [Str]) -> List<Text> {
+  var texts = List<Text>()
+  for at, message in @messages {
+    if statuses.has(message.status) { texts.push(@text(at)) }
+  }
+
+  texts
+}
 
 fn Chat.find(self, back: Back) -> Int? {
   if @messages.is_empty() { none } else { max(@messages.size - 1 - back, 0) }
@@ -106,6 +121,20 @@ fn Chat.advise(edit self, wording: Wording, stands_alone: Bool, rules: Rules) {
   @messages[at].screen(rules)
   body = "\{\"text\":\"{@text(at)}\",\"stands_alone\":{stands_alone}}"
   expect @bank.adviser.post("{@bank.path()}/messages", body).status() == 201
+}
+
+fn Chat.follow(edit self, earlier: Int, wording: Wording, rules: Rules) {
+  at = @messages.size
+  body = "\{\"text\":\"{@text_of(wording, at)}\",\"follows\":{earlier + 1}}"
+  reply = @bank.adviser.post("{@bank.path()}/messages", body)
+  if not @messages[earlier].is_waiting() and @messages[earlier].status != "delivered" {
+    expect reply.status() == 409 and reply.text_at("error") == "follows_stopped"
+    return
+  }
+
+  expect reply.status() == 201
+  @messages.push(Message { wording })
+  @messages[at].screen(rules)
 }
 
 fn Chat.ask(edit self) {
@@ -226,6 +255,7 @@ fn Model.run(edit self, reviewer: TestClient, step: Step) {
     :advise(wording, stands_alone) => chat.advise(wording, stands_alone, @rules)
     :advise_risky => chat.advise(:risky, false, @rules)
     :advise_everyone => for edit each in @chats { each.advise(:plain, false, @rules) }
+    :follow(back, wording) => if chat.find(back) is some(at) { chat.follow(at, wording, @rules) }
     :ask => chat.ask()
     :approve(back, is_stale) => if chat.find(back) is some(at) { chat.approve(at, is_stale) }
     :approve_first => if chat.messages.find_where(it => it.is_waiting()) is some(at) {
@@ -242,7 +272,12 @@ fn Model.run(edit self, reviewer: TestClient, step: Step) {
     :turn_to(pair) => @current = pair
     :add_rule => {
       expect reviewer.post("/rules", `{"phrase":"sure"}`).status() == 201
-      @rules.has_third_rule = true
+      @rules.phrases.push("sure")
+    }
+    :retire(number) => {
+      exists = number <= @rules.phrases.size
+      expect reviewer.delete("/rules/{number}").status() == if exists { 204 } else { 404 }
+      if exists { @rules.phrases[number - 1] = none }
     }
     :set_share(share) => {
       expect reviewer.put("/sampling", "\{\"percent\":{share}}").status() == 200
@@ -260,12 +295,35 @@ fn Model.run(edit self, reviewer: TestClient, step: Step) {
   }
 }
 
+// Compares the lists that gather messages from several conversations, in any order.
+fn Model.compare_lists(self, reviewer: TestClient) {
+  for own in [@chats[Int(Pair.ann_cy)], @chats[Int(Pair.al_cy)]] {
+    returned = own.bank.adviser.get("/returned")
+    theirs = @chats.filter(chat => chat.pair.adviser == own.pair.adviser)
+    expect texts_at(returned, "items", "message.text").sorted()
+      == theirs.flat_map(chat => chat.texts_with(["rejected", "returned"])).sorted()
+  }
+
+  reviews = reviewer.get("/reviews")
+  lines = List.filled_by(
+    reviews.int_at("items.size"),
+    i => texts_at(reviews, "items.{i}.waiting", "text"),
+  )
+  waiting = @chats.map(chat => chat.texts_with(["held", "queued"]))
+  expect lines.sorted() == waiting.filter(texts => not texts.is_empty()).sorted()
+}
+
+fn texts_at(reply: Reply, list: Str, field: Str) -> List<Text> {
+  List.filled_by(reply.int_at("{list}.size"), i => reply.text_at("{list}.{i}.{field}"))
+}
+
 fn check_against_model(steps: [Step]) {
   with_bank(bank => {
     var model = new_model(bank)
     for step in steps {
       model.run(bank.reviewer, step)
       for chat in model.chats { chat.compare() }
+      model.compare_lists(bank.reviewer)
     }
 
     // Whatever went out unreviewed, and hasn't been in a sample, has to be in this one.
@@ -276,4 +334,22 @@ fn check_against_model(steps: [Step]) {
 test "the server agrees with a plain model" (steps: Steps) {
   set_time_limit(5m)
   check_against_model(steps)
+}
+
+// Generated steps seldom line these up.
+test "rules come and go while messages wait" {
+  check_against_model([
+    :advise_risky,
+    :advise(:doubtful, stands_alone: true),
+    :advise(:unwarned, stands_alone: true),
+    :add_rule,
+    :retire(2),
+    :retire(1),
+    :follow(2, :risky),
+    :reject(3),
+    :follow(3, :plain),
+    :retire(3),
+    :approve_first,
+    :reword(1, :unwarned),
+  ])
 }

@@ -148,6 +148,10 @@ pub fn stop(edit state: State, id: Str, number: Int, revision: Int, fate: Fate, 
 
   var waiting = line_for_message(state, id, number)
   stopped = waiting.stop(number, revision) catch refusal { fail conflict(refusal) }
+  prove every draft in (old state).line(id).waiting {
+    if draft.number > number and not draft.stands_alone { stopped.dependents.has(draft) }
+  }
+
   settle(edit state, id, :adviser, stopped.draft, fate, now)
   return_to_writer(edit state, id, stopped.dependents, number, now)
   release_and_save(edit state, id, waiting, now)
@@ -242,7 +246,6 @@ fn release_and_save(edit state: State, id: Str, take changed: Line, now: Moment)
 
   adviser = state.chats.conversation(id).adviser
   released = changed.release(state.policy)
-  prove every draft in released { (old changed.waiting).has(draft) }
   for done, draft in released {
     invariant every earlier in released[..done] {
       state.records.row((id, earlier.number)) is not none
@@ -253,6 +256,9 @@ fn release_and_save(edit state: State, id: Str, take changed: Line, now: Moment)
     invariant records_only(state, old state, id, old changed.waiting, none)
     invariant state.chats.conversations.row(id)?.adviser == adviser
 
+    prove (old changed.waiting).has(draft)
+    prove draft.wording.approval is not none
+      or (old state).policy.allows(words.split(draft.wording.text))
     _ = deliver(edit state, id, :adviser, draft, now)
     if draft.wording.approval is none {
       state.sampling.add_unreviewed(adviser, MessageId { conversation: id, number: draft.number })
@@ -266,6 +272,10 @@ fn deliver(edit state: State, id: Str, from: Side, draft: Draft, now: Moment) ->
   claim state.chats.deliveries.differs_only_at(old state.chats.deliveries, (id, result))
     and state.chats.deliveries.row((id, result))
       == Delivery { from, text: draft.wording.text, at: now }
+
+  claim state.records.differs_only_at(old state.records, (id, draft.number))
+    and old state.records.row((id, draft.number)) is none
+    and state.records.row((id, draft.number))?.draft == draft
 
   position = state.chats.deliver(id, Delivery { from, text: draft.wording.text, at: now })
   settle(edit state, id, from, draft, :delivered(position), now)

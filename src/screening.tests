@@ -26,6 +26,17 @@ test "each use of the phrase needs an excuse" {
   expect holds(rule, "Shares are not guaranteed, but this fund of ours is guaranteed")
 }
 
+test "an excuse is in the sentence where it begins" {
+  rule = Rule { phrase: phrase("guaranteed"), excuses: [phrase("U.S. government")] }
+  expect not holds(rule, "Guaranteed by the U.S. government")
+  expect holds(rule, "The U.S. government guaranteed it")
+}
+
+test "punctuation inside a word makes two words" {
+  expect not holds(Rule { phrase: phrase("notable") }, each("no table", "no-table"))
+  expect holds(Rule { phrase: phrase("no table") }, "no-table")
+}
+
 test "a phrase can't excuse itself" {
   rule = Rule { phrase: phrase("no risk"), excuses: [phrase("no")] }
   expect holds(rule, "There is no risk")

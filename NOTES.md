@@ -13,6 +13,11 @@ SPEC.md is a brief, so these were decided without asking.
    a rule too. Reviewers can still read the earlier wordings.
 5. **May an adviser learn which phrase was caught?** No, since that would help them to word around
    the rules. They do see that a message is held, and any warning that it lacks.
+6. **Should "guaran-teed" be caught?** It isn't. Punctuation separates words, so that "risk-free"
+   matches "risk free". Joining the pieces too would also find "notable" in "no table".
+7. **Should every direction control be refused?** Only the two overrides are, since Arabic and Hebrew
+   text uses the others. Screening ignores those, but an adviser could use them to make a screen
+   show letters in another order than was screened.
 
 ## Rules that must always hold
 1. Risky wording never reaches a client unless a reviewer approved exactly that wording.
@@ -26,14 +31,18 @@ SPEC.md is a brief, so these were decided without asking.
    same seed draws it again.
 7. Only its client, its adviser and reviewers can read a conversation, and only reviewers decide on
    messages, rules and samples.
+8. Only its writer writes, edits or withdraws a message.
 
 ## Other rules
 Screening
 - Phrases, excuses and warnings match whole words, whatever their case, accents, punctuation or
-  invisible characters. Other forms of a word, misspellings, look-alike letters from another
-  alphabet and a phrase that's split over two messages aren't caught.
+  invisible characters. Other forms of a word, misspellings, a word that's broken up by punctuation
+  or a space, look-alike letters and a phrase that's split over two messages aren't caught.
+- Letters such as ø, ł, ı and æ match o, l, i and ae. A sign such as ™ or ¹ is a word of its own, so
+  "safe¹" has the word "safe", and "m²" isn't "m2". A subscript or a circled letter is part of its word.
 - Each use of a phrase needs an excuse in its own sentence, before or after it, with at most
-  `distance` words between them (0 to 20, and 3 by default). `.` `!` `?` `;` and a new line end one.
+  `distance` words between them (0 to 20, and 3 by default). `.` `!` `?` `;` and a new line end one,
+  apart from a decimal point. An excuse counts as in the sentence where it begins.
 - A warning may be anywhere in the message. Its own words are screened like any others.
 - A queued message is screened again as it leaves. An approved one isn't, and retiring a rule doesn't
   release what it held.
@@ -61,8 +70,8 @@ Accounts
 - A disabled person's messages stay, and those that are waiting can still be reviewed.
 
 Limits
-- A message has up to 4,000 characters, with no direction overrides, and no control characters but
-  tabs and line ends. It has up to 20 revisions.
+- A message has up to 4,000 characters, with no direction overrides or Hangul fillers, and no control
+  characters but tabs and line ends. It has up to 20 revisions.
 - In one conversation, 50 messages can wait, and each side can write 10,000.
 - 500 rules can be in force, each with 20 excuses. A phrase or an excuse has up to 200 characters, and
   a warning or a rejection's reason 1,000.

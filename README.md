@@ -82,29 +82,51 @@ def picks(seed, population, percent):
 
 ## How sure it is
 A *line* is the adviser's waiting messages in one conversation. The proofs take the store's word for
-what it saves.
+what it saves, and the library's for who is signed in. They start from a text's words, so splitting
+text into words and sentences is only tested.
 
-**Proved**
-- A new or edited message is held exactly when its words break a rule in force. Splitting text into
-  words and sentences is only tested.
-- A line releases only from the front, in the order written, and only wording that was approved or
-  breaks no rule in force. After every change, whatever still waits is behind a held message.
-- An approval goes only to the revision that it names. An edit removes it and makes a new revision.
-- Rejecting or withdrawing a message takes exactly its dependent follow-ups out of the line.
-- Sending a message that's held or queued changes none of the data that clients are shown, and a
-  preview or an unread count doesn't depend on what's in any line.
-- A sample has the required share of its population, rounded up, with no message twice. It begins
-  where the adviser's last one ended, and its stored seed gives the same picks again. Only reviewers
-  draw samples or set the share. Counting the population, and reaching every adviser, are only tested.
-- Delivered messages, replaced wordings and samples never change.
-- The check for a conversation admits just its client, its adviser and reviewers. That each route
-  makes the check is only tested.
+**Proved of every change that any route saves.** These don't say that a request is ever accepted, or
+that a route saves what it was asked to. That's only tested.
+- An adviser's text is delivered only if it breaks no rule in force, or a reviewer approved exactly
+  that text. Only the conversation's client can have a text delivered as the client's.
+- Only a conversation's adviser writes, edits or withdraws its adviser's messages, and each edit
+  makes a later revision. Only a reviewer approves or rejects one, under their own name.
+- When a message is rejected or withdrawn, each follow-up that depends on it leaves the line, and
+  is recorded as returned to its writer. A message is only returned along with an earlier one, and
+  never if it stands alone.
+- A message that leaves a line is put on record, and whatever still waits is behind a held message.
+- Only reviewers draw samples or set the share. A sample has the share in force, and begins where
+  its adviser's last one ended. Its stored seed gives the same picks again. Counting the population,
+  and reaching every adviser, are only tested.
+- Delivered messages, the records of stopped ones, replaced wordings and samples never change.
 
-**Checked on every change,** which isn't saved if it fails: what's stored as delivered is the wording
-that was cleared, in order; each approval is a reviewer's, for that text; a message that leaves a line
-is on record; and every unreviewed delivery can be sampled.
+**Proved of the functions that the routes call.** That each route calls them, for its own caller and
+with what they sent, is only tested.
+- A new or edited message is held exactly when its words break a rule in force.
+- A line releases only from the front, in the order written.
+- An approval goes only to the revision that it names, and an edit removes it.
+- None of the data that clients are shown is changed by sending a message that's held or queued, by
+  editing or approving one behind a held message, or by an edit that leaves the first one risky. Nor
+  is it by a rejection or a withdrawal, if the line is then empty or begins with a held message.
+- A preview or an unread count doesn't depend on what's in any line.
+- A sample's size is the share of its population, rounded up, and it has no message twice.
+- The check for a conversation admits just its client, its adviser and reviewers. The one for a
+  staff route admits just its adviser, or just reviewers, as the route asks.
 
-**Only tested:** the contents of each reply, including the unread counts and who sees which fields;
-that a client can't tell from any route that messages were held or stopped; that picks are evenly
-spread and match the Python above; accounts; and races, crashes and disk faults. The whole server is
-also compared with a plain model.
+**Checked on every change,** which isn't saved if it fails:
+- Each stored delivery has a record in the same words, and an adviser's come in the order written.
+- Only a delivery moves a conversation in its client's list, and each side marks only its own reading.
+- Every unreviewed delivery can be sampled.
+- Only the admin gives a role, only reviewers add or retire a rule, and no role, rule or pair of
+  people in a conversation is ever rewritten.
+
+**Only tested**
+- That case, accents, punctuation around words and invisible characters make no difference to a
+  text's words. That's tried for every such character in Unicode, and on drawn text.
+- The contents of each reply, including the unread counts, who sees which fields, and `follows`.
+- That a client can't tell from any route that messages were held, edited, approved behind a held
+  one, rejected or withdrawn, and that an adviser can't tell what was sampled. Timing isn't compared.
+- That picks are evenly spread and match the Python above; accounts; and races, crashes and disk
+  faults.
+- The whole server, against a plain model with two advisers and three conversations. Its rules and
+  share change, and it checks what each person sees and which messages each sample holds.

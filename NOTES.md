@@ -38,8 +38,9 @@ Screening
 - Phrases, excuses and warnings match whole words, whatever their case, accents, punctuation or
   invisible characters. Other forms of a word, misspellings, a word that's broken up by punctuation
   or a space, look-alike letters and a phrase that's split over two messages aren't caught.
-- Letters such as ø, ł, ı and æ match o, l, i and ae. A sign such as ™ or ¹ is a word of its own, so
-  "safe¹" has the word "safe", and "m²" isn't "m2". A subscript or a circled letter is part of its word.
+- Letters such as ø, ł, ı and æ match o, l, i and ae. Greek's iota subscript counts as an accent.
+- A sign such as ™ or ¹ is a word of its own, so "safe¹" has the word "safe", and "m²" isn't "m2". A
+  subscript digit or a circled Latin letter is part of its word.
 - Each use of a phrase needs an excuse in its own sentence, before or after it, with at most
   `distance` words between them (0 to 20, and 3 by default). `.` `!` `?` `;` and a new line end one,
   apart from a decimal point. An excuse counts as in the sentence where it begins.

@@ -235,6 +235,7 @@ fn release_and_save(edit state: State, id: Str, take changed: Line, now: Moment)
 
   claim delivers_only(state, old state, id, old changed.waiting)
   claim records_only(state, old state, id, old changed.waiting, none)
+  claim state.chats.conversations.row(id)?.adviser == old state.chats.conversations.row(id)?.adviser
   claim state.lines.differs_only_at(old state.lines, id)
   claim every draft in state.line(id).waiting {
     any was in old changed.waiting { draft == Draft { ..was, broken_rules: draft.broken_rules } }

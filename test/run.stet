@@ -1,5 +1,5 @@
 // Runs the built server at its limits: the most rules, and a full line of the longest messages,
-// which one approval has to release after a crash.
+// which one approval has to release after a crash. Then it releases a line that's slow to screen.
 import exec
 import json { Json }
 import settings
@@ -8,6 +8,8 @@ import web
 data Invited is Json { code: Text }
 data LoggedIn is Json { token: Text }
 data Opened is Json { id: Text }
+data Numbered is Json { number: Int }
+data Summary is Json { unread: Int }
 data Message is Json { text: Text }
 data Sample is Json { population: Int, size: Int }
 data Messages is Json { items: List<Message> }
@@ -55,6 +57,31 @@ fn join(url: Url, admin: web.Client, name: Str, role: Str) -> web.Client {
   log_in(url, name)
 }
 
+// Swaps 25 rules for ones that take a long search to find their excuse.
+fn add_slow_rules(reviewer: web.Client) {
+  excuses = List.filled_by(19, i => "excuse{i}") + ["not"]
+  for number in 2..27 {
+    _ = reviewer.request("/rules/{number}", web.Request { method: "DELETE" })
+    _ = reviewer.post("/rules", :json(json.encode(NewRule { phrase: "safe", excuses })))
+  }
+}
+
+// Fills a line with messages that take seconds to screen in all, and has the reviewer approve the
+// one that holds them up.
+fn release_slow_line(reviewer: web.Client, adviser: web.Client, client: web.Client, id: Str) {
+  delivered = client.get_json<Summary>("/conversations/{id}").unread
+  held = adviser.post_json<Numbered>("/conversations/{id}/messages", `{"text":"guaranteed"}`).number
+  slow = json.object().put("text", ("safe ".repeat(15) + "not ").repeat(50)).finish()
+  for _ in 0..49 {
+    _ = adviser.post("/conversations/{id}/messages", :json(slow))
+  }
+
+  _ = reviewer.post("/conversations/{id}/messages/{held}/approve", :json(`{"revision":1}`))
+  if client.get_json<Summary>("/conversations/{id}").unread != delivered + 50 {
+    panic("the line is stuck")
+  }
+}
+
 fn main() {
   url = settings.url("URL") else panic("URL isn't set")
   var server = start()
@@ -93,6 +120,9 @@ fn main() {
   if reviewer.post_json<Samples>("/samples", `{}`).items != [Sample { population: 49, size: 5 }] {
     panic("the sample is the wrong size")
   }
+
+  add_slow_rules(reviewer)
+  release_slow_line(reviewer, adviser, client, id)
 
   if exec.stop(server, :term, 10s) is not :exited(0) { panic("the server didn't stop cleanly") }
 }

@@ -1,5 +1,5 @@
 // Runs the built server at its limits: the most rules, and a full line of the longest messages,
-// which one approval has to release after a crash. Then it releases a line that's slow to screen.
+// which one approval has to release after a crash. Then it releases lines that are slow to screen.
 import exec
 import json { Json }
 import settings
@@ -66,20 +66,42 @@ fn add_slow_rules(reviewer: web.Client) {
   }
 }
 
-// Fills a line with messages that take seconds to screen in all, and has the reviewer approve the
-// one that holds them up.
-fn release_slow_line(reviewer: web.Client, adviser: web.Client, client: web.Client, id: Str) {
-  delivered = client.get_json<Summary>("/conversations/{id}").unread
+// Every way to end the wait of the first message in a line.
+type Ending = approve | reject | withdraw | reword
+
+// Fills a line with messages that take seconds to screen in all, and then lets them go.
+fn release_slow_line(
+  reviewer: web.Client,
+  adviser: web.Client,
+  client: web.Client,
+  id: Str,
+  ending: Ending,
+) {
+  unread = client.get_json<Summary>("/conversations/{id}").unread
   held = adviser.post_json<Numbered>("/conversations/{id}/messages", `{"text":"guaranteed"}`).number
-  slow = json.object().put("text", ("safe ".repeat(15) + "not ").repeat(50)).finish()
+  text = ("safe ".repeat(15) + "not ").repeat(50)
+  slow = json.object().put("text", text).put("stands_alone", true).finish()
   for _ in 0..49 {
     _ = adviser.post("/conversations/{id}/messages", :json(slow))
   }
 
-  _ = reviewer.post("/conversations/{id}/messages/{held}/approve", :json(`{"revision":1}`))
-  if client.get_json<Summary>("/conversations/{id}").unread != delivered + 50 {
-    panic("the line is stuck")
+  _ = match ending {
+    :approve =>
+      reviewer.post("/conversations/{id}/messages/{held}/approve", :json(`{"revision":1}`))
+    :reject => reviewer.post(
+      "/conversations/{id}/messages/{held}/reject",
+      :json(`{"revision":1,"reason":"No"}`),
+    )
+    :withdraw =>
+      adviser.post("/conversations/{id}/messages/{held}/withdraw", :json(`{"revision":1}`))
+    :reword => adviser.request("/conversations/{id}/messages/{held}", web.Request {
+      method: "PUT",
+      body: :json(`{"revision":1,"text":"Hello"}`),
+    })
   }
+
+  released = client.get_json<Summary>("/conversations/{id}").unread - unread
+  if released != if ending is :approve | :reword { 50 } else { 49 } { panic("the line is stuck") }
 }
 
 fn main() {
@@ -122,7 +144,7 @@ fn main() {
   }
 
   add_slow_rules(reviewer)
-  release_slow_line(reviewer, adviser, client, id)
+  for ending in Ending.all { release_slow_line(reviewer, adviser, client, id, ending) }
 
   if exec.stop(server, :term, 10s) is not :exited(0) { panic("the server didn't stop cleanly") }
 }

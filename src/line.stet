@@ -2,6 +2,7 @@
 // joins the back of the line, and can only be delivered from the front.
 import server/store
 import ./policy { Policy }
+import ./prescreening { Prescreened }
 import ./words
 
 const max_waiting = 50
@@ -185,8 +186,18 @@ pub fn Line.stop(edit self, number: Int, revision: Int) -> Stopped {
   Stopped { draft: stopped, dependents }
 }
 
+// Screens whatever might be released by a change to this message. Only the first holds others up.
+pub fn Line.prescreen(self, number: Int, revision: Int, policy: Policy) -> Prescreened {
+  front = @waiting.first() else return Prescreened.nothing()
+  if front.number != number or front.wording.revision != revision { return Prescreened.nothing() }
+  Prescreened(
+    policy,
+    @waiting.filter(draft => draft.broken_rules.is_empty()).map(draft => draft.wording.text),
+  )
+}
+
 // Removes and returns the messages that can be delivered now.
-pub fn Line.release(edit self, policy: Policy) -> List<Draft> {
+pub fn Line.release(edit self, policy: Policy, prescreened: Prescreened) -> List<Draft> {
   // They come from the front, and the rest keep their places and their wording.
   claim result.size + @waiting.size == old @waiting.size and result == (old @waiting)[..result.size]
   claim every i, draft in @waiting {
@@ -214,6 +225,7 @@ pub fn Line.release(edit self, policy: Policy) -> List<Draft> {
 
   claim @last_released >= old @last_released
 
+  allowed = prescreened.allowed_by(policy)
   var count = 0, newly_broken = List<Int>()
   while count < @waiting.size and not @waiting[count].is_held() {
     invariant every i in 0..count {
@@ -226,7 +238,10 @@ pub fn Line.release(edit self, policy: Policy) -> List<Draft> {
 
     // A rule may have been added while it waited.
     wording = @waiting[count].wording
-    if wording.approval is none { newly_broken = policy.broken_by(words.split(wording.text)) }
+    if wording.approval is none and not allowed.has(wording.text) {
+      newly_broken = policy.broken_by(words.split(wording.text))
+    }
+
     if not newly_broken.is_empty() { break }
     count += 1
   }

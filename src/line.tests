@@ -22,7 +22,7 @@ fn line_of(texts: [Str]) -> Line {
 }
 
 fn Line.released(edit self) -> List<Int> {
-  @release(forbidding(["risky"])).map(draft => draft.number)
+  @release(forbidding(["risky"]), Prescreened.nothing()).map(draft => draft.number)
 }
 
 fn by_rita() -> Approval { Approval { reviewer: "rita", at: now } }
@@ -45,14 +45,22 @@ test "only a held message can be approved, in the revision that it's at" {
 
 test "a rule that's added while a message waits holds it too" {
   var line = line_of(["risky", "fine", "certain", "bye"])
+
+  // The rule may come before the line is prescreened, or just after, and may replace another.
+  prescreened = line.prescreen(1, 1, forbidding(match each("before", "after", "replacing") {
+    "before" => ["risky", "certain"]
+    "after" => ["risky"]
+    else => ["risky", "sure"]
+  }))
+
   line.approve(1, 1, by_rita())
-  expect line.release(forbidding(["risky", "certain"])).size == 2
+  expect line.release(forbidding(["risky", "certain"]), prescreened).size == 2
   expect line.waiting.map(draft => draft.is_held()) == [true, false]
 }
 
 test "a held message stays held when its rule is retired" {
   var line = line_of(["risky"])
-  expect line.release(forbidding([])).is_empty()
+  expect line.release(forbidding([]), Prescreened.nothing()).is_empty()
 }
 
 test "a line has room for 50" {

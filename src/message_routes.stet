@@ -85,9 +85,13 @@ fn reword(
   number: Int,
   new: NewWording,
 ) -> Response {
+  prescreened = database.read(request, state => {
+    posting.prescreen(state, access.seat_as(state, caller.id, id, :adviser), number, new.revision)
+  })
+
   database.write(request, caller, (state, tx) => {
     seat = access.seat_as(state, tx.user_id, id, :adviser)
-    posting.reword(edit state, id, number, new.revision, new.text, tx.now)
+    posting.reword(edit state, id, number, new.revision, new.text, tx.now, prescreened)
     http.json_of(200, staff_view.message(state, seat, number))
   })
 }
@@ -101,9 +105,13 @@ fn withdraw(
   number: Int,
   given: Withdrawal,
 ) -> Response {
+  prescreened = database.read(request, state => {
+    posting.prescreen(state, access.seat_as(state, caller.id, id, :adviser), number, given.revision)
+  })
+
   database.write(request, caller, (state, tx) => {
     seat = access.seat_as(state, tx.user_id, id, :adviser)
-    posting.stop(edit state, id, number, given.revision, :withdrawn, tx.now)
+    posting.stop(edit state, id, number, given.revision, :withdrawn, tx.now, prescreened)
     http.json_of(200, staff_view.message(state, seat, number))
   })
 }

@@ -51,6 +51,14 @@ pub fn Policy.retire(edit self, number: Int, reviewer: Str, now: Moment) {
   @rules.put(number, Listed { ..listed, retired_by: some(reviewer), retired_at: now })
 }
 
+pub fn Policy.in_force(self) -> List<Rule> {
+  claim every number: Int {
+    if @rules.row(number) is some(listed) and listed.retired_at is none { result.has(listed.rule) }
+  }
+
+  @rules.all_with_key(it => it.in_force, true).values().map(listed => listed.rule)
+}
+
 spec fn Policy.forbids(self, number: Int, text: Words) -> Bool {
   @rules.row(number) is some(listed)
     and listed.retired_at is none

@@ -1,7 +1,9 @@
 // Moves messages from their writers, through the line, to the conversation.
 import error
+import ./access { Seat }
 import ./chats { Delivery, Side }
 import ./line { Approval, Draft, Line, Refusal, Wording }
+import ./prescreening { Prescreened }
 import ./records { Fate, Record }
 import ./safeguards
 import ./sampling { MessageId }
@@ -58,15 +60,27 @@ pub fn send_as_adviser(
     fail conflict(refusal)
   }
 
-  release_and_save(edit state, id, waiting, now)
+  release_and_save(edit state, id, waiting, Prescreened.nothing(), now)
   number
+}
+
+// Call this in a read, before the change that approves, edits or stops the message.
+pub fn prescreen(state: State, seat: Seat, number: Int, revision: Int) -> Prescreened {
+  state.line(seat.conversation).prescreen(number, revision, state.policy)
 }
 
 spec fn is_behind_held(line: Line, number: Int) -> Bool {
   line.waiting.first() is some(front) and front.is_held() and front.number != number
 }
 
-pub fn approve(edit state: State, id: Str, number: Int, revision: Int, approval: Approval) {
+pub fn approve(
+  edit state: State,
+  id: Str,
+  number: Int,
+  revision: Int,
+  approval: Approval,
+  prescreened: Prescreened,
+) {
   // An approval behind a message that's held changes nothing that a client can see.
   claim if is_behind_held((old state).line(id), number) { identical(state.chats, old state.chats) }
 
@@ -76,10 +90,18 @@ pub fn approve(edit state: State, id: Str, number: Int, revision: Int, approval:
 
   var waiting = line_for_message(state, id, number)
   waiting.approve(number, revision, approval) catch refusal { fail conflict(refusal) }
-  release_and_save(edit state, id, waiting, approval.at)
+  release_and_save(edit state, id, waiting, prescreened, approval.at)
 }
 
-pub fn reword(edit state: State, id: Str, number: Int, revision: Int, text: Str, now: Moment) {
+pub fn reword(
+  edit state: State,
+  id: Str,
+  number: Int,
+  revision: Int,
+  text: Str,
+  now: Moment,
+  prescreened: Prescreened,
+) {
   // Nor does an edit behind one that's held, or one that leaves the first message risky.
   claim if is_behind_held((old state).line(id), number)
       or ((old state).line(id).waiting.first()?.number == number
@@ -97,11 +119,19 @@ pub fn reword(edit state: State, id: Str, number: Int, revision: Int, text: Str,
   }
 
   state.replaced.insert((id, number, revision), earlier)
-  release_and_save(edit state, id, waiting, now)
+  release_and_save(edit state, id, waiting, prescreened, now)
 }
 
 // Ends a waiting message without delivering it, and returns its dependent follow-ups to the writer.
-pub fn stop(edit state: State, id: Str, number: Int, revision: Int, fate: Fate, now: Moment) {
+pub fn stop(
+  edit state: State,
+  id: Str,
+  number: Int,
+  revision: Int,
+  fate: Fate,
+  now: Moment,
+  prescreened: Prescreened,
+) {
   require fate is :rejected(_) | :withdrawn
 
   // A client sees no change, unless the first message that's left isn't held, and so can now go.
@@ -154,7 +184,7 @@ pub fn stop(edit state: State, id: Str, number: Int, revision: Int, fate: Fate, 
 
   settle(edit state, id, :adviser, stopped.draft, fate, now)
   return_to_writer(edit state, id, stopped.dependents, number, now)
-  release_and_save(edit state, id, waiting, now)
+  release_and_save(edit state, id, waiting, prescreened, now)
 }
 
 fn return_to_writer(edit state: State, id: Str, drafts: [Draft], because_of: Int, now: Moment) {
@@ -228,7 +258,13 @@ spec fn records_only(state: State, was: State, id: Str, drafts: [Draft], because
 }
 
 // Every change to a line ends here, so nothing waits longer than it has to.
-fn release_and_save(edit state: State, id: Str, take changed: Line, now: Moment) {
+fn release_and_save(
+  edit state: State,
+  id: Str,
+  take changed: Line,
+  prescreened: Prescreened,
+  now: Moment,
+) {
   claim if old changed.waiting.is_empty() or old changed.waiting[0].is_held() {
     identical(state.chats, old state.chats)
   }
@@ -246,7 +282,7 @@ fn release_and_save(edit state: State, id: Str, take changed: Line, now: Moment)
   }
 
   adviser = state.chats.conversation(id).adviser
-  released = changed.release(state.policy)
+  released = changed.release(state.policy, prescreened)
   for done, draft in released {
     invariant every earlier in released[..done] {
       state.records.row((id, earlier.number)) is not none

@@ -50,13 +50,19 @@ fn approve(
   number: Int,
   reviewed: Reviewed,
 ) -> Response {
+  prescreened = database.read(request, state => {
+    posting.prescreen(
+      state,
+      access.seat_as(state, caller.id, id, :reviewer),
+      number,
+      reviewed.revision,
+    )
+  })
+
   database.write(request, caller, (state, tx) => {
     seat = access.seat_as(state, tx.user_id, id, :reviewer)
-    posting.approve(edit state, id, number, reviewed.revision, Approval {
-      reviewer: tx.user_id,
-      at: tx.now,
-    })
-
+    approval = Approval { reviewer: tx.user_id, at: tx.now }
+    posting.approve(edit state, id, number, reviewed.revision, approval, prescreened)
     http.json_of(200, staff_view.message(state, seat, number))
   })
 }
@@ -74,10 +80,27 @@ fn reject(
   number: Int,
   rejected: Rejected,
 ) -> Response {
+  prescreened = database.read(request, state => {
+    posting.prescreen(
+      state,
+      access.seat_as(state, caller.id, id, :reviewer),
+      number,
+      rejected.revision,
+    )
+  })
+
   database.write(request, caller, (state, tx) => {
     seat = access.seat_as(state, tx.user_id, id, :reviewer)
     rejection = Rejection { reviewer: tx.user_id, reason: rejected.reason }
-    posting.stop(edit state, id, number, rejected.revision, :rejected(rejection), tx.now)
+    posting.stop(
+      edit state,
+      id,
+      number,
+      rejected.revision,
+      :rejected(rejection),
+      tx.now,
+      prescreened,
+    )
     http.json_of(200, staff_view.message(state, seat, number))
   })
 }

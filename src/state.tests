@@ -3,11 +3,13 @@
 import ./chats { Conversation, Delivery, Side }
 import ./line { Approval, Wording }
 import ./posting
+import ./prescreening { Prescreened }
 import ./records { Fate, Record, Rejection }
 import ./sampling { Sample }
 import ./screening { Phrase, Rule }
 
 const epoch = Moment.epoch()
+const unscreened = Prescreened.nothing()
 
 fn forbid(text: Str) -> Listed {
   rule = Rule { phrase: Phrase.from_text(text) else panic("it has no words") }
@@ -107,7 +109,7 @@ fn slip_past(edit state: State, number: Int, text: Str, broken_rules: List<Int> 
 }
 
 fn approve(edit state: State, number: Int, reviewer: Str) {
-  posting.approve(edit state, "c", number, 1, Approval { reviewer, at: epoch })
+  posting.approve(edit state, "c", number, 1, Approval { reviewer, at: epoch }, unscreened)
 }
 
 test "past messages never change" {
@@ -136,13 +138,20 @@ test "an approval is a reviewer's, and for the wording that they read" {
   expect broken_by("ann", state => approve(edit state, number, each("ann", "rita")))
     .contains("approval")
   expect broken_by("rita", state => {
-    posting.reword(edit state, "c", number, 1, "guaranteed to double", epoch)
-    posting.approve(edit state, "c", number, 2, Approval { reviewer: "rita", at: epoch })
+    posting.reword(edit state, "c", number, 1, "guaranteed to double", epoch, unscreened)
+    posting.approve(
+      edit state,
+      "c",
+      number,
+      2,
+      Approval { reviewer: "rita", at: epoch },
+      unscreened,
+    )
   }).contains("approval")
 }
 
 fn stop(edit state: State, number: Int, fate: Fate) {
-  posting.stop(edit state, "c", number, 1, fate, epoch)
+  posting.stop(edit state, "c", number, 1, fate, epoch, unscreened)
 }
 
 fn rejected_by(reviewer: Str) -> Fate { :rejected(Rejection { reviewer, reason: "Too strong" }) }
@@ -156,7 +165,7 @@ test "only its writer writes or edits a message" {
   text = each("hello again", "guaranteed again")
   for caller in ["ann", "al", "cy", "rita"] {
     for broken in [
-      broken_by(caller, state => posting.reword(edit state, "c", 2, 1, text, epoch)),
+      broken_by(caller, state => posting.reword(edit state, "c", 2, 1, text, epoch, unscreened)),
       broken_by(caller, state => {
         _ = posting.send_as_adviser(edit state, "c", text, false, epoch)
       }),

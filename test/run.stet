@@ -62,7 +62,10 @@ fn add_slow_rules(reviewer: web.Client) {
   excuses = List.filled_by(19, i => "excuse{i}") + ["not"]
   for number in 2..27 {
     _ = reviewer.request("/rules/{number}", web.Request { method: "DELETE" })
-    _ = reviewer.post("/rules", :json(json.encode(NewRule { phrase: "safe", excuses })))
+    _ = reviewer.post("/rules", :json(json.encode(NewRule {
+      phrase: "safe",
+      excuses: copy excuses,
+    })))
   }
 }
 

@@ -57,15 +57,15 @@ fn join(url: Url, admin: web.Client, name: Str, role: Str) -> web.Client {
   log_in(url, name)
 }
 
-// Swaps 25 rules for ones that take a long search to find their excuse.
-fn add_slow_rules(reviewer: web.Client) {
-  excuses = List.filled_by(19, i => "excuse{i}") + ["not"]
-  for number in 2..27 {
+// Adds rules that take a long search to find their excuse, and returns their numbers.
+fn add_slow_rules(reviewer: web.Client) -> List<Int> {
+  rule = NewRule { phrase: "safe", excuses: List.filled_by(19, i => "excuse{i}") + ["not"] }
+  List.filled_by(25, _ => reviewer.post_json<Numbered>("/rules", json.encode(rule)).number)
+}
+
+fn retire(reviewer: web.Client, numbers: [Int]) {
+  for number in numbers {
     _ = reviewer.request("/rules/{number}", web.Request { method: "DELETE" })
-    _ = reviewer.post("/rules", :json(json.encode(NewRule {
-      phrase: "safe",
-      excuses: copy excuses,
-    })))
   }
 }
 
@@ -88,6 +88,7 @@ fn release_slow_line(
     _ = adviser.post("/conversations/{id}/messages", :json(slow))
   }
 
+  slow_rules = add_slow_rules(reviewer)
   _ = match ending {
     :approve =>
       reviewer.post("/conversations/{id}/messages/{held}/approve", :json(`{"revision":1}`))
@@ -105,6 +106,7 @@ fn release_slow_line(
 
   released = client.get_json<Summary>("/conversations/{id}").unread - unread
   if released != if ending is :approve | :reword { 50 } else { 49 } { panic("the line is stuck") }
+  retire(reviewer, slow_rules)
 }
 
 fn main() {
@@ -146,7 +148,7 @@ fn main() {
     panic("the sample is the wrong size")
   }
 
-  add_slow_rules(reviewer)
+  retire(reviewer, List.filled_by(25, i => i + 2))  // to make room for the slow ones
   for ending in Ending.all { release_slow_line(reviewer, adviser, client, id, ending) }
 
   if exec.stop(server, :term, 10s) is not :exited(0) { panic("the server didn't stop cleanly") }

@@ -87,6 +87,15 @@ test "a filler that looks like a space, but joins two words, is refused in a mes
   })
 }
 
+test "wording that direction controls would show in another order doesn't reach the client" {
+  with_bank(bank => {
+    // A screen shows this as "It is guaranteed".
+    backward = "deetnaraug".chars.map(c => "{c}").join("\u{200f}")
+    expect bank.say(bank.adviser, "It is \u{2067}{backward}\u{2069}").status() == 400
+    expect bank.client_sees() == ""
+  })
+}
+
 test "an edit keeps the message's place, and reviewers can read what it replaced" {
   with_bank(bank => {
     bank.advise(["Good returns", "Call me"])

@@ -1,3 +1,4 @@
+import unicode
 import server/scenarios
 import ./scenes { Bank, column, with_bank }
 
@@ -93,6 +94,23 @@ test "wording that direction controls would show in another order doesn't reach 
     backward = "deetnaraug".chars.map(c => "{c}").join("\u{200f}")
     expect bank.say(bank.adviser, "It is \u{2067}{backward}\u{2069}").status() == 400
     expect bank.client_sees() == ""
+  })
+}
+
+test "an adviser can neither send nor edit in anything that Unicode calls a direction control" {
+  with_bank(bank => {
+    bank.advise(["שלום, مرحبا", "guaranteed"])
+    for range in (unicode.property_ranges("Bidi_Control") else panic("it's a property")).chunks(2) {
+      for code in range[0]..=range[1] {
+        control = Char.of(u32(code)) else panic("it's a character")
+        text = "a{control}b"
+        expect bank.say(bank.adviser, text).status() == 400 and bank.reword(2, text).status() == 400
+
+        // A client's words aren't screened, so they have nothing to get around.
+        is_override = control is '\u{202d}' | '\u{202e}'
+        expect bank.say(bank.client, text).status() == if is_override { 400 } else { 201 }
+      }
+    }
   })
 }
 

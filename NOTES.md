@@ -15,9 +15,9 @@ SPEC.md is a brief, so these were decided without asking.
    the rules. They do see that a message is held, and any warning that it lacks.
 6. **Should "guaran-teed" be caught?** It isn't. Punctuation separates words, so that "risk-free"
    matches "risk free". Joining the pieces too would also find "notable" in "no table".
-7. **Should every direction control be refused?** Only the two overrides are, since Arabic and Hebrew
-   text uses the others. Screening ignores those, but an adviser could use them to make a screen
-   show letters in another order than was screened.
+7. **Do advisers need direction controls?** They're refused, since they can make "deetnaraug" show as
+   "guaranteed". Arabic and Hebrew can be written without them, but pasted text may have some. The
+   alternative is to hold such a message for review.
 
 ## Rules that must always hold
 1. Risky wording never reaches a client unless a reviewer approved exactly that wording.
@@ -72,7 +72,8 @@ Accounts
 
 Limits
 - A message has up to 4,000 characters, with no direction overrides or Hangul fillers, and no control
-  characters but tabs and line ends. It has up to 20 revisions.
+  characters but tabs and line ends. An adviser's has no other direction controls either. It has up
+  to 20 revisions.
 - In one conversation, 50 messages can wait, and each side can write 10,000.
 - 500 rules can be in force, each with 20 excuses. A phrase or an excuse has up to 200 characters, and
   a warning or a rejection's reason 1,000.

@@ -51,6 +51,7 @@ pub fn send_as_adviser(
     safeguards.is_sound(old state, state, found.adviser, false)
   }
 
+  check_direction(text)
   check_quota(state.last_number(id) - state.chats.count_from(id, :client))
   number = state.last_number(id) + 1
   var waiting = state.line(id)
@@ -113,6 +114,7 @@ pub fn reword(
     safeguards.is_sound(old state, state, found.adviser, false)
   }
 
+  check_direction(text)
   var waiting = line_for_message(state, id, number)
   earlier = waiting.reword(number, revision, text, state.policy, now) catch refusal {
     fail conflict(refusal)
@@ -214,6 +216,19 @@ pub fn check_follows(state: State, id: Str, number: Int) {
 fn line_for_message(state: State, id: Str, number: Int) -> Line {
   if not state.has_message(id, number) { fail error.not_found() }
   state.line(id)
+}
+
+// These are invisible, and can make a screen show letters or words in another order than was
+// screened.
+fn is_direction_control(c: Char) -> Bool {
+  c is '\u{61c}' | '\u{200e}' | '\u{200f}' | '\u{202a}'..='\u{202e}' | '\u{2066}'..='\u{2069}'
+}
+
+fn check_direction(text: Str) {
+  error.check(
+    not text.chars.any(is_direction_control),
+    "An adviser's text can't have direction controls.",
+  )
 }
 
 fn check_quota(written: Int) {

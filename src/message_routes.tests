@@ -33,6 +33,15 @@ test "a risky word is held whatever is stuck on it or hidden in it" {
   })
 }
 
+test "a footnote's mark or a ™ doesn't hide a risky phrase" {
+  with_bank(bank => {
+    expect bank.reviewer.post("/rules", `{"phrase":"sure thing"}`).status() == 201
+    for text in ["A sure¹ thing", "A Sure™ thing", "guaranteedᵃ", "guaranteedᵀᴹ"] {
+      expect bank.say(bank.adviser, text).text_at("status") == "held"
+    }
+  })
+}
+
 test "a client's message is neither screened nor queued, and its position shows no gap" {
   with_bank(bank => {
     bank.advise(["guaranteed"])

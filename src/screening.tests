@@ -1,3 +1,5 @@
+import unicode
+
 fn phrase(text: Str) -> Phrase { Phrase.from_text(text) else panic("it has no words") }
 
 fn holds(rule: Rule, text: Str) -> Bool { rule.is_broken_by(words.split(text)) }
@@ -6,6 +8,32 @@ test "a phrase is matched as whole words, however it's dressed up" {
   rule = Rule { phrase: phrase("risk free") }
   expect holds(rule, each("risk free", "It's RISK-FREE!", "risk.\nfree", "ri\u{200b}sk frée"))
   expect not holds(rule, each("", "risk", "free risk", "brisk freedom", "risk is free"))
+}
+
+// Whatever isn't a plain letter or digit, by Unicode's categories, and could mark a word.
+fn can_annotate(c: Char) -> Bool {
+  match unicode.category(c) {
+    :modifier_letter => unicode.script(c) is :latin
+    :other_number => true
+    else => unicode.is_punctuation_or_symbol(c) or c is 'ª' | 'º' | 'ℹ'
+  }
+}
+
+test "no mark on a phrase's words, or between them, hides it or excuses it" {
+  rule = Rule { phrase: phrase("sure thing"), excuses: [phrase("no"), phrase("a")] }
+  for code in 0..=0x10ffff {
+    if Char.of(u32(code)) is some(c) and can_annotate(c) {
+      for text in ["sure{c} thing", "sure {c} thing", "{c}sure ({c}) thing{c}", "{c} sure thing"] {
+        expect holds(rule, text)
+      }
+    }
+  }
+}
+
+test "a phrase or a warning may be spelled with signs" {
+  rule = Rule { phrase: phrase("100% safe"), warning: phrase("Shield™ cover is limited") }
+  expect holds(rule, each("¹⁰⁰% safe", "100% ⓢafe", "100%¹ safe. Shield cover is limited"))
+  expect not holds(rule, "100%¹ safe. Shield™ cover is limited")
 }
 
 test "an excuse has to be near the phrase, in its sentence" {

@@ -39,8 +39,9 @@ Screening
   invisible characters. Other forms of a word, misspellings, a word that's broken up by punctuation
   or a space, look-alike letters and a phrase that's split over two messages aren't caught.
 - Letters such as ø, ł, ı and æ match o, l, i and ae. Greek's iota subscript counts as an accent.
-- A sign such as ™ or ¹ is a word of its own, so "safe¹" has the word "safe", and "m²" isn't "m2". A
-  subscript digit or a circled Latin letter is part of its word.
+- A sign such as ™ or ¹ is a word of its own, so "m²" isn't "m2". A subscript digit, or a raised or
+  circled Latin letter, is part of its word. A message is also read with a space for each of those, so
+  "sure¹ thing" has "sure thing". It's held if either reading has the phrase with no excuse.
 - Each use of a phrase needs an excuse in its own sentence, before or after it, with at most
   `distance` words between them (0 to 20, and 3 by default). `.` `!` `?` `;` and a new line end one,
   apart from a decimal point. An excuse counts as in the sentence where it begins.

@@ -63,7 +63,7 @@ pub fn Line.add(
       and added.wording.text == text
       and added.wording.approval is none
       and added.stands_alone == stands_alone
-      and added.is_held() == not policy.allows(words.split(text))
+      and added.is_held() == not policy.allows(words.readings(text))
   }
 
   if @waiting.size >= max_waiting { fail Refusal.line_is_full }
@@ -72,7 +72,7 @@ pub fn Line.add(
     number,
     wording,
     stands_alone,
-    broken_rules: policy.broken_by(words.split(text)),
+    broken_rules: policy.broken_by(words.readings(text)),
   })
 }
 
@@ -138,7 +138,7 @@ pub fn Line.reword(
         and @waiting[i].wording.text == text
         and @waiting[i].wording.approval is none
         and @waiting[i].wording.revision > was.wording.revision
-        and @waiting[i].is_held() == not policy.allows(words.split(text))
+        and @waiting[i].is_held() == not policy.allows(words.readings(text))
     } else {
       @waiting[i] == was
     }
@@ -148,7 +148,7 @@ pub fn Line.reword(
   if revision >= max_revisions { fail Refusal.too_many_edits }
   earlier = copy @waiting[at]
   @waiting[at].wording = Wording { revision: revision + 1, text, written_at: now }
-  @waiting[at].broken_rules = policy.broken_by(words.split(text))
+  @waiting[at].broken_rules = policy.broken_by(words.readings(text))
   earlier
 }
 
@@ -207,14 +207,14 @@ pub fn Line.release(edit self, policy: Policy, prescreened: Prescreened) -> List
   // Nothing risky leaves without approval, and nothing that's held leaves at all.
   claim every draft in result {
     not draft.is_held()
-      and (draft.wording.approval is not none or policy.allows(words.split(draft.wording.text)))
+      and (draft.wording.approval is not none or policy.allows(words.readings(draft.wording.text)))
   }
 
   // Whatever is left waits for a reviewer, and with reason.
   claim if @waiting.first() is some(front) {
     front.is_held()
       and ((old @waiting)[result.size].is_held()
-        or not policy.allows(words.split(front.wording.text)))
+        or not policy.allows(words.readings(front.wording.text)))
   }
 
   // Each was written after every message that has ever left before it.
@@ -231,7 +231,7 @@ pub fn Line.release(edit self, policy: Policy, prescreened: Prescreened) -> List
     invariant every i in 0..count {
       not @waiting[i].is_held()
         and (@waiting[i].wording.approval is not none
-          or policy.allows(words.split(@waiting[i].wording.text)))
+          or policy.allows(words.readings(@waiting[i].wording.text)))
     }
 
     invariant newly_broken.is_empty()
@@ -239,7 +239,7 @@ pub fn Line.release(edit self, policy: Policy, prescreened: Prescreened) -> List
     // A rule may have been added while it waited.
     wording = @waiting[count].wording
     if wording.approval is none and not allowed.has(wording.text) {
-      newly_broken = policy.broken_by(words.split(wording.text))
+      newly_broken = policy.broken_by(words.readings(wording.text))
     }
 
     if not newly_broken.is_empty() { break }

@@ -3,7 +3,7 @@
 import error
 import server/store
 import ./screening { Rule }
-import ./words { Words }
+import ./words { Readings }
 
 pub const max_rules_in_force = 500
 
@@ -59,18 +59,18 @@ pub fn Policy.in_force(self) -> List<Rule> {
   @rules.all_with_key(it => it.in_force, true).values().map(listed => listed.rule)
 }
 
-spec fn Policy.forbids(self, number: Int, text: Words) -> Bool {
+spec fn Policy.forbids(self, number: Int, text: Readings) -> Bool {
   @rules.row(number) is some(listed)
     and listed.retired_at is none
     and screening.breaks(listed.rule, text)
 }
 
-pub spec fn Policy.allows(self, text: Words) -> Bool {
+pub spec fn Policy.allows(self, text: Readings) -> Bool {
   every number: Int { not @forbids(number, text) }
 }
 
 // Returns the numbers of the rules in force that the text breaks.
-pub fn Policy.broken_by(self, text: Words) -> List<Int> {
+pub fn Policy.broken_by(self, text: Readings) -> List<Int> {
   claim every number: Int { result.has(number) == @forbids(number, text) }
   claim result.is_empty() == @allows(text)
 
@@ -80,7 +80,7 @@ pub fn Policy.broken_by(self, text: Words) -> List<Int> {
   broken
 }
 
-fn Policy.is_broken(self, number: Int, text: Words) -> Bool {
+fn Policy.is_broken(self, number: Int, text: Readings) -> Bool {
   claim result == @forbids(number, text)
 
   @rules.read(number, listed => listed.is_in_force() and listed.rule.is_broken_by(text)) == true

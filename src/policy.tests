@@ -7,10 +7,10 @@ fn forbid(edit policy: Policy, text: Str) -> Int {
 test "a text is tested against each rule that's in force" {
   var policy = Policy {}
   for text in ["safe", "sure", "certain"] { _ = forbid(edit policy, text) }
-  expect policy.broken_by(words.split("certain, safe and sure")) == [1, 2, 3]
+  expect policy.broken_by(words.readings("certain, safe and sure")) == [1, 2, 3]
   policy.retire(2, "rita", Moment.epoch())
-  expect policy.broken_by(words.split("certain, safe and sure")) == [1, 3]
-  expect policy.broken_by(words.split("hello")).is_empty()
+  expect policy.broken_by(words.readings("certain, safe and sure")) == [1, 3]
+  expect policy.broken_by(words.readings("hello")).is_empty()
 }
 
 test "only rules in force count toward the limit" {

@@ -43,7 +43,7 @@ pub fn send_as_adviser(
   // A message that's risky, or comes behind one that's held, changes nothing that a client can see.
   claim if (old state).line(id).waiting.first() is some(front) {
     if front.is_held() { identical(state.chats, old state.chats) }
-  } else if not state.policy.allows(words.split(text)) {
+  } else if not state.policy.allows(words.readings(text)) {
     identical(state.chats, old state.chats)
   }
 
@@ -106,7 +106,7 @@ pub fn reword(
   // Nor does an edit behind one that's held, or one that leaves the first message risky.
   claim if is_behind_held((old state).line(id), number)
       or ((old state).line(id).waiting.first()?.number == number
-        and not state.policy.allows(words.split(text))) {
+        and not state.policy.allows(words.readings(text))) {
     identical(state.chats, old state.chats)
   }
 
@@ -245,7 +245,8 @@ spec fn delivers_only(state: State, was: State, id: Str, drafts: [Draft]) -> Boo
       key.0 == id and delivery.from is :adviser and any draft in drafts {
         draft.wording.text == delivery.text
           and state.records.row((id, draft.number))?.draft == draft
-          and (draft.wording.approval is not none or was.policy.allows(words.split(delivery.text)))
+          and (draft.wording.approval is not none
+            or was.policy.allows(words.readings(delivery.text)))
       }
     }
   }
@@ -310,7 +311,7 @@ fn release_and_save(
 
     prove (old changed.waiting).has(draft)
     prove draft.wording.approval is not none
-      or (old state).policy.allows(words.split(draft.wording.text))
+      or (old state).policy.allows(words.readings(draft.wording.text))
     _ = deliver(edit state, id, :adviser, draft, now)
     if draft.wording.approval is none {
       state.sampling.add_unreviewed(adviser, MessageId { conversation: id, number: draft.number })

@@ -9,8 +9,8 @@ pub type Prescreened { rules: List<Rule> = [], texts: List<Text> = [] }
   claim every text in @texts { breaks_none(@rules, text) }
 
 spec fn breaks_none(rules: [Rule], text: Str) -> Bool {
-  words.split(text) returns _
-    and every rule in rules { not screening.breaks(rule, words.split(text)) }
+  words.readings(text) returns _
+    and every rule in rules { not screening.breaks(rule, words.readings(text)) }
 }
 
 pub fn Prescreened.nothing() -> Prescreened { Prescreened {} }
@@ -22,7 +22,7 @@ pub fn Prescreened.new(policy: Policy, texts: [Text]) -> Prescreened {
   for text in texts {
     invariant every earlier in passed { breaks_none(rules, earlier) }
 
-    found = words.split(text)
+    found = words.readings(text)
     if not rules.any(rule => rule.is_broken_by(found)) { passed.push(text) }
   }
 
@@ -32,7 +32,7 @@ pub fn Prescreened.new(policy: Policy, texts: [Text]) -> Prescreened {
 // Returns the texts that needn't be screened again, which is none if the rules have changed.
 pub fn Prescreened.allowed_by(self, policy: Policy) -> List<Text> {
   claim every text in result {
-    words.split(text) returns _ and policy.allows(words.split(text))
+    words.readings(text) returns _ and policy.allows(words.readings(text))
   }
 
   if @texts.is_empty() or policy.in_force() != @rules { [] } else { @texts }

@@ -30,7 +30,7 @@ pub spec fn delivers_nothing_risky(
         and before.chats.deliveries.row(key) is none {
       match delivery.from {
         :client => before.chats.conversations.row(key.0)?.client == caller
-        :adviser => (if words.split(delivery.text) returns found { after.policy.allows(found) })
+        :adviser => (if words.readings(delivery.text) returns found { after.policy.allows(found) })
           or any draft in before.line(key.0).waiting {
             approval = after.records.row((key.0, draft.number))?.draft.wording.approval
             draft.wording.text == delivery.text

@@ -1,12 +1,12 @@
 // Decides whether some wording breaks one of the reviewers' rules.
 import server/store
-import ./words { Words }
+import ./words { Readings, Words }
 
 // A phrase as a reviewer wrote it, and the words that are looked for.
 pub data Phrase { text: Text, words: List<Text> } where not words.is_empty()
 
 // A saved phrase keeps its words, and would stop matching if messages were split another way. So
-// each change to `words.split` needs a new version here, which splits the phrase again.
+// each change to the words from `words.split` needs a new version here, which splits it again.
 pub Phrase is store.Row {
   version = 2
   fn upgrade(take old: PhraseV1) -> Phrase {
@@ -59,26 +59,29 @@ spec fn has_excuse(rule: Rule, text: Words, at: Int) -> Bool {
   }
 }
 
-// Some use of the phrase has no excuse of its own, and no warning makes up for it.
-pub spec fn breaks(rule: Rule, text: Words) -> Bool {
-  (any at in 0..text.list.size {
+spec fn lacks_excuse(rule: Rule, text: Words) -> Bool {
+  any at in 0..text.list.size {
     occurs(rule.phrase, text, at) and not has_excuse(rule, text, at)
-  })
-    and not (rule.warning is some(warning)
-      and any at in 0..text.list.size { occurs(warning, text, at) })
+  }
 }
 
-pub fn Rule.is_broken_by(self, text: Words) -> Bool {
+// In either reading, some use of the phrase has no excuse, and no warning makes up for it.
+pub spec fn breaks(rule: Rule, text: Readings) -> Bool {
+  (lacks_excuse(rule, text.spelled) or (text.unmarked is some(other) and lacks_excuse(rule, other)))
+    and not (rule.warning is some(warning)
+      and any at in 0..text.spelled.list.size { occurs(warning, text.spelled, at) })
+}
+
+pub fn Rule.is_broken_by(self, text: Readings) -> Bool {
   claim result == breaks(self, text)
 
-  if not has_unexcused_phrase(self, text) { return false }
-  not (@warning is some(warning) and warning.is_in(text))
+  is_risky = has_unexcused_phrase(self, text.spelled)
+    or (text.unmarked is some(other) and has_unexcused_phrase(self, other))
+  is_risky and not (@warning is some(warning) and warning.is_in(text.spelled))
 }
 
 fn has_unexcused_phrase(rule: Rule, text: Words) -> Bool {
-  claim result == any at in 0..text.list.size {
-    occurs(rule.phrase, text, at) and not has_excuse(rule, text, at)
-  }
+  claim result == lacks_excuse(rule, text)
 
   for at in 0..text.list.size {
     if rule.phrase.is_at(text, at) and not is_excused(rule, text, at) { return true }

@@ -2,7 +2,7 @@ import unicode
 
 fn phrase(text: Str) -> Phrase { Phrase.from_text(text) else panic("it has no words") }
 
-fn holds(rule: Rule, text: Str) -> Bool { rule.is_broken_by(words.split(text)) }
+fn holds(rule: Rule, text: Str) -> Bool { rule.is_broken_by(words.readings(text)) }
 
 test "a phrase is matched as whole words, however it's dressed up" {
   rule = Rule { phrase: phrase("risk free") }

@@ -105,6 +105,31 @@ pub fn split(text: Str) -> Words {
   Words { list, sentences }
 }
 
+// A sign or a raised letter may spell something, as in "¹⁰⁰%", or only mark a word, as in "sure¹
+// thing". A message is read both ways, and has no `unmarked` if that gives the same words.
+pub data Readings { spelled: Words, unmarked: Words? }
+
+fn is_mark(c: Char) -> Bool {
+  match unicode.category(c) {
+    :other_number | :currency_symbol | :other_symbol => Int(c) >= 128
+    :modifier_letter => unicode.script(c) is :latin
+    else => c is 'ª' | 'º' | 'ℹ'
+  }
+}
+
+pub fn readings(text: Str) -> Readings {
+  spelled = split(text)
+  if not text.chars.any(is_mark) { return Readings { spelled, unmarked: none } }
+
+  var blanked = ""
+  for c in text.chars {
+    blanked.push_char(if is_mark(c) { ' ' } else { c })
+  }
+
+  unmarked = split(blanked)
+  Readings { unmarked: if unmarked == spelled { none } else { some(unmarked) }, spelled }
+}
+
 fn is_decimal_point(chars: [Char], at: Int) -> Bool {
   0 < at < chars.size - 1
     and chars[at] == '.'

@@ -49,6 +49,11 @@ test "an excuse has to be near the phrase, in its sentence" {
   expect holds(rule, each("Why not? Guaranteed!", "Guaranteed. Not bad", "note guaranteed"))
 }
 
+test "an excuse doesn't reach past an Arabic question mark" {
+  rule = Rule { phrase: phrase("مضمون"), excuses: [phrase("لا")] }
+  expect holds(rule, "لم لا؟ الربح مضمون")  // "Why not? The profit is guaranteed"
+}
+
 test "each use of the phrase needs an excuse" {
   rule = Rule { phrase: phrase("guaranteed"), excuses: [phrase("not")] }
   expect holds(rule, "Shares are not guaranteed, but this fund of ours is guaranteed")

@@ -24,6 +24,19 @@ test "each ASCII character is part of a word, a gap or the end of a sentence" {
   }
 }
 
+test "every script's full stops, question marks and semicolons end a sentence" {
+  for range in (unicode.property_ranges("Sentence_Terminal") else panic("it's a property")).chunks(
+    2
+  ) {
+    for code in range[0]..=range[1] {
+      expect split("a{Char.of(u32(code)) else panic("it's a character")}b").sentences[1] > 0
+    }
+  }
+
+  // Unicode's list leaves out semicolons and emoji.
+  for c in ";؛፤⁏❓❔❕❗".chars { expect split("a{c}b").sentences == [0, 1] }
+}
+
 test "every punctuation mark and space separates words, and is no part of one" {
   for c in chars_where(c => unicode.category(c).label[0] is 'P' | 'Z') {
     expect words_in("{c}risk{c}free{c}") == "risk free"

@@ -44,7 +44,8 @@ Screening
   "sure¹ thing" has "sure thing". It's held if either reading has the phrase with no excuse.
 - Each use of a phrase needs an excuse in its own sentence, before or after it, with at most
   `distance` words between them (0 to 20, and 3 by default). `.` `!` `?` `;` and a new line end one,
-  apart from a decimal point. An excuse counts as in the sentence where it begins.
+  apart from a decimal point, and so do other scripts' marks such as ؟ and ।. An excuse counts as in
+  the sentence where it begins.
 - A warning may be anywhere in the message. Its own words are screened like any others.
 - A queued message is screened again as it leaves. An approved one isn't, and retiring a rule doesn't
   release what it held.

@@ -10,14 +10,21 @@ pub data Words {
 
 type Kind = letter | whole_word | gap | sentence_end
 
+// The first and last code point of each range of full stops, question marks and the like.
+const terminals: List<Int> =
+  unicode.property_ranges("Sentence_Terminal") else panic("it's a property")
+
+fn ends_sentence(c: Char) -> Bool {
+  c is '\n' | '\r' | '\u{2028}' | '\u{2029}' | ';' | '؛' | '፤' | '⁏' | '❓' | '❔' | '❕' | '❗'
+    or terminals.chunks(2).any(range => range[0] <= Int(c) <= range[1])
+}
+
 fn kind_of(c: Char) -> Kind {
   if c is 'a'..='z' | '0'..='9' { return :letter }
   if c is ' ' { return :gap }
-  if c is '.' | '!' | '?' | ';' | '\n' | '\r' | '\u{2028}' | '\u{2029}' | '。' {
-    return :sentence_end
+  if not unicode.is_letter(c) and not unicode.is_digit(c) {
+    return if ends_sentence(c) { :sentence_end } else { :gap }
   }
-
-  if not unicode.is_letter(c) and not unicode.is_digit(c) { return :gap }
 
   // These are written without spaces, so a phrase may begin at any character.
   script = unicode.script(c)

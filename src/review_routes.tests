@@ -54,6 +54,19 @@ test "reviews start with the longest wait, and one conversation doesn't hold up 
   })
 }
 
+test "an edit doesn't send a conversation to the back of the reviews" {
+  with_bank(bank => {
+    client = join(bank.admin, "cleo", "client")
+    id = bank.adviser.post("/conversations", `{"client":"cleo"}`).text_at("id")
+    bank.advise(["guaranteed", "two"])
+    wait(1h)
+    Bank { ..bank, client, id }.advise(["guaranteed"])
+    wait(1h)
+    expect bank.reword(1, "Guaranteed.").text_at("status") == "held"
+    expect column(bank.reviewer.get("/reviews"), "client") == "cy, cleo"
+  })
+}
+
 test "only a reviewer approves or rejects" {
   with_bank(bank => {
     bank.advise(["guaranteed"])

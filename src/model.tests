@@ -1,7 +1,7 @@
 // Runs generated steps on the server and on a plain model, which calls none of the server's code,
 // and compares what each person sees after every step.
 import sha256
-import server/scenarios { Reply, TestClient, kill, start }
+import server/scenarios { Reply, TestClient, kill, start, wait }
 import ./scenes { Bank, column, join, with_bank }
 
 with scenarios
@@ -53,6 +53,7 @@ type Step =
 type Steps = List<Step> where it.size <= 40
 
 data Message {
+  sent_at: Moment,
   from: Side = :adviser,
   wording: Wording = :plain,
   stands_alone: Bool = false,
@@ -62,6 +63,12 @@ data Message {
 }
 
 fn Message.is_waiting(self) -> Bool { @status == "held" or @status == "queued" }
+
+// No two messages are sent at the same time, so it's clear which has waited longer.
+fn next_moment() -> Moment {
+  wait(1s)
+  Clock.now()
+}
 
 // Each rule's phrase, in the order added, or none once it's retired.
 data Rules { phrases: List<Text?> = ["guaranteed", "returns"] }
@@ -117,7 +124,7 @@ fn Chat.deliver(edit self, rules: Rules) -> List<Text> {
 
 fn Chat.advise(edit self, wording: Wording, stands_alone: Bool, rules: Rules) {
   at = @messages.size
-  @messages.push(Message { wording, stands_alone })
+  @messages.push(Message { sent_at: next_moment(), wording, stands_alone })
   @messages[at].screen(rules)
   body = "\{\"text\":\"{@text(at)}\",\"stands_alone\":{stands_alone}}"
   expect @bank.adviser.post("{@bank.path()}/messages", body).status() == 201
@@ -125,6 +132,7 @@ fn Chat.advise(edit self, wording: Wording, stands_alone: Bool, rules: Rules) {
 
 fn Chat.follow(edit self, earlier: Int, wording: Wording, rules: Rules) {
   at = @messages.size
+  sent_at = next_moment()
   body = "\{\"text\":\"{@text_of(wording, at)}\",\"follows\":{earlier + 1}}"
   reply = @bank.adviser.post("{@bank.path()}/messages", body)
   if not @messages[earlier].is_waiting() and @messages[earlier].status != "delivered" {
@@ -133,13 +141,19 @@ fn Chat.follow(edit self, earlier: Int, wording: Wording, rules: Rules) {
   }
 
   expect reply.status() == 201
-  @messages.push(Message { wording })
+  @messages.push(Message { sent_at, wording })
   @messages[at].screen(rules)
 }
 
 fn Chat.ask(edit self) {
   at = @messages.size
-  @messages.push(Message { from: :client, wording: :risky, status: "delivered" })
+  @messages.push(Message {
+    sent_at: next_moment(),
+    from: :client,
+    wording: :risky,
+    status: "delivered",
+  })
+
   @delivered.push(at)
   expect @bank.say(@bank.client, @text(at)).status() == 201
 }
@@ -161,9 +175,10 @@ fn Chat.stop(edit self, reply: Reply, at: Int, status: Str) {
 
 fn Chat.reword(edit self, at: Int, wording: Wording, rules: Rules) {
   was = copy @messages[at]
+  wait(1s)
   reply = @bank.reword(at + 1, @text_of(wording, at), was.revision)
   if not did_work(reply, was.is_waiting()) { return }
-  @messages[at] = Message { wording, stands_alone: was.stands_alone, revision: was.revision + 1 }
+  @messages[at] = Message { ..was, wording, revision: was.revision + 1, is_approved: false }
   @messages[at].screen(rules)
 }
 
@@ -295,7 +310,7 @@ fn Model.run(edit self, reviewer: TestClient, step: Step) {
   }
 }
 
-// Compares the lists that gather messages from several conversations, in any order.
+// Compares the lists that gather messages from several conversations.
 fn Model.compare_lists(self, reviewer: TestClient) {
   for own in [@chats[Int(Pair.ann_cy)], @chats[Int(Pair.al_cy)]] {
     returned = own.bank.adviser.get("/returned")
@@ -309,8 +324,12 @@ fn Model.compare_lists(self, reviewer: TestClient) {
     reviews.int_at("items.size"),
     i => texts_at(reviews, "items.{i}.waiting", "text"),
   )
-  waiting = @chats.map(chat => chat.texts_with(["held", "queued"]))
-  expect lines.sorted() == waiting.filter(texts => not texts.is_empty()).sorted()
+  held_up = @chats.filter_map(chat => {
+    first = try chat.messages.first_where(message => message.is_waiting())
+    (first.sent_at, chat.texts_with(["held", "queued"]))
+  })
+
+  expect lines == held_up.sorted_by(it => it.0).map(it => it.1)
 }
 
 fn texts_at(reply: Reply, list: Str, field: Str) -> List<Text> {
@@ -337,6 +356,20 @@ test "the server agrees with a plain model" (steps: Steps) {
 }
 
 // Generated steps seldom line these up.
+test "edits in one conversation, while another waits" {
+  check_against_model([
+    :advise_risky,
+    :advise(:plain, stands_alone: false),
+    :turn_to(:al_cy),
+    :advise_risky,
+    :turn_to(:ann_cy),
+    :reword(0, :risky),
+    :reword(1, :unwarned),
+    :reword(0, :unwarned),
+    :approve_first,
+  ])
+}
+
 test "rules come and go while messages wait" {
   check_against_model([
     :advise_risky,

@@ -57,6 +57,7 @@ Conversations
 - A message that `follows` the number of one that was stopped is refused with 409 `follows_stopped`.
   Without `follows`, one that's sent after a rejection is taken as new.
 - Only a waiting message can be edited, withdrawn or rejected, and only a held one approved.
+- A conversation's wait for review counts from when its first waiting message was sent, edits aside.
 - Withdrawing a message returns its follow-ups as a rejection does, even approved ones. To send a
   returned message again, the adviser writes it as a new one.
 - An adviser sees the reason for a rejection, but not who decided, or what was sampled.

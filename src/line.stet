@@ -18,7 +18,10 @@ pub data Draft {
   wording: Wording,
   stands_alone: Bool,  // The writer says that it makes sense without the messages ahead of it.
   broken_rules: List<Int>,
+  first_written_at: Moment? = none,  // once it has been edited
 }
+
+fn Draft.waiting_since(self) -> Moment { @first_written_at else @wording.written_at }
 
 pub fn Draft.is_held(self) -> Bool { not @broken_rules.is_empty() and @wording.approval is none }
 
@@ -39,7 +42,7 @@ pub data LineIndexes { waiting_since: store.Index<Moment> }
 
 pub LineIndexes is store.Indexes<Text, Line> {
   fn add_keys(edit self, _id: Text, line: Line) {
-    if line.waiting.first() is some(front) { @waiting_since.add(front.wording.written_at) }
+    if line.waiting.first() is some(front) { @waiting_since.add(front.waiting_since()) }
   }
 }
 
@@ -135,6 +138,7 @@ pub fn Line.reword(
     if succeeds and was.number == number {
       @waiting[i].number == number
         and @waiting[i].stands_alone == was.stands_alone
+        and @waiting[i].waiting_since() == was.waiting_since()
         and @waiting[i].wording.text == text
         and @waiting[i].wording.approval is none
         and @waiting[i].wording.revision > was.wording.revision
@@ -147,6 +151,7 @@ pub fn Line.reword(
   at = @place_of(number, revision)
   if revision >= max_revisions { fail Refusal.too_many_edits }
   earlier = copy @waiting[at]
+  @waiting[at].first_written_at = earlier.waiting_since()
   @waiting[at].wording = Wording { revision: revision + 1, text, written_at: now }
   @waiting[at].broken_rules = policy.broken_by(words.readings(text))
   earlier

@@ -3,10 +3,19 @@
 import ./chats { Delivery }
 import ./draw
 import ./line { Draft }
+import ./policy { Listed }
 import ./records { Fate, Record }
 import ./sampling { MessageId, Sample, Sampling }
 import ./state { State }
 import ./words
+
+// The caller is adding the rule, or else retiring it, under their own name.
+pub fn is_added_or_retired(was: Listed?, listed: Listed, caller: Str) -> Bool {
+  earlier = was else return listed.is_in_force() and listed.added_by == caller
+  earlier.is_in_force()
+    and not listed.is_in_force()
+    and listed == Listed { ..earlier, retired_by: some(caller), retired_at: listed.retired_at }
+}
 
 // The delivery is on record in these words, and either the client wrote it or it wasn't held.
 pub fn is_cleared(after: State, key: (Text, Int), delivery: Delivery) -> Bool {
@@ -52,6 +61,13 @@ pub fn is_in_order(after: State, id: Str, number: Int, record: Record) -> Bool {
   from_adviser.before((id, record.from.name, position)).reversed().limit(1).keys().all(previous => {
     after.records.find(it => it.position, previous) is some(((_, earlier), _)) and earlier < number
   })
+}
+
+// If the message is on record as delivered, the client has it, after all that they had before.
+pub fn has_arrived(before: State, after: State, id: Str, fate: Fate) -> Bool {
+  :delivered(position) = fate else return true
+  after.chats.deliveries.has((id, position))
+    and before.chats.last_position(id) < position <= after.chats.last_position(id)
 }
 
 // The message has no approval, or it had this one already, or `reviewer` is giving it now. Either
@@ -129,12 +145,41 @@ pub fn is_on_record(after: State, id: Str, waiting: [Draft], number: Int) -> Boo
   after.records.has((id, number)) or waiting.any(draft => draft.number == number)
 }
 
+// A message that was waiting still has this wording, or else reviewers can read it as replaced.
+pub fn is_wording_kept(after: State, id: Str, waiting: [Draft], was: Draft) -> Bool {
+  revision = was.wording.revision
+  waiting.any(draft => draft.number == was.number and draft.wording.revision == revision)
+    or after.records.get((id, was.number))?.draft.wording.revision == revision
+    or after.replaced.get((id, was.number, revision)) == was
+}
+
 // If the message reached the client without a review, this change made it eligible for a sample.
 pub fn can_be_sampled(before: State, after: State, message: MessageId, record: Record) -> Bool {
   if record.from is :client or record.fate is not :delivered(_) { return true }
   if record.draft.wording.approval is not none { return true }
   first_new = (record.writer, before.sampling.unreviewed.count_under(record.writer))
   after.sampling.unreviewed.all().under(record.writer).from(first_new).values().has(message)
+}
+
+// This change delivered the message with no review, and gave it one place, which is at the end of
+// its writer's population.
+pub fn belongs_in_population(
+  before: State,
+  after: State,
+  key: (Text, Int),
+  message: MessageId,
+) -> Bool {
+  (adviser, place) = key
+  record = after.records.get((message.conversation, message.number)) else return false
+  first_new = before.sampling.unreviewed.count_under(adviser)
+  added = after.sampling.unreviewed.all().under(adviser).from((adviser, first_new)).values()
+  not before.records.has((message.conversation, message.number))
+    and record.writer == adviser
+    and record.from is :adviser
+    and record.fate is :delivered(_)
+    and record.draft.wording.approval is none
+    and first_new <= place < first_new + added.size
+    and added.count(each => each == message) == 1
 }
 
 // The sample is of the adviser's oldest messages that no other covers, and its seed gives its

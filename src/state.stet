@@ -69,7 +69,9 @@ pub State is saved_state.Stored {
 
     is_reviewer = before.has_role(tx.user_id, :reviewer)
     rules_are_kept = policy.rules.all_changes(before.policy.rules, (_, was, now) => {
-      is_reviewer and now is some(listed) and (was is none or was?.rule == listed.rule)
+      is_reviewer
+        and now is some(listed)
+        and safeguards.is_added_or_retired(was, listed, tx.user_id)
     })
 
     tx.guard_rule("only reviewers add or retire a rule, and nobody rewrites one", rules_are_kept)
@@ -130,6 +132,12 @@ pub State is saved_state.Stored {
 
     tx.guard_rule("an adviser's messages are delivered in the order written", in_order)
 
+    all_arrive = records.all_changes(before.records, ((id, _), _, now) => {
+      now is some(record) and safeguards.has_arrived(before, after, id, record.fate)
+    })
+
+    tx.guard_rule("a delivered message reaches the end of its conversation", all_arrive)
+
     reviewer: Str? = if is_reviewer { tx.user_id } else { none }
     approvals_are_sound = lines.all_changes(before.lines, (id, _, _) => {
       was_waiting = before.line(id).waiting
@@ -188,6 +196,13 @@ pub State is saved_state.Stored {
     kept_none_lost = tx.keeps_rule("a message that leaves the line is put on record", none_lost)
     proved require kept_none_lost
 
+    wordings_are_kept = lines.all_changes(before.lines, (id, _, _) => {
+      still_waiting = after.line(id).waiting
+      before.line(id).waiting.all(was => safeguards.is_wording_kept(after, id, still_waiting, was))
+    })
+
+    tx.guard_rule("an edit keeps the wording that it replaces", wordings_are_kept)
+
     none_stuck = lines.all_changes(before.lines, (_, _, now) => {
       now is some(row) and (row.waiting.is_empty() or row.waiting[0].is_held())
     })
@@ -201,6 +216,12 @@ pub State is saved_state.Stored {
     })
 
     tx.guard_rule("every unreviewed message can be sampled", none_escape)
+
+    none_padded = sampling.unreviewed.all_changes(before.sampling.unreviewed, (key, _, now) => {
+      now is some(message) and safeguards.belongs_in_population(before, after, key, message)
+    })
+
+    tx.guard_rule("nothing else can be sampled, and no message twice", none_padded)
 
     share_is_met = sampling.samples.all_changes(before.sampling.samples, (_, _, now) => {
       is_reviewer

@@ -67,6 +67,20 @@ test "only reviewers add or retire a rule, and nobody rewrites one" {
   expect not is_allowed("rita", state => state.policy.rules.remove(1))
 }
 
+test "a rule is added or retired under the reviewer's own name, and stays retired" {
+  expect is_allowed("rita", state => state.policy.retire(1, "rita", epoch))
+  expect not is_allowed("rita", state => state.policy.retire(1, "rex", epoch))
+  expect not is_allowed("rita", state => state.policy.rules.put(each(1, 2), Listed {
+    ..forbid("guaranteed"),
+    added_by: "rex",
+  }))
+
+  var before = sample_state(), tx = saved_state.fake_tx("rita", epoch, 0)
+  before.policy.retire(1, "rita", epoch)
+  saved_state.run_rules(before, sample_state(), edit tx)
+  expect tx.broken_rule is not none
+}
+
 test "a conversation is between one adviser and one client, for good" {
   expect is_allowed("ann", state => state.chats.conversations.put("d", between("ann", "cleo")))
   expect not is_allowed("ann", state => state.chats.conversations.put("d", between("ann", "rita")))
@@ -128,6 +142,22 @@ test "only wording that was cleared is delivered" {
   }).contains("cleared")
 }
 
+test "a message that's on record as delivered has reached the client, after all the others" {
+  expect broken_by("rita", state => {
+    approve(edit state, 2, "rita")
+    state.chats.deliveries.remove(("c", 3))
+  }).contains("reaches")
+
+  expect broken_by("cy", state => {
+    position = posting.send_as_client(edit state, "c", "hi", epoch)
+    misplaced = each(0, position + 1)
+    delivery = state.chats.deliveries.get(("c", position)) else panic("it was just sent")
+    state.chats.deliveries.remove(("c", position))
+    state.chats.deliveries.insert(("c", misplaced), delivery)
+    alter_record(edit state, 5, record => { record.fate = :delivered(misplaced) })
+  }).contains("reaches")
+}
+
 test "an adviser's messages are delivered in the order written" {
   expect broken_by("ann", state => slip_past(edit state, each(0, 3), "bye")).contains("order")
 }
@@ -174,6 +204,18 @@ test "only its writer writes or edits a message" {
         == if caller == "ann" { "" } else { "only its writer writes or edits a message" }
     }
   }
+}
+
+test "an edit keeps the wording that it replaces" {
+  text = each("hello again", "guaranteed again")
+  expect broken_by("ann", state => {
+    posting.reword(edit state, "c", 2, 1, text, epoch, unscreened)
+    if each(true, false) {
+      state.replaced.remove(("c", 2, 1))
+    } else {
+      _ = state.replaced.update(("c", 2, 1), draft => { draft.wording.text = "harmless" })
+    }
+  }).contains("replaces")
 }
 
 test "nobody gets around screening by writing as the client" {
@@ -253,6 +295,20 @@ test "every unreviewed message can be sampled" {
     approve(edit state, 2, "rita")
     state.sampling.unreviewed.remove(("ann", 1))
   }).contains("sampled")
+}
+
+test "nothing else gets into a sample's population, and nothing gets in twice" {
+  expect broken_by("rita", state => {
+    approve(edit state, 2, "rita")
+
+    // These are an old delivery, the approved one, the one that's in already, and a held one.
+    state.sampling.add_unreviewed("ann", MessageId { conversation: "c", number: each(1, 2, 3, 4) })
+  }).contains("nothing else")
+
+  expect broken_by("rita", state => {
+    approve(edit state, 2, "rita")
+    state.sampling.add_unreviewed("al", MessageId { conversation: "c", number: 3 })
+  }).contains("nothing else")
 }
 
 test "only reviewers set the share or draw a sample, which has to meet it" {

@@ -7,7 +7,6 @@ import server/http { Created, Reply, Request, Response, SignedIn }
 import server/verbs { Verbs }
 import ./access { Seat }
 import ./chats { Conversation, Side }
-import ./line { Line }
 import ./paging { Page, Wanted }
 import ./state { database, State }
 
@@ -72,15 +71,14 @@ fn list(caller: SignedIn<Text>, request: Request, wanted: Wanted) -> Page<Summar
   })
 }
 
-// Whatever is waiting, in this conversation or another, makes no difference to a preview or an
-// unread count. Nothing calls this. It's here for its claim.
-pub fn summary_ignores_lines(edit state: State, seat: Seat, id: Str, other: Line) -> Bool
+// Whatever is waiting, or was stopped or replaced, makes no difference to a preview or an unread
+// count. Nothing calls this. It's here for its claim.
+pub fn summary_ignores_undelivered(state: State, seat: Seat, take other: State) -> Bool
     fails nothing {
   claim result
 
-  before = summary(state, seat)
-  state.lines.put(id, other)
-  summary(state, seat) == before
+  swapped = State { ..other, people: copy state.people, chats: copy state.chats }
+  summary(swapped, seat) == summary(state, seat)
 }
 
 fn show(caller: SignedIn<Text>, request: Request, id: Str) -> Summary {

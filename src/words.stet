@@ -16,7 +16,7 @@ const terminals: List<Int> =
 
 fn ends_sentence(c: Char) -> Bool {
   c is '\n' | '\r' | '\u{2028}' | '\u{2029}' | ';' | '؛' | '፤' | '⁏' | '❓' | '❔' | '❕' | '❗'
-    or terminals.chunks(2).any(range => range[0] <= Int(c) <= range[1])
+    or terminals.chunks(2).any(range => range is [first, last] and first <= Int(c) <= last)
 }
 
 fn kind_of(c: Char) -> Kind {

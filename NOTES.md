@@ -13,11 +13,25 @@ SPEC.md is a brief, so these were decided without asking.
    a rule too. Reviewers can still read the earlier wordings.
 5. **May an adviser learn which phrase was caught?** No, since that would help them to word around
    the rules. They do see that a message is held, and any warning that it lacks.
-6. **Should "guaran-teed" be caught?** It isn't. Punctuation separates words, so that "risk-free"
-   matches "risk free". Joining the pieces too would also find "notable" in "no table".
+6. **Must screening stop an adviser who disguises a phrase?** It doesn't, and only a sample would find
+   these: "guaran-teed", a hair space inside a word, a Cyrillic "а" for "a", Arabic's stretching line
+   for a space, a struck-through "not", or a phrase that's split over two messages. Catching them
+   would hold more innocent text, as joining the pieces would find "notable" in "no table".
 7. **Do advisers need direction controls?** They're refused, since they can make "deetnaraug" show as
    "guaranteed". Arabic and Hebrew can be written without them, but pasted text may have some. The
    alternative is to hold such a message for review.
+8. **Which languages do advisers write in?** A phrase isn't found in running Lao, Khmer or Burmese, in
+   a Korean word with an ending, or in another script's digits. Hindi's and Thai's vowel signs count
+   as accents, so another word may pass for an excuse. Each language would need its own matching.
+9. **May a preview show a phrase without its warning or excuse?** It can, since it's cut at 80
+   characters. The alternative is to show no text for such a message.
+10. **Is the admin trusted with every conversation?** In effect they are, since they can invite a
+    reviewer and use the code themselves. The alternative is to have a reviewer confirm each new one.
+11. **How much may one person store?** A client can fill about 350 MB of memory in each conversation,
+    in under a minute, and nobody can write once memory is full. The alternatives are a limit for
+    each day, or keeping old messages on disk.
+12. **Should a disabled client still be written to?** An adviser can open a conversation and write, and
+    isn't told that nobody can read it. The alternative is to refuse.
 
 ## Rules that must always hold
 1. Risky wording never reaches a client unless a reviewer approved exactly that wording.
@@ -78,5 +92,7 @@ Limits
   characters but tabs and line ends. An adviser's has no other direction controls either. It has up
   to 20 revisions.
 - In one conversation, 50 messages can wait, and each side can write 10,000.
+- Screening gets about a second for a new message, and up to 30 s for a line that's being released.
+  If a line needs more, the request fails, and a reviewer can first reject some from its back.
 - 500 rules can be in force, each with 20 excuses. A phrase or an excuse has up to 200 characters, and
   a warning or a rejection's reason 1,000.

@@ -104,29 +104,37 @@ that a route saves what it was asked to. That's only tested.
 with what they sent, is only tested.
 - A new or edited message is held exactly when its words break a rule in force.
 - A line releases only from the front, in the order written.
-- An approval goes only to the revision that it names, and an edit removes it.
+- An approval goes only to the revision that it names. An edit removes it, and keeps the time that
+  the message began to wait.
 - None of the data that clients are shown is changed by sending a message that's held or queued, by
   editing or approving one behind a held message, or by an edit that leaves the first one risky. Nor
   is it by a rejection or a withdrawal, if the line is then empty or begins with a held message.
-- A preview or an unread count doesn't depend on what's in any line.
+- A preview or an unread count doesn't depend on what's in any line, or in the records of stopped
+  messages and replaced wordings.
 - A sample's size is the share of its population, rounded up, and it has no message twice.
 - The check for a conversation admits just its client, its adviser and reviewers. The one for a
   staff route admits just its adviser, or just reviewers, as the route asks.
 
 **Checked on every change,** which isn't saved if it fails:
 - Each stored delivery has a record in the same words, and an adviser's come in the order written.
+- A message that's on record as delivered is at the end of the client's conversation.
+- An edit keeps the wording that it replaces.
 - Only a delivery moves a conversation in its client's list, and each side marks only its own reading.
-- Every unreviewed delivery can be sampled.
-- Only the admin gives a role, only reviewers add or retire a rule, and no role, rule or pair of
-  people in a conversation is ever rewritten.
+- Every unreviewed delivery can be sampled, just once, and nothing else can.
+- Only the admin gives a role, and no role or pair of people in a conversation is ever rewritten.
+- Only reviewers add or retire a rule, under their own names, and nothing else about it changes.
 
 **Only tested**
 - That case, accents, punctuation around words and invisible characters make no difference to a
   text's words. That's tried for every such character in Unicode, and on drawn text.
+- That no sign or footnote's mark on a phrase hides it, that every script's full stop ends a
+  sentence, and that an adviser's direction controls are refused. Each such character is tried.
+- That a full line is released even if it takes seconds to screen.
 - The contents of each reply, including the unread counts, who sees which fields, and `follows`.
 - That a client can't tell from any route that messages were held, edited, approved behind a held
   one, rejected or withdrawn, and that an adviser can't tell what was sampled. Timing isn't compared.
 - That picks are evenly spread and match the Python above; accounts; and races, crashes and disk
   faults.
 - The whole server, against a plain model with two advisers and three conversations. Its rules and
-  share change, and it checks what each person sees and which messages each sample holds.
+  share change, and it checks what each person sees, the order of the reviews, and which messages
+  each sample holds.

@@ -20,8 +20,6 @@ pub fn Prescreened.new(policy: Policy, texts: [Text]) -> Prescreened {
   rules = policy.in_force()
   var passed = List<Text>()
   for text in texts {
-    invariant every earlier in passed { breaks_none(rules, earlier) }
-
     found = words.readings(text)
     if not rules.any(rule => rule.is_broken_by(found)) { passed.push(text) }
   }

@@ -41,7 +41,7 @@ fn start() -> exec.Child {
 }
 
 fn log_in(url: Url, name: Str) -> web.Client {
-  var api = web.Client { site: web.site(url) }
+  var api = web.Client { site: web.site(url), timeout: 30s }  // as long as the server allows
   login = json.object().put("name", name).put("password", "{name} password").finish()
   api.auth = web.bearer_from_secret(api.post_json<LoggedIn>("/login", login).token, url)
   api
@@ -57,10 +57,16 @@ fn join(url: Url, admin: web.Client, name: Str, role: Str) -> web.Client {
   log_in(url, name)
 }
 
+// Enough that even an optimized build takes well over a second to screen a line.
+const slow_rule_count = 45
+
 // Adds rules that take a long search to find their excuse, and returns their numbers.
 fn add_slow_rules(reviewer: web.Client) -> List<Int> {
   rule = NewRule { phrase: "safe", excuses: List.filled_by(19, i => "excuse{i}") + ["not"] }
-  List.filled_by(25, _ => reviewer.post_json<Numbered>("/rules", json.encode(rule)).number)
+  List.filled_by(
+    slow_rule_count,
+    _ => reviewer.post_json<Numbered>("/rules", json.encode(rule)).number,
+  )
 }
 
 fn retire(reviewer: web.Client, numbers: [Int]) {
@@ -148,7 +154,7 @@ fn main() {
     panic("the sample is the wrong size")
   }
 
-  retire(reviewer, List.filled_by(25, i => i + 2))  // to make room for the slow ones
+  retire(reviewer, List.filled_by(slow_rule_count, i => i + 2))  // to make room for the slow ones
   for ending in Ending.all { release_slow_line(reviewer, adviser, client, id, ending) }
 
   if exec.stop(server, :term, 10s) is not :exited(0) { panic("the server didn't stop cleanly") }

@@ -37,18 +37,30 @@ pub data Bank {
 }
 
 // "guaranteed" is risky unless "not" is near, and "returns" needs a warning.
-pub fn new_bank() -> Bank {
+const usual_rules: List<Text> = [
+  `{"phrase":"guaranteed","excuses":["not"]}`,
+  `{"phrase":"returns","warning":"Capital at risk."}`,
+]
+
+pub fn new_bank(rules: [Text] = usual_rules) -> Bank {
   admin = signed_in("admin")
   reviewer = join(admin, "rita", "reviewer")
   (adviser, client) = (join(admin, "ann", "adviser"), join(admin, "cy", "client"))
-  expect reviewer.post("/rules", `{"phrase":"guaranteed","excuses":["not"]}`).status() == 201
-  expect reviewer.post("/rules", `{"phrase":"returns","warning":"Capital at risk."}`).status()
-    == 201
+  for rule in rules { expect reviewer.post("/rules", rule).status() == 201 }
   id = adviser.post("/conversations", `{"client":"cy"}`).text_at("id")
   Bank { admin, reviewer, adviser, client, id }
 }
 
 pub fn with_bank(scene: fn(Bank)) { with_server(() => scene(new_bank())) }
+
+// The rules that the owner's own examples use.
+const owners_rules: List<Text> = [
+  `{"phrase":"high returns","warning":"Your capital is at risk."}`,
+  `{"phrase":"guaranteed","excuses":["not","never"]}`,
+  `{"phrase":"sure"}`,
+]
+
+pub fn with_owners_bank(scene: fn(Bank)) { with_server(() => scene(new_bank(owners_rules))) }
 
 pub fn Bank.path(self) -> Text { "/conversations/{@id}" }
 

@@ -2,6 +2,7 @@
 // whatever is worked out from `Chats` alone is safe to show to a client.
 import error
 import server/store
+import ./preview
 
 pub type Side = adviser | client
 
@@ -27,6 +28,9 @@ pub ConversationIndexes is store.Indexes<Text, Conversation> {
 }
 
 pub data Delivery { from: Side, text: Text, at: Moment }
+
+pub fn Delivery.preview_text(self) -> Text? { some(preview.cut(@text) else @text) }
+
 pub data DeliveryIndexes { sender: store.Index<(Text, Text, Int)> }
 
 pub DeliveryIndexes is store.Indexes<(Text, Int), Delivery> {

@@ -2,7 +2,6 @@
 import codec
 import error
 import json { Json }
-import unicode
 import server/http { Created, Reply, Request, Response, SignedIn }
 import server/verbs { Verbs }
 import ./access { Seat }
@@ -17,10 +16,8 @@ pub fn add_routes(edit router: http.Router<Text>) {
   router.write("POST /conversations/:id/read", mark_read)
 }
 
-const preview_length = 80
-
 data Named { id: Text, name: Text }
-data Preview { position: Int, from: Side, text: Text, delivered_at: Moment }
+data Preview { position: Int, from: Side, text: Text?, delivered_at: Moment }
 
 data Summary is Json {
   id: Text,
@@ -31,13 +28,19 @@ data Summary is Json {
 }
 
 fn summary(state: State, seat: Seat) -> Summary {
+  // `State.rules` says what this text may be, and no other is shown.
+  claim if result.preview is some(shown) {
+    state.chats.deliveries.row((seat.conversation, shown.position)) is some(delivery)
+      and shown.text == delivery.preview_text()
+  }
+
   id = seat.conversation
   conversation = state.chats.conversation(id)
   position = state.chats.last_position(id)
   preview = state.chats.deliveries.get((id, position)).map(last => Preview {
     position,
     from: last.from,
-    text: unicode.first_graphemes(last.text, preview_length),
+    text: last.preview_text(),
     delivered_at: last.at,
   })
 

@@ -6,14 +6,26 @@ import ./scenes { Bank, column, join, with_bank }
 
 with scenarios
 
-// `breaks` is the phrase of the rules that it breaks, while one of those is in force.
-table Wording | text: Str                  | breaks: Str? {
-  plain       | "hello"                    | none
-  excused     | "not guaranteed"           | none
-  risky       | "guaranteed"               | "guaranteed"
-  unwarned    | "returns"                  | "returns"
-  warned      | "returns, capital at risk" | none
-  doubtful    | "sure"                     | "sure"
+// `breaks` is the phrase of the rules that it breaks, while one of those is in force. A wording
+// with a `rest` is padded so that its preview is cut just before that, and `cut_breaks` is for that
+// cut.
+table Wording  | text: Str                  | rest: Str? | breaks: Str? | cut_breaks: Str? {
+  plain        | "hello"                    | none       | none         | none
+  excused      | "not guaranteed"           | none       | none         | none
+  risky        | "guaranteed"               | none       | "guaranteed" | none
+  unwarned     | "returns"                  | none       | "returns"    | none
+  warned       | "returns, capital at risk" | none       | none         | none
+  doubtful     | "sure"                     | none       | "sure"       | none
+  warned_early | "returns, capital at risk" | "."        | none         | none
+  warned_late  | "returns, capital at ris"  | "k"        | none         | "returns"
+  excused_late | "guaranteed"               | " not"     | none         | "guaranteed"
+  risky_early  | "guaranteed"               | " to grow" | "guaranteed" | "guaranteed"
+  risky_late   | "guarantee"                | "d"        | "guaranteed" | none
+  split_word   | "sure"                     | "ly"       | none         | "sure"
+}
+
+fn Wording.first_part(self) -> Text {
+  @text.pad_start(if @rest is none { 0 } else { 80 }, '-')
 }
 
 // The conversations. Ann has two, and so does her client Cy.
@@ -36,7 +48,7 @@ type Step =
   | advise_risky
   | advise_everyone
   | follow(Back, Wording)
-  | ask
+  | ask(Wording)
   | approve(Back, revision_is_stale: Bool)
   | approve_first
   | reject(Back)
@@ -60,6 +72,7 @@ data Message {
   revision: Int = 1,
   is_approved: Bool = false,
   status: Text = "queued",
+  hides_preview: Bool = false,
 }
 
 fn Message.is_waiting(self) -> Bool { @status == "held" or @status == "queued" }
@@ -73,9 +86,12 @@ fn next_moment() -> Moment {
 // Each rule's phrase, in the order added, or none once it's retired.
 data Rules { phrases: List<Text?> = ["guaranteed", "returns"] }
 
+fn Rules.forbid(self, phrase: Str?) -> Bool {
+  phrase is some(broken) and @phrases.any(listed => listed == broken)
+}
+
 fn Message.screen(edit self, rules: Rules) {
-  is_risky = @wording.breaks is some(broken) and rules.phrases.any(phrase => phrase == broken)
-  @status = if is_risky and not @is_approved { "held" } else { "queued" }
+  @status = if rules.forbid(@wording.breaks) and not @is_approved { "held" } else { "queued" }
 }
 
 data Chat {
@@ -87,7 +103,10 @@ data Chat {
 }
 
 // Every message has its own text, so that one can't pass for another.
-fn Chat.text_of(self, wording: Wording, at: Int) -> Text { "{wording.text} {@pair.name} #{at}" }
+fn Chat.text_of(self, wording: Wording, at: Int) -> Text {
+  "{wording.first_part()}{wording.rest else ""} {@pair.name} #{at}"
+}
+
 fn Chat.text(self, at: Int) -> Text { @text_of(@messages[at].wording, at) }
 
 fn Chat.texts_with(self, statuses: [Str]) -> List<Text> {
@@ -115,6 +134,7 @@ fn Chat.deliver(edit self, rules: Rules) -> List<Text> {
     if @messages[at].status == "held" { break }
     if @messages[at].status != "queued" { continue }
     @messages[at].status = "delivered"
+    @messages[at].hides_preview = rules.forbid(@messages[at].wording.cut_breaks)
     @delivered.push(at)
     if not @messages[at].is_approved { unreviewed.push(@text(at)) }
   }
@@ -145,14 +165,9 @@ fn Chat.follow(edit self, earlier: Int, wording: Wording, rules: Rules) {
   @messages[at].screen(rules)
 }
 
-fn Chat.ask(edit self) {
+fn Chat.ask(edit self, wording: Wording) {
   at = @messages.size
-  @messages.push(Message {
-    sent_at: next_moment(),
-    from: :client,
-    wording: :risky,
-    status: "delivered",
-  })
+  @messages.push(Message { sent_at: next_moment(), from: :client, wording, status: "delivered" })
 
   @delivered.push(at)
   expect @bank.say(@bank.client, @text(at)).status() == 201
@@ -205,11 +220,21 @@ fn Chat.compare(self) {
     summary = @person(side).get(@bank.path())
     expect summary.int_at("unread")
       == @delivered[@marks[Int(side)]..].count(at => @messages[at].from != side)
-    if @delivered.last() is some(last) {
-      expect summary.text_at("preview.text") == @text(last)
-    } else {
-      expect not summary.contains("preview")
-    }
+    @compare_preview(summary)
+  }
+}
+
+fn Chat.compare_preview(self, summary: Reply) {
+  last = @delivered.last() else {
+    expect not summary.contains("preview")
+    return
+  }
+
+  expect summary.int_at("preview.position") == @delivered.size
+  if @messages[last].hides_preview {
+    expect not summary.json_at("preview").contains("text")
+  } else {
+    expect summary.text_at("preview.text") == @text(last).first_bytes(80)
   }
 }
 
@@ -271,7 +296,7 @@ fn Model.run(edit self, reviewer: TestClient, step: Step) {
     :advise_risky => chat.advise(:risky, false, @rules)
     :advise_everyone => for edit each in @chats { each.advise(:plain, false, @rules) }
     :follow(back, wording) => if chat.find(back) is some(at) { chat.follow(at, wording, @rules) }
-    :ask => chat.ask()
+    :ask(wording) => chat.ask(wording)
     :approve(back, is_stale) => if chat.find(back) is some(at) { chat.approve(at, is_stale) }
     :approve_first => if chat.messages.find_where(it => it.is_waiting()) is some(at) {
       chat.approve(at, false)
@@ -384,5 +409,29 @@ test "rules come and go while messages wait" {
     :retire(3),
     :approve_first,
     :reword(1, :unwarned),
+  ])
+}
+
+test "each wording's preview, when it's sent or released in any way" {
+  set_time_limit(2m)
+  wording = each(Wording.all)
+  check_against_model([
+    :add_rule,
+    :advise(wording, stands_alone: true),
+    :approve_first,
+    :ask(wording),
+    :advise_risky,
+    :reword(0, wording),
+    :approve_first,
+    :advise_risky,
+    :advise(wording, stands_alone: true),
+    :advise(:plain, stands_alone: false),
+    :reject(2),
+    :approve_first,
+    :advise_risky,
+    :advise(wording, stands_alone: true),
+    :advise(:risky, stands_alone: true),
+    :withdraw(2),
+    :approve_first,
   ])
 }

@@ -3,7 +3,7 @@
 import ./chats { Delivery }
 import ./draw
 import ./line { Draft }
-import ./policy { Listed }
+import ./policy { Listed, Policy }
 import ./records { Fate, Record }
 import ./sampling { MessageId, Sample, Sampling }
 import ./state { State }
@@ -48,6 +48,23 @@ pub spec fn delivers_nothing_risky(
           }
       }
     }
+  }
+}
+
+// If the change delivered an adviser's message, any text that its preview shows is either the whole
+// message, or breaks no rule in force. An approval makes no difference.
+pub spec fn previews_nothing_risky(before: State, after: State) -> Bool {
+  every key: (Text, Int) {
+    if after.chats.deliveries.row(key) is some(delivery)
+        and before.chats.deliveries.row(key) is none {
+      is_preview_safe(delivery, after.policy)
+    }
+  }
+}
+
+pub spec fn is_preview_safe(delivery: Delivery, policy: Policy) -> Bool {
+  if delivery.from is :adviser and delivery.preview_text() returns some(shown) {
+    shown == delivery.text or if words.readings(shown) returns found { policy.allows(found) }
   }
 }
 

@@ -121,9 +121,10 @@ pub State is saved_state.Stored {
 
     tx.guard_rule("only wording that was cleared is delivered", only_cleared)
 
-    // That rule believes what a message says of itself. This one goes by its text and the caller.
+    // That rule believes what a message says of itself. These go by its text and the caller.
     if not tx.skips_proof {
       proved require safeguards.delivers_nothing_risky(before, after, tx.user_id, is_reviewer)
+      proved require safeguards.previews_nothing_risky(before, after)
     }
 
     in_order = records.all_changes(before.records, ((id, number), _, now) => {

@@ -23,8 +23,6 @@ SPEC.md is a brief, so these were decided without asking.
 8. **Which languages do advisers write in?** A phrase isn't found in running Lao, Khmer or Burmese, in
    a Korean word with an ending, or in another script's digits. Hindi's and Thai's vowel signs count
    as accents, so another word may pass for an excuse. Each language would need its own matching.
-9. **May a preview show a phrase without its warning or excuse?** It can, since it's cut at 80
-   characters. The alternative is to show no text for such a message.
 10. **Is the admin trusted with every conversation?** In effect they are, since they can invite a
     reviewer and use the code themselves. The alternative is to have a reviewer confirm each new one.
 11. **How much may one person store?** A client can fill about 350 MB of memory in each conversation,
@@ -46,6 +44,8 @@ SPEC.md is a brief, so these were decided without asking.
 7. Only its client, its adviser and reviewers can read a conversation, and only reviewers decide on
    messages, rules and samples.
 8. Only its writer writes, edits or withdraws a message.
+9. A preview never shows a cut of an adviser's message that broke a rule in force when it was
+   delivered.
 
 ## Other rules
 Screening
@@ -75,7 +75,11 @@ Conversations
 - Withdrawing a message returns its follow-ups as a rejection does, even approved ones. To send a
   returned message again, the adviser writes it as a new one.
 - An adviser sees the reason for a rejection, but not who decided, or what was sampled.
-- A preview is the first 80 characters of the last delivered message, for every role.
+- A preview is the first 80 characters of the last delivered message, for every role. A letter with
+  its accents counts as one, and so does a flag or a joined emoji.
+- If an adviser's message is longer, those 80 are judged as a message by themselves, even if it was
+  approved. If they'd be held, the preview has no `text`. That's settled at delivery, so a later
+  change to the rules makes no difference, and what an earlier release delivered keeps its text.
 
 Samples
 - Messages that a reviewer approved aren't sampled. An adviser with nothing new gets no sample.

@@ -27,9 +27,11 @@ pub ConversationIndexes is store.Indexes<Text, Conversation> {
   }
 }
 
-pub data Delivery { from: Side, text: Text, at: Moment }
+pub data Delivery { from: Side, text: Text, at: Moment, hides_preview: Bool = false }
 
-pub fn Delivery.preview_text(self) -> Text? { some(preview.cut(@text) else @text) }
+pub fn Delivery.preview_text(self) -> Text? {
+  if @hides_preview { none } else { some(preview.cut(@text) else @text) }
+}
 
 pub data DeliveryIndexes { sender: store.Index<(Text, Text, Int)> }
 

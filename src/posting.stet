@@ -3,7 +3,9 @@ import error
 import ./access { Seat }
 import ./chats { Delivery, Side }
 import ./line { Approval, Draft, Line, Refusal, Wording }
+import ./policy { Policy }
 import ./prescreening { Prescreened }
+import ./preview
 import ./records { Fate, Record }
 import ./safeguards
 import ./sampling { MessageId }
@@ -29,7 +31,7 @@ pub fn send_as_client(edit state: State, id: Str, text: Str, now: Moment) -> Int
     broken_rules: [],
   }
 
-  deliver(edit state, id, :client, draft, now)
+  deliver(edit state, id, :client, draft, hides_preview: false, now)
 }
 
 // Returns the message's number.
@@ -312,7 +314,8 @@ fn release_and_save(
     prove (old changed.waiting).has(draft)
     prove draft.wording.approval is not none
       or (old state).policy.allows(words.readings(draft.wording.text))
-    _ = deliver(edit state, id, :adviser, draft, now)
+    hides_preview = should_hide_preview(draft.wording.text, done == released.size - 1, state.policy)
+    _ = deliver(edit state, id, :adviser, draft, hides_preview, now)
     if draft.wording.approval is none {
       state.sampling.add_unreviewed(adviser, MessageId { conversation: id, number: draft.number })
     }
@@ -321,16 +324,34 @@ fn release_and_save(
   state.lines.put(id, changed)
 }
 
-fn deliver(edit state: State, id: Str, from: Side, draft: Draft, now: Moment) -> Int {
+// A cut is judged as a message by itself. But of the messages that are released together, only the
+// last is ever previewed. The others' cuts are hidden unread, so that a long line is no slower.
+fn should_hide_preview(text: Str, is_last: Bool, policy: Policy) -> Bool {
+  claim result
+    == (preview.cut(text) is some(cut) and not (is_last and policy.allows(words.readings(cut))))
+
+  cut = preview.cut(text) else return false
+  not is_last or not policy.broken_by(words.readings(cut)).is_empty()
+}
+
+fn deliver(
+  edit state: State,
+  id: Str,
+  from: Side,
+  draft: Draft,
+  hides_preview: Bool,
+  now: Moment,
+) -> Int {
   claim state.chats.deliveries.differs_only_at(old state.chats.deliveries, (id, result))
     and state.chats.deliveries.row((id, result))
-      == Delivery { from, text: draft.wording.text, at: now }
+      == Delivery { from, text: draft.wording.text, at: now, hides_preview }
 
   claim state.records.differs_only_at(old state.records, (id, draft.number))
     and old state.records.row((id, draft.number)) is none
     and state.records.row((id, draft.number))?.draft == draft
 
-  position = state.chats.deliver(id, Delivery { from, text: draft.wording.text, at: now })
+  position =
+    state.chats.deliver(id, Delivery { from, text: draft.wording.text, at: now, hides_preview })
   settle(edit state, id, from, draft, :delivered(position), now)
   position
 }

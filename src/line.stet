@@ -3,6 +3,7 @@
 import server/store
 import ./policy { Policy }
 import ./prescreening { Prescreened }
+import ./preview
 import ./words
 
 const max_waiting = 50
@@ -191,14 +192,36 @@ pub fn Line.stop(edit self, number: Int, revision: Int) -> Stopped {
   Stopped { draft: stopped, dependents }
 }
 
+// What's about to be done to a waiting message. To stop it is to reject or withdraw it.
+pub type Action = approve | reword | stop
+
 // Screens whatever might be released by a change to this message. Only the first holds others up.
-pub fn Line.prescreen(self, number: Int, revision: Int, policy: Policy) -> Prescreened {
+pub fn Line.prescreen(
+  self,
+  number: Int,
+  revision: Int,
+  action: Action,
+  policy: Policy,
+) -> Prescreened {
   front = @waiting.first() else return Prescreened.nothing()
   if front.number != number or front.wording.revision != revision { return Prescreened.nothing() }
-  Prescreened(
-    policy,
-    @waiting.filter(draft => draft.broken_rules.is_empty()).map(draft => draft.wording.text),
-  )
+
+  var prescreened = Prescreened(policy)
+  for draft in @waiting {
+    if draft.broken_rules.is_empty() { prescreened.screen(draft.wording.text) }
+  }
+
+  // The last to go out will be the preview. An edit's own wording is left to the change.
+  var last: Text? = if action is :approve { some(front.wording.text) } else { none }
+  for draft in @waiting[1..] {
+    if action is :stop and draft.depends_on(number) { continue }
+    is_cleared = draft.wording.approval is not none or prescreened.has_passed(draft.wording.text)
+    if draft.is_held() or not is_cleared { break }
+    last = some(draft.wording.text)
+  }
+
+  if last is some(text) and preview.cut(text) is some(cut) { prescreened.screen(cut) }
+  prescreened
 }
 
 // Removes and returns the messages that can be delivered now.

@@ -86,7 +86,8 @@ fn reword(
   new: NewWording,
 ) -> Response {
   prescreened = database.read(request, state => {
-    posting.prescreen(state, access.seat_as(state, caller.id, id, :adviser), number, new.revision)
+    seat = access.seat_as(state, caller.id, id, :adviser)
+    posting.prescreen(state, seat, number, new.revision, :reword)
   })
 
   database.write(request, caller, (state, tx) => {
@@ -106,7 +107,8 @@ fn withdraw(
   given: Withdrawal,
 ) -> Response {
   prescreened = database.read(request, state => {
-    posting.prescreen(state, access.seat_as(state, caller.id, id, :adviser), number, given.revision)
+    seat = access.seat_as(state, caller.id, id, :adviser)
+    posting.prescreen(state, seat, number, given.revision, :stop)
   })
 
   database.write(request, caller, (state, tx) => {

@@ -56,6 +56,12 @@ pub fn Policy.in_force(self) -> List<Rule> {
     if @rules.row(number) is some(listed) and listed.retired_at is none { result.has(listed.rule) }
   }
 
+  claim every rule in result {
+    any number: Int {
+      @rules.row(number) is some(listed) and listed.retired_at is none and listed.rule == rule
+    }
+  }
+
   @rules.all_with_key(it => it.in_force, true).values().map(listed => listed.rule)
 }
 

@@ -2,7 +2,7 @@
 import error
 import ./access { Seat }
 import ./chats { Delivery, Side }
-import ./line { Approval, Draft, Line, Refusal, Wording }
+import ./line { Action, Approval, Draft, Line, Refusal, Wording }
 import ./policy { Policy }
 import ./prescreening { Prescreened }
 import ./preview
@@ -68,8 +68,14 @@ pub fn send_as_adviser(
 }
 
 // Call this in a read, before the change that approves, edits or stops the message.
-pub fn prescreen(state: State, seat: Seat, number: Int, revision: Int) -> Prescreened {
-  state.line(seat.conversation).prescreen(number, revision, state.policy)
+pub fn prescreen(
+  state: State,
+  seat: Seat,
+  number: Int,
+  revision: Int,
+  action: Action,
+) -> Prescreened {
+  state.line(seat.conversation).prescreen(number, revision, action, state.policy)
 }
 
 spec fn is_behind_held(line: Line, number: Int) -> Bool {
@@ -314,7 +320,8 @@ fn release_and_save(
     prove (old changed.waiting).has(draft)
     prove draft.wording.approval is not none
       or (old state).policy.allows(words.readings(draft.wording.text))
-    hides_preview = should_hide_preview(draft.wording.text, done == released.size - 1, state.policy)
+    hides_preview =
+      should_hide_preview(draft.wording.text, done == released.size - 1, state.policy, prescreened)
     _ = deliver(edit state, id, :adviser, draft, hides_preview, now)
     if draft.wording.approval is none {
       state.sampling.add_unreviewed(adviser, MessageId { conversation: id, number: draft.number })
@@ -326,12 +333,12 @@ fn release_and_save(
 
 // A cut is judged as a message by itself. But of the messages that are released together, only the
 // last is ever previewed. The others' cuts are hidden unread, so that a long line is no slower.
-fn should_hide_preview(text: Str, is_last: Bool, policy: Policy) -> Bool {
+fn should_hide_preview(text: Str, is_last: Bool, policy: Policy, prescreened: Prescreened) -> Bool {
   claim result
     == (preview.cut(text) is some(cut) and not (is_last and policy.allows(words.readings(cut))))
 
   cut = preview.cut(text) else return false
-  not is_last or not policy.broken_by(words.readings(cut)).is_empty()
+  not is_last or not prescreened.is_allowed(cut, policy)
 }
 
 fn deliver(

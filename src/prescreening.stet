@@ -4,28 +4,26 @@ import ./policy { Policy }
 import ./screening { Rule }
 import ./words
 
-// Texts that were found to break none of these rules.
-pub type Prescreened { rules: List<Rule> = [], texts: List<Text> = [] }
-  claim every text in @texts { breaks_none(@rules, text) }
+// Texts that were found to break none of these rules, and those that were found to break some.
+pub type Prescreened { rules: List<Rule> = [], passed: List<Text> = [], failed: List<Text> = [] }
+  claim every text in @passed { words.readings(text) returns _ and breaks_none(@rules, text) }
+  claim every text in @failed {
+    words.readings(text) returns _ and not breaks_none(@rules, text)
+  }
 
 spec fn breaks_none(rules: [Rule], text: Str) -> Bool {
-  words.readings(text) returns _
-    and every rule in rules { not screening.breaks(rule, words.readings(text)) }
+  every rule in rules { not screening.breaks(rule, words.readings(text)) }
 }
 
 pub fn Prescreened.nothing() -> Prescreened { Prescreened {} }
+pub fn Prescreened.new(policy: Policy) -> Prescreened { Prescreened { rules: policy.in_force() } }
 
-pub fn Prescreened.new(policy: Policy, texts: [Text]) -> Prescreened {
-  if texts.is_empty() { return Prescreened {} }
-  rules = policy.in_force()
-  var passed = List<Text>()
-  for text in texts {
-    found = words.readings(text)
-    if not rules.any(rule => rule.is_broken_by(found)) { passed.push(text) }
-  }
-
-  Prescreened { rules, texts: passed }
+pub fn Prescreened.screen(edit self, text: Str) {
+  found = words.readings(text)
+  if @rules.any(rule => rule.is_broken_by(found)) { @failed.push(text) } else { @passed.push(text) }
 }
+
+pub fn Prescreened.has_passed(self, text: Str) -> Bool { @passed.has(text) }
 
 // Returns the texts that needn't be screened again, which is none if the rules have changed.
 pub fn Prescreened.allowed_by(self, policy: Policy) -> List<Text> {
@@ -33,5 +31,16 @@ pub fn Prescreened.allowed_by(self, policy: Policy) -> List<Text> {
     words.readings(text) returns _ and policy.allows(words.readings(text))
   }
 
-  if @texts.is_empty() or policy.in_force() != @rules { [] } else { @texts }
+  if @passed.is_empty() or policy.in_force() != @rules { [] } else { @passed }
+}
+
+// Screens the text now, unless that was done under the same rules.
+pub fn Prescreened.is_allowed(self, text: Str, policy: Policy) -> Bool {
+  claim words.readings(text) returns _ and result == policy.allows(words.readings(text))
+
+  if (@passed.has(text) or @failed.has(text)) and policy.in_force() == @rules {
+    return @passed.has(text)
+  }
+
+  policy.broken_by(words.readings(text)).is_empty()
 }

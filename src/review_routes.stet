@@ -51,12 +51,8 @@ fn approve(
   reviewed: Reviewed,
 ) -> Response {
   prescreened = database.read(request, state => {
-    posting.prescreen(
-      state,
-      access.seat_as(state, caller.id, id, :reviewer),
-      number,
-      reviewed.revision,
-    )
+    seat = access.seat_as(state, caller.id, id, :reviewer)
+    posting.prescreen(state, seat, number, reviewed.revision, :approve)
   })
 
   database.write(request, caller, (state, tx) => {
@@ -81,12 +77,8 @@ fn reject(
   rejected: Rejected,
 ) -> Response {
   prescreened = database.read(request, state => {
-    posting.prescreen(
-      state,
-      access.seat_as(state, caller.id, id, :reviewer),
-      number,
-      rejected.revision,
-    )
+    seat = access.seat_as(state, caller.id, id, :reviewer)
+    posting.prescreen(state, seat, number, rejected.revision, :stop)
   })
 
   database.write(request, caller, (state, tx) => {

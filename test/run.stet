@@ -57,15 +57,35 @@ fn join(url: Url, admin: web.Client, name: Str, role: Str) -> web.Client {
   log_in(url, name)
 }
 
-// Enough that even an optimized build takes well over a second to screen a line.
+// What's slow to screen in a line: its messages in all, or the cut for each one's preview.
+type Slow = messages | cuts
+
+fn Slow.text(self) -> Text {
+  match self {
+    :messages => ("safe ".repeat(15) + "not ").repeat(50)
+
+    // Joined emoji count as one character, but each of these is a word.
+    :cuts => ("㊙\u{200d}".repeat(20) + "㊗\u{200d}" + "㊙\u{200d}".repeat(20)).repeat(47)
+      + " guaranteed".repeat(10)
+  }
+}
+
+// A rule that takes a long search to find its excuse in that text.
+fn Slow.rule(self) -> NewRule {
+  match self {
+    :messages => NewRule { phrase: "safe", excuses: List.filled_by(19, i => "excuse{i}") + ["not"] }
+    :cuts => NewRule { phrase: "㊙", excuses: List.filled(19, "㊙".repeat(41)) + ["㊗"] }
+  }
+}
+
+// Enough that even an optimized build takes well over a second to screen a line, or one cut.
 const slow_rule_count = 45
 
-// Adds rules that take a long search to find their excuse, and returns their numbers.
-fn add_slow_rules(reviewer: web.Client) -> List<Int> {
-  rule = NewRule { phrase: "safe", excuses: List.filled_by(19, i => "excuse{i}") + ["not"] }
+// Returns the rules' numbers.
+fn add_slow_rules(reviewer: web.Client, slow: Slow) -> List<Int> {
   List.filled_by(
     slow_rule_count,
-    _ => reviewer.post_json<Numbered>("/rules", json.encode(rule)).number,
+    _ => reviewer.post_json<Numbered>("/rules", json.encode(slow.rule())).number,
   )
 }
 
@@ -84,17 +104,20 @@ fn release_slow_line(
   adviser: web.Client,
   client: web.Client,
   id: Str,
+  slow: Slow,
   ending: Ending,
 ) {
   unread = client.get_json<Summary>("/conversations/{id}").unread
   held = adviser.post_json<Numbered>("/conversations/{id}/messages", `{"text":"guaranteed"}`).number
-  text = ("safe ".repeat(15) + "not ").repeat(50)
-  slow = json.object().put("text", text).put("stands_alone", true).finish()
+  message = json.object().put("text", slow.text()).put("stands_alone", true).finish()
   for _ in 0..49 {
-    _ = adviser.post("/conversations/{id}/messages", :json(slow))
+    number = adviser.post_json<Numbered>("/conversations/{id}/messages", message).number
+    if slow is :cuts {
+      _ = reviewer.post("/conversations/{id}/messages/{number}/approve", :json(`{"revision":1}`))
+    }
   }
 
-  slow_rules = add_slow_rules(reviewer)
+  slow_rules = add_slow_rules(reviewer, slow)
   _ = match ending {
     :approve =>
       reviewer.post("/conversations/{id}/messages/{held}/approve", :json(`{"revision":1}`))
@@ -155,7 +178,11 @@ fn main() {
   }
 
   retire(reviewer, List.filled_by(slow_rule_count, i => i + 2))  // to make room for the slow ones
-  for ending in Ending.all { release_slow_line(reviewer, adviser, client, id, ending) }
+  for slow in Slow.all {
+    for ending in Ending.all {
+      release_slow_line(reviewer, adviser, client, id, slow, ending)
+    }
+  }
 
   if exec.stop(server, :term, 10s) is not :exited(0) { panic("the server didn't stop cleanly") }
 }

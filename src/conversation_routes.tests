@@ -1,5 +1,5 @@
 import server/scenarios
-import ./scenes { join, with_bank }
+import ./scenes { Bank, disable, invited, join, with_bank, with_owners_bank }
 
 with scenarios
 
@@ -34,5 +34,31 @@ test "other advisers, other clients and the admin can't find a conversation" {
       expect other.get(bank.path()).status() == 404
       expect other.post("{bank.path()}/read", `{"position":0}`).status() == 404
     }
+  })
+}
+
+test "a disabled client gets no new conversation, and keeps the one that they have" {
+  with_owners_bank(bank => {
+    bob = join(bank.admin, "bob", "adviser")
+    disable(bank.admin, "cy")
+    refused = bob.post("/conversations", `{"client":"cy"}`)
+    expect refused.status() == 409 and refused.text_at("error") == "client_disabled"
+    expect bob.get("/conversations").int_at("items.size") == 0
+
+    again = bank.adviser.post("/conversations", `{"client":"cy"}`)
+    expect again.status() == 200 and again.text_at("id") == bank.id
+  })
+}
+
+test "a client who has no password yet can be written to, until they're disabled" {
+  with_owners_bank(bank => {
+    expect invited(bank.admin, "eve", "client").status() == 201
+    opened = bank.adviser.post("/conversations", `{"client":"eve"}`)
+    expect opened.status() == 201
+    with_eve = Bank { ..bank, id: opened.text_at("id") }
+    expect with_eve.say(bank.adviser, "Welcome").status() == 201
+
+    disable(bank.admin, "eve")
+    expect with_eve.say(bank.adviser, "Welcome").status() == 409
   })
 }

@@ -1,6 +1,6 @@
 import unicode
 import server/scenarios
-import ./scenes { Bank, column, with_bank }
+import ./scenes { Bank, column, disable, with_bank, with_owners_bank }
 
 with scenarios
 
@@ -161,5 +161,31 @@ test "withdrawing a message returns its dependent follow-ups" {
 
     expect bank.withdraw(1).status() == 200
     expect bank.statuses() == "withdrawn, returned, delivered"
+  })
+}
+
+test "an adviser is told that their client is disabled, and what was waiting still goes out" {
+  with_owners_bank(bank => {
+    bank.advise(["It is guaranteed", "Call me"])
+    disable(bank.admin, "cy")
+    refused = bank.say(bank.adviser, "Please sign by Friday.")
+    expect refused.status() == 409 and refused.text_at("error") == "client_disabled"
+    expect bank.statuses() == "held, queued"
+
+    expect bank.approve(1).status() == 200
+    expect bank.statuses() == "delivered, delivered"
+    listed = bank.messages(bank.adviser)
+    expect listed.int_at("items.0.position") == 1 and listed.int_at("items.1.position") == 2
+  })
+}
+
+test "a retry gets its first answer, though the client has since been disabled" {
+  with_bank(bank => {
+    adviser = bank.adviser.with_header("idempotency-key", "first")
+    first = bank.say(adviser, "Hello")
+    disable(bank.admin, "cy")
+    again = bank.say(adviser, "Hello")
+    expect again.status() == 201 and again.body == first.body
+    expect bank.statuses() == "delivered"
   })
 }

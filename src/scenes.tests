@@ -27,6 +27,12 @@ pub fn join(admin: TestClient, name: Str, role: Str) -> TestClient {
   signed_in(name)
 }
 
+pub fn disable(admin: TestClient, name: Str) {
+  people = admin.get("/people")
+  at = column(people, "name").split_text(", ").find(name) else panic("nobody has that name")
+  expect admin.post("/people/{people.text_at("items.{at}.id")}/disable", "").status() == 204
+}
+
 // One person in each role, and the id of the conversation between Ann and her client Cy.
 pub data Bank {
   admin: TestClient,

@@ -2,7 +2,7 @@
 // and compares what each person sees after every step.
 import sha256
 import server/scenarios { Reply, TestClient, kill, start, wait }
-import ./scenes { Bank, column, join, with_bank }
+import ./scenes { Bank, column, disable, join, with_bank }
 
 with scenarios
 
@@ -56,6 +56,7 @@ type Step =
   | reword(Back, Wording)
   | mark_read(Side, Back)
   | turn_to(Pair)
+  | disable_cleo  // Cy never is, so that most steps still have a client to watch them.
   | add_rule
   | retire(RuleNumber)
   | set_share(Share)
@@ -100,6 +101,7 @@ data Chat {
   messages: List<Message> = [],
   delivered: List<Int> = [],  // places in `messages`, in the order that the client got them
   marks: [Int; 2] = [0, 0],   // how many of those each side has read
+  is_client_disabled: Bool = false,
 }
 
 // Every message has its own text, so that one can't pass for another.
@@ -122,8 +124,10 @@ fn Chat.find(self, back: Back) -> Int? {
   if @messages.is_empty() { none } else { max(@messages.size - 1 - back, 0) }
 }
 
-fn Chat.person(self, side: Side) -> TestClient {
-  if side is :adviser { @bank.adviser } else { @bank.client }
+// Returns none for someone who's shut out.
+fn Chat.person(self, side: Side) -> TestClient? {
+  if side is :client and @is_client_disabled { return none }
+  some(if side is :adviser { @bank.adviser } else { @bank.client })
 }
 
 // Returns the texts that went out with no review.
@@ -144,10 +148,14 @@ fn Chat.deliver(edit self, rules: Rules) -> List<Text> {
 
 fn Chat.advise(edit self, wording: Wording, stands_alone: Bool, rules: Rules) {
   at = @messages.size
-  @messages.push(Message { sent_at: next_moment(), wording, stands_alone })
+  sent_at = next_moment()
+  body = "\{\"text\":\"{@text_of(wording, at)}\",\"stands_alone\":{stands_alone}}"
+  reply = @bank.adviser.post("{@bank.path()}/messages", body)
+  if @is_client_disabled { return expect_conflict(reply, "client_disabled") }
+
+  expect reply.status() == 201
+  @messages.push(Message { sent_at, wording, stands_alone })
   @messages[at].screen(rules)
-  body = "\{\"text\":\"{@text(at)}\",\"stands_alone\":{stands_alone}}"
-  expect @bank.adviser.post("{@bank.path()}/messages", body).status() == 201
 }
 
 fn Chat.follow(edit self, earlier: Int, wording: Wording, rules: Rules) {
@@ -155,9 +163,9 @@ fn Chat.follow(edit self, earlier: Int, wording: Wording, rules: Rules) {
   sent_at = next_moment()
   body = "\{\"text\":\"{@text_of(wording, at)}\",\"follows\":{earlier + 1}}"
   reply = @bank.adviser.post("{@bank.path()}/messages", body)
+  if @is_client_disabled { return expect_conflict(reply, "client_disabled") }
   if not @messages[earlier].is_waiting() and @messages[earlier].status != "delivered" {
-    expect reply.status() == 409 and reply.text_at("error") == "follows_stopped"
-    return
+    return expect_conflict(reply, "follows_stopped")
   }
 
   expect reply.status() == 201
@@ -166,11 +174,12 @@ fn Chat.follow(edit self, earlier: Int, wording: Wording, rules: Rules) {
 }
 
 fn Chat.ask(edit self, wording: Wording) {
+  client = @person(:client) else return
   at = @messages.size
   @messages.push(Message { sent_at: next_moment(), from: :client, wording, status: "delivered" })
 
   @delivered.push(at)
-  expect @bank.say(@bank.client, @text(at)).status() == 201
+  expect @bank.say(client, @text(at)).status() == 201
 }
 
 fn Chat.approve(edit self, at: Int, is_stale: Bool) {
@@ -198,9 +207,14 @@ fn Chat.reword(edit self, at: Int, wording: Wording, rules: Rules) {
 }
 
 fn Chat.mark_read(edit self, side: Side, back: Back) {
+  reader = @person(side) else return
   position = max(@delivered.size - back, 0)
-  expect @person(side).post("{@bank.path()}/read", "\{\"position\":{position}}").status() == 204
+  expect reader.post("{@bank.path()}/read", "\{\"position\":{position}}").status() == 204
   @marks[Int(side)] = max(@marks[Int(side)], position)
+}
+
+fn expect_conflict(reply: Reply, code: Str) {
+  expect reply.status() == 409 and reply.text_at("error") == code
 }
 
 fn did_work(reply: Reply, should_work: Bool) -> Bool {
@@ -209,7 +223,10 @@ fn did_work(reply: Reply, should_work: Bool) -> Bool {
 }
 
 fn Chat.compare(self) {
-  expect @bank.client_sees() == @delivered.map(at => @text(at)).join(", ")
+  if not @is_client_disabled {
+    expect @bank.client_sees() == @delivered.map(at => @text(at)).join(", ")
+  }
+
   for staff in [@bank.adviser, @bank.reviewer] {
     listed = @bank.messages(staff)
     expect column(listed, "status") == @messages.map(message => message.status).join(", ")
@@ -217,7 +234,8 @@ fn Chat.compare(self) {
   }
 
   for side in Side.all {
-    summary = @person(side).get(@bank.path())
+    reader = @person(side) else continue
+    summary = reader.get(@bank.path())
     expect summary.int_at("unread")
       == @delivered[@marks[Int(side)]..].count(at => @messages[at].from != side)
     @compare_preview(summary)
@@ -310,6 +328,10 @@ fn Model.run(edit self, reviewer: TestClient, step: Step) {
     :reword(back, wording) => if chat.find(back) is some(at) { chat.reword(at, wording, @rules) }
     :mark_read(side, back) => chat.mark_read(side, back)
     :turn_to(pair) => @current = pair
+    :disable_cleo => {
+      disable(chat.bank.admin, "cleo")
+      @chats[Int(Pair.ann_cleo)].is_client_disabled = true
+    }
     :add_rule => {
       expect reviewer.post("/rules", `{"phrase":"sure"}`).status() == 201
       @rules.phrases.push("sure")
@@ -409,6 +431,26 @@ test "rules come and go while messages wait" {
     :retire(3),
     :approve_first,
     :reword(1, :unwarned),
+  ])
+}
+
+test "a line can be worked through once its client is disabled, but not added to" {
+  check_against_model([
+    :turn_to(:ann_cleo),
+    :advise_risky,
+    :advise(:risky, stands_alone: true),
+    :advise(:risky, stands_alone: true),
+    :advise(:risky, stands_alone: true),
+    :disable_cleo,
+    :advise_risky,
+    :reject(3),
+    :follow(3, :plain),
+    :follow(2, :plain),
+    :crash,
+    :reword(2, :plain),
+    :withdraw(1),
+    :approve_first,
+    :advise_everyone,
   ])
 }
 

@@ -1,5 +1,6 @@
 // Tests that every change has to pass before it's saved. line.stet proves what a line releases, and
 // these check that nothing goes around it on the way to the stored conversation.
+import server/members { Members }
 import ./chats { Delivery }
 import ./draw
 import ./line { Draft }
@@ -15,6 +16,10 @@ pub fn is_added_or_retired(was: Listed?, listed: Listed, caller: Str) -> Bool {
   earlier.is_in_force()
     and not listed.is_in_force()
     and listed == Listed { ..earlier, retired_by: some(caller), retired_at: listed.retired_at }
+}
+
+pub fn has_disabled_client(state: State, members: Members, id: Str) -> Bool {
+  state.chats.conversations.get(id) is some(row) and members.get(row.client)?.disabled == true
 }
 
 // The delivery is on record in these words, and either the client wrote it or it wasn't held.

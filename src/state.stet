@@ -90,6 +90,20 @@ pub State is saved_state.Stored {
       parties_are_fixed,
     )
 
+    // Messages that were already waiting may still be edited and delivered.
+    none_to_disabled = chats.conversations.all_changes(before.chats.conversations, (id, was, _) => {
+      was is not none or not safeguards.has_disabled_client(after, tx.members, id)
+    })
+      and lines.all_changes(before.lines, (id, _, _) => {
+        not safeguards.has_disabled_client(after, tx.members, id)
+          or after.line(id).waiting.all(draft => before.has_message(id, draft.number))
+      })
+      and records.all_changes(before.records, ((id, number), _, _) => {
+        not safeguards.has_disabled_client(after, tx.members, id) or before.has_message(id, number)
+      })
+
+    tx.guard_rule("a disabled client gets no new conversation or message", none_to_disabled)
+
     // Its time of activity orders the client's list, so anything else would show what was held.
     only_deliveries_show = chats.conversations.all_changes(
       before.chats.conversations,

@@ -1,5 +1,6 @@
 // These tests break each rule in `State.rules` on purpose. The routes never do, so nothing else
 // would notice if a rule were weakened or removed.
+import server/members
 import ./chats { Conversation, Delivery, Side }
 import ./line { Approval, Wording }
 import ./posting
@@ -87,6 +88,27 @@ test "a conversation is between one adviser and one client, for good" {
   expect not is_allowed("rita", state => state.chats.conversations.put("d", between("rita", "cy")))
   expect not is_allowed("ann", state => state.chats.conversations.put("c", between("ann", "cleo")))
   expect not is_allowed("ann", state => state.chats.conversations.remove("c"))
+}
+
+test "a disabled client gets no new conversation or message" {
+  var tx = saved_state.fake_tx("ann", epoch, 0), before = sample_state()
+  di = members.add_account(edit tx, "di", members.no_password(), database).id
+  before.people.insert(di, Person { name: "di", role: :client })
+  attempt = each("open", "hello", "guaranteed")
+  if attempt != "open" { before.chats.conversations.insert("d", between("ann", di)) }
+
+  var after = copy before
+  after.chats.conversations.put("d", between("ann", di))
+  if attempt != "open" {
+    _ = posting.send_as_adviser(edit after, "d", attempt, false, epoch)
+  }
+
+  saved_state.run_rules(before, after, edit tx)
+  expect tx.broken_rule is none
+
+  members.disable(edit tx, di, members.allowed_by_app(), database)
+  saved_state.run_rules(before, after, edit tx)
+  expect tx.broken_rule?.text() == "a disabled client gets no new conversation or message"
 }
 
 test "a conversation only changes when a message is delivered" {

@@ -28,8 +28,6 @@ SPEC.md is a brief, so these were decided without asking.
 11. **How much may one person store?** A client can fill about 350 MB of memory in each conversation,
     in under a minute, and nobody can write once memory is full. The alternatives are a limit for
     each day, or keeping old messages on disk.
-12. **Should a disabled client still be written to?** An adviser can open a conversation and write, and
-    isn't told that nobody can read it. The alternative is to refuse.
 
 ## Rules that must always hold
 1. Risky wording never reaches a client unless a reviewer approved exactly that wording.
@@ -90,6 +88,9 @@ Accounts
 - A role never changes, and the admin can't read conversations. But the admin sees each invitation's
   code, which lasts a week, and could use it first. There's no change or reset of a password.
 - A disabled person's messages stay, and those that are waiting can still be reviewed.
+- A new message to a disabled client, or a new conversation with them, gets 409 `client_disabled`,
+  ahead of any other conflict. Asking to open one that exists still returns it, and its waiting
+  messages can be edited, withdrawn and delivered. A client with no password yet can be written to.
 
 Limits
 - A message has up to 4,000 characters, with no direction overrides or Hangul fillers, and no control

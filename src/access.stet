@@ -1,5 +1,6 @@
 // Who may do what. Handlers don't test the caller themselves.
 import error
+import server/members { Members }
 import ./chats { Side }
 import ./state { Role, State }
 
@@ -11,6 +12,14 @@ pub fn require_role(state: State, caller_id: Str, role: Role) {
 
 pub fn role_of(state: State, caller_id: Str) -> Role {
   state.people.get(caller_id)?.role else fail error.forbidden(code: "wrong_role")
+}
+
+// Call this before an adviser starts anything new with a client, who could never read it.
+pub fn require_enabled_client(members: Members, client_id: Str) {
+  client = members.get(client_id) else panic("accounts are never removed")
+  if client.disabled {
+    fail error.conflict("That client is disabled.", code: "client_disabled")
+  }
 }
 
 // Someone's right to a conversation. `role` says which version of it they see.

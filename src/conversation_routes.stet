@@ -102,6 +102,7 @@ fn open(caller: SignedIn<Text>, request: Request, new: NewConversation) -> Respo
       return http.json_of(200, summary(state, access.seat(state, tx.user_id, found)))
     }
 
+    access.require_enabled_client(tx.members, client)
     state.chats.conversations.insert(id, Conversation {
       adviser: tx.user_id,
       client,

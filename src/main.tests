@@ -4,7 +4,7 @@ import server/access_test { Customer }
 import server/request_search
 import server/scenarios { Reply, anonymous, wait }
 import server/two_worlds
-import ./scenes { Bank, column, join, new_bank, signed_in, with_bank, with_server }
+import ./scenes { Bank, column, disable, join, new_bank, signed_in, with_bank, with_server }
 
 with scenarios
 
@@ -34,6 +34,16 @@ test "when an approval, a rejection and a follow-up race, they agree on one outc
     expect [approved.status(), rejected.status()].sorted() == [200, 409]
     expect bank.client_sees()
       == if approved.status() == 200 { "guaranteed, two, three" } else { "" }
+  })
+}
+
+test "when a message races its client's disabling, it's either delivered or refused" {
+  with_bank(bank => {
+    (sent, _) = simulate(
+      only: [],
+      () => tasks.all(() => bank.say(bank.adviser, "hello"), () => disable(bank.admin, "cy")),
+    )
+    expect (sent.status(), bank.statuses()) is (201, "delivered") | (409, "")
   })
 }
 

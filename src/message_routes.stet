@@ -64,6 +64,7 @@ fn send(caller: SignedIn<Text>, request: Request, id: Str, new: NewMessage) -> R
         Created(client_view.message(state.chats, id, position)).respond()
       }
       :adviser => {
+        access.require_enabled_client(tx.members, state.chats.conversation(id).client)
         if new.follows is some(earlier) {
           error.check(not new.stands_alone, "A message can't both follow another and stand alone.")
           posting.check_follows(state, id, earlier)

@@ -1,6 +1,7 @@
+import time
 import unicode
-import server/scenarios
-import ./scenes { Bank, column, disable, with_bank, with_owners_bank }
+import server/scenarios { TestClient, kill, start, wait }
+import ./scenes { Bank, column, disable, join, with_bank, with_owners_bank }
 
 with scenarios
 
@@ -187,5 +188,55 @@ test "a retry gets its first answer, though the client has since been disabled" 
     again = bank.say(adviser, "Hello")
     expect again.status() == 201 and again.body == first.body
     expect bank.statuses() == "delivered"
+  })
+}
+
+fn send_many(bank: Bank, writer: TestClient, count: Int) {
+  for _ in 0..count { expect bank.say(writer, "Hello").status() == 201 }
+}
+
+fn expect_daily_limit(bank: Bank) {
+  refused = bank.say(bank.client, "Hello")
+  expect refused.status() == 409 and refused.text_at("error") == "daily_limit"
+}
+
+test "a client's daily limit counts only their own messages in one conversation" {
+  set_time_limit(2m)
+  with_owners_bank(bank => {
+    bank.advise(["It is guaranteed"])
+    expect bank.reject(1).status() == 200
+    bank.advise(["Hello"])
+    send_many(bank, bank.client, 199)
+    with_key = bank.client.with_header("idempotency-key", "last")
+    last = bank.say(with_key, "Hello")
+    expect last.status() == 201
+    expect_daily_limit(bank)
+
+    kill()
+    start([])
+    expect_daily_limit(bank)
+    again = bank.say(with_key, "Hello")
+    expect again.status() == 201 and again.body == last.body
+    expect column(bank.client.get("{bank.path()}/messages?after=200"), "text") == "Hello"
+    expect bank.adviser.get(bank.path()).int_at("unread") == 200
+
+    id = join(bank.admin, "bob", "adviser").post("/conversations", `{"client":"cy"}`).text_at("id")
+    send_many(Bank { ..bank, id }, bank.client, 1)
+    send_many(bank, bank.adviser, 201)
+  })
+}
+
+test "the daily limit ends at midnight UTC" {
+  set_time_limit(2m)
+  with_owners_bank(bank => {
+    midnight = time.date(Clock.now()).start_of_day() + 24h
+    wait(midnight - 1h - Clock.now())
+    send_many(bank, bank.client, 200)
+    wait(midnight - 1s - Clock.now())
+    expect_daily_limit(bank)
+
+    wait(midnight - Clock.now())
+    send_many(bank, bank.client, 200)
+    expect_daily_limit(bank)
   })
 }

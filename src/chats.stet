@@ -1,6 +1,7 @@
 // Conversations as their clients know them. Nothing that's waiting or was stopped is kept here, so
 // whatever is worked out from `Chats` alone is safe to show to a client.
 import error
+import time
 import server/store
 import ./preview
 
@@ -33,11 +34,15 @@ pub fn Delivery.preview_text(self) -> Text? {
   if @hides_preview { none } else { some(preview.cut(@text) else @text) }
 }
 
-pub data DeliveryIndexes { sender: store.Index<(Text, Text, Int)> }
+pub data DeliveryIndexes {
+  sender: store.Index<(Text, Text, Int)>,
+  client_day: store.Index<(Text, time.Date)>,
+}
 
 pub DeliveryIndexes is store.Indexes<(Text, Int), Delivery> {
   fn add_keys(edit self, key: (Text, Int), delivery: Delivery) {
     @sender.add((key.0, delivery.from.name, key.1))
+    if delivery.from is :client { @client_day.add((key.0, time.date(delivery.at))) }
   }
 }
 
@@ -64,6 +69,11 @@ pub fn Chats.last_position(self, id: Str) -> Int { @deliveries.count_under(id) }
 
 pub fn Chats.count_from(self, id: Str, sender: Side) -> Int {
   @deliveries.all_by(it => it.sender).under((id, sender.name)).count()
+}
+
+// Counts the client's messages on the UTC day that `moment` is in.
+pub fn Chats.count_from_client_on(self, id: Str, moment: Moment) -> Int {
+  @deliveries.count_by(it => it.client_day, (id, time.date(moment)))
 }
 
 // Returns the message's position.

@@ -73,6 +73,10 @@ pub spec fn is_preview_safe(delivery: Delivery, policy: Policy) -> Bool {
   }
 }
 
+pub fn is_within_daily_limit(after: State, id: Str, delivery: Delivery) -> Bool {
+  delivery.from is :adviser or after.chats.count_from_client_on(id, delivery.at) <= 200
+}
+
 // An adviser's message comes after their last delivery, and ahead of all that's still waiting.
 pub fn is_in_order(after: State, id: Str, number: Int, record: Record) -> Bool {
   :delivered(position) = record.fate else return true

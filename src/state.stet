@@ -141,6 +141,17 @@ pub State is saved_state.Stored {
       proved require safeguards.previews_nothing_risky(before, after)
     }
 
+    within_daily_limit = chats.deliveries.all_changes(
+      before.chats.deliveries,
+      ((id, _), _, now) => {
+        now is some(delivery) and safeguards.is_within_daily_limit(after, id, delivery)
+      },
+    )
+
+    kept_daily_limit =
+      tx.keeps_rule("a client sends at most 200 a day in a conversation", within_daily_limit)
+    proved require kept_daily_limit
+
     in_order = records.all_changes(before.records, ((id, number), _, now) => {
       now is some(record) and safeguards.is_in_order(after, id, number, record)
     })

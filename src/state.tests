@@ -180,6 +180,22 @@ test "a message that's on record as delivered has reached the client, after all 
   }).contains("reaches")
 }
 
+test "a client sends at most 200 a day in a conversation" {
+  count = each(200, 201)
+  broken = broken_by("cy", state => {
+    for day in 0..count {
+      _ = posting.send_as_client(edit state, "c", "hi", epoch + 24h * day)
+    }
+
+    for position in 2..=count + 1 {
+      expect state.chats.deliveries.update(("c", position), delivery => { delivery.at = epoch })
+    }
+  })
+
+  expect broken
+    == if count == 200 { "" } else { "a client sends at most 200 a day in a conversation" }
+}
+
 test "an adviser's messages are delivered in the order written" {
   expect broken_by("ann", state => slip_past(edit state, each(0, 3), "bye")).contains("order")
 }

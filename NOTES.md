@@ -25,15 +25,12 @@ SPEC.md is a brief, so these were decided without asking.
    as accents, so another word may pass for an excuse. Each language would need its own matching.
 10. **Is the admin trusted with every conversation?** In effect they are, since they can invite a
     reviewer and use the code themselves. The alternative is to have a reviewer confirm each new one.
-11. **How much may one person store?** A client can fill about 350 MB of memory in each conversation,
-    in under a minute, and nobody can write once memory is full. The alternatives are a limit for
-    each day, or keeping old messages on disk.
 
 ## Rules that must always hold
 1. Risky wording never reaches a client unless a reviewer approved exactly that wording.
 2. A client gets an adviser's messages in the order that they were written, each at most once.
 3. A message that wasn't delivered leaves no trace for the client: not in the conversation, a
-   preview or an unread count.
+   preview, an unread count or their daily limit.
 4. When a message is rejected, the follow-ups that depend on it go back to their writer, and never
    to the client.
 5. No message is lost or stuck. It waits only while it, or one ahead of it, needs a reviewer.
@@ -97,6 +94,10 @@ Limits
   characters but tabs and line ends. An adviser's has no other direction controls either. It has up
   to 20 revisions.
 - In one conversation, 50 messages can wait, and each side can write 10,000.
+- A client may send 200 messages in one conversation in one UTC day, and then gets 409 `daily_limit`,
+  or `too_many_messages` if both apply. Only their accepted messages count, including those from
+  before a restart or an upgrade. A retry of one, with its key, still gets its first answer.
+  Advisers have no daily limit.
 - Screening gets about a second for a new message, and up to 30 s for a line that's being released.
   If a line needs more, the request fails, and a reviewer can first reject some from its back.
 - 500 rules can be in force, each with 20 excuses. A phrase or an excuse has up to 200 characters, and

@@ -47,6 +47,17 @@ test "when a message races its client's disabling, it's either delivered or refu
   })
 }
 
+test "when a client's messages race for the day's last place, just one gets it" {
+  set_time_limit(5m)
+  with_bank(bank => {
+    for _ in 0..199 { expect bank.say(bank.client, "hello").status() == 201 }
+    replies =
+      simulate(only: [], () => tasks.map(["a", "b", "c"], text => bank.say(bank.client, text)))
+    expect replies.map(reply => reply.status()).sorted() == [201, 409, 409]
+    expect bank.adviser.get(bank.path()).int_at("unread") == 200
+  })
+}
+
 fn send_once(bank: Bank, text: Str) -> Reply {
   bank.say(bank.adviser.with_header("idempotency-key", text), text)
 }

@@ -16,13 +16,25 @@ import ./words
 // stopped.
 const max_messages = 10_000
 
+// For a client in one conversation, so that one of them can't quickly fill the memory.
+const max_messages_a_day = 200
+
 // A client's message is never screened and never waits. Returns its position.
 pub fn send_as_client(edit state: State, id: Str, text: Str, now: Moment) -> Int {
+  // Only the two limits refuse it, and nothing that wasn't delivered counts toward them.
+  claim succeeds
+    == ((old state).chats.count_from(id, :client) < 10_000
+      and (old state).chats.count_from_client_on(id, now) < 200)
+
   claim if succeeds and old state.chats.conversations.row(id) is some(found) {
     safeguards.is_sound(old state, state, found.client, false)
   }
 
   check_quota(state.chats.count_from(id, :client))
+  if state.chats.count_from_client_on(id, now) >= max_messages_a_day {
+    fail error.conflict("You can't write more here until midnight UTC.", code: "daily_limit")
+  }
+
   wording = Wording { revision: 1, text, written_at: now }
   draft = Draft {
     number: state.last_number(id) + 1,

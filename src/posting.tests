@@ -19,8 +19,18 @@ test "each side has a quota of its own" {
   var state = new_state()
   for _ in 0..10_000 { _ = send_as_adviser(edit state, "c", "a", false, now) }
   expect send_as_adviser(edit state, "c", "a", false, now) fails error.Error { status: 409, .. }
-  for _ in 0..10_000 { _ = send_as_client(edit state, "c", "a", now) }
-  expect send_as_client(edit state, "c", "a", now) fails error.Error { status: 409, .. }
+  for i in 0..10_000 {
+    _ = send_as_client(edit state, "c", "a", now + 24h * (i / 200))
+  }
+
+  // On the last of those days, the daily limit applies too.
+  for day in [49, 50] {
+    expect send_as_client(edit state, "c", "a", now + 24h * day) fails error.Error {
+      status: 409,
+      code: "too_many_messages",
+      ..,
+    }
+  }
 }
 
 type Chat = c | d
@@ -65,7 +75,11 @@ fn ask(edit state: State, chat: Chat, count: Int, edit sent_today: Int, now: Mom
       _ = send_as_client(edit state, chat.name, "a", now)
       sent_today += 1
     } else {
-      expect send_as_client(edit state, chat.name, "a", now) fails error.Error { status: 409, .. }
+      expect send_as_client(edit state, chat.name, "a", now) fails error.Error {
+        status: 409,
+        code: "daily_limit",
+        ..,
+      }
     }
   }
 }

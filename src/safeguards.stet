@@ -77,6 +77,18 @@ pub fn is_within_daily_limit(after: State, id: Str, delivery: Delivery) -> Bool 
   delivery.from is :adviser or after.chats.count_from_client_on(id, delivery.at) <= 200
 }
 
+// The same, of every message that the change delivered. This one is for proofs.
+pub spec fn keeps_daily_limit(before: State, after: State) -> Bool {
+  every key: (Text, Int) {
+    if after.chats.deliveries.row(key) is some(delivery)
+        and before.chats.deliveries.row(key) is none
+        and delivery.from is :client
+        and after.chats.count_from_client_on(key.0, delivery.at) returns count {
+      count <= 200
+    }
+  }
+}
+
 // An adviser's message comes after their last delivery, and ahead of all that's still waiting.
 pub fn is_in_order(after: State, id: Str, number: Int, record: Record) -> Bool {
   :delivered(position) = record.fate else return true
@@ -222,6 +234,8 @@ pub fn is_next_sample(before: Sampling, sample: Sample) -> Bool {
 pub spec fn is_sound(before: State, after: State, caller: Str, is_reviewer: Bool) -> Bool {
   reviewer: Str? = if is_reviewer { caller } else { none }
   delivers_nothing_risky(before, after, caller, is_reviewer)
+    and previews_nothing_risky(before, after)
+    and keeps_daily_limit(before, after)
     and (every id: Text {
       if after.lines.row(id) != before.lines.row(id) {
         is_by_writer = before.chats.conversations.row(id)?.adviser == caller

@@ -148,9 +148,10 @@ pub State is saved_state.Stored {
       },
     )
 
-    kept_daily_limit =
-      tx.keeps_rule("a client sends at most 200 a day in a conversation", within_daily_limit)
-    proved require kept_daily_limit
+    tx.guard_rule("a client sends at most 200 a day in a conversation", within_daily_limit)
+    if not tx.skips_proof {
+      proved require safeguards.keeps_daily_limit(before, after)
+    }
 
     in_order = records.all_changes(before.records, ((id, number), _, now) => {
       now is some(record) and safeguards.is_in_order(after, id, number, record)

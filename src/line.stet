@@ -206,9 +206,9 @@ pub fn Line.prescreen(
   front = @waiting.first() else return Prescreened.nothing()
   if front.number != number or front.wording.revision != revision { return Prescreened.nothing() }
 
-  var prescreened = Prescreened(policy)
+  var prescreened = Prescreened.nothing()
   for draft in @waiting {
-    if draft.broken_rules.is_empty() { prescreened.screen(draft.wording.text) }
+    if draft.broken_rules.is_empty() { prescreened.screen(draft.wording.text, policy) }
   }
 
   // The last to go out will be the preview. An edit's own wording is left to the change.
@@ -220,7 +220,7 @@ pub fn Line.prescreen(
     last = some(draft.wording.text)
   }
 
-  if last is some(text) and preview.cut(text) is some(cut) { prescreened.screen(cut) }
+  if last is some(text) and preview.cut(text) is some(cut) { prescreened.screen(cut, policy) }
   prescreened
 }
 

@@ -86,8 +86,8 @@ test "the only cut that's prescreened is that of the last message to go out" {
 }
 
 test "a prescreened verdict only stands while the rules are the same" {
-  var prescreened = Prescreened(forbidding(each(["risky"], ["sure"])))
-  prescreened.screen("risky")
+  var prescreened = Prescreened.nothing()
+  prescreened.screen("risky", forbidding(each(["risky"], ["sure"])))
   expect prescreened.is_allowed("risky", forbidding(["sure"]))
   expect not prescreened.is_allowed("risky", forbidding(["risky"]))
 }

@@ -16,9 +16,11 @@ spec fn breaks_none(rules: [Rule], text: Str) -> Bool {
 }
 
 pub fn Prescreened.nothing() -> Prescreened { Prescreened {} }
-pub fn Prescreened.new(policy: Policy) -> Prescreened { Prescreened { rules: policy.in_force() } }
 
-pub fn Prescreened.screen(edit self, text: Str) {
+pub fn Prescreened.screen(edit self, text: Str, policy: Policy) {
+  // Copying the rules can take longer than an approval that has nothing to screen.
+  if @passed.is_empty() and @failed.is_empty() { @rules = policy.in_force() }
+
   found = words.readings(text)
   if @rules.any(rule => rule.is_broken_by(found)) { @failed.push(text) } else { @passed.push(text) }
 }

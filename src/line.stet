@@ -224,8 +224,26 @@ pub fn Line.prescreen(
   prescreened
 }
 
-// Removes and returns the messages that can be delivered now.
-pub fn Line.release(edit self, policy: Policy, prescreened: Prescreened) -> List<Draft> {
+// The message with this number, if there is one, is held if it breaks a rule that's now in force.
+pub spec fn Line.is_up_to_date(self, number: Int?, policy: Policy) -> Bool {
+  every draft in @waiting {
+    if draft.number == number and not draft.is_held() {
+      words.readings(draft.wording.text) returns _
+        and policy.allows(words.readings(draft.wording.text))
+    }
+  }
+}
+
+// Removes and returns the messages that can be delivered now. `just_screened` is the number of one
+// that this change added or edited, and so needn't screen again.
+pub fn Line.release(
+  edit self,
+  policy: Policy,
+  prescreened: Prescreened,
+  just_screened: Int? = none,
+) -> List<Draft> {
+  proved require @is_up_to_date(just_screened, policy)
+
   // They come from the front, and the rest keep their places and their wording.
   claim result.size + @waiting.size == old @waiting.size and result == (old @waiting)[..result.size]
   claim every i, draft in @waiting {
@@ -266,7 +284,8 @@ pub fn Line.release(edit self, policy: Policy, prescreened: Prescreened) -> List
 
     // A rule may have been added while it waited.
     wording = @waiting[count].wording
-    if wording.approval is none and not allowed.has(wording.text) {
+    is_screened = @waiting[count].number == just_screened or allowed.has(wording.text)
+    if wording.approval is none and not is_screened {
       newly_broken = policy.broken_by(words.readings(wording.text))
     }
 

@@ -75,7 +75,7 @@ pub fn send_as_adviser(
     fail conflict(refusal)
   }
 
-  release_and_save(edit state, id, waiting, Prescreened.nothing(), now)
+  release_and_save(edit state, id, waiting, Prescreened.nothing(), now, just_screened: number)
   number
 }
 
@@ -141,7 +141,7 @@ pub fn reword(
   }
 
   state.replaced.insert((id, number, revision), earlier)
-  release_and_save(edit state, id, waiting, prescreened, now)
+  release_and_save(edit state, id, waiting, prescreened, now, just_screened: number)
 }
 
 // Ends a waiting message without delivering it, and returns its dependent follow-ups to the writer.
@@ -300,7 +300,10 @@ fn release_and_save(
   take changed: Line,
   prescreened: Prescreened,
   now: Moment,
+  just_screened: Int? = none,
 ) {
+  proved require changed.is_up_to_date(just_screened, state.policy)
+
   claim if old changed.waiting.is_empty() or old changed.waiting[0].is_held() {
     identical(state.chats, old state.chats)
   }
@@ -319,7 +322,7 @@ fn release_and_save(
   }
 
   adviser = state.chats.conversation(id).adviser
-  released = changed.release(state.policy, prescreened)
+  released = changed.release(state.policy, prescreened, just_screened)
   for done, draft in released {
     invariant every earlier in released[..done] {
       state.records.row((id, earlier.number)) is not none

@@ -1,30 +1,10 @@
 # Notes
 
 ## Open questions for the owner
-SPEC.md is a brief, so these were decided without asking.
-
-1. **Which follow-ups depend on a rejected message?** The service can't read meaning, so every
-   message that waits behind it does, unless its writer marked it `stands_alone`.
-2. **Does a required warning clear its phrase?** Yes. A rule with a warning holds a message that has
-   the phrase and lacks the warning. To hold the phrase either way, add a second rule without one.
-3. **What period does a sample cover?** Everything that reached clients unreviewed since that
-   adviser's last sample. A reviewer starts each draw, and the share in force then applies.
-4. **Must a held message be reviewed once its writer has edited it?** Only if the new wording breaks
-   a rule too. Reviewers can still read the earlier wordings.
-5. **May an adviser learn which phrase was caught?** No, since that would help them to word around
-   the rules. They do see that a message is held, and any warning that it lacks.
-6. **Must screening stop an adviser who disguises a phrase?** It doesn't, and only a sample would find
-   these: "guaran-teed", a hair space inside a word, a Cyrillic "а" for "a", Arabic's stretching line
-   for a space, a struck-through "not", or a phrase that's split over two messages. Catching them
-   would hold more innocent text, as joining the pieces would find "notable" in "no table".
-7. **Do advisers need direction controls?** They're refused, since they can make "deetnaraug" show as
-   "guaranteed". Arabic and Hebrew can be written without them, but pasted text may have some. The
-   alternative is to hold such a message for review.
-8. **Which languages do advisers write in?** A phrase isn't found in running Lao, Khmer or Burmese, in
-   a Korean word with an ending, or in another script's digits. Hindi's and Thai's vowel signs count
-   as accents, so another word may pass for an excuse. Each language would need its own matching.
-10. **Is the admin trusted with every conversation?** In effect they are, since they can invite a
-    reviewer and use the code themselves. The alternative is to have a reviewer confirm each new one.
+1. **If a preview's cut can't be screened in time, should the line go out with no preview text?** Now
+   the cut counts toward the line's 30 s, and past that the request fails. So a line at that limit
+   could newly fail, and so could an approved message with thousands of joined emoji, under hundreds
+   of rules that were built to be slow for it. The alternative is a time limit for the cut alone.
 
 ## Rules that must always hold
 1. Risky wording never reaches a client unless a reviewer approved exactly that wording.
@@ -47,6 +27,8 @@ Screening
 - Phrases, excuses and warnings match whole words, whatever their case, accents, punctuation or
   invisible characters. Other forms of a word, misspellings, a word that's broken up by punctuation
   or a space, look-alike letters and a phrase that's split over two messages aren't caught.
+  Screening needn't catch any deliberate disguise.
+- No language gets more matching than these rules give it. README.md says where that falls short.
 - Letters such as ø, ł, ı and æ match o, l, i and ae. Greek's iota subscript counts as an accent.
 - A sign such as ™ or ¹ is a word of its own, so "m²" isn't "m2". A subscript digit, or a raised or
   circled Latin letter, is part of its word. A message is also read with a space for each of those, so
@@ -55,14 +37,19 @@ Screening
   `distance` words between them (0 to 20, and 3 by default). `.` `!` `?` `;` and a new line end one,
   apart from a decimal point, and so do other scripts' marks such as ؟ and ।. An excuse counts as in
   the sentence where it begins.
-- A warning may be anywhere in the message. Its own words are screened like any others.
+- A rule with a warning holds a message only if it has the phrase and lacks the warning, which may be
+  anywhere in it. To hold the phrase either way, add a second rule without one. A warning's own
+  words are screened like any others.
+- An edited message is held only if its new wording breaks a rule. Reviewers can read the earlier ones.
+- An adviser sees that a message is held, and any warning that it lacks, but not the phrase.
 - A queued message is screened again as it leaves. An approved one isn't, and retiring a rule doesn't
   release what it held.
 - Clients' messages aren't screened or sampled, and never wait.
 
 Conversations
 - An adviser and a client have one conversation. Any adviser may open one with any client.
-- A message that `stands_alone` still waits its turn.
+- Every message that waits behind another depends on it, unless its writer marked it `stands_alone`.
+  Such a message still waits its turn.
 - A message that `follows` the number of one that was stopped is refused with 409 `follows_stopped`.
   Without `follows`, one that's sent after a rejection is taken as new.
 - Only a waiting message can be edited, withdrawn or rejected, and only a held one approved.
@@ -77,13 +64,16 @@ Conversations
   change to the rules makes no difference, and what an earlier release delivered keeps its text.
 
 Samples
+- A sample covers all that reached clients unreviewed since its adviser's last one. A reviewer starts
+  each draw, and the share in force then applies.
 - Messages that a reviewer approved aren't sampled. An adviser with nothing new gets no sample.
 - A sample covers at most 10,000 messages, so a larger backlog gets several, each rounded up.
 - What a reviewer concludes about a sampled message isn't recorded here.
 
 Accounts
-- A role never changes, and the admin can't read conversations. But the admin sees each invitation's
-  code, which lasts a week, and could use it first. There's no change or reset of a password.
+- A role never changes, and there's no change or reset of a password.
+- The admin is trusted with every conversation. Their own account can't read one, but they see each
+  invitation's code, which lasts a week, and could use it first.
 - A disabled person's messages stay, and those that are waiting can still be reviewed.
 - A new message to a disabled client, or a new conversation with them, gets 409 `client_disabled`,
   ahead of any other conflict. Asking to open one that exists still returns it, and its waiting
@@ -91,14 +81,15 @@ Accounts
 
 Limits
 - A message has up to 4,000 characters, with no direction overrides or Hangul fillers, and no control
-  characters but tabs and line ends. An adviser's has no other direction controls either. It has up
-  to 20 revisions.
+  characters but tabs and line ends. An adviser's has no other direction controls either, though
+  one that was stored before those were refused is left alone. A message has up to 20 revisions.
 - In one conversation, 50 messages can wait, and each side can write 10,000.
 - A client may send 200 messages in one conversation in one UTC day, and then gets 409 `daily_limit`,
   or `too_many_messages` if both apply. Only their accepted messages count, including those from
   before a restart or an upgrade. A retry of one, with its key, still gets its first answer.
   Advisers have no daily limit.
-- Screening gets about a second for a new message, and up to 30 s for a line that's being released.
-  If a line needs more, the request fails, and a reviewer can first reject some from its back.
+- Screening gets about a second for a new message, and up to 30 s for a line that's being released,
+  in each case with its preview. If a line needs more, the request fails, and a reviewer can first
+  reject some from its back.
 - 500 rules can be in force, each with 20 excuses. A phrase or an excuse has up to 200 characters, and
   a warning or a rejection's reason 1,000.

@@ -4,6 +4,16 @@ An HTTP service for a bank's advisers and their clients. It holds an adviser's r
 reviewer, queues their later messages behind it, and draws a repeatable sample of the rest. NOTES.md
 has its rules, and the questions that are still open.
 
+## What it doesn't protect against
+- **A deliberate disguise gets past screening,** and only a sample would find it. Examples are
+  "guaran-teed", a hair space inside a word, a Cyrillic "а" for "a", Arabic's stretching line for a
+  space, a struck-through "not", and a phrase that's split over two messages.
+- **Some languages aren't screened reliably.** A phrase isn't found in running Lao, Khmer or Burmese,
+  in a Korean word with an ending, or in another script's digits. Hindi's and Thai's vowel signs
+  count as accents, so another word may pass for an excuse.
+- **The admin can get at every conversation,** by inviting a reviewer and using the code themselves.
+  Give that account only to someone who is trusted with them all.
+
 ## Running it
 Build it with `stet build`, and start it with a name and password for the first admin:
 
@@ -62,6 +72,10 @@ Bodies are JSON, and a `?` marks an optional field. `…` stands for `/conversat
 - Staff know a message by its `number`, in the order written. Its `status` is held, queued,
   delivered, rejected, withdrawn or returned. A client sees only a `position`, in the order delivered.
 - A `revision` is the one that the caller read. If there's a newer one, they get 409 `wording_changed`.
+- A `preview` has the last delivery's first 80 characters. It has no `text` if that cuts an adviser's
+  message down to wording that would have been held when it was delivered.
+- An adviser's new message to a disabled client gets 409 `client_disabled`, as does a new conversation.
+- After 200 messages in one conversation, a client gets 409 `daily_limit` there until midnight UTC.
 - Lists take `limit` (1 to 200). A conversation's or a sample's messages take `after`, the count to
   skip, and other lists take `from`, the `next` of the page before.
 - Send an `Idempotency-Key` header with a message, so that a retry doesn't write it twice.
@@ -89,6 +103,10 @@ text into words and sentences is only tested.
 that a route saves what it was asked to. That's only tested.
 - An adviser's text is delivered only if it breaks no rule in force, or a reviewer approved exactly
   that text. Only the conversation's client can have a text delivered as the client's.
+- If an adviser's message is cut for its preview, the cut either breaks no rule in force at delivery
+  or isn't shown, whether or not the message was approved. Where the cut falls is only tested.
+- A client has at most 200 messages in one conversation on the day of any new one. Which day a
+  message counts toward is only tested.
 - Only a conversation's adviser writes, edits or withdraws its adviser's messages, and each edit
   makes a later revision. Only a reviewer approves or rejects one, under their own name.
 - When a message is rejected or withdrawn, each follow-up that depends on it leaves the line, and
@@ -98,7 +116,8 @@ that a route saves what it was asked to. That's only tested.
 - Only reviewers draw samples or set the share. A sample has the share in force, and begins where
   its adviser's last one ended. Its stored seed gives the same picks again. Counting the population,
   and reaching every adviser, are only tested.
-- Delivered messages, the records of stopped ones, replaced wordings and samples never change.
+- Delivered messages and their previews, the records of stopped ones, replaced wordings and samples
+  never change.
 
 **Proved of the functions that the routes call.** That each route calls them, for its own caller and
 with what they sent, is only tested.
@@ -111,6 +130,9 @@ with what they sent, is only tested.
   is it by a rejection or a withdrawal, if the line is then empty or begins with a held message.
 - A preview or an unread count doesn't depend on what's in any line, or in the records of stopped
   messages and replaced wordings.
+- A conversation shows no preview text but the one that was settled at delivery.
+- A client's message is refused by its limits exactly when they've reached 200 for the day or 10,000
+  in all. Both are counted from delivered messages alone.
 - A sample's size is the share of its population, rounded up, and it has no message twice.
 - The check for a conversation admits just its client, its adviser and reviewers. The one for a
   staff route admits just its adviser, or just reviewers, as the route asks.
@@ -119,6 +141,7 @@ with what they sent, is only tested.
 - Each stored delivery has a record in the same words, and an adviser's come in the order written.
 - A message that's on record as delivered is at the end of the client's conversation.
 - An edit keeps the wording that it replaces.
+- A disabled client gets no new conversation or message, apart from those that were already waiting.
 - Only a delivery moves a conversation in its client's list, and each side marks only its own reading.
 - Every unreviewed delivery can be sampled, just once, and nothing else can.
 - Only the admin gives a role, and no role or pair of people in a conversation is ever rewritten.
@@ -129,12 +152,13 @@ with what they sent, is only tested.
   text's words. That's tried for every such character in Unicode, and on drawn text.
 - That no sign or footnote's mark on a phrase hides it, that every script's full stop ends a
   sentence, and that an adviser's direction controls are refused. Each such character is tried.
-- That a full line is released even if it takes seconds to screen.
+- That a full line is released even if it, or its preview, takes seconds to screen.
+- That a preview does have its text when its cut is safe, or the message fits or is the client's.
 - The contents of each reply, including the unread counts, who sees which fields, and `follows`.
 - That a client can't tell from any route that messages were held, edited, approved behind a held
   one, rejected or withdrawn, and that an adviser can't tell what was sampled. Timing isn't compared.
 - That picks are evenly spread and match the Python above; accounts; and races, crashes and disk
   faults.
 - The whole server, against a plain model with two advisers and three conversations. Its rules and
-  share change, and it checks what each person sees, the order of the reviews, and which messages
-  each sample holds.
+  share change and a client is disabled, and it checks what each person sees, the order of the
+  reviews, and which messages each sample holds.

@@ -42,8 +42,8 @@ Screening
   words are screened like any others.
 - An edited message is held only if its new wording breaks a rule. Reviewers can read the earlier ones.
 - An adviser sees that a message is held, and any warning that it lacks, but not the phrase.
-- A queued message is screened again as it leaves. An approved one isn't, and retiring a rule doesn't
-  release what it held.
+- A queued message is screened again as it leaves. An approved one isn't, apart from its preview, and
+  retiring a rule doesn't release what it held.
 - Clients' messages aren't screened or sampled, and never wait.
 
 Conversations

@@ -28,6 +28,7 @@ pub ConversationIndexes is store.Indexes<Text, Conversation> {
   }
 }
 
+// What was saved before `hides_preview` existed is read with its default, and so keeps its preview.
 pub data Delivery { from: Side, text: Text, at: Moment, hides_preview: Bool = false }
 
 pub fn Delivery.preview_text(self) -> Text? {

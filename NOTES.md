@@ -1,10 +1,9 @@
 # Notes
 
 ## Open questions for the owner
-1. **If a preview's cut can't be screened in time, should the line go out with no preview text?** Now
-   the cut counts toward the line's 30 s, and past that the request fails. So a line at that limit
-   could newly fail, and so could an approved message with thousands of joined emoji, under hundreds
-   of rules that were built to be slow for it. The alternative is a time limit for the cut alone.
+1. **Should a correction count if its client was disabled while it waited?** Now it's delivered like
+   any waiting message, and its finding is `corrected`, though the client can't sign in to read it. A
+   reviewer who notices can reject it and waive the finding. The alternative is to refuse its approval.
 
 ## Rules that must always hold
 1. Risky wording never reaches a client unless a reviewer approved exactly that wording.
@@ -21,6 +20,12 @@
 8. Only its writer writes, edits or withdraws a message.
 9. A preview never shows a cut of an adviser's message that broke a rule in force when it was
    delivered.
+10. A sample is closed only if reviewers judged every pick, and each message that failed was either
+    waived by a reviewer or corrected to its client in approved wording. No verdict, waiver or
+    sign-off is ever changed.
+11. A verdict, a waiver or an undelivered correction leaves no trace for the client.
+12. An adviser learns of their own findings and nothing more: not who decided, what else was picked or
+    passed, or anything of a sample.
 
 ## Other rules
 Screening
@@ -40,7 +45,8 @@ Screening
 - A rule with a warning holds a message only if it has the phrase and lacks the warning, which may be
   anywhere in it. To hold the phrase either way, add a second rule without one. A warning's own
   words are screened like any others.
-- An edited message is held only if its new wording breaks a rule. Reviewers can read the earlier ones.
+- An edited message is held only if its new wording breaks a rule, or it's a correction. Reviewers can
+  read the earlier wordings.
 - An adviser sees that a message is held, and any warning that it lacks, but not the phrase.
 - A queued message is screened again as it leaves. An approved one isn't, apart from its preview, and
   retiring a rule doesn't release what it held.
@@ -56,7 +62,7 @@ Conversations
 - A conversation's wait for review counts from when its first waiting message was sent, edits aside.
 - Withdrawing a message returns its follow-ups as a rejection does, even approved ones. To send a
   returned message again, the adviser writes it as a new one.
-- An adviser sees the reason for a rejection, but not who decided, or what was sampled.
+- An adviser sees the reason for a rejection or a fail, as it was written, but not who decided.
 - A preview is the first 80 characters of the last delivered message, for every role. A letter with
   its accents counts as one, and so does a flag or a joined emoji.
 - If an adviser's message is longer, those 80 are judged as a message by themselves, even if it was
@@ -68,7 +74,23 @@ Samples
   each draw, and the share in force then applies.
 - Messages that a reviewer approved aren't sampled. An adviser with nothing new gets no sample.
 - A sample covers at most 10,000 messages, so a larger backlog gets several, each rounded up.
-- What a reviewer concludes about a sampled message isn't recorded here.
+- Any reviewer may judge any place in an open sample, once. One that wasn't picked never stands in for
+  a pick, but its fail has to be settled like any other.
+- A bad place or reason gets 400 even in a closed sample. `sample_closed` comes before other conflicts.
+- An open sample doesn't delay the next draw. Those from an earlier release start open, unjudged.
+- `GET /samples?open=false` lists every sample, as if `open` were left out.
+
+Findings and corrections
+- A fail opens a finding. Findings are listed in the order that their fails were saved, whatever the
+  clock said.
+- Only an `open` finding can be corrected or waived, so it has one waiting correction at most. To waive
+  one that's `correcting`, a reviewer first rejects its correction.
+- A correction is held even if it breaks no rule, and again after each edit, which can't change what it
+  corrects. Otherwise it's like any message, and counts toward the same limits. Since it's approved,
+  it's never sampled.
+- A finding is `corrected` once its correction is delivered, and `open` again if that's rejected,
+  withdrawn or returned. The original keeps its text and place.
+- `nothing_to_correct` comes after `client_disabled` and `follows_stopped`, and before the limits.
 
 Accounts
 - A role never changes, and there's no change or reset of a password.
@@ -88,8 +110,8 @@ Limits
   or `too_many_messages` if both apply. Only their accepted messages count, including those from
   before a restart or an upgrade. A retry of one, with its key, still gets its first answer.
   Advisers have no daily limit.
-- Screening gets about a second for a new message, and up to 30 s for a line that's being released,
-  in each case with its preview. If a line needs more, the request fails, and a reviewer can first
-  reject some from its back.
+- Screening gets about a second for a new message, and up to 30 s for a line that's being released.
+  A preview's cut counts toward that time, and has no limit of its own. If a line needs more, the
+  request fails, and a reviewer can first reject some from its back.
 - 500 rules can be in force, each with 20 excuses. A phrase or an excuse has up to 200 characters, and
-  a warning or a rejection's reason 1,000.
+  a warning, or the reason for a rejection, a fail or a waiver, 1,000.

@@ -166,7 +166,10 @@ fn set_up_customer(name: Str) -> Customer {
   _ = adviser.post("{bank.path()}/messages", "\{\"text\":\"then, {name}\",\"follows\":1}")
   _ = bank.say(client, "thanks from {name}")
   _ = client.post("{bank.path()}/read", `{"position":1}`)
-  _ = reviewer.post("/samples", "")
+  drawn = reviewer.post("/samples", "")  // This may have an earlier customer's sample too.
+  own = column(drawn, "adviser").split_text(", ").find(name) else panic("they have no sample")
+  sample = drawn.int_at("items.{own}.number")
+  expect bank.pass_place(0, sample).status() == 201
   _ = bank.approve(5)  // This leaves something for the next sample.
   bank.advise(["guaranteed again, {name}", "queued for {name}"])
 

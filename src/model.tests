@@ -2,7 +2,7 @@
 // and compares what each person sees after every step.
 import sha256
 import server/scenarios { Reply, TestClient, kill, start, wait }
-import ./scenes { Bank, column, disable, join, with_bank }
+import ./scenes { Bank, column, disable, expect_conflict, join, with_bank }
 
 with scenarios
 
@@ -211,10 +211,6 @@ fn Chat.mark_read(edit self, side: Side, back: Back) {
   position = max(@delivered.size - back, 0)
   expect reader.post("{@bank.path()}/read", "\{\"position\":{position}}").status() == 204
   @marks[Int(side)] = max(@marks[Int(side)], position)
-}
-
-fn expect_conflict(reply: Reply, code: Str) {
-  expect reply.status() == 409 and reply.text_at("error") == code
 }
 
 fn did_work(reply: Reply, should_work: Bool) -> Bool {

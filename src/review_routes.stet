@@ -6,6 +6,7 @@ import ./access
 import ./line { Approval }
 import ./paging { Page, Wanted }
 import ./posting
+import ./reason { Reason }
 import ./records { Rejection }
 import ./staff_view
 import ./state { database }
@@ -62,9 +63,6 @@ fn approve(
     http.json_of(200, staff_view.message(state, seat, number))
   })
 }
-
-type Reason = Text
-  where not it.is_blank() and it.char_count() <= 1_000, "needs 1 to 1,000 characters"
 
 data Rejected is Json { revision: Int, reason: Reason }
 

@@ -6,7 +6,7 @@ import ./draw
 import ./line { Draft }
 import ./policy { Listed, Policy }
 import ./records { Fate, Record }
-import ./sampling { MessageId, Sample, Sampling }
+import ./sampling { MessageId, Sample, Sampling, Verdict }
 import ./state { State }
 import ./words
 
@@ -227,6 +227,15 @@ pub fn is_next_sample(before: Sampling, sample: Sample) -> Bool {
     and sample.population == min(before.count_undrawn(sample.adviser), draw.max_population)
     and sample.percent == before.percent
     and sample.picks == draw.picks(sample.seed, sample.population, sample.percent)
+}
+
+// The verdict is in the caller's own name, and for a place that the sample has.
+pub fn is_rightly_judged(before: Sampling, caller: Str, key: (Int, Int), verdict: Verdict) -> Bool {
+  (number, place) = key
+  sample = before.samples.get(number) else return false
+  verdict.reviewer == caller
+    and 0 <= place < sample.population
+    and verdict.is_pick == sample.picks.has(place)
 }
 
 // What `State.rules` needs to know about the messages in a change. Each function in posting.stet

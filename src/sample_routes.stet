@@ -1,13 +1,15 @@
-// The routes with which reviewers set the required share, draw samples and read them.
+// The routes with which reviewers set the required share, draw samples, read them and judge them.
 import codec
 import error
 import json { Json }
-import server/http { Request, Response, SignedIn }
+import server/http { Created, Reply, Request, Response, SignedIn }
 import server/verbs { Verbs }
 import ./access
 import ./draw { Percent }
+import ./judging
 import ./paging { Messages, Page, Since, Wanted }
-import ./sampling { Sample }
+import ./reason { Reason }
+import ./sampling { Outcome, Sample, Verdict }
 import ./staff_view
 import ./state { database, Role, State }
 
@@ -17,6 +19,7 @@ pub fn add_routes(edit router: http.Router<Text>) {
   router.read("GET /samples", list)
   router.read("GET /samples/:number/picks", list_picks)
   router.read("GET /samples/:number/population", list_population)
+  router.write("POST /samples/:number/verdicts", judge)
   router.with(http.Options { time_limit: 5m }, group => group.write("POST /samples", draw_all))
 }
 
@@ -46,6 +49,8 @@ data SampleView is Json {
   seed: Text,
   drawn_by: Text,
   drawn_at: Moment,
+  unjudged: Int,
+  failed: Int,
 }
 
 fn view(state: State, number: Int, sample: Sample) -> SampleView {
@@ -58,6 +63,8 @@ fn view(state: State, number: Int, sample: Sample) -> SampleView {
     seed: sample.seed,
     drawn_by: state.name_of(sample.drawn_by),
     drawn_at: sample.drawn_at,
+    unjudged: state.sampling.count_unjudged(number, sample),
+    failed: state.sampling.count_failed(number),
   }
 }
 
@@ -102,15 +109,31 @@ fn list(caller: SignedIn<Text>, request: Request, wanted: Wanted) -> Page<Sample
   })
 }
 
-data Placed is Json { place: Int, conversation: Text, message: staff_view.Message }
+data VerdictView { result: Text, reason: Text?, by: Text, at: Moment }
 
-fn placed(state: State, reviewer: Str, sample: Sample, place: Int) -> Placed {
+fn verdict_view(state: State, verdict: Verdict) -> VerdictView {
+  (by, at) = (state.name_of(verdict.reviewer), verdict.at)
+  match verdict.outcome {
+    :passed => VerdictView { result: "pass", reason: none, by, at }
+    :failed(reason) => VerdictView { result: "fail", reason: some(reason), by, at }
+  }
+}
+
+data Placed is Json {
+  place: Int,
+  conversation: Text,
+  message: staff_view.Message,
+  verdict: VerdictView?,
+}
+
+fn placed(state: State, reviewer: Str, number: Int, sample: Sample, place: Int) -> Placed {
   id = state.sampling.message_at(sample, place)
   seat = access.seat_as(state, reviewer, id.conversation, :reviewer)
   Placed {
     place,
     conversation: id.conversation,
     message: staff_view.message(state, seat, id.number),
+    verdict: state.sampling.verdicts.get((number, place)).map(it => verdict_view(state, it)),
   }
 }
 
@@ -125,7 +148,7 @@ fn list_picks(
     sample = error.found(state.sampling.samples.get(number))
     since.page(
       sample.picks.size,
-      count => placed(state, caller.id, sample, sample.picks[count - 1]),
+      count => placed(state, caller.id, number, sample, sample.picks[count - 1]),
     )
   })
 }
@@ -139,6 +162,25 @@ fn list_population(
   database.read(request, state => {
     access.require_role(state, caller.id, :reviewer)
     sample = error.found(state.sampling.samples.get(number))
-    since.page(sample.population, count => placed(state, caller.id, sample, count - 1))
+    since.page(sample.population, count => placed(state, caller.id, number, sample, count - 1))
+  })
+}
+
+data NewVerdict is Json { place: Int, result: Text, reason: Reason? = none }
+
+fn NewVerdict.outcome(self) -> Outcome {
+  match (@result[..], @reason) {
+    ("pass", none) => :passed
+    ("fail", some(reason)) => :failed(reason)
+    else => fail error.bad_request("A verdict is a pass with no reason, or a fail with one.")
+  }
+}
+
+fn judge(caller: SignedIn<Text>, request: Request, number: Int, new: NewVerdict) -> Response {
+  database.write(request, caller, (state, tx) => {
+    access.require_role(state, tx.user_id, :reviewer)
+    judging.judge(edit state, number, new.place, new.outcome(), tx.user_id, tx.now)
+    sample = state.sampling.samples.get(number) else panic("it was just judged")
+    Created(placed(state, tx.user_id, number, sample, new.place)).respond()
   })
 }

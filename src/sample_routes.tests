@@ -1,6 +1,6 @@
 import tasks
 import server/scenarios { kill, move_clock, start }
-import ./scenes { Bank, column, join, with_bank }
+import ./scenes { Bank, column, expect_conflict, join, with_bank, with_sample }
 
 with scenarios
 
@@ -79,5 +79,56 @@ test "only reviewers deal with samples, and the share is 1 to 100" {
     for body in [`{"percent":0}`, `{"percent":101}`] {
       expect bank.reviewer.put("/sampling", body).status() == 400
     }
+  })
+}
+
+test "a verdict is final, and shows in the picks and the population" {
+  with_sample(bank => {
+    by_ray = Bank { ..bank, reviewer: join(bank.admin, "ray", "reviewer") }
+    expect bank.counts() == [2, 0]
+    passed = bank.pass_place(1)
+    expect passed.status() == 201 and passed.int_at("message.number") == 4
+    expect passed.text_at("verdict.result") == "pass" and passed.text_at("verdict.by") == "rita"
+    expect passed.is_time_near("verdict.at", 0s) and not passed.contains("reason")
+    expect_conflict(by_ray.fail_place(1), "already_judged")
+    expect not bank.reviewer.get("/samples/1/picks").json_at("items.0").contains("verdict")
+
+    failed = by_ray.fail_place(0)
+    expect failed.text_at("verdict.result") == "fail" and failed.text_at("verdict.by") == "ray"
+    expect failed.text_at("verdict.reason") == "Promises no loss."
+    expect_conflict(bank.pass_place(0), "already_judged")
+    for list in ["picks", "population"] {
+      expect bank.reviewer.get("/samples/1/{list}").json_at("items")
+        == "[{failed.body},{passed.body}]"
+    }
+
+    expect bank.counts() == [0, 1]
+  })
+}
+
+test "a verdict needs a reviewer, a place in a sample, and a reason just if it's a fail" {
+  with_sample(bank => {
+    for body in [
+      `{"place":0,"result":"fail"}`,
+      `{"place":0,"result":"fail","reason":" "}`,
+      "\{\"place\":0,\"result\":\"fail\",\"reason\":\"{"a".repeat(1_001)}\"}"[..],
+      `{"place":0,"result":"pass","reason":"Fine."}`,
+      `{"place":0,"result":"pass","reason":""}`,
+      `{"place":0,"result":"maybe"}`,
+      `{"place":0}`,
+      `{"result":"pass"}`,
+    ] {
+      expect bank.reviewer.post("/samples/1/verdicts", body).status() == 400
+    }
+
+    expect bank.pass_place(2).status() == 400 and bank.pass_place(-1).status() == 400
+    expect bank.pass_place(0, sample: 9).status() == 404
+    for reviewer in [bank.adviser, bank.client, bank.admin] {
+      for sample in [1, 9] {
+        expect Bank { ..bank, reviewer }.pass_place(0, sample).status() == 403
+      }
+    }
+
+    expect bank.counts() == [2, 0]
   })
 }

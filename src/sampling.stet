@@ -17,6 +17,21 @@ pub data Sample {
   drawn_at: Moment,
 }
 
+pub type Outcome = passed | failed(reason: Text)
+
+// `is_pick` repeats what the sample says, so that an index can count the picks that are judged.
+pub data Verdict { outcome: Outcome, is_pick: Bool, reviewer: Text, at: Moment }
+
+// Both are by sample.
+pub data VerdictIndexes { of_pick: store.Index<Int>, failed: store.Index<Int> }
+
+pub VerdictIndexes is store.Indexes<(Int, Int), Verdict> {
+  fn add_keys(edit self, key: (Int, Int), verdict: Verdict) {
+    if verdict.is_pick { @of_pick.add(key.0) }
+    if verdict.outcome is :failed(_) { @failed.add(key.0) }
+  }
+}
+
 pub type Sampling {
   pub percent: Percent = 10,
 
@@ -27,6 +42,9 @@ pub type Sampling {
   // count and not a date, so no change of the clock can leave a message out.
   pub covered: store.Table<Text, Int> = store.Table(),
   pub samples: store.Table<Int, Sample> = store.Table(),  // from 1
+
+  // By sample and place.
+  pub verdicts: store.Table<(Int, Int), Verdict, store.InMemory, VerdictIndexes> = store.Table(),
 }
 
 pub Sampling is store.Tables
@@ -79,4 +97,12 @@ pub fn Sampling.draw(edit self, adviser: Str, seed: Str, reviewer: Str, now: Mom
 pub fn Sampling.message_at(self, sample: Sample, place: Int) -> MessageId {
   @unreviewed.get((sample.adviser, sample.first + place))
     else panic("the place is outside the sample's population")
+}
+
+pub fn Sampling.count_unjudged(self, number: Int, sample: Sample) -> Int {
+  sample.picks.size - @verdicts.count_by(it => it.of_pick, number)
+}
+
+pub fn Sampling.count_failed(self, number: Int) -> Int {
+  @verdicts.count_by(it => it.failed, number)
 }

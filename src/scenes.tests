@@ -109,3 +109,37 @@ pub fn Bank.reword(self, number: Int, text: Str, revision: Int = 1) -> Reply {
 pub fn Bank.withdraw(self, number: Int, revision: Int = 1) -> Reply {
   @adviser.post("{@path()}/messages/{number}/withdraw", "\{\"revision\":{revision}}")
 }
+
+// The history in the owner's examples. Sample 1's places 0 and 1 are messages 3 and 4, which the
+// client has at positions 2 and 3.
+pub fn with_sample(scene: fn(Bank)) {
+  with_server(() => {
+    bank = new_bank([`{"phrase":"guaranteed"}`])
+    expect bank.reviewer.put("/sampling", `{"percent":100}`).status() == 200
+    bank.advise(["It is guaranteed"])
+    expect bank.withdraw(1).status() == 200
+    expect bank.say(bank.client, "Is it safe?").status() == 201
+    bank.advise(["You cannot lose.", "Call me."])
+    expect bank.reviewer.post("/samples", "").int_at("items.0.size") == 2
+    scene(bank)
+  })
+}
+
+pub fn Bank.pass_place(self, place: Int, sample: Int = 1) -> Reply {
+  @reviewer.post("/samples/{sample}/verdicts", "\{\"place\":{place},\"result\":\"pass\"}")
+}
+
+pub fn Bank.fail_place(self, place: Int, sample: Int = 1) -> Reply {
+  body = json.object().put("place", place).put("result", "fail").put("reason", "Promises no loss.")
+  @reviewer.post("/samples/{sample}/verdicts", body.finish())
+}
+
+// The latest sample's `unjudged` and `failed`.
+pub fn Bank.counts(self) -> List<Int> {
+  samples = @reviewer.get("/samples")
+  ["unjudged", "failed"].map(count => samples.int_at("items.0.{count}"))
+}
+
+pub fn expect_conflict(reply: Reply, code: Str) {
+  expect reply.status() == 409 and reply.text_at("error") == code
+}

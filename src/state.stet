@@ -279,5 +279,14 @@ pub State is saved_state.Stored {
     may_set_share = is_reviewer or sampling.percent == before.sampling.percent
     kept_setter = tx.keeps_rule("only reviewers set the share", may_set_share)
     proved require kept_setter
+
+    rightly_judged = sampling.verdicts.all_changes(before.sampling.verdicts, (key, was, now) => {
+      is_reviewer
+        and was is none
+        and now is some(verdict)
+        and safeguards.is_rightly_judged(before.sampling, tx.user_id, key, verdict)
+    })
+
+    tx.guard_rule("a verdict is a reviewer's, and is final", rightly_judged)
   }
 }

@@ -2,11 +2,12 @@
 // would notice if a rule were weakened or removed.
 import server/members
 import ./chats { Conversation, Delivery, Side }
+import ./judging
 import ./line { Approval, Wording }
 import ./posting
 import ./prescreening { Prescreened }
 import ./records { Fate, Record, Rejection }
-import ./sampling { Sample }
+import ./sampling { Outcome, Sample, Verdict }
 import ./screening { Phrase, Rule }
 
 const epoch = Moment.epoch()
@@ -44,7 +45,10 @@ fn is_allowed(user_id: Str, make_edit: fn(edit State)) -> Bool {
 
 // Returns the name of the first rule that `user_id` would break with this edit, or "".
 fn broken_by(user_id: Str, make_edit: fn(edit State)) -> Text {
-  before = sample_state()
+  broken_from(sample_state(), user_id, make_edit)
+}
+
+fn broken_from(before: State, user_id: Str, make_edit: fn(edit State)) -> Text {
   role = if user_id == "admin" { admin_role } else { 0 }
   var after = copy before, tx = saved_state.fake_tx(user_id, Moment.epoch(), role)
   make_edit(edit after)
@@ -382,4 +386,45 @@ test "samples skip no message, and each can be drawn again" {
 
 fn alter_sample(edit state: State, alter: fn(edit Sample)) {
   expect state.sampling.samples.update(1, alter)
+}
+
+// Ann's three messages were delivered, and all are picks of sample 1. The last has passed.
+fn drawn_state() -> State {
+  var state = State { people: sample_state().people }
+  state.chats.conversations.insert("c", between("ann", "cy"))
+  for text in ["one", "two", "three"] {
+    _ = posting.send_as_adviser(edit state, "c", text, false, epoch)
+  }
+
+  state.sampling.percent = 100
+  _ = state.sampling.draw("ann", "seed", "rita", epoch)
+  judge(edit state, 2, :passed)
+  state
+}
+
+fn judge(edit state: State, place: Int, outcome: Outcome, reviewer: Str = "rita") {
+  judging.judge(edit state, 1, place, outcome, reviewer, epoch)
+}
+
+test "a verdict is a reviewer's own" {
+  (caller, named) = (each("rita", "ann", "cy"), each("rita", "ann", "cy"))
+  expect broken_from(drawn_state(), caller, state => judge(edit state, 1, :passed, named))
+    == if caller == "rita" and named == "rita" {
+      ""
+    } else {
+      "a verdict is a reviewer's, and is final"
+    }
+}
+
+test "a verdict is for a place in a sample, and is final" {
+  pass = Verdict { outcome: :passed, is_pick: false, reviewer: "rita", at: epoch }
+  expect broken_from(drawn_state(), "rita", state => {
+    edit verdicts = state.sampling.verdicts
+    match each("outside", "miscounted", "changed", "removed") {
+      "outside" => verdicts.put(each((1, -1), (1, 3), (2, 0)), pass)
+      "miscounted" => verdicts.put((1, 1), pass)
+      "changed" => verdicts.put((1, 2), Verdict { ..pass, is_pick: true, at: epoch + 1s })
+      else => verdicts.remove((1, 2))
+    }
+  }).contains("is final")
 }

@@ -182,6 +182,7 @@ fn set_up_customer(name: Str) -> Customer {
       "/rules/*",
       "/reviews",
       "/sampling",
+      "/picks",
       "/samples/*",
       "/conversations/:id/messages/:number/approve",
       "/conversations/:id/messages/:number/reject",

@@ -1,6 +1,7 @@
 // The routes with which reviewers set the required share, draw samples, read them and judge them.
 import codec
 import error
+import format
 import json { Json }
 import server/http { Created, Reply, Request, Response, SignedIn }
 import server/verbs { Verbs }
@@ -19,6 +20,7 @@ pub fn add_routes(edit router: http.Router<Text>) {
   router.read("GET /samples", list)
   router.read("GET /samples/:number/picks", list_picks)
   router.read("GET /samples/:number/population", list_population)
+  router.read("GET /picks", list_unjudged)
   router.write("POST /samples/:number/verdicts", judge)
   router.with(http.Options { time_limit: 5m }, group => group.write("POST /samples", draw_all))
 }
@@ -163,6 +165,31 @@ fn list_population(
     access.require_role(state, caller.id, :reviewer)
     sample = error.found(state.sampling.samples.get(number))
     since.page(sample.population, count => placed(state, caller.id, number, sample, count - 1))
+  })
+}
+
+data Unjudged is Json { sample: Int, item: format.Flat<Placed> }
+
+// Picks aren't rows, so their list has a cursor of its own: the sample and place to go on from.
+fn read_cursor(cursor: Str) -> (Int, Int)? {
+  (number, place) = cursor.cut('-')
+  (try number.to_int(), try place?.to_int())
+}
+
+fn list_unjudged(caller: SignedIn<Text>, request: Request, wanted: Wanted) -> Page<Unjudged> {
+  database.read(request, state => {
+    access.require_role(state, caller.id, :reviewer)
+
+    // As in the other lists, anything but a cursor gets the first page.
+    picks = state.sampling.unjudged_picks(read_cursor(wanted.from) else (1, 0), wanted.limit + 1)
+    Page {
+      items: picks.first_items(wanted.limit).map(((number, place)) => {
+        sample = state.sampling.samples.get(number) else panic("samples are never deleted")
+        item = placed(state, caller.id, number, sample, place)
+        Unjudged { sample: number, item: format.Flat(item) }
+      }),
+      next: picks.get(wanted.limit).map(((number, place)) => "{number}-{place}"),
+    }
   })
 }
 

@@ -71,7 +71,7 @@ test "only reviewers deal with samples, and the share is 1 to 100" {
     for other in [bank.adviser, bank.client, bank.admin] {
       expect other.post("/samples", "").status() == 403
       expect other.put("/sampling", `{"percent":1}`).status() == 403
-      for path in ["/sampling", "/samples", "/samples/1/picks", "/samples/1/population"] {
+      for path in ["/sampling", "/picks", "/samples", "/samples/1/picks", "/samples/1/population"] {
         expect other.get(path).status() == 403
       }
     }
@@ -130,5 +130,30 @@ test "a verdict needs a reviewer, a place in a sample, and a reason just if it's
     }
 
     expect bank.counts() == [2, 0]
+  })
+}
+
+test "the picks that lack a verdict come in order, each once, though they're judged meanwhile" {
+  with_sample(bank => {
+    bank.advise(["a", "b", "c"])
+    _ = bank.reviewer.post("/samples", "")
+    (limit, is_judging) = (each(1, 2, 4, 5), each(true, false))
+    var given = List<(Int, Int)>(), from = ""
+    loop {
+      page = bank.reviewer.get("/picks?limit={limit}&from={from}")
+      expect page.int_at("items.size") == min(limit, 5 - given.size) > 0
+      for i in 0..page.int_at("items.size") {
+        (sample, place) = (page.int_at("items.{i}.sample"), page.int_at("items.{i}.place"))
+        given.push((sample, place))
+        if is_judging { expect bank.pass_place(place, sample).status() == 201 }
+      }
+
+      if page.json_at("next") == "null" { break }
+      from = page.text_at("next")
+    }
+
+    expect given == [(1, 0), (1, 1), (2, 0), (2, 1), (2, 2)]
+    expect column(bank.reviewer.get("/picks?from=junk"), "message.text")
+      == if is_judging { "" } else { "You cannot lose., Call me., a, b, c" }
   })
 }

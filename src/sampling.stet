@@ -106,3 +106,20 @@ pub fn Sampling.count_unjudged(self, number: Int, sample: Sample) -> Int {
 pub fn Sampling.count_failed(self, number: Int) -> Int {
   @verdicts.count_by(it => it.failed, number)
 }
+
+// Returns the sample and place of the first `limit` picks that lack a verdict, from `start` on.
+pub fn Sampling.unjudged_picks(self, start: (Int, Int), limit: Int) -> List<(Int, Int)> {
+  var found = List<(Int, Int)>()
+  for row in @samples.all().from(start.0) {
+    (number, sample) = (row.key(), row.value())
+    if @count_unjudged(number, sample) == 0 { continue }
+    for place in sample.picks {
+      if found.size == limit { return found }
+      if (number, place) >= start and not @verdicts.has((number, place)) {
+        found.push((number, place))
+      }
+    }
+  }
+
+  found
+}

@@ -1,8 +1,10 @@
 // What reviewers decide about a sample once it's drawn. Each decision is final.
 import error
+import ./findings { Finding }
 import ./sampling { Outcome, Verdict }
 import ./state { State }
 
+// A fail opens a finding.
 pub fn judge(
   edit state: State,
   number: Int,
@@ -19,4 +21,16 @@ pub fn judge(
 
   verdict = Verdict { outcome, is_pick: sample.picks.has(place), reviewer, at: now }
   state.sampling.verdicts.insert((number, place), verdict)
+  if outcome is :passed { return }
+
+  message = state.sampling.message_at(sample, place)
+  finding = Finding {
+    adviser: sample.adviser,
+    sample: number,
+    place,
+    order: state.findings.size(),
+    own_order: state.findings.count_by(it => it.adviser, sample.adviser),
+  }
+
+  state.findings.insert((message.conversation, message.number), finding)
 }

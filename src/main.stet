@@ -12,6 +12,7 @@ import server/saved_state
 import ./accounts
 import ./rule_routes
 import ./conversation_routes
+import ./finding_routes
 import ./message_routes
 import ./review_routes
 import ./sample_routes
@@ -24,6 +25,7 @@ fn add_routes(edit router: http.Router<Text>) {
   message_routes.add_routes(edit router)
   review_routes.add_routes(edit router)
   sample_routes.add_routes(edit router)
+  finding_routes.add_routes(edit router)
   router.health("/healthz", () => true)
 }
 

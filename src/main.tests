@@ -145,6 +145,30 @@ test "neither an adviser nor their client can tell what was sampled" {
   })
 }
 
+test "an adviser with findings can't tell what passed, or what failed for another adviser" {
+  set_time_limit(5m)
+  two_worlds.run(with_server, worlds => {
+    bank = new_bank()
+    adviser = join(bank.admin, "al", "adviser")
+    id = adviser.post("/conversations", `{"client":"cy"}`).text_at("id")
+    Bank { ..bank, adviser, id }.advise(["theirs"])
+    _ = bank.reviewer.post("/samples", "")
+    bank.advise(["one", "two", "three"])
+    _ = bank.reviewer.post("/samples", "")
+    _ = worlds.secretly(owner: bank.reviewer, outsiders: [bank.adviser, bank.client], () => {
+      expect bank.pass_place(1, sample: 2).status() == 201
+      bank.fail_place(0, sample: 1)
+    })
+
+    // With two findings, a page has a cursor, which could tell too.
+    for place in [2, 0] { expect bank.fail_place(place, sample: 2).status() == 201 }
+    expect bank.adviser.get("/findings?limit=1").json_at("next") != "null"
+    for reviewer in [bank.adviser, bank.client] {
+      _ = [Bank { ..bank, reviewer }.approve(1), Bank { ..bank, reviewer }.reject(1)]
+    }
+  })
+}
+
 // Reviewers and rules are shared by every customer, so they're made once for each server.
 fn with_staff(scene: fn()) {
   with_server(() => {
@@ -169,7 +193,7 @@ fn set_up_customer(name: Str) -> Customer {
   drawn = reviewer.post("/samples", "")  // This may have an earlier customer's sample too.
   own = column(drawn, "adviser").split_text(", ").find(name) else panic("they have no sample")
   sample = drawn.int_at("items.{own}.number")
-  expect bank.pass_place(0, sample).status() == 201
+  expect bank.fail_place(0, sample).status() == 201
   _ = bank.approve(5)  // This leaves something for the next sample.
   bank.advise(["guaranteed again, {name}", "queued for {name}"])
 
@@ -188,7 +212,11 @@ fn set_up_customer(name: Str) -> Customer {
       "/conversations/:id/messages/:number/reject",
       "/conversations/:id/messages/:number/revisions",
     ],
-    refused: [(client, "/returned"), (client, "/conversations/:id/messages/:number/*")],
+    refused: [
+      (client, "/returned"),
+      (client, "/findings"),
+      (client, "/conversations/:id/messages/:number/*"),
+    ],
     leavers: [(spare, spare.new_request("POST", "/logout", ""))],
   }
 }

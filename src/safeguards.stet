@@ -3,6 +3,7 @@
 import server/members { Members }
 import ./chats { Delivery }
 import ./draw
+import ./findings { Finding }
 import ./line { Draft }
 import ./policy { Listed, Policy }
 import ./records { Fate, Record }
@@ -236,6 +237,25 @@ pub fn is_rightly_judged(before: Sampling, caller: Str, key: (Int, Int), verdict
   verdict.reviewer == caller
     and 0 <= place < sample.population
     and verdict.is_pick == sample.picks.has(place)
+}
+
+// The conversation and number of the message at a place in a sample.
+fn message_at(sampling: Sampling, key: (Int, Int)) -> (Text, Int)? {
+  sample = try sampling.samples.get(key.0)
+  message = try sampling.unreviewed.get((sample.adviser, sample.first + key.1))
+  (message.conversation, message.number)
+}
+
+pub fn finding_at(state: State, key: (Int, Int)) -> Finding? {
+  state.findings.get(try message_at(state.sampling, key))
+}
+
+// The finding is for the message that a verdict failed, and goes to that sample's adviser.
+pub fn is_rightly_opened(after: State, key: (Text, Int), finding: Finding) -> Bool {
+  judged = (finding.sample, finding.place)
+  after.sampling.verdicts.get(judged)?.outcome is some(:failed(_))
+    and message_at(after.sampling, judged) == key
+    and after.sampling.samples.get(finding.sample)?.adviser == finding.adviser
 }
 
 // What `State.rules` needs to know about the messages in a change. Each function in posting.stet

@@ -53,6 +53,7 @@ data SampleView is Json {
   drawn_at: Moment,
   unjudged: Int,
   failed: Int,
+  unsettled: Int,
 }
 
 fn view(state: State, number: Int, sample: Sample) -> SampleView {
@@ -67,6 +68,7 @@ fn view(state: State, number: Int, sample: Sample) -> SampleView {
     drawn_at: sample.drawn_at,
     unjudged: state.sampling.count_unjudged(number, sample),
     failed: state.sampling.count_failed(number),
+    unsettled: state.findings.count_by(it => it.unsettled_in_sample, number),
   }
 }
 

@@ -85,7 +85,7 @@ test "only reviewers deal with samples, and the share is 1 to 100" {
 test "a verdict is final, and shows in the picks and the population" {
   with_sample(bank => {
     by_ray = Bank { ..bank, reviewer: join(bank.admin, "ray", "reviewer") }
-    expect bank.counts() == [2, 0]
+    expect bank.counts() == [2, 0, 0]
     passed = bank.pass_place(1)
     expect passed.status() == 201 and passed.int_at("message.number") == 4
     expect passed.text_at("verdict.result") == "pass" and passed.text_at("verdict.by") == "rita"
@@ -102,7 +102,7 @@ test "a verdict is final, and shows in the picks and the population" {
         == "[{failed.body},{passed.body}]"
     }
 
-    expect bank.counts() == [0, 1]
+    expect bank.counts() == [0, 1, 1]
   })
 }
 
@@ -129,7 +129,7 @@ test "a verdict needs a reviewer, a place in a sample, and a reason just if it's
       }
     }
 
-    expect bank.counts() == [2, 0]
+    expect bank.counts() == [2, 0, 0]
   })
 }
 

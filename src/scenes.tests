@@ -134,10 +134,18 @@ pub fn Bank.fail_place(self, place: Int, sample: Int = 1) -> Reply {
   @reviewer.post("/samples/{sample}/verdicts", body.finish())
 }
 
-// The latest sample's `unjudged` and `failed`.
+// The latest sample's `unjudged`, `failed` and `unsettled`.
 pub fn Bank.counts(self) -> List<Int> {
   samples = @reviewer.get("/samples")
-  ["unjudged", "failed"].map(count => samples.int_at("items.0.{count}"))
+  ["unjudged", "failed", "unsettled"].map(count => samples.int_at("items.0.{count}"))
+}
+
+// The same history, once message 3 has failed and message 4 has passed.
+pub fn with_finding(scene: fn(Bank)) {
+  with_sample(bank => {
+    expect bank.pass_place(1).status() == 201 and bank.fail_place(0).status() == 201
+    scene(bank)
+  })
 }
 
 pub fn expect_conflict(reply: Reply, code: Str) {

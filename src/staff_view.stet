@@ -3,6 +3,7 @@
 import json { Json }
 import ./access { Seat }
 import ./chats { Side }
+import ./findings { Finding }
 import ./line { Draft }
 import ./paging { Messages, Since }
 import ./records { Record }
@@ -19,6 +20,9 @@ pub data Review {
   rejected_by: Text? = none,
 }
 
+pub type FindingStatus = open
+pub data FindingView { reason: Text, status: FindingStatus }
+
 pub data Message is Json {
   number: Int,
   from: Side,
@@ -32,6 +36,7 @@ pub data Message is Json {
   position: Int? = none,       // where the client sees it
   reason: Text? = none,        // why it was rejected
   because_of: Int? = none,     // the message that it was returned with
+  finding: FindingView? = none,
   review: Review? = none,
 }
 
@@ -96,6 +101,8 @@ pub fn of_record(state: State, seat: Seat, record: Record) -> Message {
     :delivered(position) => {
       view.status = :delivered
       view.position = position
+      view.finding = state.findings.get((seat.conversation, record.draft.number))
+        .map(finding => of_finding(state, finding))
     }
     :rejected(rejection) => {
       view.status = :rejected
@@ -110,6 +117,12 @@ pub fn of_record(state: State, seat: Seat, record: Record) -> Message {
   }
 
   view
+}
+
+fn of_finding(state: State, finding: Finding) -> FindingView {
+  outcome = state.sampling.verdicts.get((finding.sample, finding.place))?.outcome
+  some(:failed(reason)) = outcome else panic("only a fail opens a finding")
+  FindingView { reason, status: :open }
 }
 
 fn review_of(state: State, draft: Draft) -> Review {

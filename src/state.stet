@@ -2,6 +2,7 @@
 import server/saved_state { Tx }
 import server/store
 import ./chats { Chats }
+import ./findings { Findings }
 import ./line { Draft, Line, LineIndexes }
 import ./policy { Listed, Policy }
 import ./records { Records }
@@ -33,6 +34,7 @@ pub type State {
   // Messages as they were before an edit, by conversation, number and revision.
   pub replaced: store.Table<(Text, Int, Int), Draft> = store.Table(),
   pub sampling: Sampling = Sampling {},
+  pub findings: Findings = store.Table(),
 }
 
 pub State is store.Tables
@@ -60,7 +62,7 @@ pub State is saved_state.Stored {
   // Those with a `proved require` are also proved for every route.
   fn rules(before: State, after: State, edit tx: Tx) {
     // A new table won't compile until it's listed here.
-    State { people, policy, chats, lines, records, replaced, sampling } = after
+    State { people, policy, chats, lines, records, replaced, sampling, findings } = after
 
     // Roles are for good, so nobody can come to review a message that they wrote.
     roles_are_fixed =
@@ -288,5 +290,14 @@ pub State is saved_state.Stored {
     })
 
     tx.guard_rule("a verdict is a reviewer's, and is final", rightly_judged)
+
+    findings_match = sampling.verdicts.all_changes(before.sampling.verdicts, (key, _, now) => {
+      now?.outcome == :passed or safeguards.finding_at(after, key) is not none
+    })
+      and findings.all_changes(before.findings, (key, was, now) => {
+        was is none and now is some(finding) and safeguards.is_rightly_opened(after, key, finding)
+      })
+
+    tx.guard_rule("each fail opens a finding, and nothing else does", findings_match)
   }
 }

@@ -2,6 +2,7 @@
 // would notice if a rule were weakened or removed.
 import server/members
 import ./chats { Conversation, Delivery, Side }
+import ./findings { Finding }
 import ./judging
 import ./line { Approval, Wording }
 import ./posting
@@ -427,4 +428,27 @@ test "a verdict is for a place in a sample, and is final" {
       else => verdicts.remove((1, 2))
     }
   }).contains("is final")
+}
+
+fn alter_finding(edit state: State, number: Int, alter: fn(edit Finding)) {
+  expect state.findings.update(("c", number), alter)
+}
+
+test "each fail opens a finding, and nothing else does" {
+  fault = each("none", "lost", "extra", "for a pass", "another's", "no verdict")
+  broken = broken_from(drawn_state(), "rita", state => {
+    judge(edit state, 0, :failed("Untrue"))
+    finding = state.findings.get(("c", 1)) else panic("it just failed")
+    match fault {
+      "lost" => state.findings.remove(("c", 1))
+      "extra" => state.findings.put(("c", 2), finding)
+      "for a pass" => state.findings.put(("c", 3), Finding { ..finding, place: 2 })
+      "another's" => alter_finding(edit state, 1, it => { it.adviser = "al" })
+      "no verdict" => state.sampling.verdicts.remove((1, 0))
+      else => {}
+    }
+  })
+
+  expect broken
+    == if fault == "none" { "" } else { "each fail opens a finding, and nothing else does" }
 }

@@ -1,13 +1,19 @@
 // The routes with which staff follow up the messages that failed in a sample.
 import json { Json }
-import server/http { Request, SignedIn }
+import server/http { Request, Response, SignedIn }
 import server/verbs { Verbs }
 import ./access
+import ./findings { Waiver }
+import ./judging
 import ./paging { Page, Wanted }
+import ./reason { Reason }
 import ./staff_view
 import ./state { database, Role, State }
 
-pub fn add_routes(edit router: http.Router<Text>) { router.read("GET /findings", list) }
+pub fn add_routes(edit router: http.Router<Text>) {
+  router.read("GET /findings", list)
+  router.write("POST /conversations/:id/messages/:number/waive", waive)
+}
 
 data Unsettled is Json { conversation: Text, message: staff_view.Message }
 
@@ -34,5 +40,22 @@ fn list(caller: SignedIn<Text>, request: Request, wanted: Wanted) -> Page<Unsett
     paging.of(own.page(wanted.from, wanted.limit, (key, _) => {
       unsettled(state, caller.id, :adviser, key)
     }))
+  })
+}
+
+data NewWaiver is Json { reason: Reason }
+
+fn waive(
+  caller: SignedIn<Text>,
+  request: Request,
+  id: Str,
+  number: Int,
+  new: NewWaiver,
+) -> Response {
+  database.write(request, caller, (state, tx) => {
+    seat = access.seat_as(state, tx.user_id, id, :reviewer)
+    waiver = Waiver { reviewer: tx.user_id, reason: new.reason, at: tx.now }
+    judging.waive(edit state, id, number, waiver)
+    http.json_of(200, staff_view.message(state, seat, number))
   })
 }

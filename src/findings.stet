@@ -1,6 +1,10 @@
 // The delivered messages that a reviewer failed, and what was done about each.
 import server/store
 
+pub data Waiver { reviewer: Text, reason: Text, at: Moment }
+
+pub type Settlement = waived(Waiver)
+
 // `sample` and `place` lead to its verdict. Its order is a count and not a time, since two fails
 // may have the same time, and the clock may be set back.
 pub data Finding {
@@ -11,6 +15,16 @@ pub data Finding {
 
   // A page's cursor shows this to the adviser, so it counts only their own findings.
   own_order: Int,
+  settlement: Settlement? = none,
+}
+
+pub type FindingStatus = open | waived
+
+pub fn Finding.status(self) -> FindingStatus {
+  match @settlement {
+    none => :open
+    some(:waived(_)) => :waived
+  }
 }
 
 pub data FindingIndexes {
@@ -23,6 +37,7 @@ pub data FindingIndexes {
 pub FindingIndexes is store.Indexes<(Text, Int), Finding> {
   fn add_keys(edit self, _key: (Text, Int), finding: Finding) {
     @adviser.add(finding.adviser)
+    if finding.settlement is not none { return }
     @unsettled.add(finding.order)
     @unsettled_of_adviser.add((finding.adviser, finding.own_order))
     @unsettled_in_sample.add(finding.sample)

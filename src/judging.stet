@@ -1,6 +1,6 @@
 // What reviewers decide about a sample once it's drawn. Each decision is final.
 import error
-import ./findings { Finding }
+import ./findings { Finding, Waiver }
 import ./sampling { Outcome, Verdict }
 import ./state { State }
 
@@ -33,4 +33,13 @@ pub fn judge(
   }
 
   state.findings.insert((message.conversation, message.number), finding)
+}
+
+pub fn waive(edit state: State, id: Str, number: Int, waiver: Waiver) {
+  if not state.has_message(id, number) { fail error.not_found() }
+  if state.findings.get((id, number))?.status() != :open {
+    fail error.conflict("That message has no open finding.", code: "nothing_to_waive")
+  }
+
+  _ = state.findings.update((id, number), finding => { finding.settlement = some(:waived(waiver)) })
 }

@@ -2,7 +2,7 @@
 import tasks
 import server/access_test { Customer }
 import server/request_search
-import server/scenarios { Reply, anonymous, wait }
+import server/scenarios { Reply, TestClient, anonymous, wait }
 import server/two_worlds
 import ./scenes { Bank, column, disable, join, new_bank, signed_in, with_bank, with_server }
 
@@ -142,6 +142,8 @@ test "neither an adviser nor their client can tell what was sampled" {
       _ = bank.reviewer.put("/sampling", `{"percent":50}`)
       bank.reviewer.post("/samples", "")
     })
+
+    for reviewer in [bank.adviser, bank.client] { _ = Bank { ..bank, reviewer }.waive(1) }
   })
 }
 
@@ -164,7 +166,8 @@ test "an adviser with findings can't tell what passed, or what failed for anothe
     for place in [2, 0] { expect bank.fail_place(place, sample: 2).status() == 201 }
     expect bank.adviser.get("/findings?limit=1").json_at("next") != "null"
     for reviewer in [bank.adviser, bank.client] {
-      _ = [Bank { ..bank, reviewer }.approve(1), Bank { ..bank, reviewer }.reject(1)]
+      outsider = Bank { ..bank, reviewer }
+      _ = [outsider.approve(1), outsider.reject(1), outsider.waive(2)]
     }
   })
 }
@@ -176,6 +179,13 @@ fn with_staff(scene: fn()) {
     expect reviewer.post("/rules", `{"phrase":"guaranteed"}`).status() == 201
     scene()
   })
+}
+
+// Returns the number of this adviser's sample. The draw may have an earlier customer's too.
+fn draw_for(reviewer: TestClient, adviser: Str) -> Int {
+  drawn = reviewer.post("/samples", "")
+  at = column(drawn, "adviser").split_text(", ").find(adviser) else panic("they have no sample")
+  drawn.int_at("items.{at}.number")
 }
 
 // A customer here is an adviser and their client, with a message in each state.
@@ -190,12 +200,16 @@ fn set_up_customer(name: Str) -> Customer {
   _ = adviser.post("{bank.path()}/messages", "\{\"text\":\"then, {name}\",\"follows\":1}")
   _ = bank.say(client, "thanks from {name}")
   _ = client.post("{bank.path()}/read", `{"position":1}`)
-  drawn = reviewer.post("/samples", "")  // This may have an earlier customer's sample too.
-  own = column(drawn, "adviser").split_text(", ").find(name) else panic("they have no sample")
-  sample = drawn.int_at("items.{own}.number")
-  expect bank.fail_place(0, sample).status() == 201
-  _ = bank.approve(5)  // This leaves something for the next sample.
-  bank.advise(["guaranteed again, {name}", "queued for {name}"])
+  first = draw_for(reviewer, name)
+  expect bank.fail_place(0, first).status() == 201 and bank.waive(4).status() == 200
+  _ = bank.approve(5)
+  second = draw_for(reviewer, name)
+  for place in [0, 1] { expect bank.fail_place(place, second).status() == 201 }
+
+  // These leave a pick to judge, and something for the next sample.
+  bank.advise(["picked for {name}"])
+  _ = draw_for(reviewer, name)
+  bank.advise(["not yet drawn, {name}", "guaranteed again, {name}", "queued for {name}"])
 
   spare = signed_in(name)
   Customer {
@@ -211,6 +225,7 @@ fn set_up_customer(name: Str) -> Customer {
       "/conversations/:id/messages/:number/approve",
       "/conversations/:id/messages/:number/reject",
       "/conversations/:id/messages/:number/revisions",
+      "/conversations/:id/messages/:number/waive",
     ],
     refused: [
       (client, "/returned"),

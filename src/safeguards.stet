@@ -258,6 +258,15 @@ pub fn is_rightly_opened(after: State, key: (Text, Int), finding: Finding) -> Bo
     and after.sampling.samples.get(finding.sample)?.adviser == finding.adviser
 }
 
+// A finding begins unsettled, and its only change is to be settled.
+pub fn is_rightly_settled(was: Finding?, finding: Finding, caller: Str, is_reviewer: Bool) -> Bool {
+  earlier = was else return finding.settlement is none
+  earlier == Finding { ..finding, settlement: none } and match finding.settlement {
+    some(:waived(waiver)) => is_reviewer and waiver.reviewer == caller
+    none => true
+  }
+}
+
 // What `State.rules` needs to know about the messages in a change. Each function in posting.stet
 // claims it, so that the rules are proved one function at a time.
 pub spec fn is_sound(before: State, after: State, caller: Str, is_reviewer: Bool) -> Bool {

@@ -134,6 +134,10 @@ pub fn Bank.fail_place(self, place: Int, sample: Int = 1) -> Reply {
   @reviewer.post("/samples/{sample}/verdicts", body.finish())
 }
 
+pub fn Bank.waive(self, number: Int, reason: Str = "Client has left; told by letter.") -> Reply {
+  @reviewer.post("{@path()}/messages/{number}/waive", json.object().put("reason", reason).finish())
+}
+
 // The latest sample's `unjudged`, `failed` and `unsettled`.
 pub fn Bank.counts(self) -> List<Int> {
   samples = @reviewer.get("/samples")

@@ -1,9 +1,10 @@
 // The adviser's and the reviewers' versions of a conversation. Each has every message in the order
-// written, so one that's held keeps its place. Only a reviewer's has the `review`.
+// written, so one that's held keeps its place. Only a reviewer's has the `review`, or a finding's
+// `waiver`.
 import json { Json }
 import ./access { Seat }
 import ./chats { Side }
-import ./findings { Finding }
+import ./findings { Finding, FindingStatus }
 import ./line { Draft }
 import ./paging { Messages, Since }
 import ./records { Record }
@@ -20,8 +21,8 @@ pub data Review {
   rejected_by: Text? = none,
 }
 
-pub type FindingStatus = open
-pub data FindingView { reason: Text, status: FindingStatus }
+pub data WaiverView { reason: Text, by: Text, at: Moment }
+pub data FindingView { reason: Text, status: FindingStatus, waiver: WaiverView? = none }
 
 pub data Message is Json {
   number: Int,
@@ -92,7 +93,7 @@ pub fn of_draft(state: State, seat: Seat, draft: Draft) -> Message {
 
 pub fn of_record(state: State, seat: Seat, record: Record) -> Message {
   proved require seat.role is not :client
-  claim if seat.role is not :reviewer { result.review is none }
+  claim if seat.role is not :reviewer { result.review is none and result.finding?.waiver is none }
 
   var view = of_draft(state, seat, record.draft)
   view.from = record.from
@@ -102,7 +103,7 @@ pub fn of_record(state: State, seat: Seat, record: Record) -> Message {
       view.status = :delivered
       view.position = position
       view.finding = state.findings.get((seat.conversation, record.draft.number))
-        .map(finding => of_finding(state, finding))
+        .map(finding => of_finding(state, seat, finding))
     }
     :rejected(rejection) => {
       view.status = :rejected
@@ -119,10 +120,19 @@ pub fn of_record(state: State, seat: Seat, record: Record) -> Message {
   view
 }
 
-fn of_finding(state: State, finding: Finding) -> FindingView {
+fn of_finding(state: State, seat: Seat, finding: Finding) -> FindingView {
   outcome = state.sampling.verdicts.get((finding.sample, finding.place))?.outcome
   some(:failed(reason)) = outcome else panic("only a fail opens a finding")
-  FindingView { reason, status: :open }
+  var view = FindingView { reason, status: finding.status() }
+  if seat.role is :reviewer and finding.settlement is some(:waived(waiver)) {
+    view.waiver = WaiverView {
+      reason: waiver.reason,
+      by: state.name_of(waiver.reviewer),
+      at: waiver.at,
+    }
+  }
+
+  view
 }
 
 fn review_of(state: State, draft: Draft) -> Review {

@@ -295,9 +295,16 @@ pub State is saved_state.Stored {
       now?.outcome == :passed or safeguards.finding_at(after, key) is not none
     })
       and findings.all_changes(before.findings, (key, was, now) => {
-        was is none and now is some(finding) and safeguards.is_rightly_opened(after, key, finding)
+        was is not none
+          or (now is some(finding) and safeguards.is_rightly_opened(after, key, finding))
       })
 
     tx.guard_rule("each fail opens a finding, and nothing else does", findings_match)
+
+    rightly_settled = findings.all_changes(before.findings, (_, was, now) => {
+      now is some(finding) and safeguards.is_rightly_settled(was, finding, tx.user_id, is_reviewer)
+    })
+
+    tx.guard_rule("a finding is settled once, by a reviewer's waiver", rightly_settled)
   }
 }

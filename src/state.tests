@@ -2,7 +2,7 @@
 // would notice if a rule were weakened or removed.
 import server/members
 import ./chats { Conversation, Delivery, Side }
-import ./findings { Finding }
+import ./findings { Finding, Waiver }
 import ./judging
 import ./line { Approval, Wording }
 import ./posting
@@ -451,4 +451,38 @@ test "each fail opens a finding, and nothing else does" {
 
   expect broken
     == if fault == "none" { "" } else { "each fail opens a finding, and nothing else does" }
+}
+
+// Message 1 has an open finding, and message 2's was waived.
+fn failed_state() -> State {
+  var state = drawn_state()
+  for place in [0, 1] { judge(edit state, place, :failed("Untrue")) }
+  waive(edit state, 2)
+  state
+}
+
+fn waive(edit state: State, number: Int, reviewer: Str = "rita") {
+  judging.waive(edit state, "c", number, Waiver { reviewer, reason: "Needless", at: epoch })
+}
+
+test "a waiver is a reviewer's own" {
+  (caller, named) = (each("rita", "ann", "cy"), each("rita", "ann", "cy"))
+  broken = broken_from(failed_state(), caller, state => waive(edit state, 1, named))
+  expect if caller == "rita" and named == "rita" {
+    broken == ""
+  } else {
+    broken.contains("settled once")
+  }
+}
+
+test "a finding's only change is to be settled, once" {
+  another = Waiver { reviewer: "rita", reason: "Another", at: epoch }
+  expect broken_from(failed_state(), "rita", state => {
+    match each("removed", "moved", "reopened", "rewritten") {
+      "removed" => state.findings.remove(("c", each(1, 2)))
+      "moved" => alter_finding(edit state, each(1, 2), it => { it.sample = 2 })
+      "reopened" => alter_finding(edit state, 2, it => { it.settlement = none })
+      else => alter_finding(edit state, 2, it => { it.settlement = some(:waived(another)) })
+    }
+  }).contains("settled once")
 }

@@ -29,7 +29,13 @@ pub ConversationIndexes is store.Indexes<Text, Conversation> {
 }
 
 // What was saved before `hides_preview` existed is read with its default, and so keeps its preview.
-pub data Delivery { from: Side, text: Text, at: Moment, hides_preview: Bool = false }
+pub data Delivery {
+  from: Side,
+  text: Text,
+  at: Moment,
+  hides_preview: Bool = false,
+  corrects: Int? = none,  // the original's position
+}
 
 pub fn Delivery.preview_text(self) -> Text? {
   if @hides_preview { none } else { some(preview.cut(@text) else @text) }
@@ -38,12 +44,14 @@ pub fn Delivery.preview_text(self) -> Text? {
 pub data DeliveryIndexes {
   sender: store.Index<(Text, Text, Int)>,
   client_day: store.Index<(Text, time.Date)>,
+  original: store.Index<(Text, Int)>,
 }
 
 pub DeliveryIndexes is store.Indexes<(Text, Int), Delivery> {
   fn add_keys(edit self, key: (Text, Int), delivery: Delivery) {
     @sender.add((key.0, delivery.from.name, key.1))
     if delivery.from is :client { @client_day.add((key.0, time.date(delivery.at))) }
+    if delivery.corrects is some(position) { @original.add_unique((key.0, position)) }
   }
 }
 
@@ -75,6 +83,12 @@ pub fn Chats.count_from(self, id: Str, sender: Side) -> Int {
 // Counts the client's messages on the UTC day that `moment` is in.
 pub fn Chats.count_from_client_on(self, id: Str, moment: Moment) -> Int {
   @deliveries.count_by(it => it.client_day, (id, time.date(moment)))
+}
+
+// Returns the position of the message that corrects the one at this position.
+pub fn Chats.correction_of(self, id: Str, position: Int) -> Int? {
+  ((_, correction), _) = try @deliveries.find(it => it.original, (id, position))
+  correction
 }
 
 // Returns the message's position.

@@ -3,7 +3,9 @@ import server/store
 
 pub data Waiver { reviewer: Text, reason: Text, at: Moment }
 
-pub type Settlement = waived(Waiver)
+pub type Settlement =
+  | corrected(by: Int)  // the number of the correction that was delivered
+  | waived(Waiver)
 
 // `sample` and `place` lead to its verdict. Its order is a count and not a time, since two fails
 // may have the same time, and the clock may be set back.
@@ -18,11 +20,13 @@ pub data Finding {
   settlement: Settlement? = none,
 }
 
-pub type FindingStatus = open | waived
+pub type FindingStatus = open | correcting | corrected | waived
 
-pub fn Finding.status(self) -> FindingStatus {
+// `correcting` isn't stored, so a finding is open again however its correction leaves the line.
+pub fn Finding.status(self, has_waiting_correction: Bool) -> FindingStatus {
   match @settlement {
-    none => :open
+    none => if has_waiting_correction { :correcting } else { :open }
+    some(:corrected(_)) => :corrected
     some(:waived(_)) => :waived
   }
 }

@@ -37,9 +37,9 @@ pub fn judge(
 
 pub fn waive(edit state: State, id: Str, number: Int, waiver: Waiver) {
   if not state.has_message(id, number) { fail error.not_found() }
-  if state.findings.get((id, number))?.status() != :open {
+  if state.finding_status(id, number) != :open {
     fail error.conflict("That message has no open finding.", code: "nothing_to_waive")
   }
 
-  _ = state.findings.update((id, number), finding => { finding.settlement = some(:waived(waiver)) })
+  state.settle_finding(id, number, :waived(waiver))
 }

@@ -20,11 +20,14 @@ pub data Draft {
   stands_alone: Bool,  // The writer says that it makes sense without the messages ahead of it.
   broken_rules: List<Int>,
   first_written_at: Moment? = none,  // once it has been edited
+  corrects: Int? = none,             // the number of a message that failed in a sample
 }
 
 fn Draft.waiting_since(self) -> Moment { @first_written_at else @wording.written_at }
 
-pub fn Draft.is_held(self) -> Bool { not @broken_rules.is_empty() and @wording.approval is none }
+fn Draft.needs_approval(self) -> Bool { not @broken_rules.is_empty() or @corrects is not none }
+
+pub fn Draft.is_held(self) -> Bool { @needs_approval() and @wording.approval is none }
 
 fn Draft.depends_on(self, earlier: Int) -> Bool { @number > earlier and not @stands_alone }
 
@@ -38,6 +41,10 @@ pub type Line { pub readonly waiting: List<Draft> = [], pub readonly last_releas
 pub Line is store.Row
 
 pub fn Line.new() -> Line { Line {} }
+
+pub fn Line.has_correction_of(self, number: Int) -> Bool {
+  @waiting.any(draft => draft.corrects == number)
+}
 
 pub data LineIndexes { waiting_since: store.Index<Moment> }
 
@@ -56,6 +63,7 @@ pub fn Line.add(
   stands_alone: Bool,
   policy: Policy,
   now: Moment,
+  corrects: Int? = none,
 ) {
   require number > @last_released and @waiting.all(draft => draft.number < number)
   claim fails == (old @waiting.size >= 50)
@@ -67,7 +75,8 @@ pub fn Line.add(
       and added.wording.text == text
       and added.wording.approval is none
       and added.stands_alone == stands_alone
-      and added.is_held() == not policy.allows(words.readings(text))
+      and added.corrects == corrects
+      and added.is_held() == (corrects is not none or not policy.allows(words.readings(text)))
   }
 
   if @waiting.size >= max_waiting { fail Refusal.line_is_full }
@@ -77,6 +86,7 @@ pub fn Line.add(
     wording,
     stands_alone,
     broken_rules: policy.broken_by(words.readings(text)),
+    corrects,
   })
 }
 
@@ -139,11 +149,13 @@ pub fn Line.reword(
     if succeeds and was.number == number {
       @waiting[i].number == number
         and @waiting[i].stands_alone == was.stands_alone
+        and @waiting[i].corrects == was.corrects
         and @waiting[i].waiting_since() == was.waiting_since()
         and @waiting[i].wording.text == text
         and @waiting[i].wording.approval is none
         and @waiting[i].wording.revision > was.wording.revision
-        and @waiting[i].is_held() == not policy.allows(words.readings(text))
+        and @waiting[i].is_held()
+          == (was.corrects is not none or not policy.allows(words.readings(text)))
     } else {
       @waiting[i] == was
     }
@@ -208,7 +220,7 @@ pub fn Line.prescreen(
 
   var prescreened = Prescreened.nothing()
   for draft in @waiting {
-    if draft.broken_rules.is_empty() { prescreened.screen(draft.wording.text, policy) }
+    if not draft.needs_approval() { prescreened.screen(draft.wording.text, policy) }
   }
 
   // The last to go out will be the preview. An edit's own wording is left to the change.

@@ -210,6 +210,7 @@ fn set_up_customer(name: Str) -> Customer {
   bank.advise(["picked for {name}"])
   _ = draw_for(reviewer, name)
   bank.advise(["not yet drawn, {name}", "guaranteed again, {name}", "queued for {name}"])
+  expect bank.correct(6).status() == 201
 
   spare = signed_in(name)
   Customer {

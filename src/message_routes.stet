@@ -49,7 +49,12 @@ fn list(caller: SignedIn<Text>, request: Request, id: Str, since: Since) -> Resp
   })
 }
 
-data NewMessage is Json { text: MessageText, stands_alone: Bool = false, follows: Int? = none }
+data NewMessage is Json {
+  text: MessageText,
+  stands_alone: Bool = false,
+  follows: Int? = none,
+  corrects: Int? = none,
+}
 
 fn send(caller: SignedIn<Text>, request: Request, id: Str, new: NewMessage) -> Response {
   database.write(request, caller, (state, tx) => {
@@ -57,7 +62,7 @@ fn send(caller: SignedIn<Text>, request: Request, id: Str, new: NewMessage) -> R
     match seat.side() {
       :client => {
         error.check(
-          not new.stands_alone and new.follows is none,
+          not new.stands_alone and new.follows is none and new.corrects is none,
           "A client's message has only a text.",
         )
         position = posting.send_as_client(edit state, id, new.text, tx.now)
@@ -70,7 +75,8 @@ fn send(caller: SignedIn<Text>, request: Request, id: Str, new: NewMessage) -> R
           posting.check_follows(state, id, earlier)
         }
 
-        number = posting.send_as_adviser(edit state, id, new.text, new.stands_alone, tx.now)
+        number =
+          posting.send_as_adviser(edit state, id, new.text, new.stands_alone, tx.now, new.corrects)
         Created(staff_view.message(state, seat, number)).respond()
       }
     }

@@ -53,11 +53,13 @@ pub fn send_as_adviser(
   text: Str,
   stands_alone: Bool,
   now: Moment,
+  corrects: Int? = none,
 ) -> Int {
-  // A message that's risky, or comes behind one that's held, changes nothing that a client can see.
+  // A message that's risky, is a correction or comes behind one that's held changes nothing that a
+  // client can see.
   claim if (old state).line(id).waiting.first() is some(front) {
     if front.is_held() { identical(state.chats, old state.chats) }
-  } else if not state.policy.allows(words.readings(text)) {
+  } else if corrects is not none or not state.policy.allows(words.readings(text)) {
     identical(state.chats, old state.chats)
   }
 
@@ -66,12 +68,16 @@ pub fn send_as_adviser(
   }
 
   check_direction(text)
+  if corrects is some(original) and state.finding_status(id, original) != :open {
+    fail error.conflict("That message has no open finding.", code: "nothing_to_correct")
+  }
+
   check_quota(state.last_number(id) - state.chats.count_from(id, :client))
   number = state.last_number(id) + 1
   var waiting = state.line(id)
 
   // allow(slow-guard): a line has at most 50 messages
-  waiting.add(number, text, stands_alone, state.policy, now) catch refusal {
+  waiting.add(number, text, stands_alone, state.policy, now, corrects) catch refusal {
     fail conflict(refusal)
   }
 
@@ -123,10 +129,11 @@ pub fn reword(
   now: Moment,
   prescreened: Prescreened,
 ) {
-  // Nor does an edit behind one that's held, or one that leaves the first message risky.
+  // Nor does an edit behind one that's held, or of the first if that's a correction or stays risky.
   claim if is_behind_held((old state).line(id), number)
-      or ((old state).line(id).waiting.first()?.number == number
-        and not state.policy.allows(words.readings(text))) {
+      or ((old state).line(id).waiting.first() is some(front)
+        and front.number == number
+        and (front.corrects is not none or not state.policy.allows(words.readings(text)))) {
     identical(state.chats, old state.chats)
   }
 
@@ -367,16 +374,39 @@ fn deliver(
   now: Moment,
 ) -> Int {
   claim state.chats.deliveries.differs_only_at(old state.chats.deliveries, (id, result))
-    and state.chats.deliveries.row((id, result))
-      == Delivery { from, text: draft.wording.text, at: now, hides_preview }
+    and state.chats.deliveries.row((id, result)) is some(delivery)
+    and delivery == Delivery {
+      from,
+      text: draft.wording.text,
+      at: now,
+      hides_preview,
+      corrects: delivery.corrects,
+    }
 
   claim state.records.differs_only_at(old state.records, (id, draft.number))
     and old state.records.row((id, draft.number)) is none
     and state.records.row((id, draft.number))?.draft == draft
 
-  position =
-    state.chats.deliver(id, Delivery { from, text: draft.wording.text, at: now, hides_preview })
+  corrects = draft.corrects.map(original => position_of(state, id, original))
+  position = state.chats.deliver(id, Delivery {
+    from,
+    text: draft.wording.text,
+    at: now,
+    hides_preview,
+    corrects,
+  })
+
   settle(edit state, id, from, draft, :delivered(position), now)
+  if draft.corrects is some(original) {
+    state.settle_finding(id, original, :corrected(draft.number))
+  }
+
+  position
+}
+
+fn position_of(state: State, id: Str, original: Int) -> Int {
+  some(:delivered(position)) =
+    state.records.get((id, original))?.fate else panic("only a delivered message has a finding")
   position
 }
 

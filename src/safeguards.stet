@@ -28,7 +28,8 @@ pub fn is_cleared(after: State, key: (Text, Int), delivery: Delivery) -> Bool {
   (_, record) = after.records.find(it => it.position, key) else return false
   record.from == delivery.from
     and record.draft.wording.text == delivery.text
-    and (record.draft.broken_rules.is_empty() or record.draft.wording.approval is not none)
+    and ((record.draft.broken_rules.is_empty() and record.draft.corrects is none)
+      or record.draft.wording.approval is not none)
 }
 
 // Whatever the change delivered, either the conversation's client wrote it, or it breaks no rule in
@@ -129,6 +130,7 @@ pub fn is_writers_own(waiting: [Draft], draft: Draft, is_by_writer: Bool) -> Boo
       was.wording.text == draft.wording.text and was.wording.revision == draft.wording.revision
     was.number == draft.number
       and was.stands_alone == draft.stands_alone
+      and was.corrects == draft.corrects
       and (is_unedited or (is_by_writer and draft.wording.revision > was.wording.revision))
   })
 }
@@ -259,12 +261,49 @@ pub fn is_rightly_opened(after: State, key: (Text, Int), finding: Finding) -> Bo
 }
 
 // A finding begins unsettled, and its only change is to be settled.
-pub fn is_rightly_settled(was: Finding?, finding: Finding, caller: Str, is_reviewer: Bool) -> Bool {
+pub fn is_rightly_settled(
+  after: State,
+  key: (Text, Int),
+  was: Finding?,
+  finding: Finding,
+  caller: Str,
+  is_reviewer: Bool,
+) -> Bool {
   earlier = was else return finding.settlement is none
   earlier == Finding { ..finding, settlement: none } and match finding.settlement {
+    some(:corrected(by)) => is_corrected(after, key.0, key.1, by)
     some(:waived(waiver)) => is_reviewer and waiver.reviewer == caller
     none => true
   }
+}
+
+// The client has message `by` in wording that was approved, marked as correcting the original.
+pub fn is_corrected(state: State, id: Str, original: Int, by: Int) -> Bool {
+  correction = state.records.get((id, by)) else return false
+  :delivered(position) = correction.fate else return false
+  delivery = state.chats.deliveries.get((id, position)) else return false
+  marked = delivery.corrects else return false
+  correction.draft.corrects == original
+    and correction.draft.wording.approval is not none
+    and correction.draft.wording.text == delivery.text
+    and state.records.get((id, original))?.fate == :delivered(marked)
+}
+
+pub fn are_corrections_due(state: State, id: Str) -> Bool {
+  originals = state.line(id).waiting.filter_map(draft => draft.corrects)
+  originals.all(original => {
+    originals.count(each => each == original) == 1
+      and state.findings.get((id, original)) is some(finding)
+      and finding.settlement is none
+  })
+}
+
+// A delivered correction has settled its finding, and no other delivery is marked as one.
+pub fn is_rightly_linked(after: State, id: Str, record: Record) -> Bool {
+  :delivered(position) = record.fate else return true
+  original =
+    record.draft.corrects else return after.chats.deliveries.get((id, position))?.corrects is none
+  after.findings.get((id, original))?.settlement == :corrected(record.draft.number)
 }
 
 // What `State.rules` needs to know about the messages in a change. Each function in posting.stet

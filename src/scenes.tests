@@ -134,8 +134,22 @@ pub fn Bank.fail_place(self, place: Int, sample: Int = 1) -> Reply {
   @reviewer.post("/samples/{sample}/verdicts", body.finish())
 }
 
+pub const correction = "I was wrong: you can lose money."
+
+pub fn Bank.correct(self, number: Int, stands_alone: Bool = false) -> Reply {
+  body =
+    json.object().put("text", correction).put("corrects", number).put("stands_alone", stands_alone)
+  @adviser.post("{@path()}/messages", body.finish())
+}
+
 pub fn Bank.waive(self, number: Int, reason: Str = "Client has left; told by letter.") -> Reply {
   @reviewer.post("{@path()}/messages/{number}/waive", json.object().put("reason", reason).finish())
+}
+
+// Everything that this person can read of the conversation.
+pub fn Bank.readable_by(self, reader: TestClient) -> List<Text> {
+  paths: List<Text> = ["/conversations", @path(), "{@path()}/messages", "/returned", "/findings"]
+  paths.map(path => reader.get(path).body)
 }
 
 // The latest sample's `unjudged`, `failed` and `unsettled`.

@@ -4,7 +4,7 @@
 import json { Json }
 import ./access { Seat }
 import ./chats { Side }
-import ./findings { Finding, FindingStatus }
+import ./findings { FindingStatus }
 import ./line { Draft }
 import ./paging { Messages, Since }
 import ./records { Record }
@@ -33,6 +33,7 @@ pub data Message is Json {
   written_at: Moment,
   stands_alone: Bool,
   missing_warnings: List<Text>,
+  corrects: Int?,
   settled_at: Moment? = none,  // when it was delivered or stopped
   position: Int? = none,       // where the client sees it
   reason: Text? = none,        // why it was rejected
@@ -87,6 +88,7 @@ pub fn of_draft(state: State, seat: Seat, draft: Draft) -> Message {
     missing_warnings: draft.broken_rules.filter_map(
       number => state.policy.rule(number).warning?.text
     ),
+    corrects: draft.corrects,
     review: if seat.role is :reviewer { review_of(state, draft) } else { none },
   }
 }
@@ -102,8 +104,7 @@ pub fn of_record(state: State, seat: Seat, record: Record) -> Message {
     :delivered(position) => {
       view.status = :delivered
       view.position = position
-      view.finding = state.findings.get((seat.conversation, record.draft.number))
-        .map(finding => of_finding(state, seat, finding))
+      view.finding = finding_of(state, seat, record.draft.number)
     }
     :rejected(rejection) => {
       view.status = :rejected
@@ -120,10 +121,11 @@ pub fn of_record(state: State, seat: Seat, record: Record) -> Message {
   view
 }
 
-fn of_finding(state: State, seat: Seat, finding: Finding) -> FindingView {
+fn finding_of(state: State, seat: Seat, number: Int) -> FindingView? {
+  finding = try state.findings.get((seat.conversation, number))
   outcome = state.sampling.verdicts.get((finding.sample, finding.place))?.outcome
   some(:failed(reason)) = outcome else panic("only a fail opens a finding")
-  var view = FindingView { reason, status: finding.status() }
+  var view = FindingView { reason, status: try state.finding_status(seat.conversation, number) }
   if seat.role is :reviewer and finding.settlement is some(:waived(waiver)) {
     view.waiver = WaiverView {
       reason: waiver.reason,

@@ -2,7 +2,7 @@
 import server/saved_state { Tx }
 import server/store
 import ./chats { Chats }
-import ./findings { Findings }
+import ./findings { Finding, FindingStatus, Findings, Settlement }
 import ./line { Draft, Line, LineIndexes }
 import ./policy { Listed, Policy }
 import ./records { Records }
@@ -52,6 +52,18 @@ pub fn State.line(self, id: Str) -> Line { @lines.get(id) else Line.new() }
 pub fn State.last_number(self, id: Str) -> Int { @records.count_under(id) + @line(id).waiting.size }
 
 pub fn State.has_message(self, id: Str, number: Int) -> Bool { 1 <= number <= @last_number(id) }
+
+// Returns none if the message has no finding.
+pub fn State.finding_status(self, id: Str, number: Int) -> FindingStatus? {
+  finding = try @findings.get((id, number))
+  finding.status(@lines.read(id, line => line.has_correction_of(number)) == true)
+}
+
+pub fn State.settle_finding(edit self, id: Str, number: Int, settlement: Settlement) {
+  finding = @findings.get((id, number)) else panic("findings are never deleted")
+  if finding.settlement is not none { panic("a finding is only settled once") }
+  @findings.put((id, number), Finding { ..finding, settlement: some(settlement) })
+}
 
 pub const database = saved_state.Database<State>.new()
 
@@ -301,10 +313,31 @@ pub State is saved_state.Stored {
 
     tx.guard_rule("each fail opens a finding, and nothing else does", findings_match)
 
-    rightly_settled = findings.all_changes(before.findings, (_, was, now) => {
-      now is some(finding) and safeguards.is_rightly_settled(was, finding, tx.user_id, is_reviewer)
+    rightly_settled = findings.all_changes(before.findings, (key, was, now) => {
+      now is some(finding)
+        and safeguards.is_rightly_settled(after, key, was, finding, tx.user_id, is_reviewer)
     })
 
-    tx.guard_rule("a finding is settled once, by a reviewer's waiver", rightly_settled)
+    tx.guard_rule(
+      "a finding is settled once, by a waiver or an approved correction",
+      rightly_settled,
+    )
+
+    // Otherwise its delivery would be refused, and its line would be stuck.
+    corrections_are_due = lines.all_changes(before.lines, (id, _, _) => {
+      safeguards.are_corrections_due(after, id)
+    })
+      and findings.all_changes(
+        before.findings,
+        ((id, _), _, _) => safeguards.are_corrections_due(after, id),
+      )
+
+    tx.guard_rule("each waiting correction has an unsettled finding to itself", corrections_are_due)
+
+    links_are_true = records.all_changes(before.records, ((id, _), _, now) => {
+      now is some(record) and safeguards.is_rightly_linked(after, id, record)
+    })
+
+    tx.guard_rule("a delivery shows as a correction just if it settled a finding", links_are_true)
   }
 }

@@ -486,3 +486,67 @@ test "a finding's only change is to be settled, once" {
     }
   }).contains("settled once")
 }
+
+fn correct(edit state: State, number: Int) {
+  _ = posting.send_as_adviser(edit state, "c", "Sorry", false, epoch, corrects: number)
+}
+
+// Message 4 is a correction of message 1, and is held.
+fn correcting_state() -> State {
+  var state = failed_state()
+  correct(edit state, 1)
+  state
+}
+
+fn alter_delivery(edit state: State, position: Int, alter: fn(edit Delivery)) {
+  expect state.chats.deliveries.update(("c", position), alter)
+}
+
+test "a finding is only corrected by an approved correction that the client has" {
+  expect broken_from(correcting_state(), "rita", state => approve(edit state, 4, "rita")) == ""
+  expect broken_from(correcting_state(), "rita", state => {
+    if each(true, false) { return state.settle_finding("c", 1, :corrected(each(3, 4))) }
+    approve(edit state, 4, "rita")
+    alter_delivery(edit state, 4, delivery => { delivery.corrects = each(none, some(2)) })
+  }).contains("settled once")
+
+  expect broken_from(correcting_state(), "rita", state => {
+    approve(edit state, 4, "rita")
+    alter_record(edit state, 4, record => { record.draft.wording.approval = none })
+  }).contains("cleared")
+}
+
+test "a correction never changes what it corrects" {
+  expect broken_from(correcting_state(), "ann", state => {
+    stop(edit state, 4, :withdrawn)
+    alter_record(edit state, 4, record => { record.draft.corrects = each(none, some(2)) })
+  }).contains("only its writer writes")
+}
+
+test "each waiting correction has an unsettled finding to itself" {
+  expect broken_from(correcting_state(), "ann", state => {
+    expect state.lines.update(
+      "c",
+      row => row.add(5, "Sorry", false, Policy {}, epoch, each(1, 2, 3)),
+    )
+  }).contains("to itself")
+
+  waiver = Waiver { reviewer: "rita", reason: "Needless", at: epoch }
+  expect broken_from(
+    correcting_state(),
+    "rita",
+    state => state.settle_finding("c", 1, :waived(waiver)),
+  ).contains("to itself")
+}
+
+test "a delivery shows as a correction just if it settled a finding" {
+  expect broken_from(correcting_state(), "rita", state => {
+    approve(edit state, 4, "rita")
+    alter_finding(edit state, 1, finding => { finding.settlement = none })
+  }).contains("shows as a correction")
+
+  expect broken_from(failed_state(), "ann", state => {
+    _ = posting.send_as_adviser(edit state, "c", "Sorry", false, epoch)
+    alter_delivery(edit state, 4, delivery => { delivery.corrects = 1 })
+  }).contains("shows as a correction")
+}

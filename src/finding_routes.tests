@@ -8,6 +8,7 @@ with scenarios
 test "a fail opens a finding, which its adviser and reviewers can list" {
   with_finding(bank => {
     expect bank.counts() == [0, 1, 1]
+    expect_conflict(bank.close(), "sample_unfinished")
     for staff in [bank.adviser, bank.reviewer] {
       (listed, messages) = (staff.get("/findings"), bank.messages(staff))
       expect column(listed, "conversation") == bank.id
@@ -59,7 +60,7 @@ test "a reviewer waives an open finding, and only reviewers see the waiver" {
       == `{"reason":"Promises no loss.","status":"waived"}`
 
     expect_conflict(bank.waive(3), "nothing_to_waive")
-    expect bank.counts() == [0, 1, 0]
+    expect bank.counts() == [0, 1, 0] and bank.close().status() == 200
     for staff in [bank.adviser, bank.reviewer] {
       expect staff.get("/findings").int_at("items.size") == 0
     }
@@ -96,6 +97,10 @@ test "a correction is held, and once it's delivered the client sees what it corr
       expect staff.get("/findings").int_at("items.size") == 0
     }
 
+    closed = bank.close()
+    expect closed.status() == 200
+      and closed.int_at("failed") == 1
+      and closed.int_at("unsettled") == 0
     _ = bank.reviewer.post("/samples", "")
     expect column(bank.reviewer.get("/samples/2/population"), "message.number") == "6"
   })
@@ -107,6 +112,7 @@ test "an approved correction still waits its turn, and may be returned" {
     bank.advise(["It is guaranteed"])
     expect bank.correct(3).text_at("status") == "held"
     expect bank.approve(6).text_at("status") == "queued" and status(bank) == "correcting"
+    expect_conflict(bank.close(), "sample_unfinished")
     expect bank.reject(5).status() == 200 and status(bank) == "open"
     expect column(bank.adviser.get("/returned"), "message.number") == "6, 5"
     expect bank.readable_by(bank.client) == unchanged

@@ -143,7 +143,9 @@ test "neither an adviser nor their client can tell what was sampled" {
       bank.reviewer.post("/samples", "")
     })
 
-    for reviewer in [bank.adviser, bank.client] { _ = Bank { ..bank, reviewer }.waive(1) }
+    for reviewer in [bank.adviser, bank.client] {
+      _ = [Bank { ..bank, reviewer }.waive(1), Bank { ..bank, reviewer }.close()]
+    }
   })
 }
 
@@ -201,7 +203,8 @@ fn set_up_customer(name: Str) -> Customer {
   _ = bank.say(client, "thanks from {name}")
   _ = client.post("{bank.path()}/read", `{"position":1}`)
   first = draw_for(reviewer, name)
-  expect bank.fail_place(0, first).status() == 201 and bank.waive(4).status() == 200
+  expect bank.fail_place(0, first).status() == 201
+  expect bank.waive(4).status() == 200  // This leaves a sample to close.
   _ = bank.approve(5)
   second = draw_for(reviewer, name)
   for place in [0, 1] { expect bank.fail_place(place, second).status() == 201 }

@@ -232,11 +232,17 @@ pub fn is_next_sample(before: Sampling, sample: Sample) -> Bool {
     and sample.picks == draw.picks(sample.seed, sample.population, sample.percent)
 }
 
-// The verdict is in the caller's own name, and for a place that the sample has.
+// The sample was open, and nothing that was drawn has changed.
+pub fn is_only_signed_off(was: Sample?, sample: Sample) -> Bool {
+  was == Sample { ..sample, sign_off: none }
+}
+
+// The verdict is in the caller's own name, and for a place in a sample that was open.
 pub fn is_rightly_judged(before: Sampling, caller: Str, key: (Int, Int), verdict: Verdict) -> Bool {
   (number, place) = key
   sample = before.samples.get(number) else return false
   verdict.reviewer == caller
+    and sample.sign_off is none
     and 0 <= place < sample.population
     and verdict.is_pick == sample.picks.has(place)
 }
@@ -304,6 +310,16 @@ pub fn is_rightly_linked(after: State, id: Str, record: Record) -> Bool {
   original =
     record.draft.corrects else return after.chats.deliveries.get((id, position))?.corrects is none
   after.findings.get((id, original))?.settlement == :corrected(record.draft.number)
+}
+
+// Each pick has a verdict, and each message that failed has a finding that's settled.
+pub fn is_reviewed(state: State, number: Int) -> Bool {
+  sample = state.sampling.samples.get(number) else return false
+  verdicts = state.sampling.verdicts
+  sample.picks.all(place => verdicts.has((number, place)))
+    and verdicts.all().under(number).keys().all(key => {
+      verdicts.get(key)?.outcome == :passed or finding_at(state, key)?.settlement is not none
+    })
 }
 
 // What `State.rules` needs to know about the messages in a change. Each function in posting.stet

@@ -1,4 +1,4 @@
-// The routes with which reviewers set the required share, draw samples, read them and judge them.
+// The routes with which reviewers set the required share, and draw, read, judge and close samples.
 import codec
 import error
 import format
@@ -10,7 +10,7 @@ import ./draw { Percent }
 import ./judging
 import ./paging { Messages, Page, Since, Wanted }
 import ./reason { Reason }
-import ./sampling { Outcome, Sample, Verdict }
+import ./sampling { Outcome, Sample, SignOff, Verdict }
 import ./staff_view
 import ./state { database, Role, State }
 
@@ -22,6 +22,7 @@ pub fn add_routes(edit router: http.Router<Text>) {
   router.read("GET /samples/:number/population", list_population)
   router.read("GET /picks", list_unjudged)
   router.write("POST /samples/:number/verdicts", judge)
+  router.write("POST /samples/:number/close", close)
   router.with(http.Options { time_limit: 5m }, group => group.write("POST /samples", draw_all))
 }
 
@@ -54,6 +55,8 @@ data SampleView is Json {
   unjudged: Int,
   failed: Int,
   unsettled: Int,
+  closed_by: Text?,
+  closed_at: Moment?,
 }
 
 fn view(state: State, number: Int, sample: Sample) -> SampleView {
@@ -69,6 +72,8 @@ fn view(state: State, number: Int, sample: Sample) -> SampleView {
     unjudged: state.sampling.count_unjudged(number, sample),
     failed: state.sampling.count_failed(number),
     unsettled: state.findings.count_by(it => it.unsettled_in_sample, number),
+    closed_by: sample.sign_off.map(sign_off => state.name_of(sign_off.reviewer)),
+    closed_at: sample.sign_off?.at,
   }
 }
 
@@ -103,9 +108,23 @@ fn draw_one(caller: SignedIn<Text>, adviser: Str) -> SampleView? {
   })
 }
 
-fn list(caller: SignedIn<Text>, request: Request, wanted: Wanted) -> Page<SampleView> {
+data Filter is http.Query { open: Bool = false }
+
+fn list(
+  caller: SignedIn<Text>,
+  request: Request,
+  wanted: Wanted,
+  filter: Filter,
+) -> Page<SampleView> {
   database.read(request, state => {
     access.require_role(state, caller.id, :reviewer)
+    if filter.open {
+      open = state.sampling.samples.all_with_key(it => it.is_open, true).reversed()
+      return paging.of(
+        open.page(wanted.from, wanted.limit, (number, sample) => view(state, number, sample))
+      )
+    }
+
     samples = state.sampling.samples.all().reversed()
     paging.of(
       samples.page(wanted.from, wanted.limit, (number, sample) => view(state, number, sample))
@@ -211,5 +230,14 @@ fn judge(caller: SignedIn<Text>, request: Request, number: Int, new: NewVerdict)
     judging.judge(edit state, number, new.place, new.outcome(), tx.user_id, tx.now)
     sample = state.sampling.samples.get(number) else panic("it was just judged")
     Created(placed(state, tx.user_id, number, sample, new.place)).respond()
+  })
+}
+
+fn close(caller: SignedIn<Text>, request: Request, number: Int) -> Response {
+  database.write(request, caller, (state, tx) => {
+    access.require_role(state, tx.user_id, :reviewer)
+    judging.close(edit state, number, SignOff { reviewer: tx.user_id, at: tx.now })
+    sample = state.sampling.samples.get(number) else panic("it was just closed")
+    http.json_of(200, view(state, number, sample))
   })
 }

@@ -70,6 +70,7 @@ test "only reviewers deal with samples, and the share is 1 to 100" {
   with_bank(bank => {
     for other in [bank.adviser, bank.client, bank.admin] {
       expect other.post("/samples", "").status() == 403
+      expect other.post("/samples/1/close", "").status() == 403
       expect other.put("/sampling", `{"percent":1}`).status() == 403
       for path in ["/sampling", "/picks", "/samples", "/samples/1/picks", "/samples/1/population"] {
         expect other.get(path).status() == 403
@@ -155,5 +156,67 @@ test "the picks that lack a verdict come in order, each once, though they're jud
     expect given == [(1, 0), (1, 1), (2, 0), (2, 1), (2, 2)]
     expect column(bank.reviewer.get("/picks?from=junk"), "message.text")
       == if is_judging { "" } else { "You cannot lose., Call me., a, b, c" }
+  })
+}
+
+test "a sample is closed once every pick is judged, and stays closed" {
+  with_sample(bank => {
+    by_ray = Bank { ..bank, reviewer: join(bank.admin, "ray", "reviewer") }
+    others = [bank.adviser, bank.client]
+    unchanged = others.map(reader => bank.readable_by(reader))
+    expect column(bank.reviewer.get("/picks"), "place") == "0, 1"
+    expect bank.pass_place(1).status() == 201
+      and column(bank.reviewer.get("/picks"), "place") == "0"
+    expect_conflict(bank.close(), "sample_unfinished")
+    expect by_ray.pass_place(0).status() == 201
+    expect bank.close(9).status() == 404
+    for reviewer in [bank.adviser, bank.client, bank.admin] {
+      expect Bank { ..bank, reviewer }.close().status() == 403
+    }
+
+    open = bank.reviewer.get("/samples?open=true")
+    expect column(open, "number") == "1" and not open.contains("closed_")
+    closed = by_ray.close()
+    expect closed.status() == 200 and closed.text_at("closed_by") == "ray"
+    expect closed.is_time_near("closed_at", 0s)
+
+    kill()
+    start([])
+    expect_conflict(bank.close(), "sample_closed")
+    expect_conflict(bank.pass_place(0), "sample_closed")
+    expect bank.pass_place(2).status() == 400
+    for path in ["/samples", "/samples?open=false"] {
+      expect bank.reviewer.get(path).json_at("items") == "[{closed.body}]"
+    }
+
+    expect bank.reviewer.get("/samples?open=true").int_at("items.size") == 0
+    expect others.map(reader => bank.readable_by(reader)) == unchanged
+  })
+}
+
+test "a place that wasn't picked stands in for no pick, but its fail has to be settled" {
+  with_bank(bank => {
+    _ = bank.reviewer.put("/sampling", `{"percent":10}`)
+    bank.advise(List.filled(10, "Hello"[..]))
+    drawn = bank.reviewer.post("/samples", "")
+    pick = bank.reviewer.get("/samples/1/picks").int_at("items.0.place")
+    for i in 1..=8 { expect bank.pass_place((pick + i) % 10).status() == 201 }
+
+    failed = bank.fail_place((pick + 9) % 10)
+    expect drawn.int_at("items.0.size") == 1 and bank.counts() == [1, 1, 1]
+    expect column(bank.reviewer.get("/picks"), "place") == "{pick}"
+
+    expect bank.pass_place(pick).status() == 201
+    expect_conflict(bank.close(), "sample_unfinished")
+    expect bank.waive(failed.int_at("message.number")).status() == 200
+
+    // It's held to the share that it was drawn with.
+    _ = bank.reviewer.put("/sampling", `{"percent":100}`)
+    closed = bank.close()
+    for field in ["size", "seed", "percent"] {
+      expect closed.json_at(field) == drawn.json_at("items.0.{field}")
+    }
+
+    expect column(bank.reviewer.get("/samples/1/picks"), "place") == "{pick}"
   })
 }

@@ -4,6 +4,8 @@ import ./draw { max_population, Percent, Population }
 
 pub data MessageId { conversation: Text, number: Int }
 
+pub data SignOff { reviewer: Text, at: Moment }
+
 // A sample's population is the run of its adviser's unreviewed messages that begins at `first`.
 // `picks` are places in that run.
 pub data Sample {
@@ -15,6 +17,13 @@ pub data Sample {
   picks: List<Int>,
   drawn_by: Text,
   drawn_at: Moment,
+  sign_off: SignOff? = none,
+}
+
+pub data SampleIndexes { is_open: store.Index<Bool> }
+
+pub SampleIndexes is store.Indexes<Int, Sample> {
+  fn add_keys(edit self, _number: Int, sample: Sample) { @is_open.add(sample.sign_off is none) }
 }
 
 pub type Outcome = passed | failed(reason: Text)
@@ -41,7 +50,7 @@ pub type Sampling {
   // How many of each adviser's unreviewed messages the samples so far were drawn from. That's a
   // count and not a date, so no change of the clock can leave a message out.
   pub covered: store.Table<Text, Int> = store.Table(),
-  pub samples: store.Table<Int, Sample> = store.Table(),  // from 1
+  pub samples: store.Table<Int, Sample, store.InMemory, SampleIndexes> = store.Table(),  // from 1
 
   // By sample and place.
   pub verdicts: store.Table<(Int, Int), Verdict, store.InMemory, VerdictIndexes> = store.Table(),
@@ -110,7 +119,7 @@ pub fn Sampling.count_failed(self, number: Int) -> Int {
 // Returns the sample and place of the first `limit` picks that lack a verdict, from `start` on.
 pub fn Sampling.unjudged_picks(self, start: (Int, Int), limit: Int) -> List<(Int, Int)> {
   var found = List<(Int, Int)>()
-  for row in @samples.all().from(start.0) {
+  for row in @samples.all_with_key(it => it.is_open, true).from(start.0) {
     (number, sample) = (row.key(), row.value())
     if @count_unjudged(number, sample) == 0 { continue }
     for place in sample.picks {

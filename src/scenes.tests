@@ -134,6 +134,8 @@ pub fn Bank.fail_place(self, place: Int, sample: Int = 1) -> Reply {
   @reviewer.post("/samples/{sample}/verdicts", body.finish())
 }
 
+pub fn Bank.close(self, sample: Int = 1) -> Reply { @reviewer.post("/samples/{sample}/close", "") }
+
 pub const correction = "I was wrong: you can lose money."
 
 pub fn Bank.correct(self, number: Int, stands_alone: Bool = false) -> Reply {

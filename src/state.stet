@@ -139,7 +139,10 @@ pub State is saved_state.Stored {
       and records.all_old_rows(before.records, _ => false)
       and replaced.all_old_rows(before.replaced, _ => false)
       and sampling.unreviewed.all_old_rows(before.sampling.unreviewed, _ => false)
-      and sampling.samples.all_old_rows(before.sampling.samples, _ => false)
+      and sampling.samples.all_changes(before.sampling.samples, (_, was, now) => {
+        was is none or (now is some(sample) and safeguards.is_only_signed_off(was, sample))
+      })
+
     kept_history = tx.keeps_rule("past messages and samples never change", history_is_fixed)
     proved require kept_history
 
@@ -264,18 +267,20 @@ pub State is saved_state.Stored {
 
     tx.guard_rule("nothing else can be sampled, and no message twice", none_padded)
 
-    share_is_met = sampling.samples.all_changes(before.sampling.samples, (_, _, now) => {
+    share_is_met = sampling.samples.all_changes(before.sampling.samples, (_, was, now) => {
       is_reviewer
         and now is some(sample)
-        and i128(sample.picks.size) * 100 >= sample.population * before.sampling.percent
+        and (was is not none
+          or i128(sample.picks.size) * 100 >= sample.population * before.sampling.percent)
     })
 
     kept_share = tx.keeps_rule("a reviewer draws each sample, and it meets the share", share_is_met)
     proved require kept_share
 
     // Each sample begins where its adviser's last one ended, and nothing else moves that mark.
-    none_skipped = sampling.samples.all_changes(before.sampling.samples, (_, _, now) => {
-      now is some(sample) and safeguards.is_next_sample(before.sampling, sample)
+    none_skipped = sampling.samples.all_changes(before.sampling.samples, (_, was, now) => {
+      now is some(sample)
+        and (was is not none or safeguards.is_next_sample(before.sampling, sample))
     })
       and sampling.samples.totals_match(
         before.sampling.samples,
@@ -339,5 +344,12 @@ pub State is saved_state.Stored {
     })
 
     tx.guard_rule("a delivery shows as a correction just if it settled a finding", links_are_true)
+
+    rightly_closed = sampling.samples.all_changes(before.sampling.samples, (number, _, now) => {
+      sign_off = now?.sign_off else return true
+      is_reviewer and sign_off.reviewer == tx.user_id and safeguards.is_reviewed(after, number)
+    })
+
+    tx.guard_rule("a reviewer closes a sample, once it's judged and settled", rightly_closed)
   }
 }

@@ -8,7 +8,7 @@ import ./line { Approval, Wording }
 import ./posting
 import ./prescreening { Prescreened }
 import ./records { Fate, Record, Rejection }
-import ./sampling { Outcome, Sample, Verdict }
+import ./sampling { Outcome, Sample, SignOff, Verdict }
 import ./screening { Phrase, Rule }
 
 const epoch = Moment.epoch()
@@ -549,4 +549,49 @@ test "a delivery shows as a correction just if it settled a finding" {
     _ = posting.send_as_adviser(edit state, "c", "Sorry", false, epoch)
     alter_delivery(edit state, 4, delivery => { delivery.corrects = 1 })
   }).contains("shows as a correction")
+}
+
+// Signs sample 1 off as a faulty route might, whatever state it's in.
+fn sign_off(edit state: State, reviewer: Str = "rita") {
+  alter_sample(edit state, sample => { sample.sign_off = SignOff { reviewer, at: epoch } })
+}
+
+fn finished_state() -> State {
+  var state = failed_state()
+  waive(edit state, 1)
+  state
+}
+
+test "a reviewer closes a sample, once it's judged and settled" {
+  expect broken_from(finished_state(), "rita", state => sign_off(edit state)) == ""
+  expect broken_from(finished_state(), "ann", state => sign_off(edit state, "ann"))
+    .contains("reviewer")
+  expect broken_from(finished_state(), "rita", state => sign_off(edit state, "rex"))
+    .contains("closes")
+  for unfinished in [drawn_state(), failed_state(), correcting_state()] {
+    expect broken_from(unfinished, "rita", state => sign_off(edit state)).contains("closes")
+  }
+}
+
+test "a sample's only change is to be closed, once" {
+  expect broken_from(finished_state(), "rita", state => {
+    if each(true, false) { sign_off(edit state) }
+    alter_sample(edit state, sample => sample.picks.clear())
+  }).contains("never change")
+
+  var closed = finished_state()
+  sign_off(edit closed, "rex")
+  expect broken_from(closed, "rita", state => match each("signed", "reopened", "removed") {
+    "signed" => sign_off(edit state)
+    "reopened" => alter_sample(edit state, sample => { sample.sign_off = none })
+    else => state.sampling.samples.remove(1)
+  }).contains("never change")
+}
+
+test "a closed sample gets no more verdicts" {
+  var closed = drawn_state()
+  sign_off(edit closed)
+  pass = Verdict { outcome: :passed, is_pick: true, reviewer: "rita", at: epoch }
+  expect broken_from(closed, "rita", state => state.sampling.verdicts.put((1, 0), pass))
+    .contains("is final")
 }

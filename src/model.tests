@@ -1,5 +1,6 @@
 // Runs generated steps on the server and on a plain model, which calls none of the server's code,
 // and compares what each person sees after every step.
+import json
 import sha256
 import server/scenarios { Reply, TestClient, kill, start, wait }
 import ./scenes { Bank, column, disable, expect_conflict, join, with_bank }
@@ -42,6 +43,13 @@ type Back = Int where 0 <= it <= 3
 type RuleNumber = Int where 1 <= it <= 4
 type Share = Int where 1 <= it <= 100
 
+// Counts back among all of a conversation's messages, or among those that failed.
+type Target = any_message(Back) | failed(Back)
+
+fn count_back(size: Int, back: Back) -> Int? {
+  if size == 0 { none } else { max(size - 1 - back, 0) }
+}
+
 // Steps stay in one conversation until `turn_to`, so that its line has time to grow.
 type Step =
   | advise(Wording, stands_alone: Bool)
@@ -61,6 +69,12 @@ type Step =
   | retire(RuleNumber)
   | set_share(Share)
   | draw
+  | draw_a_failure  // A plain message is sent, and the last in the latest sample fails.
+  | judge(sample: Back, place: Back, passes: Bool)
+  | pass_picks(sample: Back)
+  | correct(Target, Wording, stands_alone: Bool)
+  | waive(Target)
+  | close(sample: Back)
   | crash
 
 type Steps = List<Step> where it.size <= 40
@@ -74,9 +88,13 @@ data Message {
   is_approved: Bool = false,
   status: Text = "queued",
   hides_preview: Bool = false,
+  corrects: Int? = none,  // a place in `messages`
+  finding: Text? = none,  // its status
 }
 
 fn Message.is_waiting(self) -> Bool { @status == "held" or @status == "queued" }
+
+fn Message.is_unsettled(self) -> Bool { @finding == "open" or @finding == "correcting" }
 
 // No two messages are sent at the same time, so it's clear which has waited longer.
 fn next_moment() -> Moment {
@@ -92,7 +110,8 @@ fn Rules.forbid(self, phrase: Str?) -> Bool {
 }
 
 fn Message.screen(edit self, rules: Rules) {
-  @status = if rules.forbid(@wording.breaks) and not @is_approved { "held" } else { "queued" }
+  needs_review = rules.forbid(@wording.breaks) or @corrects is not none
+  @status = if needs_review and not @is_approved { "held" } else { "queued" }
 }
 
 data Chat {
@@ -120,8 +139,19 @@ fn Chat.texts_with(self, statuses: [Str]) -> List<Text> {
   texts
 }
 
-fn Chat.find(self, back: Back) -> Int? {
-  if @messages.is_empty() { none } else { max(@messages.size - 1 - back, 0) }
+fn Chat.find(self, back: Back) -> Int? { count_back(@messages.size, back) }
+
+fn Chat.aim(self, target: Target) -> Int? {
+  failed = List.filled_by(@messages.size, at => at).filter(at => @messages[at].finding is not none)
+  match target {
+    :any_message(back) => @find(back)
+    :failed(back) => count_back(failed.size, back).map(i => failed[i])
+  }
+}
+
+// If this message is a correction, its original's finding gets this status.
+fn Chat.move_finding(edit self, at: Int, status: Str) {
+  if @messages[at].corrects is some(original) { @messages[original].finding = some(status) }
 }
 
 // Returns none for someone who's shut out.
@@ -130,9 +160,11 @@ fn Chat.person(self, side: Side) -> TestClient? {
   some(if side is :adviser { @bank.adviser } else { @bank.client })
 }
 
-// Returns the texts that went out with no review.
-fn Chat.deliver(edit self, rules: Rules) -> List<Text> {
-  var unreviewed = List<Text>()
+data Sent { pair: Pair, at: Int }
+
+// Returns the messages that went out with no review.
+fn Chat.deliver(edit self, rules: Rules) -> List<Sent> {
+  var unreviewed = List<Sent>()
   for at in 0..@messages.size {
     if @messages[at].status == "queued" { @messages[at].screen(rules) }
     if @messages[at].status == "held" { break }
@@ -140,7 +172,8 @@ fn Chat.deliver(edit self, rules: Rules) -> List<Text> {
     @messages[at].status = "delivered"
     @messages[at].hides_preview = rules.forbid(@messages[at].wording.cut_breaks)
     @delivered.push(at)
-    if not @messages[at].is_approved { unreviewed.push(@text(at)) }
+    @move_finding(at, "corrected")
+    if not @messages[at].is_approved { unreviewed.push(Sent { pair: @pair, at }) }
   }
 
   unreviewed
@@ -173,6 +206,28 @@ fn Chat.follow(edit self, earlier: Int, wording: Wording, rules: Rules) {
   @messages[at].screen(rules)
 }
 
+fn Chat.correct(edit self, original: Int, wording: Wording, stands_alone: Bool, rules: Rules) {
+  at = @messages.size
+  sent_at = next_moment()
+  body = json.object().put("text", @text_of(wording, at)).put("corrects", original + 1)
+  reply =
+    @bank.adviser.post("{@bank.path()}/messages", body.put("stands_alone", stands_alone).finish())
+  if @is_client_disabled { return expect_conflict(reply, "client_disabled") }
+  if @messages[original].finding != "open" { return expect_conflict(reply, "nothing_to_correct") }
+
+  expect reply.status() == 201
+  @messages.push(Message { sent_at, wording, stands_alone, corrects: original })
+  @messages[at].screen(rules)
+  @move_finding(at, "correcting")
+}
+
+fn Chat.waive(edit self, at: Int) {
+  reply = @bank.waive(at + 1)
+  if @messages[at].finding != "open" { return expect_conflict(reply, "nothing_to_waive") }
+  expect reply.status() == 200
+  @messages[at].finding = some("waived")
+}
+
 fn Chat.ask(edit self, wording: Wording) {
   client = @person(:client) else return
   at = @messages.size
@@ -192,8 +247,11 @@ fn Chat.approve(edit self, at: Int, is_stale: Bool) {
 fn Chat.stop(edit self, reply: Reply, at: Int, status: Str) {
   if not did_work(reply, @messages[at].is_waiting()) { return }
   @messages[at].status = status
-  for edit later in @messages[at + 1..] {
-    if later.is_waiting() and not later.stands_alone { later.status = "returned" }
+  @move_finding(at, "open")
+  for later in at + 1..@messages.size {
+    if not @messages[later].is_waiting() or @messages[later].stands_alone { continue }
+    @messages[later].status = "returned"
+    @move_finding(later, "open")
   }
 }
 
@@ -218,15 +276,36 @@ fn did_work(reply: Reply, should_work: Bool) -> Bool {
   should_work
 }
 
+data FindingFields { status: Text }
+data StaffFields is json.Json { finding: FindingFields?, corrects: Int? }
+data ClientFields is json.Json { corrects: Int?, corrected_by: Int? }
+
+fn Chat.compare_links(self, listed: Reply) {
+  for i, at in @delivered {
+    expect json.decode<ClientFields>(listed.json_at("items.{i}")) == ClientFields {
+      corrects: @delivered.find_where(other => @messages[at].corrects == other).map(it => it + 1),
+      corrected_by: @delivered
+        .find_where(other => @messages[other].corrects == at)
+        .map(it => it + 1),
+    }
+  }
+}
+
 fn Chat.compare(self) {
   if not @is_client_disabled {
     expect @bank.client_sees() == @delivered.map(at => @text(at)).join(", ")
+    @compare_links(@bank.messages(@bank.client))
   }
 
   for staff in [@bank.adviser, @bank.reviewer] {
     listed = @bank.messages(staff)
     expect column(listed, "status") == @messages.map(message => message.status).join(", ")
     expect column(listed, "text") == List.filled_by(@messages.size, at => @text(at)).join(", ")
+    for at, message in @messages {
+      shown = json.decode<StaffFields>(listed.json_at("items.{at}"))
+      expect shown.finding?.status == message.finding
+        and shown.corrects == message.corrects.map(it => it + 1)
+    }
   }
 
   for side in Side.all {
@@ -252,12 +331,35 @@ fn Chat.compare_preview(self, summary: Reply) {
   }
 }
 
+data Sample {
+  population: List<Sent>,
+  picks: List<Int>,
+  passes: Map<Int, Bool> = Map(),  // for each place that's judged
+  is_closed: Bool = false,
+}
+
+fn Sample.unjudged(self) -> List<Int> { @picks.filter(place => not @passes.has(place)) }
+
+fn Sample.failed(self) -> List<Sent> {
+  @passes.filter_map((place, passes) => if passes { none } else { some(@population[place]) })
+}
+
 data Model {
   chats: List<Chat>,
   current: Pair = :ann_cy,
   rules: Rules = Rules {},
   share: Int = 10,
-  unsampled: Map<Text, List<Text>> = Map(),  // by adviser
+  unsampled: Map<Text, List<Sent>> = Map(),  // by adviser
+  samples: List<Sample> = [],
+  failures: List<Sent> = [],  // in the order judged
+}
+
+fn Model.texts(self, messages: [Sent]) -> Text {
+  messages.map(sent => @chats[Int(sent.pair)].text(sent.at)).join(", ")
+}
+
+fn Model.unsettled(self, messages: [Sent]) -> List<Sent> {
+  messages.filter(sent => @chats[Int(sent.pair)].messages[sent.at].is_unsettled())
 }
 
 fn new_model(bank: Bank) -> Model {
@@ -274,13 +376,13 @@ fn new_model(bank: Bank) -> Model {
 }
 
 // This follows the Python that README.md gives to auditors.
-fn audit(seed: Str, population: [Text], share: Int) -> List<Text> {
-  wanted = (population.size * share + 99) / 100
-  var picked = List<Text>()
-  for place, text in population {
+fn audit(seed: Str, population: Int, share: Int) -> List<Int> {
+  wanted = (population * share + 99) / 100
+  var picked = List<Int>()
+  for place in 0..population {
     var roll = 0
     for byte in sha256.sha256("{seed}:{place}")[..6] { roll = roll * 256 + Int(byte) }
-    if roll % (population.size - place) < wanted - picked.size { picked.push(text) }
+    if roll % (population - place) < wanted - picked.size { picked.push(place) }
   }
 
   picked
@@ -290,17 +392,43 @@ fn Model.draw(edit self, reviewer: TestClient) {
   drawn = reviewer.post("/samples", "")
   for i in 0..drawn.int_at("items.size") {
     population = @unsampled.swap_remove(drawn.text_at("items.{i}.adviser")) else []
-    picks = audit(drawn.text_at("items.{i}.seed"), population, @share)
+    picks = audit(drawn.text_at("items.{i}.seed"), population.size, @share)
     expect drawn.int_at("items.{i}.population") == population.size > 0
     expect drawn.int_at("items.{i}.size") == picks.size
 
     path = "/samples/{drawn.int_at("items.{i}.number")}"
-    expect column(reviewer.get("{path}/population?limit=200"), "message.text")
-      == population.join(", ")
-    expect column(reviewer.get("{path}/picks?limit=200"), "message.text") == picks.join(", ")
+    expect column(reviewer.get("{path}/population?limit=200"), "message.text") == @texts(population)
+    expect column(reviewer.get("{path}/picks?limit=200"), "message.text")
+      == @texts(picks.map(place => population[place]))
+    @samples.push(Sample { population, picks })
   }
 
   expect @unsampled.is_empty()
+}
+
+fn Model.judge(edit self, i: Int, place: Int, passes: Bool) {
+  bank = @chats[0].bank
+  reply = if passes { bank.pass_place(place, i + 1) } else { bank.fail_place(place, i + 1) }
+  if @samples[i].is_closed { return expect_conflict(reply, "sample_closed") }
+  if @samples[i].passes.has(place) { return expect_conflict(reply, "already_judged") }
+
+  expect reply.status() == 201
+  @samples[i].passes[place] = passes
+  if passes { return }
+  sent = @samples[i].population[place]
+  @chats[Int(sent.pair)].messages[sent.at].finding = some("open")
+  @failures.push(sent)
+}
+
+fn Model.close(edit self, i: Int) {
+  reply = @chats[0].bank.close(i + 1)
+  if @samples[i].is_closed { return expect_conflict(reply, "sample_closed") }
+  if not @samples[i].unjudged().is_empty() or not @unsettled(@samples[i].failed()).is_empty() {
+    return expect_conflict(reply, "sample_unfinished")
+  }
+
+  expect reply.status() == 200
+  @samples[i].is_closed = true
 }
 
 fn Model.run(edit self, reviewer: TestClient, step: Step) {
@@ -342,6 +470,20 @@ fn Model.run(edit self, reviewer: TestClient, step: Step) {
       @share = share
     }
     :draw => @draw(reviewer)
+    :draw_a_failure => for part in [Step.advise(:plain, false), :draw, :judge(0, 0, false)] {
+      @run(reviewer, part)
+    }
+    :judge(sample, back, passes) => if count_back(@samples.size, sample) is some(i) {
+      @judge(i, max(@samples[i].population.size - 1 - back, 0), passes)
+    }
+    :pass_picks(sample) => if count_back(@samples.size, sample) is some(i) {
+      for place in @samples[i].unjudged() { @judge(i, place, true) }
+    }
+    :correct(target, wording, stands_alone) => if chat.aim(target) is some(at) {
+      chat.correct(at, wording, stands_alone, @rules)
+    }
+    :waive(target) => if chat.aim(target) is some(at) { chat.waive(at) }
+    :close(sample) => if count_back(@samples.size, sample) is some(i) { @close(i) }
     :crash => {
       kill()
       start([])
@@ -349,7 +491,7 @@ fn Model.run(edit self, reviewer: TestClient, step: Step) {
   }
 
   for edit each in @chats {
-    for text in each.deliver(@rules) { @unsampled.get_or_insert(each.pair.adviser, []).push(text) }
+    for sent in each.deliver(@rules) { @unsampled.get_or_insert(each.pair.adviser, []).push(sent) }
   }
 }
 
@@ -360,6 +502,8 @@ fn Model.compare_lists(self, reviewer: TestClient) {
     theirs = @chats.filter(chat => chat.pair.adviser == own.pair.adviser)
     expect texts_at(returned, "items", "message.text").sorted()
       == theirs.flat_map(chat => chat.texts_with(["rejected", "returned"])).sorted()
+    expect column(own.bank.adviser.get("/findings"), "message.text")
+      == @texts(@unsettled(@failures).filter(sent => sent.pair.adviser == own.pair.adviser))
   }
 
   reviews = reviewer.get("/reviews")
@@ -375,6 +519,24 @@ fn Model.compare_lists(self, reviewer: TestClient) {
   expect lines == held_up.sorted_by(it => it.0).map(it => it.1)
 }
 
+fn Model.compare_samples(self, reviewer: TestClient) {
+  expect column(reviewer.get("/findings"), "message.text") == @texts(@unsettled(@failures))
+  expect column(reviewer.get("/picks?limit=200"), "message.text")
+    == @texts(@samples.flat_map(sample => sample.unjudged().map(place => sample.population[place])))
+
+  listed = reviewer.get("/samples?limit=200")
+  var open = List<Text>()
+  for i, sample in @samples.reversed() {
+    expect listed.int_at("items.{i}.unjudged") == sample.unjudged().size
+    expect listed.int_at("items.{i}.failed") == sample.failed().size
+    expect listed.int_at("items.{i}.unsettled") == @unsettled(sample.failed()).size
+    expect listed.json_at("items.{i}").contains("closed_by") == sample.is_closed
+    if not sample.is_closed { open.push("{@samples.size - i}") }
+  }
+
+  expect column(reviewer.get("/samples?open=true&limit=200"), "number") == open.join(", ")
+}
+
 fn texts_at(reply: Reply, list: Str, field: Str) -> List<Text> {
   List.filled_by(reply.int_at("{list}.size"), i => reply.text_at("{list}.{i}.{field}"))
 }
@@ -386,6 +548,7 @@ fn check_against_model(steps: [Step]) {
       model.run(bank.reviewer, step)
       for chat in model.chats { chat.compare() }
       model.compare_lists(bank.reviewer)
+      model.compare_samples(bank.reviewer)
     }
 
     // Whatever went out unreviewed, and hasn't been in a sample, has to be in this one.
@@ -471,5 +634,53 @@ test "each wording's preview, when it's sent or released in any way" {
     :advise(:risky, stands_alone: true),
     :withdraw(2),
     :approve_first,
+  ])
+}
+
+test "a review that begins with findings in every conversation agrees too" (steps: Steps) {
+  set_time_limit(5m)
+  start: List<Step> = [:advise_everyone, :advise_everyone, :draw]
+  verdicts = List.filled_by(6, i => Step.judge(i % 2, i / 2, passes: false))
+  check_against_model(
+    start + verdicts + [:correct(:failed(0), :plain, stands_alone: false)] + steps
+  )
+}
+
+test "several corrections in one line, each of which ends in its own way" {
+  check_against_model([
+    :draw_a_failure,
+    :draw_a_failure,
+    :draw_a_failure,
+    :correct(:failed(0), :plain, stands_alone: false),
+    :correct(:failed(1), :risky, stands_alone: false),
+    :correct(:failed(2), :warned_late, stands_alone: true),
+    :reword(2, :plain),
+    :approve(0, revision_is_stale: false),
+    :waive(:failed(2)),
+    :withdraw(2),
+    :close(2),
+    :correct(:failed(1), :plain, stands_alone: false),
+    :correct(:failed(0), :plain, stands_alone: false),
+    :approve(0, revision_is_stale: false),
+    :close(0),
+    :crash,
+    :approve_first,
+    :close(0),
+    :judge(0, 0, passes: true),
+  ])
+}
+
+test "a correction that was waiting when its client was disabled can still go out" {
+  check_against_model([
+    :turn_to(:ann_cleo),
+    :draw_a_failure,
+    :draw_a_failure,
+    :correct(:failed(0), :plain, stands_alone: false),
+    :disable_cleo,
+    :correct(:failed(1), :plain, stands_alone: false),
+    :approve_first,
+    :waive(:failed(1)),
+    :close(0),
+    :close(1),
   ])
 }

@@ -4,7 +4,10 @@ import server/access_test { Customer }
 import server/request_search
 import server/scenarios { Reply, TestClient, anonymous, wait }
 import server/two_worlds
-import ./scenes { Bank, column, disable, join, new_bank, signed_in, with_bank, with_server }
+import ./scenes {
+  Bank, column, disable, join, new_bank, signed_in, with_bank, with_finding, with_sample,
+  with_server,
+}
 
 with scenarios
 
@@ -55,6 +58,51 @@ test "when a client's messages race for the day's last place, just one gets it" 
       simulate(only: [], () => tasks.map(["a", "b", "c"], text => bank.say(bank.client, text)))
     expect replies.map(reply => reply.status()).sorted() == [201, 409, 409]
     expect bank.adviser.get(bank.path()).int_at("unread") == 200
+  })
+}
+
+test "when two verdicts race, the one that's accepted stands" {
+  with_sample(bank => {
+    (passed, failed) =
+      simulate(only: [], () => tasks.all(() => bank.pass_place(0), () => bank.fail_place(0)))
+    expect [passed.status(), failed.status()].sorted() == [201, 409]
+    expect bank.counts() == if failed.status() == 201 { [1, 1, 1] } else { [1, 0, 0] }
+  })
+}
+
+test "when a fail races a close, the sample isn't closed with a finding unsettled" {
+  with_bank(bank => {
+    bank.advise(["one", "two"])
+    _ = bank.reviewer.post("/samples", "")
+    pick = bank.reviewer.get("/picks").int_at("items.0.place")
+    expect bank.pass_place(pick).status() == 201
+    (closed, failed) =
+      simulate(only: [], () => tasks.all(() => bank.close(), () => bank.fail_place(1 - pick)))
+    expect (closed.status(), failed.status(), bank.counts()[2]) is (200, 409, 0) | (409, 201, 1)
+  })
+}
+
+test "when a waiver and two corrections race, just one is accepted" {
+  with_finding(bank => {
+    (waived, first, second) = simulate(
+      only: [],
+      () => tasks.all(() => bank.waive(3), () => bank.correct(3), () => bank.correct(3)),
+    )
+    statuses = [waived.status(), first.status(), second.status()].sorted()
+    finding = bank.messages(bank.adviser).text_at("items.2.finding.status")
+    expect statuses == [if finding == "waived" { 200 } else { 201 }, 409, 409] and finding != "open"
+  })
+}
+
+test "whatever fails, a finding is corrected just if the client has its correction" {
+  set_time_limit(5m)
+  with_finding(bank => {
+    expect bank.correct(3).status() == 201
+    (approved, closed) = simulate(() => tasks.all(() => bank.approve(5), () => bank.close()))
+
+    has_arrived = bank.messages(bank.client).contains("corrected_by")
+    expect bank.counts() == [0, 1, if has_arrived { 0 } else { 1 }]
+    if approved.end is :status(200) or closed.end is :status(200) { expect has_arrived }
   })
 }
 
@@ -146,6 +194,62 @@ test "neither an adviser nor their client can tell what was sampled" {
     for reviewer in [bank.adviser, bank.client] {
       _ = [Bank { ..bank, reviewer }.waive(1), Bank { ..bank, reviewer }.close()]
     }
+  })
+}
+
+test "a client can't tell of verdicts, waivers, or corrections that weren't delivered" {
+  set_time_limit(5m)
+  two_worlds.run(with_server, worlds => {
+    bank = new_bank()
+    bank.advise(["one", "two", "three"])
+    _ = worlds.secretly(owner: bank.adviser, outsiders: [bank.client], () => {
+      _ = bank.reviewer.post("/samples", "")
+      for place in 0..3 { expect bank.fail_place(place).status() == 201 }
+      replies = [
+        bank.waive(1),
+        bank.correct(2),
+        bank.correct(3),
+        bank.reword(4, "Sorry"),
+        bank.approve(5),
+        bank.withdraw(4, 2),
+        bank.correct(2),
+        bank.correct(3),
+        bank.approve(7),
+      ]
+      expect replies.all(reply => reply.status() < 300)
+      bank.say(bank.adviser, "one more")
+    })
+
+    as_client = Bank { ..bank, adviser: bank.client, reviewer: bank.client }
+    _ = [
+      as_client.correct(2),
+      as_client.waive(2),
+      as_client.approve(6),
+      as_client.reject(6),
+      as_client.withdraw(6),
+      as_client.close(),
+    ]
+  })
+}
+
+test "an adviser can't tell who failed or waived their message, or why it was waived" {
+  set_time_limit(5m)
+  two_worlds.run(with_server, worlds => {
+    bank = new_bank()
+    by_ray = Bank { ..bank, reviewer: join(bank.admin, "ray", "reviewer") }
+    bank.advise(["one"])
+    _ = bank.reviewer.post("/samples", "")
+    _ = worlds.secretly_either(
+      owner: bank.reviewer,
+      outsiders: [bank.adviser],
+      () => [bank.fail_place(0), bank.waive(1, "Needless"), bank.close()][2],
+      () => [by_ray.fail_place(0), by_ray.waive(1, "Told by letter")][1],
+    )
+    expect bank.messages(bank.adviser).text_at("items.0.finding.status") == "waived"
+
+    as_adviser = Bank { ..bank, reviewer: bank.adviser }
+    _ = [as_adviser.waive(1), as_adviser.close(), as_adviser.approve(1), as_adviser.reject(1)]
+    _ = [bank.reword(1, "a"), bank.withdraw(1)]
   })
 }
 

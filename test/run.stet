@@ -4,9 +4,8 @@ import exec
 import json { Json }
 import settings
 import web
+import ./helpers { join, log_in, start }
 
-data Invited is Json { code: Text }
-data LoggedIn is Json { token: Text }
 data Opened is Json { id: Text }
 data Numbered is Json { number: Int }
 data Summary is Json { unread: Int }
@@ -20,41 +19,6 @@ data NewRule is Json {
   excuses: List<Text> = [],
   distance: Int = 20,
   warning: Text? = none,
-}
-
-// Starts the server, and waits until it says that it's ready.
-fn start() -> exec.Child {
-  program = settings.program("PROGRAM") else panic("PROGRAM isn't set")
-  options = exec.Start {
-    output: :pipe,
-    error: :inherit,
-    env: [
-      exec.Variable { name: "ADMIN_NAME", value: "admin" },
-      exec.Variable { name: "ADMIN_PASSWORD", value: "admin password" },
-    ],
-    overrides: exec.any_environment(),
-  }
-
-  :started(server) = exec.start(program, options) else panic("the server didn't start")
-  if Exec.stream(server, :output)?.next() is none { panic("the server didn't start") }
-  server
-}
-
-fn log_in(url: Url, name: Str) -> web.Client {
-  var api = web.Client { site: web.site(url), timeout: 30s }  // as long as the server allows
-  login = json.object().put("name", name).put("password", "{name} password").finish()
-  api.auth = web.bearer_from_secret(api.post_json<LoggedIn>("/login", login).token, url)
-  api
-}
-
-fn join(url: Url, admin: web.Client, name: Str, role: Str) -> web.Client {
-  code = admin.post_json<Invited>(
-    "/people",
-    json.object().put("name", name).put("role", role).finish(),
-  ).code
-  activation = json.object().put("code", code).put("password", "{name} password").finish()
-  _ = web.Client { site: web.site(url) }.post("/activate", :json(activation))
-  log_in(url, name)
 }
 
 // What's slow to screen in a line: its messages in all, or the cut for each one's preview.

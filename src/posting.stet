@@ -317,6 +317,7 @@ fn release_and_save(
 
   claim delivers_only(state, old state, id, old changed.waiting)
   claim safeguards.previews_nothing_risky(old state, state)
+  claim safeguards.only_corrects(old state, state)
   claim records_only(state, old state, id, old changed.waiting, none)
   claim state.chats.conversations.row(id)?.adviser == old state.chats.conversations.row(id)?.adviser
   claim state.lines.differs_only_at(old state.lines, id)
@@ -338,6 +339,7 @@ fn release_and_save(
     invariant if done == 0 { identical(state.chats, old state.chats) }
     invariant delivers_only(state, old state, id, old changed.waiting)
     invariant safeguards.previews_nothing_risky(old state, state)
+    invariant safeguards.only_corrects(old state, state)
     invariant records_only(state, old state, id, old changed.waiting, none)
     invariant state.chats.conversations.row(id)?.adviser == adviser
 

@@ -322,6 +322,18 @@ pub fn is_reviewed(state: State, number: Int) -> Bool {
     })
 }
 
+// Each finding that changed was unsettled, and has now been corrected.
+pub spec fn only_corrects(before: State, after: State) -> Bool {
+  every key: (Text, Int) {
+    if after.findings.row(key) != before.findings.row(key) {
+      after.findings.row(key) is some(finding)
+        and before.findings.row(key) == Finding { ..finding, settlement: none }
+        and finding.settlement is some(:corrected(by))
+        and is_corrected(after, key.0, key.1, by)
+    }
+  }
+}
+
 // What `State.rules` needs to know about the messages in a change. Each function in posting.stet
 // claims it, so that the rules are proved one function at a time.
 pub spec fn is_sound(before: State, after: State, caller: Str, is_reviewer: Bool) -> Bool {
@@ -329,6 +341,7 @@ pub spec fn is_sound(before: State, after: State, caller: Str, is_reviewer: Bool
   delivers_nothing_risky(before, after, caller, is_reviewer)
     and previews_nothing_risky(before, after)
     and keeps_daily_limit(before, after)
+    and only_corrects(before, after)
     and (every id: Text {
       if after.lines.row(id) != before.lines.row(id) {
         is_by_writer = before.chats.conversations.row(id)?.adviser == caller

@@ -306,7 +306,8 @@ pub State is saved_state.Stored {
         and safeguards.is_rightly_judged(before.sampling, tx.user_id, key, verdict)
     })
 
-    tx.guard_rule("a verdict is a reviewer's, and is final", rightly_judged)
+    kept_verdicts = tx.keeps_rule("a verdict is a reviewer's, and is final", rightly_judged)
+    proved require kept_verdicts
 
     findings_match = sampling.verdicts.all_changes(before.sampling.verdicts, (key, _, now) => {
       now?.outcome == :passed or safeguards.finding_at(after, key) is not none
@@ -316,17 +317,20 @@ pub State is saved_state.Stored {
           or (now is some(finding) and safeguards.is_rightly_opened(after, key, finding))
       })
 
-    tx.guard_rule("each fail opens a finding, and nothing else does", findings_match)
+    kept_findings =
+      tx.keeps_rule("each fail opens a finding, and nothing else does", findings_match)
+    proved require kept_findings
 
     rightly_settled = findings.all_changes(before.findings, (key, was, now) => {
       now is some(finding)
         and safeguards.is_rightly_settled(after, key, was, finding, tx.user_id, is_reviewer)
     })
 
-    tx.guard_rule(
+    kept_settlements = tx.keeps_rule(
       "a finding is settled once, by a waiver or an approved correction",
       rightly_settled,
     )
+    proved require kept_settlements
 
     // Otherwise its delivery would be refused, and its line would be stuck.
     corrections_are_due = lines.all_changes(before.lines, (id, _, _) => {
@@ -350,6 +354,8 @@ pub State is saved_state.Stored {
       is_reviewer and sign_off.reviewer == tx.user_id and safeguards.is_reviewed(after, number)
     })
 
-    tx.guard_rule("a reviewer closes a sample, once it's judged and settled", rightly_closed)
+    kept_sign_offs =
+      tx.keeps_rule("a reviewer closes a sample, once it's judged and settled", rightly_closed)
+    proved require kept_sign_offs
   }
 }

@@ -1,8 +1,9 @@
 # Held Messages Keep Their Place
 
 An HTTP service for a bank's advisers and their clients. It holds an adviser's risky wording for a
-reviewer, queues their later messages behind it, and draws a repeatable sample of the rest. NOTES.md
-has its rules, and the questions that are still open.
+reviewer, queues their later messages behind it, and draws a repeatable sample of the rest. Reviewers
+judge that sample, and sign it off once each message that failed is corrected or waived. NOTES.md has
+its rules, and the questions that are still open.
 
 ## What it doesn't protect against
 - **A deliberate disguise gets past screening,** and only a sample would find it. Examples are
@@ -40,6 +41,8 @@ api "$cy" "$chat/messages"                                            # nothing 
 api "$rita" "$chat/messages/1/approve" '{"revision":1}'
 api "$cy" "$chat/messages"                                            # both, in order
 api "$rita" /samples '{}'                                             # 1 of 1 unreviewed
+api "$rita" /samples/1/verdicts '{"place":0,"result":"pass"}'
+api "$rita" /samples/1/close '{}'                                     # signed off
 ```
 
 ## Routes
@@ -53,12 +56,13 @@ Bodies are JSON, and a `?` marks an optional field. `…` stands for `/conversat
 | | `POST /login`, `POST /logout` | `name`, `password`. Returns a bearer `token` |
 | All three roles | `GET /conversations`, `GET …` | Previews and unread counts |
 | | `GET …/messages` | The caller's version of the conversation |
-| Client, adviser | `POST …/messages` | `text`. An adviser may add `stands_alone` or `follows` |
+| Client, adviser | `POST …/messages` | `text`. An adviser may add `stands_alone` or `follows`, and `corrects` |
 | | `POST …/read` | The `position` that they've read up to |
 | Adviser | `POST /conversations` | The `client`'s name |
 | | `PUT …/messages/:number` | `revision`, `text` |
 | | `POST …/messages/:number/withdraw` | `revision` |
 | | `GET /returned` | Their rejected and returned messages |
+| Adviser, reviewer | `GET /findings` | Unsettled findings, earliest fail first. An adviser gets their own |
 | Reviewer | `POST /rules` | `phrase`, `excuses?`, `distance?`, `warning?` |
 | | `GET /rules`, `DELETE /rules/:number` | A deleted rule stays listed, as retired |
 | | `GET /reviews` | Conversations with held messages, longest wait first |
@@ -66,8 +70,12 @@ Bodies are JSON, and a `?` marks an optional field. `…` stands for `/conversat
 | | `POST …/messages/:number/reject` | `revision`, `reason` |
 | | `GET …/messages/:number/revisions` | Every wording that it has had |
 | | `GET /sampling`, `PUT /sampling` | `percent`, the required share: 1 to 100, and 10 at first |
-| | `POST /samples`, `GET /samples` | Draws for every adviser, or lists what's been drawn |
-| | `GET /samples/:number/picks`, `GET /samples/:number/population` | Its messages |
+| | `POST /samples`, `GET /samples` | Draws for every adviser, or lists what's been drawn. `?open=true` leaves out closed ones |
+| | `GET /samples/:number/picks`, `GET /samples/:number/population` | Its messages, with any `verdict` |
+| | `GET /picks` | Every pick that lacks a verdict, by `sample` and then `place` |
+| | `POST /samples/:number/verdicts` | `place`, `result` (pass or fail), and for a fail a `reason` |
+| | `POST …/messages/:number/waive` | `reason` |
+| | `POST /samples/:number/close` | Returns the sample, with `closed_by` and `closed_at` |
 
 - Staff know a message by its `number`, in the order written. Its `status` is held, queued,
   delivered, rejected, withdrawn or returned. A client sees only a `position`, in the order delivered.
@@ -76,6 +84,15 @@ Bodies are JSON, and a `?` marks an optional field. `…` stands for `/conversat
   message down to wording that would have been held when it was delivered.
 - An adviser's new message to a disabled client gets 409 `client_disabled`, as does a new conversation.
 - After 200 messages in one conversation, a client gets 409 `daily_limit` there until midnight UTC.
+- A verdict is final, and another for that place gets 409 `already_judged`. A fail gives the message a
+  `finding` in staff's versions, with the `reason` and a `status`: open, correcting, corrected or
+  waived. The first two are unsettled. Only reviewers see its `waiver`.
+- `corrects` is the number of a message whose finding is open, or else it gets 409 `nothing_to_correct`,
+  as a waiver gets `nothing_to_waive`. A correction is always held. Once it's delivered, the client sees
+  `corrects` on it and `corrected_by` on the original, each with the other's position.
+- A sample counts its `unjudged` picks, its `failed` places and its `unsettled` findings. A close gets
+  409 `sample_unfinished` until the first and last are 0. After it, a verdict or a close gets 409
+  `sample_closed`.
 - Lists take `limit` (1 to 200). A conversation's or a sample's messages take `after`, the count to
   skip, and other lists take `from`, the `next` of the page before.
 - Send an `Idempotency-Key` header with a message, so that a retry doesn't write it twice.
@@ -116,18 +133,27 @@ that a route saves what it was asked to. That's only tested.
 - Only reviewers draw samples or set the share. A sample has the share in force, and begins where
   its adviser's last one ended. Its stored seed gives the same picks again. Counting the population,
   and reaching every adviser, are only tested.
-- Delivered messages and their previews, the records of stopped ones, replaced wordings and samples
-  never change.
+- Only a reviewer judges, waives or closes, under their own name. A place gets one verdict, and only
+  while its sample is open. Each fail opens a finding, and nothing else does.
+- A sample is closed only if every pick has a verdict, and each message that failed is corrected or
+  waived. A finding is corrected only by a delivery in approved wording, which is marked with the
+  original's position.
+- Delivered messages and their previews, the records of stopped ones, replaced wordings, verdicts,
+  waivers and sign-offs never change. Nor does a sample, apart from being closed. That a correction
+  can't replace a waiver rests on a check at its delivery.
 
 **Proved of the functions that the routes call.** That each route calls them, for its own caller and
 with what they sent, is only tested.
-- A new or edited message is held exactly when its words break a rule in force.
+- A new or edited message is held exactly when its words break a rule in force, or it's a correction.
 - A line releases only from the front, in the order written.
 - An approval goes only to the revision that it names. An edit removes it, and keeps the time that
   the message began to wait.
 - None of the data that clients are shown is changed by sending a message that's held or queued, by
-  editing or approving one behind a held message, or by an edit that leaves the first one risky. Nor
-  is it by a rejection or a withdrawal, if the line is then empty or begins with a held message.
+  editing or approving one behind a held message, or by an edit of the first that leaves it held. Nor
+  is it by a rejection or a withdrawal, if the line is then empty or begins with a held message, or by
+  a verdict, a waiver or a sign-off.
+- A verdict is accepted exactly for an unjudged place in an open sample, a waiver for an unsettled
+  finding with no correction waiting, and a close for an open sample that's judged and settled.
 - A preview or an unread count doesn't depend on what's in any line, or in the records of stopped
   messages and replaced wordings.
 - A conversation shows no preview text but the one that was settled at delivery.
@@ -144,6 +170,8 @@ with what they sent, is only tested.
 - A disabled client gets no new conversation or message, apart from those that were already waiting.
 - Only a delivery moves a conversation in its client's list, and each side marks only its own reading.
 - Every unreviewed delivery can be sampled, just once, and nothing else can.
+- Each waiting correction has an unsettled finding to itself, and its delivery settles that finding.
+  No other delivery is marked as a correction.
 - Only the admin gives a role, and no role or pair of people in a conversation is ever rewritten.
 - Only reviewers add or retire a rule, under their own names, and nothing else about it changes.
 
@@ -156,9 +184,13 @@ with what they sent, is only tested.
 - That a preview does have its text when its cut is safe, or the message fits or is the client's.
 - The contents of each reply, including the unread counts, who sees which fields, and `follows`.
 - That a client can't tell from any route that messages were held, edited, approved behind a held
-  one, rejected or withdrawn, and that an adviser can't tell what was sampled. Timing isn't compared.
+  one, rejected or withdrawn, or of a verdict, a waiver or an undelivered correction. That an adviser
+  can't tell what was sampled or passed, who decided, or what failed for another adviser, even from a
+  page's cursor. Timing isn't compared.
+- A sample's three counts, the lists of picks and findings, and `corrected_by`.
+- That a sample from the release before verdicts, and one of 10,000 fails, can be reviewed to the end.
 - That picks are evenly spread and match the Python above; accounts; and races, crashes and disk
   faults.
 - The whole server, against a plain model with two advisers and three conversations. Its rules and
   share change and a client is disabled, and it checks what each person sees, the order of the
-  reviews, and which messages each sample holds.
+  reviews, which messages each sample holds, and each verdict, finding and sign-off.

@@ -1,15 +1,19 @@
 # Notes
 
 ## Open questions for the owner
-1. **Should a correction count if its client was disabled while it waited?** Now it's delivered like
-   any waiting message, and its finding is `corrected`, though the client can't sign in to read it. A
-   reviewer who notices can reject it and waive the finding. The alternative is to refuse its approval.
+1. **Should a reply to a message that never reached the client be refused?** The ticket gives every
+   reply a `quote`, but that would show the client a rejected, withdrawn or returned message (rules 1
+   and 3). Now the reply goes out as it would anyway, and the client gets no `quote`, so it may read as
+   answering nothing. The alternative is to refuse it, or return it along with the message.
+2. **May a client's quote show a phrase without its warning or excuse?** The ticket asks for the first
+   60 characters, but those can be risky wording that nobody approved (rule 1). Now such a quote has no
+   `text` for the client, as with a preview. The alternative is to quote that message whole.
 
 ## Rules that must always hold
 1. Risky wording never reaches a client unless a reviewer approved exactly that wording.
 2. A client gets an adviser's messages in the order that they were written, each at most once.
 3. A message that wasn't delivered leaves no trace for the client: not in the conversation, a
-   preview, an unread count or their daily limit.
+   preview, a quote, an unread count or their daily limit.
 4. When a message is rejected, the follow-ups that depend on it go back to their writer, and never
    to the client.
 5. No message is lost or stuck. It waits only while it, or one ahead of it, needs a reviewer.
@@ -19,13 +23,15 @@
    messages, rules and samples.
 8. Only its writer writes, edits or withdraws a message.
 9. A preview never shows a cut of an adviser's message that broke a rule in force when it was
-   delivered.
+   delivered. Nor does a client's quote, by the rules in force when the reply was delivered.
 10. A sample is closed only if reviewers judged every pick, and each message that failed was either
     waived by a reviewer or corrected to its client in approved wording. No verdict, waiver or
     sign-off is ever changed.
 11. A verdict, a waiver or an undelivered correction leaves no trace for the client.
 12. An adviser learns of their own findings and nothing more: not who decided, what else was picked or
     passed, or anything of a sample.
+13. A reply never shows as answering any message but the one that its writer chose.
+14. A reply waits, is delivered and is sampled just as it would be without its quote.
 
 ## Other rules
 Screening
@@ -69,6 +75,17 @@ Conversations
   approved. If they'd be held, the preview has no `text`. That's settled at delivery, so a later
   change to the rules makes no difference, and what an earlier release delivered keeps its text.
 
+Replies
+- An adviser may reply to any earlier message, even one that's waiting or was stopped. That doesn't
+  make the reply depend on it: only `stands_alone` and `follows` decide that.
+- Staff always get the quote, in the earlier message's latest wording. The client gets it only if that
+  message was delivered, and otherwise sees an ordinary message.
+- If a quote cuts an adviser's message short, those 60 characters are judged as a message by
+  themselves, whoever replies and even if it was approved. If they'd be held, the client's quote has
+  no `text`. That's settled when the reply is delivered.
+- A message that failed in a sample is quoted like any other, even once it's corrected.
+- A `replies_to` that names no message gets its 400 ahead of any conflict.
+
 Samples
 - A sample covers all that reached clients unreviewed since its adviser's last one. A reviewer starts
   each draw, and the share in force then applies.
@@ -90,6 +107,7 @@ Findings and corrections
   it's never sampled.
 - A finding is `corrected` once its correction is delivered, and `open` again if that's rejected,
   withdrawn or returned. The original keeps its text and place.
+- A correction counts once it's delivered, even if its client was disabled while it waited.
 - `nothing_to_correct` comes after `client_disabled` and `follows_stopped`, and before the limits.
 
 Accounts
@@ -111,7 +129,8 @@ Limits
   before a restart or an upgrade. A retry of one, with its key, still gets its first answer.
   Advisers have no daily limit.
 - Screening gets about a second for a new message, and up to 30 s for a line that's being released.
-  A preview's cut counts toward that time, and has no limit of its own. If a line needs more, the
-  request fails, and a reviewer can first reject some from its back.
+  A preview's cut counts toward that time, and has no limit of its own. Quotes' cuts count toward the
+  30 s, even for a new message. If a line needs more, the request fails, and a reviewer can first
+  reject some from its back.
 - 500 rules can be in force, each with 20 excuses. A phrase or an excuse has up to 200 characters, and
   a warning, or the reason for a rejection, a fail or a waiver, 1,000.

@@ -90,6 +90,8 @@ Bodies are JSON, and a `?` marks an optional field. `…` stands for `/conversat
 - `corrects` is the number of a message whose finding is open, or else it gets 409 `nothing_to_correct`,
   as a waiver gets `nothing_to_waive`. A correction is always held. Once it's delivered, the client sees
   `corrects` on it and `corrected_by` on the original, each with the other's position.
+- `corrected` means that the correction was delivered, and not that it was read. It counts even if the
+  client was disabled while it waited.
 - A sample counts its `unjudged` picks, its `failed` places and its `unsettled` findings. A close gets
   409 `sample_unfinished` until the first and last are 0. After it, a verdict or a close gets 409
   `sample_closed`.

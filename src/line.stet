@@ -21,6 +21,7 @@ pub data Draft {
   broken_rules: List<Int>,
   first_written_at: Moment? = none,  // once it has been edited
   corrects: Int? = none,             // the number of a message that failed in a sample
+  replies_to: Int? = none,           // the number of an earlier message, whichever side wrote this
 }
 
 fn Draft.waiting_since(self) -> Moment { @first_written_at else @wording.written_at }
@@ -46,6 +47,10 @@ pub fn Line.has_correction_of(self, number: Int) -> Bool {
   @waiting.any(draft => draft.corrects == number)
 }
 
+pub fn Line.text_of(self, number: Int) -> Text? {
+  @waiting.first_where(draft => draft.number == number)?.wording.text
+}
+
 pub data LineIndexes { waiting_since: store.Index<Moment> }
 
 pub LineIndexes is store.Indexes<Text, Line> {
@@ -64,6 +69,7 @@ pub fn Line.add(
   policy: Policy,
   now: Moment,
   corrects: Int? = none,
+  replies_to: Int? = none,
 ) {
   require number > @last_released and @waiting.all(draft => draft.number < number)
   claim fails == (old @waiting.size >= 50)
@@ -76,6 +82,7 @@ pub fn Line.add(
       and added.wording.approval is none
       and added.stands_alone == stands_alone
       and added.corrects == corrects
+      and added.replies_to == replies_to
       and added.is_held() == (corrects is not none or not policy.allows(words.readings(text)))
   }
 
@@ -87,6 +94,7 @@ pub fn Line.add(
     stands_alone,
     broken_rules: policy.broken_by(words.readings(text)),
     corrects,
+    replies_to,
   })
 }
 
@@ -150,6 +158,7 @@ pub fn Line.reword(
       @waiting[i].number == number
         and @waiting[i].stands_alone == was.stands_alone
         and @waiting[i].corrects == was.corrects
+        and @waiting[i].replies_to == was.replies_to
         and @waiting[i].waiting_since() == was.waiting_since()
         and @waiting[i].wording.text == text
         and @waiting[i].wording.approval is none

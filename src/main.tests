@@ -305,6 +305,10 @@ fn set_up_customer(name: Str) -> Customer {
   expect replies.all(reply => reply.status() == 200)
   _ = adviser.post("{bank.path()}/messages", "\{\"text\":\"then, {name}\",\"follows\":1}")
   _ = bank.say(client, "thanks from {name}")
+  for writer in [client, adviser] {
+    expect bank.reply(writer, "as to that, {name}", 1).status() == 201
+  }
+
   _ = client.post("{bank.path()}/read", `{"position":1}`)
   first = draw_for(reviewer, name)
   expect bank.fail_place(0, first).status() == 201

@@ -8,6 +8,7 @@ import ./access
 import ./client_view
 import ./paging { Page, Since, Wanted }
 import ./posting
+import ./quoting
 import ./staff_view
 import ./state { database }
 
@@ -54,18 +55,21 @@ data NewMessage is Json {
   stands_alone: Bool = false,
   follows: Int? = none,
   corrects: Int? = none,
+  replies_to: Int? = none,
 }
 
 fn send(caller: SignedIn<Text>, request: Request, id: Str, new: NewMessage) -> Response {
   database.write(request, caller, (state, tx) => {
     seat = access.seat(state, tx.user_id, id)
-    match seat.side() {
+    side = seat.side()
+    replies_to = new.replies_to.map(named => quoting.number_of(state, id, side, named))
+    match side {
       :client => {
         error.check(
           not new.stands_alone and new.follows is none and new.corrects is none,
-          "A client's message has only a text.",
+          "A client's message has only `text` and `replies_to`.",
         )
-        position = posting.send_as_client(edit state, id, new.text, tx.now)
+        position = posting.send_as_client(edit state, id, new.text, tx.now, replies_to)
         Created(client_view.message(state.chats, id, position)).respond()
       }
       :adviser => {
@@ -75,8 +79,15 @@ fn send(caller: SignedIn<Text>, request: Request, id: Str, new: NewMessage) -> R
           posting.check_follows(state, id, earlier)
         }
 
-        number =
-          posting.send_as_adviser(edit state, id, new.text, new.stands_alone, tx.now, new.corrects)
+        number = posting.send_as_adviser(
+          edit state,
+          id,
+          new.text,
+          new.stands_alone,
+          tx.now,
+          new.corrects,
+          replies_to,
+        )
         Created(staff_view.message(state, seat, number)).respond()
       }
     }

@@ -20,7 +20,13 @@ const max_messages = 10_000
 const max_messages_a_day = 200
 
 // A client's message is never screened and never waits. Returns its position.
-pub fn send_as_client(edit state: State, id: Str, text: Str, now: Moment) -> Int {
+pub fn send_as_client(
+  edit state: State,
+  id: Str,
+  text: Str,
+  now: Moment,
+  replies_to: Int? = none,
+) -> Int {
   // Only the two limits refuse it, and nothing that wasn't delivered counts toward them.
   claim succeeds
     == ((old state).chats.count_from(id, :client) < 10_000
@@ -41,6 +47,7 @@ pub fn send_as_client(edit state: State, id: Str, text: Str, now: Moment) -> Int
     wording,
     stands_alone: false,
     broken_rules: [],
+    replies_to,
   }
 
   deliver(edit state, id, :client, draft, hides_preview: false, now)
@@ -54,6 +61,7 @@ pub fn send_as_adviser(
   stands_alone: Bool,
   now: Moment,
   corrects: Int? = none,
+  replies_to: Int? = none,
 ) -> Int {
   // A message that's risky, is a correction or comes behind one that's held changes nothing that a
   // client can see.
@@ -77,7 +85,7 @@ pub fn send_as_adviser(
   var waiting = state.line(id)
 
   // allow(slow-guard): a line has at most 50 messages
-  waiting.add(number, text, stands_alone, state.policy, now, corrects) catch refusal {
+  waiting.add(number, text, stands_alone, state.policy, now, corrects, replies_to) catch refusal {
     fail conflict(refusal)
   }
 

@@ -82,6 +82,17 @@ pub fn Bank.advise(self, texts: [Str]) {
   }
 }
 
+pub fn Bank.reply(
+  self,
+  writer: TestClient,
+  text: Str,
+  to: Int,
+  stands_alone: Bool = false,
+) -> Reply {
+  body = json.object().put("text", text).put("replies_to", to).put("stands_alone", stands_alone)
+  writer.post("{@path()}/messages", body.finish())
+}
+
 pub fn Bank.messages(self, reader: TestClient) -> Reply { reader.get("{@path()}/messages") }
 
 // Returns one field of each item in a list, joined by commas.

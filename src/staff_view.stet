@@ -7,6 +7,7 @@ import ./chats { Side }
 import ./findings { FindingStatus }
 import ./line { Draft }
 import ./paging { Messages, Since }
+import ./quoting
 import ./records { Record }
 import ./state { State }
 
@@ -23,6 +24,7 @@ pub data Review {
 
 pub data WaiverView { reason: Text, by: Text, at: Moment }
 pub data FindingView { reason: Text, status: FindingStatus, waiver: WaiverView? = none }
+pub data QuoteView { number: Int, from: Side, text: Text }
 
 pub data Message is Json {
   number: Int,
@@ -34,6 +36,7 @@ pub data Message is Json {
   stands_alone: Bool,
   missing_warnings: List<Text>,
   corrects: Int?,
+  quote: QuoteView?,
   settled_at: Moment? = none,  // when it was delivered or stopped
   position: Int? = none,       // where the client sees it
   reason: Text? = none,        // why it was rejected
@@ -89,6 +92,7 @@ pub fn of_draft(state: State, seat: Seat, draft: Draft) -> Message {
       number => state.policy.rule(number).warning?.text
     ),
     corrects: draft.corrects,
+    quote: draft.replies_to.map(number => quote_of(state, seat.conversation, number)),
     review: if seat.role is :reviewer { review_of(state, draft) } else { none },
   }
 }
@@ -119,6 +123,17 @@ pub fn of_record(state: State, seat: Seat, record: Record) -> Message {
   }
 
   view
+}
+
+// A message that's still waiting may yet be edited, so a reply keeps no copy of its text.
+fn quote_of(state: State, id: Str, number: Int) -> QuoteView {
+  if state.records.get((id, number)) is some(record) {
+    return QuoteView { number, from: record.from, text: quoting.excerpt(record.draft.wording.text) }
+  }
+
+  some(some(text)) =
+    state.lines.read(id, line => line.text_of(number)) else panic("numbers have no gaps")
+  QuoteView { number, from: :adviser, text: quoting.excerpt(text) }
 }
 
 fn finding_of(state: State, seat: Seat, number: Int) -> FindingView? {

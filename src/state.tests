@@ -523,6 +523,15 @@ test "a correction never changes what it corrects" {
   }).contains("only its writer writes")
 }
 
+test "a reply never changes what it answers" {
+  var before = sample_state()
+  _ = posting.send_as_adviser(edit before, "c", "Yes", false, epoch, replies_to: 1)
+  expect broken_from(before, "ann", state => {
+    stop(edit state, 5, :withdrawn)
+    alter_record(edit state, 5, record => { record.draft.replies_to = each(none, some(2)) })
+  }).contains("only its writer writes")
+}
+
 test "each waiting correction has an unsettled finding to itself" {
   expect broken_from(correcting_state(), "ann", state => {
     expect state.lines.update(

@@ -28,6 +28,9 @@ pub ConversationIndexes is store.Indexes<Text, Conversation> {
   }
 }
 
+// The earlier delivery that a reply answers.
+pub data Quote { position: Int, hides_text: Bool }
+
 // What was saved before `hides_preview` existed is read with its default, and so keeps its preview.
 pub data Delivery {
   from: Side,
@@ -35,6 +38,7 @@ pub data Delivery {
   at: Moment,
   hides_preview: Bool = false,
   corrects: Int? = none,  // the original's position
+  quote: Quote? = none,
 }
 
 pub fn Delivery.preview_text(self) -> Text? {

@@ -1,8 +1,11 @@
 // The client's version of a conversation. It's made from `Chats` alone, and has the time that each
 // message was delivered, since the time that it was written would show that it had waited.
 import json { Json }
-import ./chats { Chats, Side }
+import ./chats { Chats, Quote, Side }
 import ./paging { Messages, Since }
+import ./quoting
+
+pub data QuoteView { position: Int, from: Side, text: Text? }
 
 pub data Message is Json {
   position: Int,
@@ -11,6 +14,7 @@ pub data Message is Json {
   delivered_at: Moment,
   corrects: Int?,  // Both of these are positions.
   corrected_by: Int?,
+  quote: QuoteView?,
 }
 
 pub fn message(chats: Chats, id: Str, position: Int) -> Message {
@@ -22,6 +26,16 @@ pub fn message(chats: Chats, id: Str, position: Int) -> Message {
     delivered_at: delivery.at,
     corrects: delivery.corrects,
     corrected_by: chats.correction_of(id, position),
+    quote: delivery.quote.map(quote => quote_of(chats, id, quote)),
+  }
+}
+
+fn quote_of(chats: Chats, id: Str, quote: Quote) -> QuoteView {
+  quoted = chats.deliveries.get((id, quote.position)) else panic("positions have no gaps")
+  QuoteView {
+    position: quote.position,
+    from: quoted.from,
+    text: if quote.hides_text { none } else { some(quoting.excerpt(quoted.text)) },
   }
 }
 

@@ -1,11 +1,12 @@
 // Moves messages from their writers, through the line, to the conversation.
 import error
 import ./access { Seat }
-import ./chats { Delivery, Side }
+import ./chats { Delivery, Quote, Side }
 import ./line { Action, Approval, Draft, Line, Refusal, Wording }
 import ./policy { Policy }
 import ./prescreening { Prescreened }
 import ./preview
+import ./quoting
 import ./records { Fate, Record }
 import ./safeguards
 import ./sampling { MessageId }
@@ -50,7 +51,8 @@ pub fn send_as_client(
     replies_to,
   }
 
-  deliver(edit state, id, :client, draft, hides_preview: false, now)
+  quote = quoting.for_client(state, id, draft, quoting.safe_cuts(state, id, [draft]))
+  deliver(edit state, id, :client, draft, hides_preview: false, quote, now)
 }
 
 // Returns the message's number.
@@ -339,6 +341,7 @@ fn release_and_save(
 
   adviser = state.chats.conversation(id).adviser
   released = changed.release(state.policy, prescreened, just_screened)
+  safe_cuts = quoting.safe_cuts(state, id, released)
   for done, draft in released {
     invariant every earlier in released[..done] {
       state.records.row((id, earlier.number)) is not none
@@ -356,7 +359,8 @@ fn release_and_save(
       or (old state).policy.allows(words.readings(draft.wording.text))
     hides_preview =
       should_hide_preview(draft.wording.text, done == released.size - 1, state.policy, prescreened)
-    _ = deliver(edit state, id, :adviser, draft, hides_preview, now)
+    quote = quoting.for_client(state, id, draft, safe_cuts)
+    _ = deliver(edit state, id, :adviser, draft, hides_preview, quote, now)
     if draft.wording.approval is none {
       state.sampling.add_unreviewed(adviser, MessageId { conversation: id, number: draft.number })
     }
@@ -381,6 +385,7 @@ fn deliver(
   from: Side,
   draft: Draft,
   hides_preview: Bool,
+  quote: Quote?,
   now: Moment,
 ) -> Int {
   claim state.chats.deliveries.differs_only_at(old state.chats.deliveries, (id, result))
@@ -391,6 +396,7 @@ fn deliver(
       at: now,
       hides_preview,
       corrects: delivery.corrects,
+      quote,
     }
 
   claim state.records.differs_only_at(old state.records, (id, draft.number))
@@ -404,6 +410,7 @@ fn deliver(
     at: now,
     hides_preview,
     corrects,
+    quote,
   })
 
   settle(edit state, id, from, draft, :delivered(position), now)

@@ -1,6 +1,6 @@
 import json
-import server/scenarios
-import ./scenes { Bank, column, disable, expect_conflict, new_bank, with_server }
+import server/scenarios { kill, start }
+import ./scenes { Bank, column, disable, expect_conflict, new_bank, with_owners_bank, with_server }
 
 with scenarios
 
@@ -21,6 +21,39 @@ fn with_question(scene: fn(Bank)) {
 
 fn staff_quote(number: Int, from: Str, text: Str) -> Text {
   json.object().put("number", number).put("from", from).put("text", text).finish()
+}
+
+fn client_quote(position: Int, from: Str, text: Str?) -> Text {
+  var quote = json.object().put("position", position).put("from", from)
+  if text is some(shown) { quote = quote.put("text", shown) }
+  quote.finish()
+}
+
+fn Bank.quote_at(self, position: Int) -> Text {
+  @messages(@client).json_at("items.{position - 1}.quote")
+}
+
+test "an answer that waited for review shows which question it's for" {
+  with_question(bank => {
+    sent = bank.reply(bank.adviser, "Yes, that is guaranteed.", 2)
+    quote = staff_quote(2, "client", question)
+    expect sent.status() == 201 and sent.int_at("number") == 4 and sent.text_at("status") == "held"
+    expect sent.json_at("quote") == quote
+    expect bank.messages(bank.reviewer).json_at("items.3.quote") == quote
+    expect bank.reviewer.get("/reviews").json_at("items.0.waiting.0.quote") == quote
+
+    expect bank.say(bank.client, "Is it free?").int_at("position") == 3
+    expect bank.approve(4).status() == 200
+    expect bank.quote_at(4) == client_quote(1, "client", question)
+    expect bank.client.get(bank.path()).text_at("preview.text") == "Yes, that is guaranteed."
+
+    people = [bank.client, bank.adviser, bank.reviewer]
+    seen = people.map(person => bank.readable_by(person))
+    expect seen.all(bodies => bodies.join("").count(`"quote"`) == 1)
+    kill()
+    start([])
+    expect people.map(person => bank.readable_by(person)) == seen
+  })
 }
 
 test "a reply to no message is refused, and nothing is written" {
@@ -88,11 +121,19 @@ test "an edit keeps the quote, and so does a reply that's returned" {
   })
 }
 
-test "staff see a client's reply by the number of the message at that position" {
+test "each side names and sees the earlier message as they know it" {
   with_question(bank => {
-    expect bank.reply(bank.client, "Thank you", 2).int_at("position") == 3
+    thanks = bank.reply(bank.client, "Thank you", 2)
+    expect thanks.status() == 201 and thanks.int_at("position") == 3
+    expect thanks.json_at("quote") == client_quote(2, "adviser", "I will check.")
     expect bank.messages(bank.adviser).json_at("items.3.quote")
       == staff_quote(3, "adviser", "I will check.")
+
+    expect bank.reply(bank.adviser, "You are welcome", 4).json_at("quote")
+      == staff_quote(4, "client", "Thank you")
+    expect bank.quote_at(4) == client_quote(3, "client", "Thank you")
+    expect bank.reply(bank.adviser, "I have checked.", 3).status() == 201
+    expect bank.quote_at(5) == client_quote(2, "adviser", "I will check.")
   })
 }
 
@@ -102,4 +143,119 @@ test "a quote has 60 characters, as a reader would count them" {
     expect excerpt(letter.repeat(count)) == letter.repeat(min(count, 60))
     expect (cut(letter.repeat(count)) is none) == (count <= 60)
   }
+}
+
+test "a long message is cut for its quote, which doesn't count toward the reply's length" {
+  with_question(bank => {
+    bank.advise(["It is guaranteed", "a".repeat(100), "Bye"])
+    expect bank.approve(4).status() == 200
+    expect bank.reply(bank.client, "e\u{301}".repeat(61), 4).json_at("quote")
+      == client_quote(4, "adviser", "a".repeat(60))
+
+    sent = bank.reply(bank.adviser, "b".repeat(4_000), 7)
+    expect sent.status() == 201 and sent.text_at("quote.text") == "e\u{301}".repeat(60)
+    expect bank.quote_at(7) == client_quote(6, "client", "e\u{301}".repeat(60))
+  })
+}
+
+test "a correction can be a reply too" {
+  with_question(bank => {
+    _ = bank.reviewer.post("/samples", "")
+    expect bank.fail_place(0).int_at("message.number") == 3
+    body = `{"text":"I should have said yes.","corrects":3,"replies_to":2}`
+    expect bank.adviser.post("{bank.path()}/messages", body).text_at("status") == "held"
+    expect bank.approve(4).status() == 200
+    expect bank.messages(bank.client).int_at("items.2.corrects") == 2
+    expect bank.quote_at(3) == client_quote(1, "client", question)
+    expect bank.messages(bank.adviser).text_at("items.2.finding.status") == "corrected"
+  })
+}
+
+test "a reply to a message that was stopped goes out, and only staff see its quote" {
+  with_question(bank => {
+    bank.advise(["Yours is guaranteed", "So sign here"])
+    for number in [4, 5] {
+      expect bank.reply(bank.adviser, "PS", number, stands_alone: true).status() == 201
+    }
+
+    expect bank.reject(4).status() == 200
+    expect bank.reply(bank.adviser, "PPS", 1).json_at("quote")
+      == staff_quote(1, "adviser", "It is guaranteed")
+    expect bank.messages(bank.adviser).json_at("items.6.quote")
+      == staff_quote(5, "adviser", "So sign here")
+    expect bank.client_sees() == "{question}, I will check., PS, PS, PPS"
+    expect not bank.messages(bank.client).contains("quote")
+  })
+}
+
+test "a reply to a waiting message quotes the wording and the position that it ends up with" {
+  with_question(bank => {
+    bank.advise(["It is guaranteed"])
+    expect bank.reply(bank.adviser, "I mean it", 4).json_at("quote")
+      == staff_quote(4, "adviser", "It is guaranteed")
+    expect bank.reword(4, "Some is guaranteed").status() == 200
+    expect bank.messages(bank.reviewer).json_at("items.4.quote")
+      == staff_quote(4, "adviser", "Some is guaranteed")
+
+    expect bank.say(bank.client, "Hello?").int_at("position") == 3
+    expect bank.reword(4, "It is likely", revision: 2).int_at("position") == 4
+    expect bank.quote_at(5) == client_quote(4, "adviser", "It is likely")
+  })
+}
+
+// The first 60 characters of each break one of the owner's rules. Only the last does as a whole.
+const risky_when_cut: List<Text> = [
+  "This fund has made high returns in every one of its years. Your capital is at risk.",
+  "As I said when we spoke on Monday, your income is guaranteed never, only likely.",
+  "Thank you for the forms, which I have passed on. They'd surely do.",
+  "Your deposit is guaranteed by the government's own scheme, but only up to its limit.",
+]
+
+test "a client's quote has no text if its cut would be held, whoever replies" {
+  with_owners_bank(bank => {
+    text = each(risky_when_cut)
+    if bank.say(bank.adviser, text).text_at("status") == "held" {
+      expect bank.approve(1).status() == 200
+    }
+
+    sent = bank.reply(bank.adviser, "As I said", 1)
+    expect sent.text_at("status") == "delivered"
+    expect sent.json_at("quote") == staff_quote(1, "adviser", text.first_bytes(60))
+    expect bank.quote_at(2) == client_quote(1, "adviser", none)
+    expect bank.reply(bank.client, "Really?", 1).json_at("quote")
+      == client_quote(1, "adviser", none)
+
+    // A client's own words aren't screened.
+    expect bank.say(bank.client, text).int_at("position") == 4
+    expect bank.reply(bank.adviser, "No", 4).text_at("status") == "delivered"
+    expect bank.quote_at(5) == client_quote(4, "client", text.first_bytes(60))
+  })
+}
+
+test "a quote's cut goes by the rules in force when its reply is delivered" {
+  with_owners_bank(bank => {
+    text = risky_when_cut[0]
+    bank.advise([text, "It is guaranteed"])
+    expect bank.reply(bank.client, "Before", 1).status() == 201
+    expect bank.reply(bank.adviser, "Between", 1).text_at("status") == "queued"
+    expect bank.reviewer.delete("/rules/1").status() == 204
+    expect bank.approve(2).status() == 200
+    expect bank.reviewer.post("/rules", `{"phrase":"fund"}`).status() == 201
+    expect bank.reply(bank.client, "After", 1).status() == 201
+
+    expect bank.quote_at(4) == client_quote(1, "adviser", text.first_bytes(60))
+    for position in [2, 5] {
+      expect bank.quote_at(position) == client_quote(1, "adviser", none)
+    }
+  })
+}
+
+test "approved wording that fits in a quote is shown whole" {
+  with_owners_bank(bank => {
+    fits = "guaranteed " + "e\u{301}".repeat(49)
+    bank.advise([fits])
+    expect bank.reply(bank.adviser, "As I said", 1).status() == 201
+    expect bank.approve(1).status() == 200
+    expect bank.quote_at(2) == client_quote(1, "adviser", fits)
+  })
 }

@@ -44,3 +44,13 @@ test "a sample from an earlier release starts open, and can be reviewed to its e
     expect bank.waive(4).status() == 200 and bank.close().status() == 200
   })
 }
+
+test "messages from an earlier release have no quote, and can be replied to" {
+  with_earlier_sample(bank => {
+    for person in [bank.client, bank.adviser] { expect not bank.messages(person).contains("quote") }
+    expect bank.reply(bank.client, "Really?", 2).json_at("quote")
+      == `{"position":2,"from":"adviser","text":"You cannot lose."}`
+    expect bank.reply(bank.adviser, "Mostly", 2).json_at("quote")
+      == `{"number":2,"from":"client","text":"Is it safe?"}`
+  })
+}

@@ -224,8 +224,7 @@ pub fn Line.prescreen(
   action: Action,
   policy: Policy,
 ) -> Prescreened {
-  front = @waiting.first() else return Prescreened.nothing()
-  if front.number != number or front.wording.revision != revision { return Prescreened.nothing() }
+  if not @is_first(number, revision) { return Prescreened.nothing() }
 
   var prescreened = Prescreened.nothing()
   for draft in @waiting {
@@ -233,16 +232,38 @@ pub fn Line.prescreen(
   }
 
   // The last to go out will be the preview. An edit's own wording is left to the change.
-  var last: Text? = if action is :approve { some(front.wording.text) } else { none }
+  if @leaving(number, revision, action, prescreened).last() is some(last)
+      and not (action is :reword and last.number == number)
+      and preview.cut(last.wording.text) is some(cut) {
+    prescreened.screen(cut, policy)
+  }
+
+  prescreened
+}
+
+fn Line.is_first(self, number: Int, revision: Int) -> Bool {
+  @waiting.first() is some(front) and front.number == number and front.wording.revision == revision
+}
+
+// Returns the messages that a change to this one would release, if an edit clears it.
+pub fn Line.leaving(
+  self,
+  number: Int,
+  revision: Int,
+  action: Action,
+  prescreened: Prescreened,
+) -> List<Draft> {
+  if not @is_first(number, revision) { return [] }
+
+  var leaving: List<Draft> = if action is :stop { [] } else { [@waiting[0]] }
   for draft in @waiting[1..] {
     if action is :stop and draft.depends_on(number) { continue }
     is_cleared = draft.wording.approval is not none or prescreened.has_passed(draft.wording.text)
     if draft.is_held() or not is_cleared { break }
-    last = some(draft.wording.text)
+    leaving.push(draft)
   }
 
-  if last is some(text) and preview.cut(text) is some(cut) { prescreened.screen(cut, policy) }
-  prescreened
+  leaving
 }
 
 // The message with this number, if there is one, is held if it breaks a rule that's now in force.

@@ -90,6 +90,8 @@ test "a prescreened verdict only stands while the rules are the same" {
   prescreened.screen("risky", forbidding(each(["risky"], ["sure"])))
   expect prescreened.is_allowed("risky", forbidding(["sure"]))
   expect not prescreened.is_allowed("risky", forbidding(["risky"]))
+  expect prescreened.allowed_among(["risky", "sure"], forbidding(["sure"])) == ["risky"]
+  expect prescreened.allowed_among(["risky", "sure"], forbidding(["risky"])) == ["sure"]
 }
 
 test "a held message stays held when its rule is retired" {

@@ -8,6 +8,7 @@ import ./access
 import ./client_view
 import ./paging { Page, Since, Wanted }
 import ./posting
+import ./prescreening { Prescreened }
 import ./quoting
 import ./staff_view
 import ./state { database }
@@ -59,6 +60,13 @@ data NewMessage is Json {
 }
 
 fn send(caller: SignedIn<Text>, request: Request, id: Str, new: NewMessage) -> Response {
+  prescreened = match new.replies_to {
+    some(named) => database.read(request, state => {
+      posting.prescreen_quote(state, access.seat(state, caller.id, id), named)
+    })
+    none => Prescreened.nothing()
+  }
+
   database.write(request, caller, (state, tx) => {
     seat = access.seat(state, tx.user_id, id)
     side = seat.side()
@@ -69,7 +77,7 @@ fn send(caller: SignedIn<Text>, request: Request, id: Str, new: NewMessage) -> R
           not new.stands_alone and new.follows is none and new.corrects is none,
           "A client's message has only `text` and `replies_to`.",
         )
-        position = posting.send_as_client(edit state, id, new.text, tx.now, replies_to)
+        position = posting.send_as_client(edit state, id, new.text, tx.now, replies_to, prescreened)
         Created(client_view.message(state.chats, id, position)).respond()
       }
       :adviser => {
@@ -87,6 +95,7 @@ fn send(caller: SignedIn<Text>, request: Request, id: Str, new: NewMessage) -> R
           tx.now,
           new.corrects,
           replies_to,
+          prescreened,
         )
         Created(staff_view.message(state, seat, number)).respond()
       }
@@ -105,7 +114,7 @@ fn reword(
 ) -> Response {
   prescreened = database.read(request, state => {
     seat = access.seat_as(state, caller.id, id, :adviser)
-    posting.prescreen(state, seat, number, new.revision, :reword)
+    posting.prescreen(state, seat, number, new.revision, :reword, new.text)
   })
 
   database.write(request, caller, (state, tx) => {

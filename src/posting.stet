@@ -27,6 +27,7 @@ pub fn send_as_client(
   text: Str,
   now: Moment,
   replies_to: Int? = none,
+  prescreened: Prescreened = Prescreened.nothing(),
 ) -> Int {
   // Only the two limits refuse it, and nothing that wasn't delivered counts toward them.
   claim succeeds
@@ -51,7 +52,8 @@ pub fn send_as_client(
     replies_to,
   }
 
-  quote = quoting.for_client(state, id, draft, quoting.safe_cuts(state, id, [draft]))
+  safe_cuts = prescreened.allowed_among(quoting.cuts_to_screen(state, id, [draft]), state.policy)
+  quote = quoting.for_client(state, id, draft, safe_cuts)
   deliver(edit state, id, :client, draft, hides_preview: false, quote, now)
 }
 
@@ -64,6 +66,7 @@ pub fn send_as_adviser(
   now: Moment,
   corrects: Int? = none,
   replies_to: Int? = none,
+  prescreened: Prescreened = Prescreened.nothing(),
 ) -> Int {
   // A message that's risky, is a correction or comes behind one that's held changes nothing that a
   // client can see.
@@ -91,7 +94,7 @@ pub fn send_as_adviser(
     fail conflict(refusal)
   }
 
-  release_and_save(edit state, id, waiting, Prescreened.nothing(), now, just_screened: number)
+  release_and_save(edit state, id, waiting, prescreened, now, just_screened: number)
   number
 }
 
@@ -102,8 +105,29 @@ pub fn prescreen(
   number: Int,
   revision: Int,
   action: Action,
+  new_text: Str? = none,
 ) -> Prescreened {
-  state.line(seat.conversation).prescreen(number, revision, action, state.policy)
+  waiting = state.line(seat.conversation)
+  var prescreened = waiting.prescreen(number, revision, action, state.policy)
+  var leaving = waiting.leaving(number, revision, action, prescreened)
+  if new_text is some(text) and not leaving.is_empty() { leaving[0].wording.text = text }
+  for cut in quoting.cuts_to_screen(state, seat.conversation, leaving) {
+    prescreened.screen(cut, state.policy)
+  }
+
+  prescreened
+}
+
+// Call this in a read, before the change that sends a reply, so that its quote takes none of the
+// change's time.
+pub fn prescreen_quote(state: State, seat: Seat, named: Int) -> Prescreened {
+  number = quoting.number_of(state, seat.conversation, seat.side(), named)
+  var prescreened = Prescreened.nothing()
+  if quoting.cut_to_screen(state, seat.conversation, number, []) is some(cut) {
+    prescreened.screen(cut, state.policy)
+  }
+
+  prescreened
 }
 
 spec fn is_behind_held(line: Line, number: Int) -> Bool {
@@ -341,7 +365,7 @@ fn release_and_save(
 
   adviser = state.chats.conversation(id).adviser
   released = changed.release(state.policy, prescreened, just_screened)
-  safe_cuts = quoting.safe_cuts(state, id, released)
+  safe_cuts = prescreened.allowed_among(quoting.cuts_to_screen(state, id, released), state.policy)
   for done, draft in released {
     invariant every earlier in released[..done] {
       state.records.row((id, earlier.number)) is not none

@@ -1,3 +1,4 @@
+import ./access
 import ./chats { Conversation }
 import ./screening { Phrase, Rule }
 
@@ -31,6 +32,28 @@ test "each side has a quota of its own" {
       ..,
     }
   }
+}
+
+test "the quotes that are prescreened are those that will go out, in the wording that will" {
+  var state = new_state()
+  texts = List.filled_by(4, i => "{i} {"-".repeat(60)} {if i == 1 { "risky" } else { "fine" }}")
+  for text in texts[..3] {
+    _ = send_as_adviser(edit state, "c", text, false, Moment.epoch())
+  }
+
+  for number in 1..=3 {
+    _ = send_as_adviser(edit state, "c", "PS", true, Moment.epoch(), replies_to: number)
+  }
+
+  (action, expected) = each<(Action, List<Bool>)>(
+    (:approve, [true, true, true, false]),
+    (:reword, [true, false, true, true]),
+    (:stop, [true, false, false, false]),
+  )
+
+  new_text: Str? = if action is :reword { texts[3] } else { none }
+  prescreened = prescreen(state, access.seat(state, "ann", "c"), 2, 1, action, new_text)
+  expect texts.map(text => prescreened.has_passed(text.first_bytes(60))) == expected
 }
 
 type Chat = c | d

@@ -46,3 +46,13 @@ pub fn Prescreened.is_allowed(self, text: Str, policy: Policy) -> Bool {
 
   policy.broken_by(words.readings(text)).is_empty()
 }
+
+// Returns the texts that `is_allowed` would pass. Comparing the rules is too slow to do for each.
+pub fn Prescreened.allowed_among(self, texts: [Text], policy: Policy) -> List<Text> {
+  if texts.is_empty() { return [] }
+  is_current = policy.in_force() == @rules
+  texts.filter(text => {
+    if is_current and (@passed.has(text) or @failed.has(text)) { return @passed.has(text) }
+    policy.broken_by(words.readings(text)).is_empty()
+  })
+}

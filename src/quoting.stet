@@ -4,7 +4,6 @@ import unicode
 import ./chats { Quote, Side }
 import ./line { Draft }
 import ./state { State }
-import ./words
 
 const length = 60
 
@@ -31,7 +30,7 @@ pub fn number_of(state: State, id: Str, writer: Side, named: Int) -> Int {
 
 // A cut can lose a warning or an excuse, so one of an adviser's message is screened before a client
 // is shown it. The message may be among those that are `leaving` the line with its reply.
-fn cut_to_screen(state: State, id: Str, number: Int, leaving: [Draft]) -> Text? {
+pub fn cut_to_screen(state: State, id: Str, number: Int, leaving: [Draft]) -> Text? {
   if leaving.first_where(draft => draft.number == number) is some(quoted) {
     return cut(quoted.wording.text)
   }
@@ -41,7 +40,7 @@ fn cut_to_screen(state: State, id: Str, number: Int, leaving: [Draft]) -> Text? 
   cut(record.draft.wording.text)
 }
 
-fn cuts_to_screen(state: State, id: Str, leaving: [Draft]) -> List<Text> {
+pub fn cuts_to_screen(state: State, id: Str, leaving: [Draft]) -> List<Text> {
   var cuts = List<Text>()
   for draft in leaving {
     number = draft.replies_to else continue
@@ -49,12 +48,6 @@ fn cuts_to_screen(state: State, id: Str, leaving: [Draft]) -> List<Text> {
   }
 
   cuts
-}
-
-// Returns the cuts in these messages' quotes that break no rule.
-pub fn safe_cuts(state: State, id: Str, leaving: [Draft]) -> List<Text> {
-  cuts_to_screen(state, id, leaving)
-    .filter(text => state.policy.broken_by(words.readings(text)).is_empty())
 }
 
 // What the client gets with a message that's being delivered. All that was written ahead of it has

@@ -40,6 +40,46 @@ test "when an approval, a rejection and a follow-up race, they agree on one outc
   })
 }
 
+test "when replies race each other and a release, each quotes the message that was chosen" {
+  with_bank(bank => {
+    bank.advise(["one", "guaranteed"])
+    _ = simulate(
+      only: [],
+      () => tasks.all(
+        () => bank.reply(bank.client, "Why?", 1),
+        () => bank.reply(bank.adviser, "Truly", 2),
+        () => bank.approve(2),
+      ),
+    )
+
+    seen = bank.messages(bank.client)
+    expect seen.int_at("items.size") == 4
+    for (text, quoted) in [("Why?", "one"), ("Truly", "guaranteed")] {
+      at = column(seen, "text").split_text(", ").find(text) else panic("it was delivered")
+      expect seen.text_at("items.{at}.quote.text") == quoted
+      expect seen.text_at("items.{seen.int_at("items.{at}.quote.position") - 1}.text") == quoted
+    }
+  })
+}
+
+test "when a reply races the approval and the rejection of its message, it only quotes a delivery" {
+  with_bank(bank => {
+    bank.advise(["guaranteed"])
+    (approved, _, _) = simulate(
+      only: [],
+      () => tasks.all(
+        () => bank.approve(1),
+        () => bank.reject(1),
+        () => bank.reply(bank.adviser, "PS", 1, stands_alone: true),
+      ),
+    )
+
+    is_approved = approved.status() == 200
+    expect bank.client_sees() == if is_approved { "guaranteed, PS" } else { "PS" }
+    expect bank.messages(bank.client).contains("quote") == is_approved
+  })
+}
+
 test "when a message races its client's disabling, it's either delivered or refused" {
   with_bank(bank => {
     (sent, _) = simulate(
@@ -178,6 +218,30 @@ test "a client can't tell that messages were withdrawn, or approved behind a hel
       as_client.reword(4, "a", 2),
     ]
     _ = bank.say(bank.client, "Any news?")
+  })
+}
+
+test "a client can't tell a reply to a stopped message from an ordinary one" {
+  set_time_limit(5m)
+  two_worlds.run(with_server, worlds => {
+    bank = new_bank()
+    bank.advise(["hello", "guaranteed", "so sign"])
+    _ = worlds.secretly_either(
+      owner: bank.adviser,
+      outsiders: [bank.client],
+      () => [
+        bank.reply(bank.adviser, "PS!", 3, stands_alone: true),
+        bank.reject(2),
+        bank.reply(bank.adviser, "PPS", 2),
+      ][2],
+      () => {
+        bank.advise(["PS!"])
+        [bank.reject(2), bank.say(bank.adviser, "PPS")][1]
+      },
+    )
+
+    expect bank.client_sees() == "hello, PS!, PPS"
+    for position in [5, 3] { _ = bank.reply(bank.client, "Pardon?", position) }
   })
 }
 

@@ -8,26 +8,27 @@ import ./scenes { Bank, column, disable, expect_conflict, join, with_bank }
 with scenarios
 
 // `breaks` is the phrase of the rules that it breaks, while one of those is in force. A wording
-// with a `rest` is padded so that its preview is cut just before that, and `cut_breaks` is for that
-// cut.
-table Wording  | text: Str                  | rest: Str? | breaks: Str? | cut_breaks: Str? {
-  plain        | "hello"                    | none       | none         | none
-  excused      | "not guaranteed"           | none       | none         | none
-  risky        | "guaranteed"               | none       | "guaranteed" | none
-  unwarned     | "returns"                  | none       | "returns"    | none
-  warned       | "returns, capital at risk" | none       | none         | none
-  doubtful     | "sure"                     | none       | "sure"       | none
-  warned_early | "returns, capital at risk" | "."        | none         | none
-  warned_late  | "returns, capital at ris"  | "k"        | none         | "returns"
-  excused_late | "guaranteed"               | " not"     | none         | "guaranteed"
-  risky_early  | "guaranteed"               | " to grow" | "guaranteed" | "guaranteed"
-  risky_late   | "guarantee"                | "d"        | "guaranteed" | none
-  split_word   | "sure"                     | "ly"       | none         | "sure"
+// with a `rest` is padded to its `width`, so that its preview (80) or its quote (60) is cut just
+// before that, and `cut_breaks` is for that cut.
+table Wording  | text: Str                  | width: Size | rest: Str? | breaks: Str? | cut_breaks: Str? {
+  plain        | "hello"                    | 0           | none       | none         | none
+  excused      | "not guaranteed"           | 0           | none       | none         | none
+  risky        | "guaranteed"               | 0           | none       | "guaranteed" | none
+  unwarned     | "returns"                  | 0           | none       | "returns"    | none
+  warned       | "returns, capital at risk" | 0           | none       | none         | none
+  doubtful     | "sure"                     | 0           | none       | "sure"       | none
+  warned_early | "returns, capital at risk" | 80          | "."        | none         | none
+  warned_late  | "returns, capital at ris"  | 80          | "k"        | none         | "returns"
+  excused_late | "guaranteed"               | 80          | " not"     | none         | "guaranteed"
+  risky_early  | "guaranteed"               | 80          | " to grow" | "guaranteed" | "guaranteed"
+  risky_late   | "guarantee"                | 80          | "d"        | "guaranteed" | none
+  split_word   | "sure"                     | 80          | "ly"       | none         | "sure"
+  short_warned | "returns, capital at ris"  | 60          | "k"        | none         | "returns"
+  short_risky  | "guaranteed"               | 60          | " too"     | "guaranteed" | "guaranteed"
+  short_split  | "sure"                     | 60          | "ly"       | none         | "sure"
 }
 
-fn Wording.first_part(self) -> Text {
-  @text.pad_start(if @rest is none { 0 } else { 80 }, '-')
-}
+fn Wording.first_part(self) -> Text { @text.pad_start(@width, '-') }
 
 // The conversations. Ann has two, and so does her client Cy.
 table Pair | adviser: Str | client: Str {
@@ -57,6 +58,8 @@ type Step =
   | advise_everyone
   | follow(Back, Wording)
   | ask(Wording)
+  | reply(Back, Wording, stands_alone: Bool)
+  | ask_about(Back, Wording)  // This counts back among the messages that the client has.
   | approve(Back, revision_is_stale: Bool)
   | approve_first
   | reject(Back)
@@ -88,8 +91,10 @@ data Message {
   is_approved: Bool = false,
   status: Text = "queued",
   hides_preview: Bool = false,
-  corrects: Int? = none,  // a place in `messages`
-  finding: Text? = none,  // its status
+  corrects: Int? = none,    // a place in `messages`
+  finding: Text? = none,    // its status
+  replies_to: Int? = none,  // a place in `messages`
+  hides_quoted_text: Bool = false,
 }
 
 fn Message.is_waiting(self) -> Bool { @status == "held" or @status == "queued" }
@@ -107,6 +112,10 @@ data Rules { phrases: List<Text?> = ["guaranteed", "returns"] }
 
 fn Rules.forbid(self, phrase: Str?) -> Bool {
   phrase is some(broken) and @phrases.any(listed => listed == broken)
+}
+
+fn Message.is_risky_cut_at(self, width: Int, rules: Rules) -> Bool {
+  @from is :adviser and @wording.width == width and rules.forbid(@wording.cut_breaks)
 }
 
 fn Message.screen(edit self, rules: Rules) {
@@ -162,6 +171,11 @@ fn Chat.person(self, side: Side) -> TestClient? {
 
 data Sent { pair: Pair, at: Int }
 
+fn Chat.settle_quote(edit self, at: Int, rules: Rules) {
+  quoted = @messages[at].replies_to else return
+  @messages[at].hides_quoted_text = @messages[quoted].is_risky_cut_at(60, rules)
+}
+
 // Returns the messages that went out with no review.
 fn Chat.deliver(edit self, rules: Rules) -> List<Sent> {
   var unreviewed = List<Sent>()
@@ -170,7 +184,8 @@ fn Chat.deliver(edit self, rules: Rules) -> List<Sent> {
     if @messages[at].status == "held" { break }
     if @messages[at].status != "queued" { continue }
     @messages[at].status = "delivered"
-    @messages[at].hides_preview = rules.forbid(@messages[at].wording.cut_breaks)
+    @messages[at].hides_preview = @messages[at].is_risky_cut_at(80, rules)
+    @settle_quote(at, rules)
     @delivered.push(at)
     @move_finding(at, "corrected")
     if not @messages[at].is_approved { unreviewed.push(Sent { pair: @pair, at }) }
@@ -206,6 +221,17 @@ fn Chat.follow(edit self, earlier: Int, wording: Wording, rules: Rules) {
   @messages[at].screen(rules)
 }
 
+fn Chat.reply(edit self, quoted: Int, wording: Wording, stands_alone: Bool, rules: Rules) {
+  at = @messages.size
+  sent_at = next_moment()
+  reply = @bank.reply(@bank.adviser, @text_of(wording, at), quoted + 1, stands_alone)
+  if @is_client_disabled { return expect_conflict(reply, "client_disabled") }
+
+  expect reply.status() == 201
+  @messages.push(Message { sent_at, wording, stands_alone, replies_to: quoted })
+  @messages[at].screen(rules)
+}
+
 fn Chat.correct(edit self, original: Int, wording: Wording, stands_alone: Bool, rules: Rules) {
   at = @messages.size
   sent_at = next_moment()
@@ -235,6 +261,23 @@ fn Chat.ask(edit self, wording: Wording) {
 
   @delivered.push(at)
   expect @bank.say(client, @text(at)).status() == 201
+}
+
+fn Chat.ask_about(edit self, back: Back, wording: Wording, rules: Rules) {
+  client = @person(:client) else return
+  i = count_back(@delivered.size, back) else return
+  at = @messages.size
+  @messages.push(Message {
+    sent_at: next_moment(),
+    from: :client,
+    wording,
+    status: "delivered",
+    replies_to: @delivered[i],
+  })
+
+  @settle_quote(at, rules)
+  @delivered.push(at)
+  expect @bank.reply(client, @text(at), i + 1).status() == 201
 }
 
 fn Chat.approve(edit self, at: Int, is_stale: Bool) {
@@ -277,8 +320,27 @@ fn did_work(reply: Reply, should_work: Bool) -> Bool {
 }
 
 data FindingFields { status: Text }
-data StaffFields is json.Json { finding: FindingFields?, corrects: Int? }
-data ClientFields is json.Json { corrects: Int?, corrected_by: Int? }
+data QuoteFields { number: Int? = none, position: Int? = none, from: Side, text: Text? }
+data StaffFields is json.Json { finding: FindingFields?, corrects: Int?, quote: QuoteFields? }
+data ClientFields is json.Json { corrects: Int?, corrected_by: Int?, quote: QuoteFields? }
+
+fn Chat.staff_quote(self, at: Int) -> QuoteFields? {
+  quoted = try @messages[at].replies_to
+  QuoteFields {
+    number: quoted + 1,
+    from: @messages[quoted].from,
+    text: some(@text(quoted).first_bytes(60)),
+  }
+}
+
+fn Chat.client_quote(self, at: Int) -> QuoteFields? {
+  quoted = try @messages[at].replies_to
+  QuoteFields {
+    position: (try @delivered.find(quoted)) + 1,
+    from: @messages[quoted].from,
+    text: if @messages[at].hides_quoted_text { none } else { some(@text(quoted).first_bytes(60)) },
+  }
+}
 
 fn Chat.compare_links(self, listed: Reply) {
   for i, at in @delivered {
@@ -287,6 +349,7 @@ fn Chat.compare_links(self, listed: Reply) {
       corrected_by: @delivered
         .find_where(other => @messages[other].corrects == at)
         .map(it => it + 1),
+      quote: @client_quote(at),
     }
   }
 }
@@ -305,6 +368,7 @@ fn Chat.compare(self) {
       shown = json.decode<StaffFields>(listed.json_at("items.{at}"))
       expect shown.finding?.status == message.finding
         and shown.corrects == message.corrects.map(it => it + 1)
+        and shown.quote == @staff_quote(at)
     }
   }
 
@@ -439,6 +503,10 @@ fn Model.run(edit self, reviewer: TestClient, step: Step) {
     :advise_everyone => for edit each in @chats { each.advise(:plain, false, @rules) }
     :follow(back, wording) => if chat.find(back) is some(at) { chat.follow(at, wording, @rules) }
     :ask(wording) => chat.ask(wording)
+    :reply(back, wording, stands_alone) => if chat.find(back) is some(at) {
+      chat.reply(at, wording, stands_alone, @rules)
+    }
+    :ask_about(back, wording) => chat.ask_about(back, wording, @rules)
     :approve(back, is_stale) => if chat.find(back) is some(at) { chat.approve(at, is_stale) }
     :approve_first => if chat.messages.find_where(it => it.is_waiting()) is some(at) {
       chat.approve(at, false)
@@ -634,6 +702,30 @@ test "each wording's preview, when it's sent or released in any way" {
     :advise(:risky, stands_alone: true),
     :withdraw(2),
     :approve_first,
+  ])
+}
+
+test "each wording's quote, when it's delivered, waiting, edited or stopped" {
+  set_time_limit(2m)
+  wording = each(Wording.all)
+  check_against_model([
+    :advise_everyone,
+    :advise(wording, stands_alone: false),
+    :reply(0, :plain, stands_alone: false),
+    :approve_first,
+    :ask_about(1, wording),
+    :reply(0, :plain, stands_alone: false),
+    :turn_to(:al_cy),
+    :advise_risky,
+    :reply(0, :plain, stands_alone: true),
+    :ask_about(0, :plain),
+    :add_rule,
+    :reword(2, wording),
+    :approve_first,
+    :advise_risky,
+    :advise(wording, stands_alone: false),
+    :reply(0, :plain, stands_alone: true),
+    :reject(2),
   ])
 }
 

@@ -18,6 +18,17 @@ pub data Message is Json {
 }
 
 pub fn message(chats: Chats, id: Str, position: Int) -> Message {
+  // `State.rules` says what a quote may be, and no other is shown.
+  claim chats.deliveries.row((id, position)) is some(delivery)
+    and result.quote?.position == delivery.quote?.position
+    and if result.quote is some(shown) {
+      chats.deliveries.row((id, shown.position)) is some(quoted)
+        and shown.from == quoted.from
+        and if shown.text is some(text) {
+          delivery.quote?.hides_text == false and text == quoting.excerpt(quoted.text)
+        }
+    }
+
   delivery = chats.deliveries.get((id, position)) else panic("positions have no gaps")
   Message {
     position,

@@ -241,6 +241,8 @@ test "a client can't tell a reply to a stopped message from an ordinary one" {
     )
 
     expect bank.client_sees() == "hello, PS!, PPS"
+    as_client = Bank { ..bank, adviser: bank.client }
+    _ = [as_client.withdraw(2), as_client.reword(2, "a")]
     for position in [5, 3] { _ = bank.reply(bank.client, "Pardon?", position) }
   })
 }

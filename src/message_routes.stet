@@ -10,6 +10,7 @@ import ./paging { Page, Since, Wanted }
 import ./posting
 import ./prescreening { Prescreened }
 import ./quoting
+import ./safeguards
 import ./staff_view
 import ./state { database }
 
@@ -140,7 +141,9 @@ fn withdraw(
 
   database.write(request, caller, (state, tx) => {
     seat = access.seat_as(state, tx.user_id, id, :adviser)
+    spec before = state
     posting.stop(edit state, id, number, given.revision, :withdrawn, tx.now, prescreened)
+    prove safeguards.is_sound(before, state, tx.user_id, false)
     http.json_of(200, staff_view.message(state, seat, number))
   })
 }

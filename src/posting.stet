@@ -20,6 +20,25 @@ const max_messages = 10_000
 // For a client in one conversation, so that one of them can't quickly fill the memory.
 const max_messages_a_day = 200
 
+// Whether the message is waiting or has just been put on record, it answers what its writer chose.
+spec fn is_saved_as_reply(
+  was: State,
+  state: State,
+  id: Str,
+  number: Int,
+  replies_to: Int?,
+) -> Bool {
+  (every draft in state.line(id).waiting {
+    if draft.number == number and not was.line(id).waiting.has(draft) {
+      draft.replies_to == replies_to
+    }
+  })
+    and if state.records.row((id, number)) is some(record)
+        and was.records.row((id, number)) is none {
+          record.draft.replies_to == replies_to
+        }
+}
+
 // A client's message is never screened and never waits. Returns its position.
 pub fn send_as_client(
   edit state: State,
@@ -36,6 +55,10 @@ pub fn send_as_client(
 
   claim if succeeds and old state.chats.conversations.row(id) is some(found) {
     safeguards.is_sound(old state, state, found.client, false)
+  }
+
+  claim if succeeds {
+    is_saved_as_reply(old state, state, id, (old state).last_number(id) + 1, replies_to)
   }
 
   check_quota(state.chats.count_from(id, :client))
@@ -79,6 +102,8 @@ pub fn send_as_adviser(
   claim if succeeds and old state.chats.conversations.row(id) is some(found) {
     safeguards.is_sound(old state, state, found.adviser, false)
   }
+
+  claim if succeeds { is_saved_as_reply(old state, state, id, result, replies_to) }
 
   check_direction(text)
   if corrects is some(original) and state.finding_status(id, original) != :open {
@@ -351,6 +376,8 @@ fn release_and_save(
 
   claim delivers_only(state, old state, id, old changed.waiting)
   claim safeguards.previews_nothing_risky(old state, state)
+  claim safeguards.quotes_nothing_risky(old state, state)
+  claim safeguards.quotes_as_written(old state, state)
   claim safeguards.only_corrects(old state, state)
   claim records_only(state, old state, id, old changed.waiting, none)
   claim state.chats.conversations.row(id)?.adviser == old state.chats.conversations.row(id)?.adviser
@@ -374,6 +401,8 @@ fn release_and_save(
     invariant if done == 0 { identical(state.chats, old state.chats) }
     invariant delivers_only(state, old state, id, old changed.waiting)
     invariant safeguards.previews_nothing_risky(old state, state)
+    invariant safeguards.quotes_nothing_risky(old state, state)
+    invariant safeguards.quotes_as_written(old state, state)
     invariant safeguards.only_corrects(old state, state)
     invariant records_only(state, old state, id, old changed.waiting, none)
     invariant state.chats.conversations.row(id)?.adviser == adviser
@@ -413,6 +442,7 @@ fn deliver(
   now: Moment,
 ) -> Int {
   claim state.chats.deliveries.differs_only_at(old state.chats.deliveries, (id, result))
+    and old state.chats.deliveries.row((id, result)) is none
     and state.chats.deliveries.row((id, result)) is some(delivery)
     and delivery == Delivery {
       from,

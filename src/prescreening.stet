@@ -49,6 +49,10 @@ pub fn Prescreened.is_allowed(self, text: Str, policy: Policy) -> Bool {
 
 // Returns the texts that `is_allowed` would pass. Comparing the rules is too slow to do for each.
 pub fn Prescreened.allowed_among(self, texts: [Text], policy: Policy) -> List<Text> {
+  claim every text in result {
+    words.readings(text) returns _ and policy.allows(words.readings(text))
+  }
+
   if texts.is_empty() { return [] }
   is_current = policy.in_force() == @rules
   texts.filter(text => {

@@ -17,6 +17,12 @@ pub fn excerpt(text: Str) -> Text { cut(text) else text }
 
 // Returns the number of the message that a writer names, which a client does by its position.
 pub fn number_of(state: State, id: Str, writer: Side, named: Int) -> Int {
+  claim if writer is :adviser {
+    succeeds == state.has_message(id, named) and if succeeds { result == named }
+  } else if succeeds {
+    state.records.row((id, result))?.fate == :delivered(named)
+  }
+
   if writer is :adviser {
     error.check(state.has_message(id, named), "No message has the number in `replies_to`.")
     return named

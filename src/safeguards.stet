@@ -1,11 +1,12 @@
 // Tests that every change has to pass before it's saved. line.stet proves what a line releases, and
 // these check that nothing goes around it on the way to the stored conversation.
 import server/members { Members }
-import ./chats { Delivery }
+import ./chats { Chats, Delivery, Quote }
 import ./draw
 import ./findings { Finding }
 import ./line { Draft }
 import ./policy { Listed, Policy }
+import ./quoting
 import ./records { Fate, Record }
 import ./sampling { MessageId, Sample, Sampling, Verdict }
 import ./state { State }
@@ -73,6 +74,53 @@ pub spec fn is_preview_safe(delivery: Delivery, policy: Policy) -> Bool {
   if delivery.from is :adviser and delivery.preview_text() returns some(shown) {
     shown == delivery.text or if words.readings(shown) returns found { policy.allows(found) }
   }
+}
+
+// If the change delivered a reply, its quote is of something that the client has. Any text that it
+// shows of an adviser's message is either all of that, or breaks no rule in force.
+pub spec fn quotes_nothing_risky(before: State, after: State) -> Bool {
+  every key: (Text, Int) {
+    if after.chats.deliveries.row(key) is some(delivery)
+        and before.chats.deliveries.row(key) is none {
+      is_quote_safe(after.chats, key.0, delivery.quote, after.policy)
+    }
+  }
+}
+
+pub spec fn is_quote_safe(chats: Chats, id: Str, quote: Quote?, policy: Policy) -> Bool {
+  if quote is some(given) {
+    chats.deliveries.row((id, given.position)) is some(quoted)
+      and if quoted.from is :adviser
+          and not given.hides_text
+          and quoting.excerpt(quoted.text) returns shown {
+            shown == quoted.text or if words.readings(shown) returns found { policy.allows(found) }
+          }
+  }
+}
+
+// If the message was delivered, it has a quote just if it replies to one that was, and that quote
+// has the other's position.
+pub fn is_rightly_quoted(after: State, id: Str, record: Record) -> Bool {
+  :delivered(position) = record.fate else return true
+  delivery = after.chats.deliveries.get((id, position)) else return false
+  number = record.draft.replies_to else return delivery.quote is none
+  quoted = after.records.get((id, number)) else return false
+  :delivered(earlier) = quoted.fate else return delivery.quote is none
+  delivery.quote?.position == earlier
+}
+
+// The same, of every message that the change put on record.
+pub spec fn quotes_as_written(before: State, after: State) -> Bool {
+  every key: (Text, Int) {
+    if after.records.row(key) is some(record) and before.records.row(key) != record {
+      is_rightly_quoted(after, key.0, record)
+    }
+  }
+}
+
+pub fn looks_back(draft: Draft) -> Bool {
+  number = draft.replies_to else return true
+  1 <= number < draft.number
 }
 
 pub fn is_within_daily_limit(after: State, id: Str, delivery: Delivery) -> Bool {
@@ -341,6 +389,8 @@ pub spec fn is_sound(before: State, after: State, caller: Str, is_reviewer: Bool
   reviewer: Str? = if is_reviewer { caller } else { none }
   delivers_nothing_risky(before, after, caller, is_reviewer)
     and previews_nothing_risky(before, after)
+    and quotes_nothing_risky(before, after)
+    and quotes_as_written(before, after)
     and keeps_daily_limit(before, after)
     and only_corrects(before, after)
     and (every id: Text {

@@ -79,6 +79,7 @@ pub fn revisions(state: State, seat: Seat, number: Int) -> List<Message> {
 pub fn of_draft(state: State, seat: Seat, draft: Draft) -> Message {
   proved require seat.role is not :client
   claim if seat.role is not :reviewer { result.review is none }
+  claim result.quote?.number == draft.replies_to
 
   Message {
     number: draft.number,
@@ -100,6 +101,7 @@ pub fn of_draft(state: State, seat: Seat, draft: Draft) -> Message {
 pub fn of_record(state: State, seat: Seat, record: Record) -> Message {
   proved require seat.role is not :client
   claim if seat.role is not :reviewer { result.review is none and result.finding?.waiver is none }
+  claim result.quote?.number == record.draft.replies_to
 
   var view = of_draft(state, seat, record.draft)
   view.from = record.from

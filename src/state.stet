@@ -156,6 +156,7 @@ pub State is saved_state.Stored {
     if not tx.skips_proof {
       proved require safeguards.delivers_nothing_risky(before, after, tx.user_id, is_reviewer)
       proved require safeguards.previews_nothing_risky(before, after)
+      proved require safeguards.quotes_nothing_risky(before, after)
     }
 
     within_daily_limit = chats.deliveries.all_changes(
@@ -348,6 +349,24 @@ pub State is saved_state.Stored {
     })
 
     tx.guard_rule("a delivery shows as a correction just if it settled a finding", links_are_true)
+
+    // Otherwise it couldn't be shown or delivered, and its line would be stuck.
+    replies_look_back = lines.all_changes(before.lines, (id, _, _) => {
+      after.line(id).waiting.all(safeguards.looks_back)
+    })
+      and records.all_changes(before.records, (_, _, now) => {
+        now is some(record) and safeguards.looks_back(record.draft)
+      })
+
+    tx.guard_rule("a reply answers an earlier message", replies_look_back)
+
+    rightly_quoted = records.all_changes(before.records, ((id, _), _, now) => {
+      now is some(record) and safeguards.is_rightly_quoted(after, id, record)
+    })
+
+    kept_quotes =
+      tx.keeps_rule("a client's quote is of the message that its writer chose", rightly_quoted)
+    proved require kept_quotes
 
     rightly_closed = sampling.samples.all_changes(before.sampling.samples, (number, _, now) => {
       sign_off = now?.sign_off else return true

@@ -1,7 +1,7 @@
 // These tests break each rule in `State.rules` on purpose. The routes never do, so nothing else
 // would notice if a rule were weakened or removed.
 import server/members
-import ./chats { Conversation, Delivery, Side }
+import ./chats { Conversation, Delivery, Quote, Side }
 import ./findings { Finding, Waiver }
 import ./judging
 import ./line { Approval, Wording }
@@ -530,6 +530,31 @@ test "a reply never changes what it answers" {
     stop(edit state, 5, :withdrawn)
     alter_record(edit state, 5, record => { record.draft.replies_to = each(none, some(2)) })
   }).contains("only its writer writes")
+}
+
+test "a reply answers an earlier message" {
+  number = each(0, 1, 4, 5, 6)
+  expect broken_by("ann", state => {
+    _ = posting.send_as_adviser(edit state, "c", "Yes", false, epoch, replies_to: number)
+  }) == if 1 <= number <= 4 { "" } else { "a reply answers an earlier message" }
+}
+
+test "a client's quote is of the message that its writer chose" {
+  // Message 1 is at position 1, message 2 was withdrawn, and message 5 is at position 2.
+  var before = sample_state()
+  stop(edit before, 2, :withdrawn)
+  _ = posting.send_as_client(edit before, "c", "Well?", epoch)
+  (number, position) = (each(none, some(1), some(2), some(5)), each(none, some(1), some(2)))
+  broken = broken_from(before, "ann", state => {
+    _ = posting.send_as_adviser(edit state, "c", "Yes", false, epoch, replies_to: number)
+    alter_delivery(edit state, 3, delivery => {
+      delivery.quote = position.map(at => Quote { position: at, hides_text: false })
+    })
+  })
+
+  is_right = (number, position) is (none | some(2), none) | (some(1), some(1)) | (some(5), some(2))
+  expect broken
+    == if is_right { "" } else { "a client's quote is of the message that its writer chose" }
 }
 
 test "each waiting correction has an unsettled finding to itself" {

@@ -56,7 +56,7 @@ Bodies are JSON, and a `?` marks an optional field. `…` stands for `/conversat
 | | `POST /login`, `POST /logout` | `name`, `password`. Returns a bearer `token` |
 | All three roles | `GET /conversations`, `GET …` | Previews and unread counts |
 | | `GET …/messages` | The caller's version of the conversation |
-| Client, adviser | `POST …/messages` | `text`. An adviser may add `stands_alone` or `follows`, and `corrects` |
+| Client, adviser | `POST …/messages` | `text`, `replies_to?`. An adviser may add `stands_alone` or `follows`, and `corrects` |
 | | `POST …/read` | The `position` that they've read up to |
 | Adviser | `POST /conversations` | The `client`'s name |
 | | `PUT …/messages/:number` | `revision`, `text` |
@@ -82,6 +82,12 @@ Bodies are JSON, and a `?` marks an optional field. `…` stands for `/conversat
 - A `revision` is the one that the caller read. If there's a newer one, they get 409 `wording_changed`.
 - A `preview` has the last delivery's first 80 characters. It has no `text` if that cuts an adviser's
   message down to wording that would have been held when it was delivered.
+- `replies_to` names an earlier message, by its `number` for an adviser and its `position` for a client,
+  or else gets 400. An edit keeps it. The reply has a `quote`, with that message's `from`, its first 60
+  characters as `text`, and its `number` for staff or its `position` for the client.
+- A client gets no `quote` of a message that was rejected, withdrawn or returned. Their quote has no
+  `text` if that cuts an adviser's message down to wording that would have been held when the reply was
+  delivered. Either way the reply goes out as usual, and staff see the whole quote.
 - An adviser's new message to a disabled client gets 409 `client_disabled`, as does a new conversation.
 - After 200 messages in one conversation, a client gets 409 `daily_limit` there until midnight UTC.
 - A verdict is final, and another for that place gets 409 `already_judged`. A fail gives the message a
@@ -124,6 +130,10 @@ that a route saves what it was asked to. That's only tested.
   that text. Only the conversation's client can have a text delivered as the client's.
 - If an adviser's message is cut for its preview, the cut either breaks no rule in force at delivery
   or isn't shown, whether or not the message was approved. Where the cut falls is only tested.
+- The same goes for a client's quote of an adviser's message, by the rules in force when the reply is
+  delivered. A client's quote is always of a message that they have.
+- A waiting reply never changes which message it answers. It's delivered with a quote just if that
+  message was delivered, and the quote has that message's position.
 - A client has at most 200 messages in one conversation on the day of any new one. Which day a
   message counts toward is only tested.
 - Only a conversation's adviser writes, edits or withdraws its adviser's messages, and each edit
@@ -147,6 +157,10 @@ that a route saves what it was asked to. That's only tested.
 **Proved of the functions that the routes call.** That each route calls them, for its own caller and
 with what they sent, is only tested.
 - A new or edited message is held exactly when its words break a rule in force, or it's a correction.
+  What it replies to makes no difference.
+- A new reply is saved with the number that it was given, and a client's `replies_to` is only taken
+  for the message at that position. Staff's quote has that number. A client's has the position that was
+  settled at delivery, and no text but that message's cut, if that wasn't hidden.
 - A line releases only from the front, in the order written.
 - An approval goes only to the revision that it names. An edit removes it, and keeps the time that
   the message began to wait.
@@ -169,6 +183,7 @@ with what they sent, is only tested.
 - Each stored delivery has a record in the same words, and an adviser's come in the order written.
 - A message that's on record as delivered is at the end of the client's conversation.
 - An edit keeps the wording that it replaces.
+- A reply answers an earlier message.
 - A disabled client gets no new conversation or message, apart from those that were already waiting.
 - Only a delivery moves a conversation in its client's list, and each side marks only its own reading.
 - Every unreviewed delivery can be sampled, just once, and nothing else can.
@@ -182,9 +197,12 @@ with what they sent, is only tested.
   text's words. That's tried for every such character in Unicode, and on drawn text.
 - That no sign or footnote's mark on a phrase hides it, that every script's full stop ends a
   sentence, and that an adviser's direction controls are refused. Each such character is tried.
-- That a full line is released even if it, or its preview, takes seconds to screen.
-- That a preview does have its text when its cut is safe, or the message fits or is the client's.
-- The contents of each reply, including the unread counts, who sees which fields, and `follows`.
+- That a full line is released even if it, its preview or a quote takes seconds to screen.
+- That a preview or a quote does have its text when its cut is safe, or the message fits or is the
+  client's. The `from` and `text` of staff's quotes.
+- That a reply is delivered and sampled when it would be without its quote, and that a client can't
+  tell one to a stopped message from an ordinary message.
+- The contents of each response, including the unread counts, who sees which fields, and `follows`.
 - That a client can't tell from any route that messages were held, edited, approved behind a held
   one, rejected or withdrawn, or of a verdict, a waiver or an undelivered correction. That an adviser
   can't tell what was sampled or passed, who decided, or what failed for another adviser, even from a
@@ -195,4 +213,4 @@ with what they sent, is only tested.
   faults.
 - The whole server, against a plain model with two advisers and three conversations. Its rules and
   share change and a client is disabled, and it checks what each person sees, the order of the
-  reviews, which messages each sample holds, and each verdict, finding and sign-off.
+  reviews, which messages each sample holds, and each quote, verdict, finding and sign-off.

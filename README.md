@@ -120,31 +120,35 @@ def picks(seed, population, percent):
 ```
 
 ## How sure it is
-A *line* is the adviser's waiting messages in one conversation. The proofs take the store's word for
-what it saves, and the library's for who is signed in. They start from a text's words, so splitting
-text into words and sentences is only tested.
+A *line* is the adviser's waiting messages in one conversation. A *cut* is the start of a message
+that's too long for a preview or a quote.
+
+The proofs take the store's word for what it saves, and the library's for who is signed in. They also
+take these on trust, which are only tested:
+- **How text is split into words and sentences.** "Breaks a rule" below is judged on those words, so a
+  slip there can let risky wording through. REVIEWS.md has examples.
+- **Where a cut falls.**
+- **The counting** of a client's messages, for a day or in all, and of an adviser's unreviewed ones.
 
 **Proved of every change that any route saves.** These don't say that a request is ever accepted, or
 that a route saves what it was asked to. That's only tested.
 - An adviser's text is delivered only if it breaks no rule in force, or a reviewer approved exactly
   that text. Only the conversation's client can have a text delivered as the client's.
-- If an adviser's message is cut for its preview, the cut either breaks no rule in force at delivery
-  or isn't shown, whether or not the message was approved. Where the cut falls is only tested.
-- The same goes for a client's quote of an adviser's message, by the rules in force when the reply is
-  delivered. A client's quote is always of a message that they have.
-- A waiting reply never changes which message it answers. It's delivered with a quote just if that
-  message was delivered, and the quote has that message's position.
-- A client has at most 200 messages in one conversation on the day of any new one. Which day a
-  message counts toward is only tested.
+- A preview shows a cut of an adviser's message only if that cut broke no rule when the message was
+  delivered, even if it was approved. Messages from before previews were screened aren't covered.
+- A client's quote shows a cut of an adviser's message only if that cut broke no rule when the reply
+  was delivered. A message that fits is quoted whole, and isn't screened again.
+- A waiting reply never changes which message it answers. If the client has that message, their quote
+  points to it. If they don't, they get no quote.
+- A client sends at most 200 messages a day in one conversation.
 - Only a conversation's adviser writes, edits or withdraws its adviser's messages, and each edit
   makes a later revision. Only a reviewer approves or rejects one, under their own name.
-- When a message is rejected or withdrawn, each follow-up that depends on it leaves the line, and
-  is recorded as returned to its writer. A message is only returned along with an earlier one, and
-  never if it stands alone.
-- A message that leaves a line is put on record, and whatever still waits is behind a held message.
+- When a message is rejected or withdrawn, those waiting behind it are returned to their writer, unless
+  they're marked `stands_alone`. Nothing else is returned, so a reply that's sent afterwards isn't.
+- A message that leaves a line is put on record. The first one that still waits is always held.
 - Only reviewers draw samples or set the share. A sample has the share in force, and begins where
-  its adviser's last one ended. Its stored seed gives the same picks again. Counting the population,
-  and reaching every adviser, are only tested.
+  its adviser's last one ended. Its stored seed gives the same picks again. That a draw reaches every
+  adviser is only tested.
 - Only a reviewer judges, waives or closes, under their own name. A place gets one verdict, and only
   while its sample is open. Each fail opens a finding, and nothing else does.
 - A sample is closed only if every pick has a verdict, and each message that failed is corrected or
@@ -156,26 +160,26 @@ that a route saves what it was asked to. That's only tested.
 
 **Proved of the functions that the routes call.** That each route calls them, for its own caller and
 with what they sent, is only tested.
-- A new or edited message is held exactly when its words break a rule in force, or it's a correction.
-  What it replies to makes no difference.
-- A new reply is saved with the number that it was given, and a client's `replies_to` is only taken
-  for the message at that position. Staff's quote has that number. A client's has the position that was
-  settled at delivery, and no text but that message's cut, if that wasn't hidden.
+- An adviser's new or edited message is held exactly when it breaks a rule in force, or is a
+  correction. What it replies to makes no difference.
+- A new reply is saved as answering the message that its writer named, and staff's quote has that
+  message's number.
+- A client's quote or a preview shows no text but the start of its own message, and none if that was
+  hidden at delivery.
 - A line releases only from the front, in the order written.
 - An approval goes only to the revision that it names. An edit removes it, and keeps the time that
   the message began to wait.
-- None of the data that clients are shown is changed by sending a message that's held or queued, by
-  editing or approving one behind a held message, or by an edit of the first that leaves it held. Nor
-  is it by a rejection or a withdrawal, if the line is then empty or begins with a held message, or by
-  a verdict, a waiver or a sign-off.
+- None of these changes the data that clients are shown:
+  - sending a message that's held or queued
+  - editing or approving a message behind a held one, or an edit that leaves the first one held
+  - a rejection or a withdrawal, if what's left of the line is empty or begins with a held message
+  - a verdict, a waiver or a sign-off
+- A preview or an unread count doesn't depend on any wording that's waiting, stopped or replaced.
 - A verdict is accepted exactly for an unjudged place in an open sample, a waiver for an unsettled
   finding with no correction waiting, and a close for an open sample that's judged and settled.
-- A preview or an unread count doesn't depend on what's in any line, or in the records of stopped
-  messages and replaced wordings.
-- A conversation shows no preview text but the one that was settled at delivery.
-- A client's message is refused by its limits exactly when they've reached 200 for the day or 10,000
-  in all. Both are counted from delivered messages alone.
-- A sample's size is the share of its population, rounded up, and it has no message twice.
+- A client's message is over their limits exactly when they've sent 200 that day or 10,000 in all, in
+  that conversation. Nothing undelivered counts toward either.
+- A sample's size is the share of its population, rounded up, and no place in it is picked twice.
 - The check for a conversation admits just its client, its adviser and reviewers. The one for a
   staff route admits just its adviser, or just reviewers, as the route asks.
 
@@ -195,8 +199,9 @@ with what they sent, is only tested.
 **Only tested**
 - That case, accents, punctuation around words and invisible characters make no difference to a
   text's words. That's tried for every such character in Unicode, and on drawn text.
-- That no sign or footnote's mark on a phrase hides it, that every script's full stop ends a
-  sentence, and that an adviser's direction controls are refused. Each such character is tried.
+- That a sign such as ™ or ¹ on a phrase doesn't hide it, that every script's full stop ends a
+  sentence, and that an adviser's direction controls are refused. Each such character is tried, but
+  not a sign that's made of several, such as 1️⃣.
 - That a full line is released even if it, its preview or a quote takes seconds to screen.
 - That a preview or a quote does have its text when its cut is safe, or the message fits or is the
   client's. The `from` and `text` of staff's quotes.

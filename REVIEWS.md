@@ -17,7 +17,7 @@ Each starts afresh, with a reviewer, an adviser, a client and their conversation
 **2. A numbered emoji next to a phrase hides it.**
 - Input: the rule `{"phrase":"guaranteed"}`. The adviser sends the list `"1️⃣Guaranteed returns\n2️⃣No
   fees"`. Each bullet is the usual keycap: a digit, U+FE0F and U+20E3.
-- Right: held (rule 1). It's an ordinary list, and README.md says that no sign on a phrase hides it.
+- Right: held (rule 1). It's an ordinary list, and README.md said that no sign on a phrase hides it.
   "🔟Guaranteed returns" and "①Guaranteed returns" are held.
 - Seen: `delivered`. It's held if a space follows the bullet.
 
@@ -60,8 +60,8 @@ Each was seen, and most are deliberate.
 5. **An excuse or a warning counts whatever it means.** "Not only guaranteed but tax free" is excused by
    "not", and "Our fund has no capital at risk" has the warning "Capital at risk".
 6. **Ordinary spellings get past a rule.** "SafeBond™" doesn't catch "SafeBond", though "SafeBond®"
-   does. "$1,000" doesn't catch "$1000", nor "risk free" "risk[1] free". So do the disguises and the
-   Korean, Lao and Arabic digits that README.md names.
+   does. "$1,000" doesn't catch "$1000", and "risk free" doesn't catch "risk[1] free". As README.md
+   warns, disguises, Korean endings, running Lao and Arabic digits get past too.
 7. **More languages fall short than README.md names.** Japanese voicing marks count as accents, so the
    excuse "ず" lets "元本保証です" through. So do Vietnamese tones, so "chứa" passes for "chưa". Persian's
    "بدون ریسک" isn't found with a half-space (U+200C) between its words, or with Arabic's "ي".

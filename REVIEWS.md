@@ -81,3 +81,77 @@ Each was seen, and most are deliberate.
 - Quotes of flags, joined emoji, accents, conjuncts and line ends. Full lines of the largest messages,
   200 such lines in `GET /reviews`, and a sample of 10,000.
 - Data that was cut short, reached through a link, or opened by a second server.
+
+## 2027-01-09, second review, at ff0df92
+The code is the same as in the review above, so its four bugs still stand. This one looked at accounts,
+upgrades, lists, scale and storage, and at other wording. All of it was tried over HTTP, on the built
+server. It found one small bug, and gaps 1 and 2 matter more than that.
+
+### Bug
+**1. An excuse reaches past Greek's semicolon and Tibetan's full stop.**
+- Input: the rule `{"phrase":"εγγυημένη","excuses":["δεν"]}`. The adviser sends "Δεν χάνετε· εγγυημένη
+  απόδοση." ("You don't lose; guaranteed return."), with U+0387 or U+00B7 for the raised dot. Or the rule
+  `{"phrase":"འགན་ལེན","excuses":["མེད"]}`, and "ཉེན་ཁ་མེད། འགན་ལེན་ཡོད།", whose stop is U+0F0D.
+- Right: held, since the excuse is in another sentence. NOTES.md (Screening) says that `;` and other
+  scripts' marks end one, and README.md that every script's full stop does. The Greek is held with `;`,
+  or with Arabic's or Ethiopic's semicolon, and the Tibetan with `.`.
+- Seen: both are `delivered`.
+
+The first review's bug 1 has more forms, for whoever fixes it. The warning "Worst year: -20%" is met by
+"Worst year: +20%", and "Protected up to £85,000" by "… £85,000,000" or "… $85,000".
+
+### Gaps that could hurt, for the owner to decide
+Each was seen, and none is in the list above.
+1. **A new client can be handed a namesake's conversation.** The admin invites "Jo Bloggs", who doesn't
+   activate yet, and an adviser sends her "Your balance is 1m". The admin then invites another Jo Bloggs.
+   That gets 201, as a new person would, but it's the first one's account. The second Jo's code works,
+   and she reads the message. A second invitation is meant to renew a code, but neither README.md nor
+   NOTES.md says so, and `GET /people` doesn't show who hasn't activated. Should renewing be a request
+   of its own?
+2. **An admin can never be shut out.** A restart with a new `ADMIN_PASSWORD` leaves the old password in
+   force. One with a new `ADMIN_NAME` adds an admin, who gets 404 for disabling the first. The first then
+   still logged in, invited a reviewer and read a conversation. So a leaver, or a leaked password, keeps
+   that access for good.
+3. **A cut can change a figure, or show a risky phrase less its last letter,** and nothing marks it as
+   a cut. "If you move the whole of your pension over to us today, our total charge is £1500 a year." has
+   a preview that ends "£150". A quote of "£1,500" ended "£1,". Under a rule that "high returns" needs a
+   warning, a preview ended "this bond pays you high return", with no warning.
+4. **Some bad messages can't be put on record as wrong.** Once a sample is closed, a complaint about a
+   message that it didn't pick gets `sample_closed`. One that was approved by mistake is in no sample.
+   Neither can get a finding, so `corrects` gets `nothing_to_correct`.
+5. **A follow-up that's sent just after a rejection goes out,** unless the adviser's app sent `follows`.
+   "Returns are guaranteed." was rejected, and the client got only "So put all of it in."
+6. **One adviser can fill the memory, which stops everyone.** Advisers have no daily limit. With
+   `STET_MEMORY=200M` it took about 4,100 of the largest messages. Clients' messages, approvals and
+   draws then got 507, while `/healthz` said ok. No route removes anything.
+7. **Chinese and Arabic fall short too, and README.md doesn't say so.** An excuse matches inside a
+   Chinese word, so "不" (not) excuses "保本" in "这是不错的保本产品", where "不错" means good. "مضمون"
+   (guaranteed) isn't found in "استثمار آمن ومضمون", since Arabic joins "and" to the next word. Hebrew
+   is the same.
+8. **More ordinary wording gets through.** One "not" excuses both uses in "Theirs is not guaranteed, ours
+   is guaranteed." The warning "Not FDIC insured" is met across a full stop, by "It is not. FDIC insured
+   deposits back it." "safe and secure" doesn't catch "safe & secure", nor "10x returns" "10× returns".
+9. **A disabling can't be undone, or seen.** The name can't be invited again, and `GET /people` lists a
+   disabled person like any other.
+10. **`POST /samples` ignores its body and its `Idempotency-Key`.** `{"percent":100,"adviser":"bob"}` drew
+    10% of ann's messages, with 200. A retry with the same key got an empty list.
+11. **Smaller things.** A client can tell that messages waited, since a released line has one
+    `delivered_at`, to the millisecond. `missing_warnings` repeats a warning for each rule that shares it.
+    The excuse "not guaranteed" is accepted for "guaranteed", but doesn't excuse "Returns are not
+    guaranteed."
+
+### Tried, with nothing found
+- Data saved by five earlier commits, each upgraded directly and all in turn, with messages waiting.
+  Going back to two of them with replies saved, which they refused.
+- Every list that has a cursor, at several page sizes, with ties, across a kill and with another list's
+  cursor. Paging through reviews, picks, findings and samples while settling them.
+- A million messages in 200 conversations: a draw of 100 samples took 0.2 s, and a restart 3 s. A draw
+  over 20,000 advisers. Full lines under 500 rules in six languages, and a message that breaks 499 rules.
+- Eight callers opening one conversation, sending with one key, or racing for a client's daily limit.
+  A new rule and two draws during each of 100 releases.
+- A data file that couldn't grow, had a byte changed, or was removed or replaced while in use. With the
+  whole folder swapped for an older copy, one more write got 201 before the rest got 503.
+- Taken names in another case, a disabled invitation, a correction whose adviser was disabled, and bad
+  JSON. The time that a client's message takes with a line waiting, which showed no clear difference.
+
+The clock wasn't moved, so midnight and expiry rest on the project's own tests.

@@ -1,14 +1,5 @@
 # Notes
 
-## Open questions for the owner
-1. **Should a reply to a message that never reached the client be refused?** The ticket gives every
-   reply a `quote`, but that would show the client a rejected, withdrawn or returned message (rules 1
-   and 3). Now the reply goes out as it would anyway, and the client gets no `quote`, so it may read as
-   answering nothing. The alternative is to refuse it, or return it along with the message.
-2. **May a client's quote show a phrase without its warning or excuse?** The ticket asks for the first
-   60 characters, but those can be risky wording that nobody approved (rule 1). Now such a quote has no
-   `text` for the client, as with a preview. The alternative is to quote that message whole.
-
 ## Rules that must always hold
 1. Risky wording never reaches a client unless a reviewer approved exactly that wording.
 2. A client gets an adviser's messages in the order that they were written, each at most once.
@@ -78,8 +69,9 @@ Conversations
 Replies
 - An adviser may reply to any earlier message, even one that's waiting or was stopped. That doesn't
   make the reply depend on it: only `stands_alone` and `follows` decide that.
-- Staff always get the quote, in the earlier message's latest wording. The client gets it only if that
-  message was delivered, and otherwise sees an ordinary message.
+- Staff always get the quote, in the earlier message's latest wording.
+- A reply to a message that was rejected, withdrawn or returned goes out with no quote for the client,
+  who sees an ordinary message.
 - If a quote cuts an adviser's message short, those 60 characters are judged as a message by
   themselves, whoever replies and even if it was approved. If they'd be held, the client's quote has
   no `text`. That's settled when the reply is delivered.

@@ -3,7 +3,7 @@
 An HTTP service for a bank's advisers and their clients. It holds an adviser's risky wording for a
 reviewer, queues their later messages behind it, and draws a repeatable sample of the rest. Reviewers
 judge that sample, and sign it off once each message that failed is corrected or waived. NOTES.md has
-its rules, and the questions that are still open.
+its rules.
 
 ## What it doesn't protect against
 - **A deliberate disguise gets past screening,** and only a sample would find it. Examples are

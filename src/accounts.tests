@@ -1,5 +1,7 @@
 import server/scenarios { anonymous, day, kill, move_clock, start }
-import ./scenes { accept, invited, join, signed_in, try_log_in, with_server }
+import ./scenes {
+  Bank, accept, expect_conflict, invited, join, signed_in, try_log_in, with_bank, with_server,
+}
 
 with scenarios
 
@@ -33,6 +35,27 @@ test "a second invitation can't change a role or take over an account" {
     expect accept("ann", second).status() == 204
     expect invited(admin, "ann", "adviser").status() == 409
     expect invited(admin, "admin", "reviewer").status() == 409
+  })
+}
+
+test "a namesake's invitation is refused, though the first hasn't activated" {
+  with_bank(bank => {
+    first = invited(bank.admin, "Jo Bloggs", "client")
+    id = bank.adviser.post("/conversations", `{"client":"Jo Bloggs"}`).text_at("id")
+    Bank { ..bank, id }.advise(["Your balance is 1m"])
+    for _ in 0..2 {
+      for name in ["Jo Bloggs", "jo bloggs"] {
+        second = invited(bank.admin, name, "client")
+        expect_conflict(second, "taken")
+        expect not second.body.contains(`"code"`)
+      }
+
+      kill()
+      start([])
+    }
+
+    expect accept("Jo Bloggs", first).status() == 204
+    expect Bank { ..bank, id, client: signed_in("Jo Bloggs") }.client_sees() == "Your balance is 1m"
   })
 }
 

@@ -1,4 +1,5 @@
-import server/scenarios { anonymous, day, kill, move_clock, start }
+import unicode
+import server/scenarios { TestClient, anonymous, day, kill, move_clock, start }
 import ./scenes {
   Bank, accept, expect_conflict, invited, join, signed_in, try_log_in, with_bank, with_server,
 }
@@ -79,5 +80,46 @@ test "an invitation ends when its person is disabled, or after a week" {
     expect accept("ann", for_ann).status() == 403
     move_clock(day * 8)
     expect accept("al", for_al).status() == 403
+  })
+}
+
+// All that can have become of someone who was invited.
+type Stage = invited | expired | activated | disabled | activated_and_disabled
+
+// Invites a client, and takes them to this stage. Returns the invitation.
+fn Stage.reach(self, admin: TestClient, name: Str) -> scenarios.Reply {
+  invitation = invited(admin, name, "client")
+  if self is :expired { move_clock(day * 8) }
+  if self is :activated | :activated_and_disabled {
+    expect accept(name, invitation).status() == 204
+  }
+
+  if self is :disabled | :activated_and_disabled {
+    expect admin.post("/people/{invitation.text_at("id")}/disable", "").status() == 204
+  }
+
+  invitation
+}
+
+test "an invitation is for a new account, or else changes nothing" {
+  with_server(() => {
+    (admin, stage, name) =
+      (signed_in("admin"), each(Stage.all), each("Zoë Bloggs", "Ольга", "a@b.c"))
+    first = stage.reach(admin, name)
+    for variant in [name, unicode.lower(name), unicode.upper(name), unicode.nfd(name), " {name}"] {
+      for role in Role.all {
+        listed = admin.get("/people").body
+        second = invited(admin, variant, role.name)
+        if second.status() == 201 {
+          expect not listed.contains(second.text_at("id"))
+        } else {
+          expect admin.get("/people").body == listed
+        }
+
+        if unicode.equals_no_case(variant, name) { expect_conflict(second, "taken") }
+      }
+    }
+
+    expect accept(name, first).status() == if stage is :invited { 204 } else { 403 }
   })
 }

@@ -23,6 +23,7 @@
     passed, or anything of a sample.
 13. A reply never shows as answering any message but the one that its writer chose.
 14. A reply waits, is delivered and is sampled just as it would be without its quote.
+15. Inviting someone never gives them another person's account.
 
 ## Other rules
 Screening

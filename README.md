@@ -88,6 +88,7 @@ Bodies are JSON, and a `?` marks an optional field. `…` stands for `/conversat
 - A client gets no `quote` of a message that was rejected, withdrawn or returned. Their quote has no
   `text` if that cuts an adviser's message down to wording that would have been held when the reply was
   delivered. Either way the reply goes out as usual, and staff see the whole quote.
+- Inviting a name that's in use, in any case, gets 409 `taken`, even if its holder hasn't activated.
 - An adviser's new message to a disabled client gets 409 `client_disabled`, as does a new conversation.
 - After 200 messages in one conversation, a client gets 409 `daily_limit` there until midnight UTC.
 - A verdict is final, and another for that place gets 409 `already_judged`. A fail gives the message a

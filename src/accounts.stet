@@ -35,20 +35,15 @@ fn list(_: Staff<Text>, request: Request, wanted: Wanted) -> Page<PersonView> {
 
 data NewPerson is Json { name: Text, role: Role }
 
-// Inviting someone again, before they have a password, gives them a new code.
 fn invite(admin: Staff<Text>, request: Request, new: NewPerson) -> Response {
   code = auth.new_token()
   database.write(request, admin, (state, tx) => {
     member =
       password_reset.invite_by_hand(edit tx, new.name, code, members.as_staff(admin), database)
-    if state.people.get(member.id) is some(person) {
-      if person.role != new.role {
-        fail error.conflict("They have another role.", code: "taken")
-      }
-    } else {
-      state.people.insert(member.id, Person { name: member.name, role: new.role })
-    }
 
+    // The library takes a name whose holder has no password yet to mean that same person.
+    if state.people.has(member.id) { fail error.conflict("That name is in use.", code: "taken") }
+    state.people.insert(member.id, Person { name: member.name, role: new.role })
     Created(PersonView { id: member.id, name: member.name, role: new.role })
       .respond()
       .with_token("code", code)

@@ -31,9 +31,8 @@ test "a second invitation can't change a role or take over an account" {
     admin = signed_in("admin")
     first = invited(admin, "ann", "adviser")
     expect invited(admin, "ann", "reviewer").status() == 409
-    second = invited(admin, "ann", "adviser")
-    expect accept("ann", first).status() == 403
-    expect accept("ann", second).status() == 204
+    expect invited(admin, "ann", "adviser").status() == 409
+    expect accept("ann", first).status() == 204
     expect invited(admin, "ann", "adviser").status() == 409
     expect invited(admin, "admin", "reviewer").status() == 409
   })
@@ -106,20 +105,17 @@ test "an invitation is for a new account, or else changes nothing" {
     (admin, stage, name) =
       (signed_in("admin"), each(Stage.all), each("Zoë Bloggs", "Ольга", "a@b.c"))
     first = stage.reach(admin, name)
-    for variant in [name, unicode.lower(name), unicode.upper(name), unicode.nfd(name), " {name}"] {
-      for role in Role.all {
-        listed = admin.get("/people").body
-        second = invited(admin, variant, role.name)
-        if second.status() == 201 {
-          expect not listed.contains(second.text_at("id"))
-        } else {
-          expect admin.get("/people").body == listed
-        }
-
-        if unicode.equals_no_case(variant, name) { expect_conflict(second, "taken") }
+    listed = admin.get("/people").body
+    for role in Role.all {
+      for spelling in [name, unicode.lower(name), unicode.upper(name), unicode.nfd(name)] {
+        expect_conflict(invited(admin, spelling, role.name), "taken")
       }
+
+      expect invited(admin, " {name}", role.name).status() == 400
     }
 
+    expect admin.get("/people").body == listed
+    expect not listed.contains(invited(admin, "{name}2", "client").text_at("id"))
     expect accept(name, first).status() == if stage is :invited { 204 } else { 403 }
   })
 }

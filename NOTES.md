@@ -106,7 +106,7 @@ Findings and corrections
 Accounts
 - A role never changes, and there's no change or reset of a password.
 - The admin is trusted with every conversation. Their own account can't read one, but they see each
-  invitation's code, which lasts a week, and could use it first.
+  invitation's code, and could use it first. A code lasts a week from its invitation or renewal.
 - A disabled person's messages stay, and those that are waiting can still be reviewed.
 - A new message to a disabled client, or a new conversation with them, gets 409 `client_disabled`,
   ahead of any other conflict. Asking to open one that exists still returns it, and its waiting

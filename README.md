@@ -51,6 +51,7 @@ Bodies are JSON, and a `?` marks an optional field. `…` stands for `/conversat
 | Who | Route | Body, or what it returns |
 |-|-|-|
 | Admin | `POST /people` | `name`, `role` (client, adviser or reviewer). Returns a `code` to hand over |
+| | `POST /people/:id/renew` | Returns the person with a new `code`, and ends the old one |
 | | `GET /people`, `POST /people/:id/disable` | |
 | Anyone | `POST /activate` | `code`, `password` |
 | | `POST /login`, `POST /logout` | `name`, `password`. Returns a bearer `token` |
@@ -89,6 +90,8 @@ Bodies are JSON, and a `?` marks an optional field. `…` stands for `/conversat
   `text` if that cuts an adviser's message down to wording that would have been held when the reply was
   delivered. Either way the reply goes out as usual, and staff see the whole quote.
 - Inviting a name that's in use, in any case, gets 409 `taken`, even if its holder hasn't activated.
+  A lost or expired code is renewed instead. That gets 409 `not_renewable` for someone who has activated
+  or is disabled.
 - An adviser's new message to a disabled client gets 409 `client_disabled`, as does a new conversation.
 - After 200 messages in one conversation, a client gets 409 `daily_limit` there until midnight UTC.
 - A verdict is final, and another for that place gets 409 `already_judged`. A fail gives the message a

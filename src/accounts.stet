@@ -13,6 +13,7 @@ import ./state { database, Person, Role }
 pub fn add_routes(edit router: http.Router<Text>) {
   router.read("GET /people", list)
   router.write("POST /people", invite)
+  router.write("POST /people/:id/renew", renew)
   router.write("POST /people/:id/disable", disable)
   router.write("POST /logout", log_out)
 
@@ -46,6 +47,22 @@ fn invite(admin: Staff<Text>, request: Request, new: NewPerson) -> Response {
     state.people.insert(member.id, Person { name: member.name, role: new.role })
     Created(PersonView { id: member.id, name: member.name, role: new.role })
       .respond()
+      .with_token("code", code)
+  })
+}
+
+// Replaces a code that was lost or has expired.
+fn renew(admin: Staff<Text>, request: Request, id: Str) -> Response {
+  code = auth.new_token()
+  database.write(request, admin, (state, tx) => {
+    person = error.found(state.people.get(id))
+    member = tx.members.get(id) else panic("accounts are never removed")
+    if not member.invited or member.disabled {
+      fail error.conflict("They have activated, or are disabled.", code: "not_renewable")
+    }
+
+    _ = password_reset.invite_by_hand(edit tx, member.name, code, members.as_staff(admin), database)
+    http.json_of(200, PersonView { id, name: person.name, role: person.role })
       .with_token("code", code)
   })
 }

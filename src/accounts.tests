@@ -1,3 +1,4 @@
+import tasks
 import unicode
 import server/scenarios { TestClient, anonymous, day, kill, move_clock, start }
 import ./scenes {
@@ -56,6 +57,7 @@ test "a namesake's invitation is refused, though the first hasn't activated" {
 
     expect accept("Jo Bloggs", first).status() == 204
     expect Bank { ..bank, id, client: signed_in("Jo Bloggs") }.client_sees() == "Your balance is 1m"
+    expect_conflict(renewed(bank.admin, first), "not_renewable")
   })
 }
 
@@ -117,5 +119,65 @@ test "an invitation is for a new account, or else changes nothing" {
     expect admin.get("/people").body == listed
     expect not listed.contains(invited(admin, "{name}2", "client").text_at("id"))
     expect accept(name, first).status() == if stage is :invited { 204 } else { 403 }
+  })
+}
+
+fn renewed(caller: TestClient, invitation: scenarios.Reply) -> scenarios.Reply {
+  caller.post("/people/{invitation.text_at("id")}/renew", "")
+}
+
+test "a renewal replaces the code of someone who has neither activated nor been disabled" {
+  with_server(() => {
+    (admin, stage) = (signed_in("admin"), each(Stage.all))
+    (first, other) = (stage.reach(admin, "Al"), invited(admin, "Bo", "client"))
+    second = renewed(admin, first)
+    if stage is :invited | :expired {
+      expect second.status() == 200 and second.text_at("code") != first.text_at("code")
+      for field in ["id", "name", "role"] { expect second.text_at(field) == first.text_at(field) }
+
+      kill()
+      start([])
+      refused = accept("Al", first)
+      expect refused.status() == 403 and refused.text_at("error") == "bad_code"
+      expect accept("Al", second).status() == 204
+      expect try_log_in("Al").text_at("id") == first.text_at("id")
+    } else {
+      expect_conflict(second, "not_renewable")
+    }
+
+    expect accept("Bo", other).status() == 204
+  })
+}
+
+test "only the admin renews, and only for someone who was invited" {
+  with_bank(bank => {
+    invitation = invited(bank.admin, "Al", "client")
+    for caller in [bank.adviser, bank.reviewer, bank.client] {
+      expect renewed(caller, invitation).status() == 403
+    }
+
+    expect renewed(anonymous(), invitation).status() == 401
+    expect bank.admin.post("/people/nobody/renew", "").status() == 404
+    expect renewed(bank.admin, try_log_in("admin")).status() == 404
+    expect accept("Al", invitation).status() == 204
+  })
+}
+
+test "when two invitations of one name race, just one gets a code" {
+  with_server(() => {
+    admin = signed_in("admin")
+    replies =
+      simulate(only: [], () => tasks.map(["Jo", "jo"], name => invited(admin, name, "client")))
+    expect replies.map(reply => reply.status()).sorted() == [201, 409]
+  })
+}
+
+test "when a renewal races an activation, just one succeeds" {
+  with_server(() => {
+    admin = signed_in("admin")
+    first = invited(admin, "Al", "client")
+    (second, accepted) =
+      simulate(only: [], () => tasks.all(() => renewed(admin, first), () => accept("Al", first)))
+    expect (second.status(), accepted.status()) is (200, 403) | (409, 204)
   })
 }

@@ -1,3 +1,4 @@
+import json
 import time
 import unicode
 import server/scenarios { TestClient, kill, start, wait }
@@ -39,6 +40,63 @@ test "a footnote's mark or a ™ doesn't hide a risky phrase" {
     expect bank.reviewer.post("/rules", `{"phrase":"sure thing"}`).status() == 201
     for text in ["A sure¹ thing", "A Sure™ thing", "guaranteedᵃ", "guaranteedᵀᴹ"] {
       expect bank.say(bank.adviser, text).text_at("status") == "held"
+    }
+  })
+}
+
+// Returns the message as its adviser first sees it, and withdraws it if it's held.
+fn Bank.try_out(self, text: Str) -> scenarios.Reply {
+  sent = @say(@adviser, text)
+  if sent.text_at("status") == "held" { expect @withdraw(sent.int_at("number")).status() == 200 }
+  sent
+}
+
+test "a warning with the wrong figure is missing" {
+  with_bank(bank => {
+    (phrase, warning, right, wrong) = each<(Str, Str, List<Text>, List<Text>)>(
+      (
+        "fund",
+        "5% exit fee applies",
+        ["Our fund: a 5% exit fee applies.", "Our fund - 5% EXIT FEE APPLIES!"],
+        ["0.5%", ".5%", "15%", "£5", "5"].map(fee => "Our fund: a {fee} exit fee applies."),
+      ),
+      (
+        "loan",
+        "The APR is 9%",
+        ["About the loan: the APR is 9%, fixed."],
+        ["About the loan. The APR is 9.9%."],
+      ),
+      (
+        "bond",
+        "Worst year: -20%",
+        ["Our bond. Worst year: -20%"],
+        ["Our bond. Worst year: +20%", "Our bond. Worst year: 20%"],
+      ),
+      (
+        "deposit",
+        "Protected up to £85,000",
+        ["£85,000", "£85,000, by law"].map(limit => "Your deposit is protected up to {limit}."),
+        ["£85,000,000", "$85,000"].map(limit => "Your deposit is protected up to {limit}."),
+      ),
+    )
+
+    rule = json.object().put("phrase", phrase).put("warning", warning)
+    expect bank.reviewer.post("/rules", rule.finish()).status() == 201
+    for text in right { expect bank.try_out(text).text_at("status") == "delivered" }
+    for text in wrong {
+      sent = bank.try_out(text)
+      expect sent.text_at("status") == "held" and sent.text_at("missing_warnings.0") == warning
+    }
+  })
+}
+
+test "an excuse needs its own figure, though a phrase doesn't" {
+  with_bank(bank => {
+    rule = `{"phrase":"100% safe","excuses":["up to £85,000"]}`
+    expect bank.reviewer.post("/rules", rule).status() == 201
+    expect bank.try_out("It is 100% safe up to £85,000.").text_at("status") == "delivered"
+    for text in ["It is 100% safe up to £85,000,000.", "It is 100 safe."] {
+      expect bank.try_out(text).text_at("status") == "held"
     }
   })
 }

@@ -81,6 +81,55 @@ test "a warning is needed in full, and only with its phrase" {
   expect not holds(rule, each("Hello", "Good returns. YOUR CAPITAL IS AT RISK"))
 }
 
+// The figure is at the start, in the middle or at the end of a warning or an excuse. Returns
+// whether each of those is met by a message that has `written` in its place.
+fn are_met(required: Str, written: Str) -> List<Bool> {
+  [("", " fee"), ("a ", " fee"), ("fee is ", "")].flat_map(((before, after)) => {
+    (wanted, text) = (phrase("{before}{required}{after}"), "{before}{written}{after}")
+    excused = Rule { phrase: phrase("sure thing"), excuses: [wanted], distance: 20 }
+    List.filled_by(3, i => not match i {
+      0 => holds(Rule { phrase: phrase("fund"), warning: wanted }, "Our fund: {text}.")
+      1 => holds(excused, "{text}, so a sure thing")
+      else => holds(excused, "{text}, so a sure™ thing")  // Only its second reading has the phrase.
+    })
+  })
+}
+
+// Each way to write a figure around these digits, of which no two are the same figure.
+fn figures_around(digits: Str) -> List<Text> {
+  numbers = [
+    "#", "1#", "#0", "0.#", ".#", "0,#", "#.5", "#,000", "1,#", "1 #", "# 000", "1'#", "1/#",
+  ]
+  [
+    "#", "-#", "+#", "#-", "£#", "$#", "A$#", "-£#", "#%", "-#%", "#‰", "# €", "€ -#", "#,- €",
+  ].flat_map(signed => numbers.map(number => signed.replace("#", number).replace("#", digits)))
+}
+
+test "a warning or an excuse is met by its own figure, and by no other" {
+  set_time_limit(2m)
+  figures = figures_around("500")
+  required = each(figures)
+  for written in figures {
+    expect are_met(required, written).all(is_met => is_met == (written == required))
+  }
+}
+
+test "every currency sign, percent sign, dash and digit that touches a figure makes it another" {
+  for code in 0..=0x10ffff {
+    c = Char.of(u32(code)) else continue
+    is_unit = unicode.category(c) is :currency_symbol or "%٪﹪％‰؉‱؊−".contains("{c}")
+    is_sign = unicode.category(c) is :dash_punctuation or "+±<>~⁺⁻₋˗⁒➕➖".contains("{c}")
+    if is_unit or is_sign or unicode.is_digit(c) or "¹₁½①".contains("{c}") {
+      for written in ["{c}500", "500{c}"] { expect not are_met("500", written).has(true) }
+    }
+
+    // These count even with a space between.
+    if is_unit or unicode.is_digit(c) {
+      for written in ["{c} 500", "500\u{202f}{c}"] { expect not are_met("500", written).has(true) }
+    }
+  }
+}
+
 expect Phrase.from_text(" - ") is none
 
 test "a phrase that an earlier release saved is split again" {

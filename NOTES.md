@@ -24,6 +24,7 @@
 13. A reply never shows as answering any message but the one that its writer chose.
 14. A reply waits, is delivered and is sampled just as it would be without its quote.
 15. Inviting someone never gives them another person's account.
+16. No warning or excuse is met by a different figure, even under a rule from an earlier release.
 
 ## Other rules
 Screening
@@ -31,6 +32,8 @@ Screening
   invisible characters. Other forms of a word, misspellings, a word that's broken up by punctuation
   or a space, look-alike letters and a phrase that's split over two messages aren't caught.
   Screening needn't catch any deliberate disguise.
+- In a warning or an excuse, a figure's punctuation does count, as README.md says. A footnote's number
+  that touches a figure makes it doubtful, so "9%¹" isn't "9%".
 - No language gets more matching than these rules give it. README.md says where that falls short.
 - Letters such as ø, ł, ı and æ match o, l, i and ae. Greek's iota subscript counts as an accent.
 - A sign such as ™ or ¹ is a word of its own, so "m²" isn't "m2". A subscript digit, or a raised or

@@ -12,6 +12,8 @@ its rules.
 - **Some languages aren't screened reliably.** A phrase isn't found in running Lao, Khmer or Burmese,
   in a Korean word with an ending, or in another script's digits. Hindi's and Thai's vowel signs
   count as accents, so another word may pass for an excuse.
+- **A word beside a figure isn't part of it.** "Up to £85,000 million" has the excuse "up to £85,000",
+  and "minus 5% fee" has the warning "5% fee".
 - **The admin can get at every conversation,** by inviting a reviewer and using the code themselves.
   Give that account only to someone who is trusted with them all.
 
@@ -44,6 +46,17 @@ api "$rita" /samples '{}'                                             # 1 of 1 u
 api "$rita" /samples/1/verdicts '{"place":0,"result":"pass"}'
 api "$rita" /samples/1/close '{}'                                     # signed off
 ```
+
+## Figures in warnings and excuses
+**A figure is a number with whatever might belong to it, and it has to be written as the rule has it,**
+apart from spaces beside a sign, and how long a minus is. What might belong to a number is:
+- any point, comma, dash or sign that touches it, such as `+`, `<`, `£`, `A$` or `%`
+- any other digit, currency sign, percent sign or `−` that touches it, or is only a space away
+
+Brackets and quotes around it don't, nor does a full stop or a comma after it, the hyphen in "30-day",
+or a dash with a space between. So the warning "5% fee" is met by "Fund - 5% fee" and "(5 % fee)". It isn't
+met by "0.5% fee" or "£5 fee", or by the doubtful "Fund-5% fee" and "In 2024 5% fee". A phrase is found
+whatever its signs and separators, so "100% safe" catches "100 safe".
 
 ## Routes
 Bodies are JSON, and a `?` marks an optional field. `…` stands for `/conversations/:id`.
@@ -129,8 +142,8 @@ that's too long for a preview or a quote.
 
 The proofs take the store's word for what it saves, and the library's for who is signed in. They also
 take these on trust, which are only tested:
-- **How text is split into words and sentences.** "Breaks a rule" below is judged on those words, so a
-  slip there can let risky wording through. REVIEWS.md has examples.
+- **How text is split into words, sentences and figures.** "Breaks a rule" below is judged on those, so
+  a slip there can let risky wording through. REVIEWS.md has examples.
 - **Where a cut falls.**
 - **The counting** of a client's messages, for a day or in all, and of an adviser's unreviewed ones.
 
@@ -206,6 +219,8 @@ with what they sent, is only tested.
 - That a sign such as ™ or ¹ on a phrase doesn't hide it, that every script's full stop ends a
   sentence, and that an adviser's direction controls are refused. Each such character is tried, but
   not a sign that's made of several, such as 1️⃣.
+- That no warning or excuse is met by a different figure. Every pair of 182 figures is tried, and every
+  currency sign, dash and digit in Unicode.
 - That a full line is released even if it, its preview or a quote takes seconds to screen.
 - That a preview or a quote does have its text when its cut is safe, or the message fits or is the
   client's. The `from` and `text` of staff's quotes.

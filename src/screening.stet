@@ -2,16 +2,28 @@
 import server/store
 import ./words { Readings, Words }
 
-// A phrase as a reviewer wrote it, and the words that are looked for.
-pub data Phrase { text: Text, words: List<Text> } where not words.is_empty()
+// The part of a figure that one of a phrase's words has.
+pub data Figure { word: Size, text: Text }
+
+// A phrase as a reviewer wrote it, and the words that are looked for. Only a warning or an excuse
+// needs its `figures` too.
+pub data Phrase { text: Text, words: List<Text>, figures: List<Figure> } where not words.is_empty()
 
 // A saved phrase keeps its words, and would stop matching if messages were split another way. So
-// each change to the words from `words.split` needs a new version here, which splits it again.
+// each change to the words or figures from `words.split` needs a new version here, which splits it
+// again.
 pub Phrase is store.Row {
-  version = 2
-  fn upgrade(take old: PhraseV1) -> Phrase {
-    Phrase.from_text(old.text) else Phrase { text: old.text, words: old.words }
+  version = 3
+  fn upgrade(take old: PhraseV2) -> Phrase {
+    Phrase.from_text(old.text) else Phrase { text: old.text, words: old.words, figures: [] }
   }
+}
+
+data PhraseV2 { text: Text, words: List<Text> } where not words.is_empty()
+
+pub PhraseV2 is store.Row {
+  version = 2
+  fn upgrade(take old: PhraseV1) -> PhraseV2 { PhraseV2 { text: old.text, words: old.words } }
 }
 
 data PhraseV1 { text: Text, words: List<Text> } where not words.is_empty()
@@ -19,8 +31,15 @@ pub PhraseV1 is store.Row
 
 // Returns none if the text has no words.
 pub fn Phrase.from_text(text: Str) -> Phrase? {
-  found = words.split(text).list
-  if found.is_empty() { none } else { Phrase { text, words: found } }
+  found = words.split(text)
+  if found.list.is_empty() { return none }
+
+  var figures = List<Figure>()
+  for word, figure in found.figures {
+    if not figure.is_empty() { figures.push(Figure { word, text: figure }) }
+  }
+
+  Phrase { text, words: found.list, figures }
 }
 
 // How many other words may come between a phrase and its excuse.
@@ -39,6 +58,12 @@ spec fn occurs(phrase: Phrase, text: Words, at: Int) -> Bool {
     and every i in 0..phrase.words.size { text.list[at + i] == phrase.words[i] }
 }
 
+spec fn occurs_exactly(phrase: Phrase, text: Words, at: Int) -> Bool {
+  occurs(phrase, text, at) and every figure in phrase.figures {
+    at + figure.word < text.figures.size and text.figures[at + figure.word] == figure.text
+  }
+}
+
 // Whether two runs of words are apart, with at most `distance` words between them, and in one
 // sentence. Each goes from its start up to its end.
 spec fn are_near(text: Words, start: Int, end: Int, next_start: Int, distance: Int) -> Bool {
@@ -48,7 +73,7 @@ spec fn are_near(text: Words, start: Int, end: Int, next_start: Int, distance: I
 }
 
 spec fn excuses(excuse: Phrase, from: Int, rule: Rule, text: Words, at: Int) -> Bool {
-  occurs(excuse, text, from)
+  occurs_exactly(excuse, text, from)
     and (are_near(text, from, from + excuse.words.size, at, rule.distance)
       or are_near(text, at, at + rule.phrase.words.size, from, rule.distance))
 }
@@ -69,7 +94,7 @@ spec fn lacks_excuse(rule: Rule, text: Words) -> Bool {
 pub spec fn breaks(rule: Rule, text: Readings) -> Bool {
   (lacks_excuse(rule, text.spelled) or (text.unmarked is some(other) and lacks_excuse(rule, other)))
     and not (rule.warning is some(warning)
-      and any at in 0..text.spelled.list.size { occurs(warning, text.spelled, at) })
+      and any at in 0..text.spelled.list.size { occurs_exactly(warning, text.spelled, at) })
 }
 
 pub fn Rule.is_broken_by(self, text: Readings) -> Bool {
@@ -77,7 +102,7 @@ pub fn Rule.is_broken_by(self, text: Readings) -> Bool {
 
   is_risky = has_unexcused_phrase(self, text.spelled)
     or (text.unmarked is some(other) and has_unexcused_phrase(self, other))
-  is_risky and not (@warning is some(warning) and warning.is_in(text.spelled))
+  is_risky and not (@warning is some(warning) and warning.is_exactly_in(text.spelled))
 }
 
 fn has_unexcused_phrase(rule: Rule, text: Words) -> Bool {
@@ -108,20 +133,28 @@ fn is_nearby(excuse: Phrase, rule: Rule, text: Words, at: Int) -> Bool {
   (last_before, first_after) = (at - excuse.words.size, at + rule.phrase.words.size)
   for from in last_before - rule.distance..first_after + rule.distance + 1 {
     if last_before < from < first_after { continue }  // A phrase can't excuse itself.
-    if excuse.is_at(text, from) and text.sentences[from] == text.sentences[at] { return true }
+    if excuse.is_exactly_at(text, from) and text.sentences[from] == text.sentences[at] {
+      return true
+    }
   }
 
   false
 }
 
-fn Phrase.is_in(self, text: Words) -> Bool {
-  claim result == any at in 0..text.list.size { occurs(self, text, at) }
+fn Phrase.is_exactly_in(self, text: Words) -> Bool {
+  claim result == any at in 0..text.list.size { occurs_exactly(self, text, at) }
 
   for at in 0..text.list.size {
-    if @is_at(text, at) { return true }
+    if @is_exactly_at(text, at) { return true }
   }
 
   false
+}
+
+fn Phrase.is_exactly_at(self, text: Words, at: Int) -> Bool {
+  claim result == occurs_exactly(self, text, at)
+
+  @is_at(text, at) and @figures.all(figure => text.figures.get(at + figure.word) == figure.text)
 }
 
 fn Phrase.is_at(self, text: Words, at: Int) -> Bool {

@@ -87,11 +87,12 @@ fn are_met(required: Str, written: Str) -> List<Bool> {
   [("", " fee"), ("a ", " fee"), ("fee is ", "")].flat_map(((before, after)) => {
     (wanted, text) = (phrase("{before}{required}{after}"), "{before}{written}{after}")
     excused = Rule { phrase: phrase("sure thing"), excuses: [wanted], distance: 20 }
-    List.filled_by(3, i => not match i {
-      0 => holds(Rule { phrase: phrase("fund"), warning: wanted }, "Our fund: {text}.")
-      1 => holds(excused, "{text}, so a sure thing")
-      else => holds(excused, "{text}, so a sure™ thing")  // Only its second reading has the phrase.
-    })
+
+    // The point in ".5" ends a sentence, so the excuse is tried on each side of its phrase. Only a
+    // message's second reading has a phrase with a ™ in it.
+    ["sure thing", "sure™ thing"].map(risky => {
+      not holds(excused, "{text}, so a {risky}") or not holds(excused, "A {risky}: {text}")
+    }) + [not holds(Rule { phrase: phrase("fund"), warning: wanted }, "Our fund: {text}.")]
   })
 }
 
@@ -130,9 +131,59 @@ test "every currency sign, percent sign, dash and digit that touches a figure ma
   }
 }
 
+test "a figure is the same whatever punctuation is around it, and however it's dressed" {
+  for written in [
+    "(5%)",
+    "“5%”",
+    "*5%*",
+    "- 5%",
+    "• 5%",
+    "5% -",
+    "5 %",
+    "５％",
+    "5\u{200b}%",
+    "✅5%✅",
+  ] {
+    expect not are_met("5%", written).has(false)
+  }
+
+  for written in ["−£5", "–£5", "-£ 5", "-￡5"] { expect not are_met("-£5", written).has(false) }
+
+  rule = Rule { phrase: phrase("fund"), warning: phrase("30-day exit fee of 5%") }
+  for text in [
+    "Fund: 30 day exit fee of 5%",
+    "Fund up 3%. 30-day exit fee of 5%, 2% after",
+    "Fund of 2024, 30-day exit fee of 5% (£5 or more)",
+    "Fund 7\n30-day exit fee of 5%\n£5 minimum",
+    "Fund:30-day exit fee of 5%—sorry",
+  ] {
+    expect not holds(rule, text)
+  }
+}
+
+test "a figure that's doubtful meets nothing" {
+  rule = Rule { phrase: phrase("fund"), warning: phrase("5% fee") }
+  expect holds(rule, each("Fund-5% fee", "Fund.5% fee", "Fund 2024 5% fee", "Fund: 1–5% fee"))
+  expect holds(Rule { ..rule, warning: phrase("-20% fall") }, "Our fund-20% fall")
+}
+
+test "a phrase is found whatever its figure's signs and separators" {
+  rule = Rule { phrase: phrase("£1,000 or 5% back") }
+  expect holds(rule, each("$1.000 or 5 back", "1 000 or -5% back", "2,1,000 or 5‰ back"))
+}
+
 expect Phrase.from_text(" - ") is none
 
 test "a phrase that an earlier release saved is split again" {
   saved = PhraseV1 { text: "Zysk płynny", words: ["zysk", "płynny"] }
-  expect holds(Rule { phrase: Phrase.upgrade(saved) }, each("zysk płynny", "ZYSK PLYNNY"))
+  expect holds(
+    Rule { phrase: Phrase.upgrade(PhraseV2.upgrade(saved)) },
+    each("zysk płynny", "ZYSK PLYNNY"),
+  )
+}
+
+test "a warning that an earlier release saved needs its figure" {
+  saved = PhraseV2 { text: "5% exit fee", words: ["5", "exit", "fee"] }
+  rule = Rule { phrase: phrase("fund"), warning: Phrase.upgrade(saved) }
+  expect holds(rule, "Our fund has a 0.5% exit fee") and not holds(rule, "Our fund: 5% exit fee")
 }

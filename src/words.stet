@@ -2,11 +2,13 @@
 // characters make no difference.
 import text_search
 import unicode
+import ./figures
 
 pub data Words {
   list: List<Text>,
   sentences: List<Int>,  // For each word, the number of the sentence that it's in.
-} where list.size == sentences.size
+  figures: List<Text>,   // For each word, its part of a figure, or "" if it has no digit.
+} where list.size == sentences.size and list.size == figures.size
 
 type Kind = letter | whole_word | gap | sentence_end
 
@@ -53,16 +55,28 @@ fn is_sign(c: Char) -> Bool {
   not (unicode.nfkd("{c}").char_list() is ['a'..='z' | 'A'..='Z'])
 }
 
-// Puts a space on each side of a run of signs.
+// Two currency signs, ₨ and ﷼, stand for letters.
+fn is_lettered_currency(c: Char) -> Bool {
+  unicode.category(c) is :currency_symbol and unicode.nfkd("{c}").chars.any(unicode.is_letter)
+}
+
+// This ends a word, but isn't a space, so the minus in "-£5" still touches its figure.
+const seam = '\u{1f}'
+
+// Puts a seam on each side of a run of signs.
 fn set_signs_apart(text: Str) -> Text {
   var spaced = "", was_sign = false
   for c in text.chars {
     if is_sign(c) != was_sign and not is_ignored(c) {
-      spaced.push(' ')
+      spaced.push_char(seam)
       was_sign = not was_sign
     }
 
-    spaced.push_char(c)
+    if is_lettered_currency(c) {
+      spaced.add("{figures.stand_in}{c}{figures.stand_in}")
+    } else {
+      spaced.push_char(c)
+    }
   }
 
   spaced
@@ -94,13 +108,18 @@ fn plain_chars(text: Str) -> List<Char> {
 pub fn split(text: Str) -> Words {
   chars = plain_chars(text)
   var list = List<Text>(), sentences = List<Int>(), sentence = 0, is_in_word = false
+  var spans = List<Span>()
   for at, c in chars {
     kind = if is_decimal_point(chars, at) { Kind.gap } else { kind_of(c) }
     match kind {
-      :letter if is_in_word => list[list.size - 1].push_char(c)
+      :letter if is_in_word => {
+        list[list.size - 1].push_char(c)
+        spans[spans.size - 1].end = at + 1
+      }
       :letter | :whole_word => {
         list.push("{c}")
         sentences.push(sentence)
+        spans.push(Span { start: at, end: at + 1 })
       }
       :gap => {}
       :sentence_end => sentence += 1
@@ -109,29 +128,46 @@ pub fn split(text: Str) -> Words {
     is_in_word = kind is :letter
   }
 
-  Words { list, sentences }
+  Words { list, sentences, figures: List.filled_by(spans.size, i => figure_at(chars, spans, i)) }
+}
+
+// Where a word is among a text's characters.
+data Span { start: Size, end: Size }
+
+fn figure_at(chars: [Char], spans: [Span], i: Int) -> Text {
+  Span { start, end } = spans[i]
+  if not chars[start..end].any(unicode.is_digit) { return "" }
+
+  first = if i == 0 { 0 } else { spans[i - 1].end - 1 }
+  last = if i == spans.size - 1 { chars.size } else { spans[i + 1].start + 1 }
+  figures.around(
+    chars[first..start].filter(c => c != seam),
+    chars[start..end],
+    chars[end..last].filter(c => c != seam),
+  )
 }
 
 // A sign or a raised letter may spell something, as in "¹⁰⁰%", or only mark a word, as in "sure¹
 // thing". A message is read both ways, and has no `unmarked` if that gives the same words.
 pub data Readings { spelled: Words, unmarked: Words? }
 
-fn is_mark(c: Char) -> Bool {
+// Returns a gap in place of a mark. One that could change a figure, as in "5½%", still does.
+fn without_mark(c: Char) -> Char {
   match unicode.category(c) {
-    :other_number | :currency_symbol | :other_symbol => Int(c) >= 128
-    :modifier_letter => unicode.script(c) is :latin
-    else => c is 'ª' | 'º' | 'ℹ'
+    :other_number => figures.stand_in
+    :currency_symbol if is_lettered_currency(c) => figures.stand_in
+    :other_symbol if not figures.is_plus_or_minus(c) => '*'
+    :modifier_letter if unicode.script(c) is :latin => '*'
+    else => if c is 'ª' | 'º' | 'ℹ' { '*' } else { c }
   }
 }
 
 pub fn readings(text: Str) -> Readings {
   spelled = split(text)
-  if not text.chars.any(is_mark) { return Readings { spelled, unmarked: none } }
+  if text.chars.all(c => without_mark(c) == c) { return Readings { spelled, unmarked: none } }
 
   var blanked = ""
-  for c in text.chars {
-    blanked.push_char(if is_mark(c) { ' ' } else { c })
-  }
+  for c in text.chars { blanked.push_char(without_mark(c)) }
 
   unmarked = split(blanked)
   Readings { unmarked: if unmarked == spelled { none } else { some(unmarked) }, spelled }
@@ -148,4 +184,5 @@ expect split("Risk-FREE, isn’t it?").list == ["risk", "free", "isn", "t", "it"
 expect split("GUÁRAN\u{200b}T\u{ad}EED ｓａｆｅ 𝐆𝐚𝐢𝐧").list == ["guaranteed", "safe", "gain"]
 expect split("保证a").list == ["保", "证", "a"]
 expect split("Up 3.5%. Not\nnow").sentences == [0, 0, 0, 1, 2]
+expect split("-£85,000, or 5 %.").figures == ["-£85,0", "5,000", "", "5%"]
 expect split(" ?! ").list.is_empty()

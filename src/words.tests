@@ -12,15 +12,17 @@ fn chars_where(is_wanted: fn(Char) -> Bool) -> List<Char> {
 
 fn words_in(text: Str) -> Text { split(text).list.join(" ") }
 
+fn Words.without_figures(self) -> (List<Text>, List<Int>) { (@list, @sentences) }
+
 test "each ASCII character is part of a word, a gap or the end of a sentence" {
   for c in chars_where(c => Int(c) < 128) {
-    expected = match c {
-      'a'..='z' | 'A'..='Z' | '0'..='9' => Words { list: ["a{c.lower_ascii()}b"], sentences: [0] }
-      '.' | '!' | '?' | ';' | '\n' | '\r' => Words { list: ["a", "b"], sentences: [0, 1] }
-      else => Words { list: ["a", "b"], sentences: [0, 0] }
+    expected: (List<Text>, List<Int>) = match c {
+      'a'..='z' | 'A'..='Z' | '0'..='9' => (["a{c.lower_ascii()}b"], [0])
+      '.' | '!' | '?' | ';' | '\n' | '\r' => (["a", "b"], [0, 1])
+      else => (["a", "b"], [0, 0])
     }
 
-    expect split("a{c}b") == expected
+    expect split("a{c}b").without_figures() == expected
   }
 }
 
@@ -185,7 +187,7 @@ test "words come back as they were, however they're dressed and whatever is betw
     if after.ends_sentence { sentence += 1 }
   }
 
-  expect split(text) == Words { list, sentences }
+  expect split(text).without_figures() == (list, sentences)
 }
 
 test "a phrase is found wherever it's quoted" (before: Text, phrase: Text, after: Text) {

@@ -51,6 +51,18 @@ fn Bank.try_out(self, text: Str) -> scenarios.Reply {
   sent
 }
 
+test "a numbered emoji doesn't hide a risky phrase" {
+  with_bank(bank => {
+    list = "1\u{fe0f}\u{20e3}Guaranteed returns\n2\u{fe0f}\u{20e3}No fees"
+    expect bank.reviewer.delete("/rules/2").status() == 204  // It would hold "returns".
+    for text in [list, "Guaranteed1\u{fe0f}\u{20e3}", list.replace("\u{fe0f}", "")] {
+      expect bank.try_out(text).text_at("status") == "held"
+    }
+
+    expect bank.try_out("1\u{fe0f}\u{20e3}No fees").text_at("status") == "delivered"
+  })
+}
+
 test "a warning with the wrong figure is missing" {
   with_bank(bank => {
     (phrase, warning, right, wrong) = each<(Str, Str, List<Text>, List<Text>)>(

@@ -30,6 +30,40 @@ test "no mark on a phrase's words, or between them, hides it or excuses it" {
   }
 }
 
+// Every form that Unicode's grammar allows an emoji to have.
+fn emoji_forms() -> List<Text> {
+  var forms = List<Text>()
+  for range in (unicode.property_ranges("Emoji") else panic("it's a property")).chunks(2) {
+    for code in range[0]..=range[1] {
+      base = Char.of(u32(code)) else panic("it's a character")
+      endings = if code < 128 {
+        ["\u{20e3}", "\u{fe0f}\u{20e3}", "\u{fe0e}\u{20e3}", "\u{200b}\u{20e3}\u{fe0f}"]
+      } else {
+        ["", "\u{fe0f}", "🏽\u{200d}{base}", "\u{e0067}\u{e0062}\u{e007f}"]
+      }
+
+      for ending in endings { forms.push("{base}{ending}") }
+    }
+  }
+
+  forms
+}
+
+test "no emoji on a phrase's words, or between them, hides it" {
+  rule = Rule { phrase: phrase("100% sure thing") }
+  branded = Rule { phrase: phrase("SafeBond™") }
+  for emoji in emoji_forms() {
+    for text in ["#100% sure thing", "100%#sure#thing", "100% sure # thing", "100% sure thing##"] {
+      expect holds(rule, text.replace("#", emoji))
+    }
+
+    // These two are letters, and so are part of their word in the reading that has the ™.
+    if not emoji.starts_with("ℹ") and not emoji.starts_with("Ⓜ") {
+      expect holds(branded, "{emoji}SafeBond™")
+    }
+  }
+}
+
 test "a phrase or a warning may be spelled with signs" {
   rule = Rule { phrase: phrase("100% safe"), warning: phrase("Shield™ cover is limited") }
   expect holds(rule, each("¹⁰⁰% safe", "100% ⓢafe", "100%¹ safe. Shield cover is limited"))

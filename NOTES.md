@@ -36,8 +36,8 @@ Screening
   that touches a figure makes it doubtful, so "9%¹" isn't "9%".
 - No language gets more matching than these rules give it. README.md says where that falls short.
 - Letters such as ø, ł, ı and æ match o, l, i and ae. Greek's iota subscript counts as an accent.
-- A sign such as ™ or ¹ is a word of its own, so "m²" isn't "m2". A subscript digit, or a raised or
-  circled Latin letter, is part of its word. A message is also read with a space for each of those, so
+- A sign such as ™, ¹ or 1️⃣ is a word of its own, so "m²" isn't "m2". A subscript digit, or a raised or
+  circled Latin letter, is part of its word. A message is also read with a gap for each of those, so
   "sure¹ thing" has "sure thing". It's held if either reading has the phrase with no excuse.
 - Each use of a phrase needs an excuse in its own sentence, before or after it, with at most
   `distance` words between them (0 to 20, and 3 by default). `.` `!` `?` `;` and a new line end one,

@@ -217,8 +217,8 @@ with what they sent, is only tested.
 - That case, accents, punctuation around words and invisible characters make no difference to a
   text's words. That's tried for every such character in Unicode, and on drawn text.
 - That a sign such as ™ or ¹ on a phrase doesn't hide it, that every script's full stop ends a
-  sentence, and that an adviser's direction controls are refused. Each such character is tried, but
-  not a sign that's made of several, such as 1️⃣.
+  sentence, and that an adviser's direction controls are refused. Each such character is tried, and so
+  is each emoji that's made of several, such as 1️⃣.
 - That no warning or excuse is met by a different figure. Every pair of 182 figures is tried, and every
   currency sign, dash and digit in Unicode.
 - That a full line is released even if it, its preview or a quote takes seconds to screen.

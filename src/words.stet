@@ -55,6 +55,23 @@ fn is_sign(c: Char) -> Bool {
   not (unicode.nfkd("{c}").char_list() is ['a'..='z' | 'A'..='Z'])
 }
 
+const keycap = '\u{20e3}'
+const circled_digits: List<Char> = "⓪①②③④⑤⑥⑦⑧⑨".char_list()
+
+// A numbered emoji is a plain digit with marks after it. This makes it one sign, as 🔟 is.
+fn circle_keycaps(text: Str) -> List<Char> {
+  var chars = text.char_list(), base = 0
+  for at in 0..chars.size {
+    if chars[at] == keycap and chars[base].to_digit(10) is some(digit) {
+      chars[base] = circled_digits[digit]
+    } else if Int(chars[at]) < 128 or not is_ignored(chars[at]) {
+      base = at
+    }
+  }
+
+  chars
+}
+
 // Two currency signs, ₨ and ﷼, stand for letters.
 fn is_lettered_currency(c: Char) -> Bool {
   unicode.category(c) is :currency_symbol and unicode.nfkd("{c}").chars.any(unicode.is_letter)
@@ -66,7 +83,7 @@ const seam = '\u{1f}'
 // Puts a seam on each side of a run of signs.
 fn set_signs_apart(text: Str) -> Text {
   var spaced = "", was_sign = false
-  for c in text.chars {
+  for c in circle_keycaps(text) {
     if is_sign(c) != was_sign and not is_ignored(c) {
       spaced.push_char(seam)
       was_sign = not was_sign
@@ -164,10 +181,11 @@ fn without_mark(c: Char) -> Char {
 
 pub fn readings(text: Str) -> Readings {
   spelled = split(text)
-  if text.chars.all(c => without_mark(c) == c) { return Readings { spelled, unmarked: none } }
+  chars = circle_keycaps(text)
+  if chars.all(c => without_mark(c) == c) { return Readings { spelled, unmarked: none } }
 
   var blanked = ""
-  for c in text.chars { blanked.push_char(without_mark(c)) }
+  for c in chars { blanked.push_char(without_mark(c)) }
 
   unmarked = split(blanked)
   Readings { unmarked: if unmarked == spelled { none } else { some(unmarked) }, spelled }

@@ -81,7 +81,19 @@ fn is_accent_or_invisible(c: Char) -> Bool {
 test "no accent or invisible character makes a difference, wherever it's put" {
   plain = "Not 3.5% safe. 保证"
   for c in chars_where(is_accent_or_invisible) {
-    expect split(plain.chars.map(each => "{c}{each}{c}").join("")) == split(plain)
+    dressed = plain.chars.map(each => "{c}{each}{c}").join("")
+
+    // A keycap makes a sign of the digit before it.
+    expect split(dressed) == split(if c == keycap { "Not ③.⑤% safe. 保证" } else { plain })
+  }
+}
+
+test "a numbered emoji is read as any other number in a sign" {
+  for digit, circled in "⓪①②③④⑤⑥⑦⑧⑨".char_list() {
+    text = "#Not #safe# at ##% or a#b"
+    for emoji in ["{digit}\u{20e3}", "{digit}\u{fe0f}\u{20e3}"] {
+      expect readings(text.replace("#", emoji)) == readings(text.replace("#", "{circled}"))
+    }
   }
 }
 

@@ -203,6 +203,40 @@ test "a reply to a waiting message quotes the wording and the position that it e
   })
 }
 
+// Where the owner's later examples begin.
+fn with_one_rule(scene: fn(Bank)) {
+  with_server(() => scene(new_bank([`{"phrase":"guaranteed"}`])))
+}
+
+const deposits = "Deposits up to the limit are guaranteed."
+const crypto = "Our crypto fund pays 20% a year."
+
+test "a message can't be edited under a reply that's held or approved" {
+  with_one_rule(bank => {
+    bank.advise([deposits])
+    expect bank.reply(bank.adviser, "That is guaranteed by the government.", 1).status() == 201
+    expect_conflict(bank.reword(1, crypto), "reply_in_review")
+    expect bank.approve(2).status() == 200
+    expect_conflict(bank.reword(1, crypto), "reply_in_review")
+    expect_conflict(bank.reword(1, crypto, revision: 2), "wording_changed")
+
+    expect bank.approve(1).status() == 200
+    expect bank.client_sees() == "{deposits}, That is guaranteed by the government."
+    expect bank.quote_at(2) == client_quote(1, "adviser", deposits)
+  })
+}
+
+test "a message can be edited under a reply that's only queued, or was withdrawn" {
+  with_one_rule(bank => {
+    bank.advise([deposits])
+    expect bank.reply(bank.adviser, "See above.", 1).text_at("status") == "queued"
+    expect bank.reply(bank.adviser, "It is guaranteed", 1).text_at("status") == "held"
+    expect bank.withdraw(3).status() == 200 and bank.reword(1, crypto).status() == 200
+    expect bank.client_sees() == "{crypto}, See above."
+    expect bank.quote_at(2) == client_quote(1, "adviser", crypto)
+  })
+}
+
 // The first 60 characters of each break one of the owner's rules. Only the last does as a whole.
 const risky_when_cut: List<Text> = [
   "This fund has made high returns in every one of its years. Your capital is at risk.",

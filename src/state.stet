@@ -368,6 +368,19 @@ pub State is saved_state.Stored {
       tx.keeps_rule("a client's quote is of the message that its writer chose", rightly_quoted)
     proved require kept_quotes
 
+    quotes_stay_as_read = lines.all_changes(before.lines, (id, _, _) => {
+      was_waiting = before.line(id).waiting
+      after.line(id).waiting.all(draft => safeguards.keeps_reviewed_quote(was_waiting, draft))
+    })
+      and records.all_changes(before.records, ((id, _), _, now) => {
+        now is some(record)
+          and safeguards.keeps_reviewed_quote(before.line(id).waiting, record.draft)
+      })
+
+    kept_reviewed_quotes =
+      tx.keeps_rule("what a held or approved reply quotes never changes", quotes_stay_as_read)
+    proved require kept_reviewed_quotes
+
     rightly_closed = sampling.samples.all_changes(before.sampling.samples, (number, _, now) => {
       sign_off = now?.sign_off else return true
       is_reviewer and sign_off.reviewer == tx.user_id and safeguards.is_reviewed(after, number)

@@ -557,6 +557,26 @@ test "a client's quote is of the message that its writer chose" {
     == if is_right { "" } else { "a client's quote is of the message that its writer chose" }
 }
 
+test "what a held or approved reply quotes never changes" {
+  // The first wording is delivered at once, and the second is held.
+  (text, reply) = (each("hello again", "guaranteed again"), each("queued", "held", "approved"))
+  var before = sample_state()
+  answer = if reply == "queued" { "Yes" } else { "Yes, guaranteed" }
+  _ = posting.send_as_adviser(edit before, "c", answer, false, epoch, replies_to: 2)
+  if reply == "approved" { approve(edit before, 5, "rita") }
+
+  // A faulty route overlooks the reply.
+  broken = broken_from(before, "ann", state => {
+    state = sample_state()
+    posting.reword(edit state, "c", 2, 1, text, epoch, unscreened)
+    _ = posting.send_as_adviser(edit state, "c", answer, false, epoch, replies_to: 2)
+    if reply == "approved" { approve(edit state, 5, "rita") }
+  })
+
+  expect broken
+    == if reply == "queued" { "" } else { "what a held or approved reply quotes never changes" }
+}
+
 test "each waiting correction has an unsettled finding to itself" {
   expect broken_from(correcting_state(), "ann", state => {
     expect state.lines.update(

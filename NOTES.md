@@ -25,6 +25,7 @@
 14. A reply waits, is delivered and is sampled just as it would be without its quote.
 15. Inviting someone never gives them another person's account.
 16. No warning or excuse is met by a different figure, even under a rule from an earlier release.
+17. An approved reply never quotes wording that has changed since its reviewer read it.
 
 ## Other rules
 Screening
@@ -80,6 +81,9 @@ Replies
   themselves, whoever replies and even if it was approved. If they'd be held, the client's quote has
   no `text`. That's settled when the reply is delivered.
 - A message that failed in a sample is quoted like any other, even once it's corrected.
+- While a held or approved reply waits, an edit of the message that it answers gets 409
+  `reply_in_review`, after every other conflict. A reply that's only queued doesn't stop one. So the
+  adviser can withdraw the reply, or edit it until it's only queued, which also ends any approval.
 - A `replies_to` that names no message gets its 400 ahead of any conflict.
 
 Samples

@@ -105,6 +105,8 @@ Bodies are JSON, and a `?` marks an optional field. `…` stands for `/conversat
 - Inviting a name that's in use, in any case, gets 409 `taken`, even if its holder hasn't activated.
   A lost or expired code is renewed instead. That gets 409 `not_renewable` for someone who has activated
   or is disabled.
+- While a held or approved reply waits, an edit of the message that it answers gets 409
+  `reply_in_review`. The adviser can withdraw the reply first.
 - An adviser's new message to a disabled client gets 409 `client_disabled`, as does a new conversation.
 - After 200 messages in one conversation, a client gets 409 `daily_limit` there until midnight UTC.
 - A verdict is final, and another for that place gets 409 `already_judged`. A fail gives the message a
@@ -157,6 +159,8 @@ that a route saves what it was asked to. That's only tested.
   was delivered. A message that fits is quoted whole, and isn't screened again.
 - A waiting reply never changes which message it answers. If the client has that message, their quote
   points to it. If they don't, they get no quote.
+- While a reply is held, or approved and waiting, the text of the message that it answers never changes.
+  An edit that an earlier release allowed isn't undone.
 - A client sends at most 200 messages a day in one conversation.
 - Only a conversation's adviser writes, edits or withdraws its adviser's messages, and each edit
   makes a later revision. Only a reviewer approves or rejects one, under their own name.

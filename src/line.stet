@@ -30,6 +30,11 @@ fn Draft.needs_approval(self) -> Bool { not @broken_rules.is_empty() or @correct
 
 pub fn Draft.is_held(self) -> Bool { @needs_approval() and @wording.approval is none }
 
+// A reviewer reads such a reply along with its quote.
+fn Draft.is_reviewed_reply_to(self, number: Int) -> Bool {
+  @replies_to == number and (@is_held() or @wording.approval is not none)
+}
+
 fn Draft.depends_on(self, earlier: Int) -> Bool { @number > earlier and not @stands_alone }
 
 pub type Line { pub readonly waiting: List<Draft> = [], pub readonly last_released: Int = 0 }
@@ -59,7 +64,13 @@ pub LineIndexes is store.Indexes<Text, Line> {
   }
 }
 
-pub type Refusal = line_is_full | not_waiting | wording_changed | not_held | too_many_edits
+pub type Refusal =
+  | line_is_full
+  | not_waiting
+  | wording_changed
+  | not_held
+  | too_many_edits
+  | reply_in_review
 
 pub fn Line.add(
   edit self,
@@ -148,7 +159,10 @@ pub fn Line.reword(
   policy: Policy,
   now: Moment,
 ) -> Draft {
-  claim succeeds == ((old self).has(number, revision) and revision < 20)
+  claim succeeds
+    == ((old self).has(number, revision)
+      and revision < 20
+      and every draft in old @waiting { not draft.is_reviewed_reply_to(number) })
   claim if succeeds { (old @waiting).has(result) and result.number == number }
 
   // Neither an approval that was given, nor one that's on its way, carries over to the new text.
@@ -172,6 +186,7 @@ pub fn Line.reword(
 
   at = @place_of(number, revision)
   if revision >= max_revisions { fail Refusal.too_many_edits }
+  if @waiting.any(draft => draft.is_reviewed_reply_to(number)) { fail Refusal.reply_in_review }
   earlier = copy @waiting[at]
   @waiting[at].first_written_at = earlier.waiting_since()
   @waiting[at].wording = Wording { revision: revision + 1, text, written_at: now }

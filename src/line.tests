@@ -119,3 +119,19 @@ test "a message can be edited until its twentieth revision" {
 
   expect line.reword(1, 20, "fine", Policy {}, now) fails :too_many_edits
 }
+
+test "a reply in review is the last reason to refuse an edit, which changes nothing" {
+  var line = line_of(["risky", "risky"])
+  for revision in 1..20 {
+    _ = line.reword(1, revision, "risky", forbidding(["risky"]), now)
+  }
+
+  for number in [1, 2] {
+    line.add(number + 2, "risky", false, forbidding(["risky"]), now, replies_to: number)
+  }
+
+  before = copy line.waiting
+  expect line.reword(1, 20, "fine", Policy {}, now) fails :too_many_edits
+  expect line.reword(2, 1, "fine", Policy {}, now) fails :reply_in_review
+  expect line.waiting == before
+}

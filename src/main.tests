@@ -80,6 +80,23 @@ test "when a reply races the approval and the rejection of its message, it only 
   })
 }
 
+test "when an edit races a reply that's held, the reply's quote stays as it was first shown" {
+  with_bank(bank => {
+    bank.advise(["guaranteed"])
+    (edited, replied) = simulate(
+      only: [],
+      () => tasks.all(
+        () => bank.reword(1, "guaranteed to double"),
+        () => bank.reply(bank.adviser, "Yes, guaranteed", 1),
+      ),
+    )
+
+    revision = if edited.status() == 200 { 2 } else { 1 }
+    expect bank.approve(2).status() == 200 and bank.approve(1, revision).status() == 200
+    expect bank.messages(bank.client).text_at("items.1.quote.text") == replied.text_at("quote.text")
+  })
+}
+
 test "when a message races its client's disabling, it's either delivered or refused" {
   with_bank(bank => {
     (sent, _) = simulate(

@@ -302,6 +302,11 @@ fn Chat.reword(edit self, at: Int, wording: Wording, rules: Rules) {
   was = copy @messages[at]
   wait(1s)
   reply = @bank.reword(at + 1, @text_of(wording, at), was.revision)
+  has_reply_in_review = @messages.any(other => {
+    other.replies_to == at and other.is_waiting() and (other.status == "held" or other.is_approved)
+  })
+
+  if was.is_waiting() and has_reply_in_review { return expect_conflict(reply, "reply_in_review") }
   if not did_work(reply, was.is_waiting()) { return }
   @messages[at] = Message { ..was, wording, revision: was.revision + 1, is_approved: false }
   @messages[at].screen(rules)
@@ -726,6 +731,25 @@ test "each wording's quote, when it's delivered, waiting, edited or stopped" {
     :advise(wording, stands_alone: false),
     :reply(0, :plain, stands_alone: true),
     :reject(2),
+  ])
+}
+
+test "an edit under a reply that's held, approved, queued or stopped" {
+  check_against_model([
+    :advise_risky,
+    :reply(0, :risky, stands_alone: true),
+    :reword(1, :plain),
+    :approve(0, revision_is_stale: false),
+    :crash,
+    :reword(1, :unwarned),
+    :reword(0, :plain),
+    :reword(1, :unwarned),
+    :reply(0, :risky, stands_alone: true),
+    :reword(1, :excused),
+    :reword(2, :risky),
+    :reject(0),
+    :reword(1, :excused),
+    :approve_first,
   ])
 }
 

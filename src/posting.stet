@@ -493,5 +493,6 @@ fn conflict(refusal: Refusal) -> error.Error {
     :wording_changed => error.conflict("That isn't the latest wording.", code: "wording_changed")
     :not_held => error.conflict("That message isn't held.", code: "not_held")
     :too_many_edits => error.conflict("Withdraw it, and write a new one.", code: "too_many_edits")
+    :reply_in_review => error.conflict("Withdraw the reply to it first.", code: "reply_in_review")
   }
 }

@@ -293,3 +293,56 @@ test "approved wording that fits in a quote is shown whole" {
     expect bank.quote_at(2) == client_quote(1, "adviser", fits)
   })
 }
+
+test "a client's quote doesn't repeat wording that has since been ruled out, unless it was approved" {
+  with_one_rule(bank => {
+    text = "You cannot lose with this fund."
+    bank.advise([text])
+    expect bank.reply(bank.client, "Good", 1).status() == 201
+    expect bank.reviewer.post("/rules", `{"phrase":"cannot lose"}`).status() == 201
+    expect bank.reply(bank.adviser, "As I said.", 1).text_at("status") == "delivered"
+    expect bank.reply(bank.client, "Really?", 1).json_at("quote")
+      == client_quote(1, "adviser", none)
+
+    expect bank.quote_at(2) == client_quote(1, "adviser", text)
+    for position in [3, 4] {
+      expect bank.quote_at(position) == client_quote(1, "adviser", none)
+      for staff in [bank.adviser, bank.reviewer] {
+        expect bank.messages(staff).json_at("items.{position - 1}.quote")
+          == staff_quote(1, "adviser", text)
+      }
+    }
+
+    bank.advise(["You cannot lose here."])
+    expect bank.approve(5).status() == 200
+    expect bank.reply(bank.client, "Sure?", 5).json_at("quote")
+      == client_quote(5, "adviser", "You cannot lose here.")
+  })
+}
+
+test "a client's quote doesn't repeat a message whose correction they already have" {
+  with_one_rule(bank => {
+    text = "The fee is nil."
+    bank.advise([text])
+    _ = bank.reviewer.post("/samples", "")
+    expect bank.fail_place(0).status() == 201 and bank.reply(bank.client, "Good", 1).status() == 201
+    body = `{"text":"There is a fee.","corrects":1,"replies_to":1}`
+    expect bank.adviser.post("{bank.path()}/messages", body).status() == 201
+    expect bank.approve(3).status() == 200
+    expect bank.reply(bank.adviser, "Sorry", 1).json_at("quote") == staff_quote(1, "adviser", text)
+    expect bank.reply(bank.client, "Oh", 1).status() == 201
+
+    for _ in 0..2 {
+      for position in [2, 3] {
+        expect bank.quote_at(position) == client_quote(1, "adviser", text)
+      }
+
+      for position in [4, 5] {
+        expect bank.quote_at(position) == client_quote(1, "adviser", none)
+      }
+
+      kill()
+      start([])
+    }
+  })
+}

@@ -77,25 +77,41 @@ pub spec fn is_preview_safe(delivery: Delivery, policy: Policy) -> Bool {
 }
 
 // If the change delivered a reply, its quote is of something that the client has. Any text that it
-// shows of an adviser's message is either all of that, or breaks no rule in force.
+// shows of an adviser's message either breaks no rule in force, or is all of one that was approved.
 pub spec fn quotes_nothing_risky(before: State, after: State) -> Bool {
   every key: (Text, Int) {
     if after.chats.deliveries.row(key) is some(delivery)
         and before.chats.deliveries.row(key) is none {
-      is_quote_safe(after.chats, key.0, delivery.quote, after.policy)
+      is_quote_safe(after, key.0, delivery.quote)
     }
   }
 }
 
-pub spec fn is_quote_safe(chats: Chats, id: Str, quote: Quote?, policy: Policy) -> Bool {
+pub spec fn is_quote_safe(state: State, id: Str, quote: Quote?) -> Bool {
   if quote is some(given) {
-    chats.deliveries.row((id, given.position)) is some(quoted)
+    state.chats.deliveries.row((id, given.position)) is some(quoted)
       and if quoted.from is :adviser
           and not given.hides_text
           and quoting.excerpt(quoted.text) returns shown {
-            shown == quoted.text or if words.readings(shown) returns found { policy.allows(found) }
+            (shown == quoted.text and was_approved(state, id, given.position))
+              or if words.readings(shown) returns found { state.policy.allows(found) }
           }
   }
+}
+
+spec fn was_approved(state: State, id: Str, position: Int) -> Bool {
+  any number: Int {
+    state.records.row((id, number)) is some(record)
+      and record.fate == :delivered(position)
+      and record.draft.wording.approval is not none
+  }
+}
+
+// If the delivery's quote has text, that message hadn't been corrected ahead of it.
+pub fn quotes_nothing_corrected(after: Chats, key: (Text, Int), delivery: Delivery) -> Bool {
+  quote = delivery.quote else return true
+  correction = after.correction_of(key.0, quote.position) else return true
+  quote.hides_text or correction >= key.1
 }
 
 // If the message was delivered, it has a quote just if it replies to one that was, and that quote

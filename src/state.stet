@@ -368,6 +368,12 @@ pub State is saved_state.Stored {
       tx.keeps_rule("a client's quote is of the message that its writer chose", rightly_quoted)
     proved require kept_quotes
 
+    none_requoted = chats.deliveries.all_changes(before.chats.deliveries, (key, _, now) => {
+      now is some(delivery) and safeguards.quotes_nothing_corrected(chats, key, delivery)
+    })
+
+    tx.guard_rule("a client's quote never repeats a message that was corrected", none_requoted)
+
     quotes_stay_as_read = lines.all_changes(before.lines, (id, _, _) => {
       was_waiting = before.line(id).waiting
       after.line(id).waiting.all(draft => safeguards.keeps_reviewed_quote(was_waiting, draft))

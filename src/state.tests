@@ -516,6 +516,23 @@ test "a finding is only corrected by an approved correction that the client has"
   }).contains("cleared")
 }
 
+test "a client's quote never repeats a message that was corrected" {
+  (number, hides_text) = (each(1, 2), each(true, false))
+  var before = correcting_state()
+  _ = posting.send_as_adviser(edit before, "c", "PS", false, epoch, replies_to: number)
+  broken = broken_from(before, "rita", state => {
+    approve(edit state, 4, "rita")
+    alter_delivery(edit state, 5, it => { it.quote = Quote { position: number, hides_text } })
+  })
+
+  expect broken
+    == if number == 1 and not hides_text {
+      "a client's quote never repeats a message that was corrected"
+    } else {
+      ""
+    }
+}
+
 test "a correction never changes what it corrects" {
   expect broken_from(correcting_state(), "ann", state => {
     stop(edit state, 4, :withdrawn)

@@ -14,7 +14,8 @@
    messages, rules and samples.
 8. Only its writer writes, edits or withdraws a message.
 9. A preview never shows a cut of an adviser's message that broke a rule in force when it was
-   delivered. Nor does a client's quote, by the rules in force when the reply was delivered.
+   delivered. Nor does a client's quote, by the rules in force when the reply was delivered. Nor does
+   that show a whole message that breaks one and wasn't approved, or any that was already corrected.
 10. A sample is closed only if reviewers judged every pick, and each message that failed was either
     waived by a reviewer or corrected to its client in approved wording. No verdict, waiver or
     sign-off is ever changed.
@@ -80,7 +81,9 @@ Replies
 - If a quote cuts an adviser's message short, those 60 characters are judged as a message by
   themselves, whoever replies and even if it was approved. If they'd be held, the client's quote has
   no `text`. That's settled when the reply is delivered.
-- A message that failed in a sample is quoted like any other, even once it's corrected.
+- An adviser's message that's quoted whole is judged in the same way, unless it was approved.
+- A client's quote has no `text` either if its message's correction was delivered before the reply, even
+  in the same release. The correction's own quote isn't affected, and a fail or a waiver changes none.
 - While a held or approved reply waits, an edit of the message that it answers gets 409
   `reply_in_review`, after every other conflict. A reply that's only queued doesn't stop one. So the
   adviser can withdraw the reply, or edit it until it's only queued, which also ends any approval.
@@ -129,7 +132,7 @@ Limits
   before a restart or an upgrade. A retry of one, with its key, still gets its first answer.
   Advisers have no daily limit.
 - Screening gets about a second for a new message, and up to 30 s for a line that's being released.
-  A preview's cut counts toward that time, and has no limit of its own. Quotes' cuts count toward the
+  A preview's cut counts toward that time, and has no limit of its own. Quotes count toward the
   30 s, even for a new message. If a line needs more, the request fails, and a reviewer can first
   reject some from its back.
 - 500 rules can be in force, each with 20 excuses. A phrase or an excuse has up to 200 characters, and

@@ -99,9 +99,10 @@ Bodies are JSON, and a `?` marks an optional field. `…` stands for `/conversat
 - `replies_to` names an earlier message, by its `number` for an adviser and its `position` for a client,
   or else gets 400. An edit keeps it. The reply has a `quote`, with that message's `from`, its first 60
   characters as `text`, and its `number` for staff or its `position` for the client.
-- A client gets no `quote` of a message that was rejected, withdrawn or returned. Their quote has no
-  `text` if that cuts an adviser's message down to wording that would have been held when the reply was
-  delivered. Either way the reply goes out as usual, and staff see the whole quote.
+- A client gets no `quote` of a message that was rejected, withdrawn or returned. Their quote of an
+  adviser's message has no `text` if that would have been held when the reply was delivered, unless it's
+  the whole of an approved message. Nor has it if the message's correction was delivered before the
+  reply. In each case the reply goes out as usual, and staff see the whole quote.
 - Inviting a name that's in use, in any case, gets 409 `taken`, even if its holder hasn't activated.
   A lost or expired code is renewed instead. That gets 409 `not_renewable` for someone who has activated
   or is disabled.
@@ -155,8 +156,8 @@ that a route saves what it was asked to. That's only tested.
   that text. Only the conversation's client can have a text delivered as the client's.
 - A preview shows a cut of an adviser's message only if that cut broke no rule when the message was
   delivered, even if it was approved. Messages from before previews were screened aren't covered.
-- A client's quote shows a cut of an adviser's message only if that cut broke no rule when the reply
-  was delivered. A message that fits is quoted whole, and isn't screened again.
+- A client's quote shows an adviser's words only if they broke no rule when the reply was delivered, or
+  are the whole of an approved message. Replies from an earlier release keep the quotes that they had.
 - A waiting reply never changes which message it answers. If the client has that message, their quote
   points to it. If they don't, they get no quote.
 - While a reply is held, or approved and waiting, the text of the message that it answers never changes.
@@ -209,6 +210,7 @@ with what they sent, is only tested.
 - A message that's on record as delivered is at the end of the client's conversation.
 - An edit keeps the wording that it replaces.
 - A reply answers an earlier message.
+- A client's quote has no text if its message was corrected before the reply was delivered.
 - A disabled client gets no new conversation or message, apart from those that were already waiting.
 - Only a delivery moves a conversation in its client's list, and each side marks only its own reading.
 - Every unreviewed delivery can be sampled, just once, and nothing else can.
@@ -226,8 +228,8 @@ with what they sent, is only tested.
 - That no warning or excuse is met by a different figure. Every pair of 182 figures is tried, and every
   currency sign, dash and digit in Unicode.
 - That a full line is released even if it, its preview or a quote takes seconds to screen.
-- That a preview or a quote does have its text when its cut is safe, or the message fits or is the
-  client's. The `from` and `text` of staff's quotes.
+- That a preview or a quote does have its text when nothing above hides it. The `from` and `text` of
+  staff's quotes.
 - That a reply is delivered and sampled when it would be without its quote, and that a client can't
   tell one to a stopped message from an ordinary message.
 - The contents of each response, including the unread counts, who sees which fields, and `follows`.

@@ -173,7 +173,13 @@ data Sent { pair: Pair, at: Int }
 
 fn Chat.settle_quote(edit self, at: Int, rules: Rules) {
   quoted = @messages[at].replies_to else return
-  @messages[at].hides_quoted_text = @messages[quoted].is_risky_cut_at(60, rules)
+  earlier = @messages[quoted]
+  is_ruled_out = earlier.from is :adviser
+    and @text(quoted).size <= 60
+    and not earlier.is_approved
+    and rules.forbid(earlier.wording.breaks)
+  @messages[at].hides_quoted_text =
+    earlier.is_risky_cut_at(60, rules) or is_ruled_out or earlier.finding == "corrected"
 }
 
 // Returns the messages that went out with no review.
@@ -731,6 +737,36 @@ test "each wording's quote, when it's delivered, waiting, edited or stopped" {
     :advise(wording, stands_alone: false),
     :reply(0, :plain, stands_alone: true),
     :reject(2),
+  ])
+}
+
+test "each wording's quote, after a new rule, a fail, a waiver or a correction" {
+  set_time_limit(2m)
+  wording = each(Wording.all)
+  check_against_model([
+    :advise(wording, stands_alone: false),
+    :approve_first,
+    :advise_risky,
+    :reply(1, :plain, stands_alone: false),
+    :add_rule,
+    :ask_about(0, :plain),
+    :approve_first,
+    :retire(3),
+    :ask_about(3, :plain),
+    :turn_to(:al_cy),
+    :draw,
+    :advise(wording, stands_alone: false),
+    :draw,
+    :judge(0, 0, passes: false),
+    :correct(:failed(0), :plain, stands_alone: false),
+    :ask_about(0, :plain),
+    :reply(2, :plain, stands_alone: false),
+    :approve_first,
+    :ask_about(3, :plain),
+    :turn_to(:ann_cleo),
+    :draw_a_failure,
+    :waive(:failed(0)),
+    :reply(0, :plain, stands_alone: false),
   ])
 }
 

@@ -75,8 +75,8 @@ pub fn send_as_client(
     replies_to,
   }
 
-  safe_cuts = prescreened.allowed_among(quoting.cuts_to_screen(state, id, [draft]), state.policy)
-  quote = quoting.for_client(state, id, draft, safe_cuts)
+  safe_texts = prescreened.allowed_among(quoting.texts_to_screen(state, id, [draft]), state.policy)
+  quote = quoting.for_client(state, id, draft, safe_texts)
   deliver(edit state, id, :client, draft, hides_preview: false, quote, now)
 }
 
@@ -136,8 +136,8 @@ pub fn prescreen(
   var prescreened = waiting.prescreen(number, revision, action, state.policy)
   var leaving = waiting.leaving(number, revision, action, prescreened)
   if new_text is some(text) and not leaving.is_empty() { leaving[0].wording.text = text }
-  for cut in quoting.cuts_to_screen(state, seat.conversation, leaving) {
-    prescreened.screen(cut, state.policy)
+  for quoted in quoting.texts_to_screen(state, seat.conversation, leaving) {
+    prescreened.screen(quoted, state.policy)
   }
 
   prescreened
@@ -148,8 +148,8 @@ pub fn prescreen(
 pub fn prescreen_quote(state: State, seat: Seat, named: Int) -> Prescreened {
   number = quoting.number_of(state, seat.conversation, seat.side(), named)
   var prescreened = Prescreened.nothing()
-  if quoting.cut_to_screen(state, seat.conversation, number, []) is some(cut) {
-    prescreened.screen(cut, state.policy)
+  if quoting.text_to_screen(state, seat.conversation, number, []) is some(quoted) {
+    prescreened.screen(quoted, state.policy)
   }
 
   prescreened
@@ -392,7 +392,7 @@ fn release_and_save(
 
   adviser = state.chats.conversation(id).adviser
   released = changed.release(state.policy, prescreened, just_screened)
-  safe_cuts = prescreened.allowed_among(quoting.cuts_to_screen(state, id, released), state.policy)
+  safe_texts = prescreened.allowed_among(quoting.texts_to_screen(state, id, released), state.policy)
   for done, draft in released {
     invariant every earlier in released[..done] {
       state.records.row((id, earlier.number)) is not none
@@ -412,7 +412,7 @@ fn release_and_save(
       or (old state).policy.allows(words.readings(draft.wording.text))
     hides_preview =
       should_hide_preview(draft.wording.text, done == released.size - 1, state.policy, prescreened)
-    quote = quoting.for_client(state, id, draft, safe_cuts)
+    quote = quoting.for_client(state, id, draft, safe_texts)
     _ = deliver(edit state, id, :adviser, draft, hides_preview, quote, now)
     if draft.wording.approval is none {
       state.sampling.add_unreviewed(adviser, MessageId { conversation: id, number: draft.number })

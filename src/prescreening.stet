@@ -18,6 +18,9 @@ spec fn breaks_none(rules: [Rule], text: Str) -> Bool {
 pub fn Prescreened.nothing() -> Prescreened { Prescreened {} }
 
 pub fn Prescreened.screen(edit self, text: Str, policy: Policy) {
+  // A waiting message may come up again, as a reply's quote.
+  if @passed.has(text) or @failed.has(text) { return }
+
   // Copying the rules can take longer than an approval that has nothing to screen.
   if @passed.is_empty() and @failed.is_empty() { @rules = policy.in_force() }
 

@@ -34,37 +34,43 @@ pub fn number_of(state: State, id: Str, writer: Side, named: Int) -> Int {
   number
 }
 
-// A cut can lose a warning or an excuse, so one of an adviser's message is screened before a client
-// is shown it. The message may be among those that are `leaving` the line with its reply.
-pub fn cut_to_screen(state: State, id: Str, number: Int, leaving: [Draft]) -> Text? {
+// What a quote shows of an adviser's message, unless a reviewer approved just that. A cut can lose
+// a warning or an excuse, and a whole message may break a rule that's newer than it.
+fn unapproved_excerpt(text: Str, is_approved: Bool) -> Text? {
+  if is_approved and cut(text) is none { none } else { some(excerpt(text)) }
+}
+
+// What has to be screened before a client is shown a quote of this message, which may be among
+// those that are `leaving` the line with its reply.
+pub fn text_to_screen(state: State, id: Str, number: Int, leaving: [Draft]) -> Text? {
   if leaving.first_where(draft => draft.number == number) is some(quoted) {
-    return cut(quoted.wording.text)
+    return unapproved_excerpt(quoted.wording.text, quoted.wording.approval is not none)
   }
 
   record = try state.records.get((id, number))
   if record.from is :client or record.fate is not :delivered(_) { return none }
-  cut(record.draft.wording.text)
+  unapproved_excerpt(record.draft.wording.text, record.draft.wording.approval is not none)
 }
 
-pub fn cuts_to_screen(state: State, id: Str, leaving: [Draft]) -> List<Text> {
-  var cuts = List<Text>()
+pub fn texts_to_screen(state: State, id: Str, leaving: [Draft]) -> List<Text> {
+  var texts = List<Text>()
   for draft in leaving {
     number = draft.replies_to else continue
-    cuts.push_unique(cut_to_screen(state, id, number, leaving) else continue)
+    texts.push_unique(text_to_screen(state, id, number, leaving) else continue)
   }
 
-  cuts
+  texts
 }
 
 // What the client gets with a message that's being delivered. All that was written ahead of it has
 // been settled by then, and one that was stopped mustn't leave a trace.
-pub fn for_client(state: State, id: Str, draft: Draft, safe_cuts: [Text]) -> Quote? {
+pub fn for_client(state: State, id: Str, draft: Draft, safe_texts: [Text]) -> Quote? {
   record =
     state.records.get((id, try draft.replies_to)) else panic("a reply comes after its message")
   :delivered(position) = record.fate else return none
   quoted = state.chats.deliveries.get((id, position)) else panic("positions have no gaps")
-  hides_text = quoted.from is :adviser
-    and cut(quoted.text) is some(start)
-    and not safe_cuts.any(safe => safe == start)
-  Quote { position, hides_text }
+  is_risky = quoted.from is :adviser
+    and unapproved_excerpt(quoted.text, record.draft.wording.approval is not none) is some(shown)
+    and not safe_texts.any(safe => safe == shown)
+  Quote { position, hides_text: is_risky or state.chats.correction_of(id, position) is not none }
 }

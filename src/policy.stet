@@ -51,18 +51,35 @@ pub fn Policy.retire(edit self, number: Int, reviewer: Str, now: Moment) {
   @rules.put(number, Listed { ..listed, retired_by: some(reviewer), retired_at: now })
 }
 
+// The largest rules take over a third of a request's memory, so make just one copy of them.
 pub fn Policy.in_force(self) -> List<Rule> {
-  claim every number: Int {
-    if @rules.row(number) is some(listed) and listed.retired_at is none { result.has(listed.rule) }
+  claim @enforces_just(result)
+
+  @rules.all_with_key(it => it.in_force, true).keys().map(number => @rule(number))
+}
+
+// Whether `in_force` would still return these.
+pub fn Policy.has_in_force(self, rules: [Rule]) -> Bool {
+  claim if result { @enforces_just(rules) }
+
+  numbers = @rules.all_with_key(it => it.in_force, true).keys()
+  if numbers.size != rules.size { return false }
+  for i, number in numbers {
+    if @rules.read(number, listed => listed.rule == rules[i]) != true { return false }
   }
 
-  claim every rule in result {
-    any number: Int {
-      @rules.row(number) is some(listed) and listed.retired_at is none and listed.rule == rule
+  true
+}
+
+spec fn Policy.enforces_just(self, rules: [Rule]) -> Bool {
+  (every number: Int {
+    if @rules.row(number) is some(listed) and listed.retired_at is none { rules.has(listed.rule) }
+  })
+    and every rule in rules {
+      any number: Int {
+        @rules.row(number) is some(listed) and listed.retired_at is none and listed.rule == rule
+      }
     }
-  }
-
-  @rules.all_with_key(it => it.in_force, true).values().map(listed => listed.rule)
 }
 
 spec fn Policy.forbids(self, number: Int, text: Readings) -> Bool {

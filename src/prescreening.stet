@@ -36,14 +36,14 @@ pub fn Prescreened.allowed_by(self, policy: Policy) -> List<Text> {
     words.readings(text) returns _ and policy.allows(words.readings(text))
   }
 
-  if @passed.is_empty() or policy.in_force() != @rules { [] } else { @passed }
+  if @passed.is_empty() or not policy.has_in_force(@rules) { [] } else { @passed }
 }
 
 // Screens the text now, unless that was done under the same rules.
 pub fn Prescreened.is_allowed(self, text: Str, policy: Policy) -> Bool {
   claim words.readings(text) returns _ and result == policy.allows(words.readings(text))
 
-  if (@passed.has(text) or @failed.has(text)) and policy.in_force() == @rules {
+  if (@passed.has(text) or @failed.has(text)) and policy.has_in_force(@rules) {
     return @passed.has(text)
   }
 
@@ -57,7 +57,7 @@ pub fn Prescreened.allowed_among(self, texts: [Text], policy: Policy) -> List<Te
   }
 
   if texts.is_empty() { return [] }
-  is_current = policy.in_force() == @rules
+  is_current = policy.has_in_force(@rules)
   texts.filter(text => {
     if is_current and (@passed.has(text) or @failed.has(text)) { return @passed.has(text) }
     policy.broken_by(words.readings(text)).is_empty()

@@ -158,6 +158,19 @@ test "text that's blank, too long or could mislead a screen is refused" {
   })
 }
 
+test "a message or an edit with nothing visible in it is refused" {
+  with_bank(bank => {
+    for text in ["\u{200b}", "\u{200b} \u{2060}"] {
+      for writer in [bank.adviser, bank.client] { expect bank.say(writer, text).status() == 400 }
+    }
+
+    bank.advise(["It is guaranteed"])
+    expect bank.reword(1, "\u{200b}").status() == 400
+    expect bank.statuses() == "held" and bank.messages(bank.adviser).int_at("items.0.revision") == 1
+    for text in ["👍", "Hello\u{200b}"] { expect bank.say(bank.client, text).status() == 201 }
+  })
+}
+
 test "a filler that looks like a space, but joins two words, is refused in a message or an edit" {
   with_bank(bank => {
     bank.advise(["guaranteed"])

@@ -126,6 +126,8 @@ Limits
 - A message has up to 4,000 characters, with no direction overrides or Hangul fillers, and no control
   characters but tabs and line ends. An adviser's has no other direction controls either, though
   one that was stored before those were refused is left alone. A message has up to 20 revisions.
+- A new or edited message of nothing but spaces and invisible characters gets 400, from either side,
+  and so does such a reason for a rejection, a fail or a waiver. Stored ones are left alone.
 - In one conversation, 50 messages can wait, and each side can write 10,000.
 - A client may send 200 messages in one conversation in one UTC day, and then gets 409 `daily_limit`,
   or `too_many_messages` if both apply. Only their accepted messages count, including those from

@@ -227,12 +227,14 @@ with what they sent, is only tested.
   is each emoji that's made of several, such as 1️⃣.
 - That no warning or excuse is met by a different figure. Every pair of 182 figures is tried, and every
   currency sign, dash and digit in Unicode.
+- That a message or a reason with nothing visible in it is refused.
 - That a full line is released even if it, its preview or a quote takes seconds to screen.
 - That a preview or a quote does have its text when nothing above hides it. The `from` and `text` of
   staff's quotes.
 - That a reply is delivered and sampled when it would be without its quote, and that a client can't
   tell one to a stopped message from an ordinary message.
 - The contents of each response, including the unread counts, who sees which fields, and `follows`.
+- That an invitation never opens an account that exists, and that a renewal ends the old code.
 - That a client can't tell from any route that messages were held, edited, approved behind a held
   one, rejected or withdrawn, or of a verdict, a waiver or an undelivered correction. That an adviser
   can't tell what was sampled or passed, who decided, or what failed for another adviser, even from a

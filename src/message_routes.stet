@@ -5,6 +5,7 @@ import unicode
 import server/http { Created, Reply, Request, Response, SignedIn }
 import server/verbs { Verbs }
 import ./access
+import ./blank
 import ./client_view
 import ./paging { Page, Since, Wanted }
 import ./posting
@@ -36,9 +37,7 @@ fn is_misleading(c: Char) -> Bool {
 }
 
 type MessageText = Text
-  where not unicode.trim(it).is_empty()
-      and it.char_count() <= 4_000
-      and not it.chars.any(is_misleading),
+  where not blank.looks_empty(it) and it.char_count() <= 4_000 and not it.chars.any(is_misleading),
     "needs 1 to 4,000 characters, with no control characters, fillers or direction overrides"
 
 fn list(caller: SignedIn<Text>, request: Request, id: Str, since: Since) -> Response {

@@ -5,10 +5,11 @@ import unicode
 // This stands for a currency sign or a number that can't be left as it's written.
 pub const stand_in = '¤'
 
+// Unlike "-" and "+", these are never just punctuation.
 pub fn is_plus_or_minus(c: Char) -> Bool { c is '−' | '˗' | '⁒' | '➖' | '➕' }
 
-// These belong to a number even with a space between, as in "5 %" and "85 000".
-fn is_close_kin(c: Char) -> Bool {
+// As in "5 %" and "85 000".
+fn joins_across_space(c: Char) -> Bool {
   unicode.is_digit(c)
     or unicode.category(c) is :currency_symbol
     or c is '%' | '٪' | '‰' | '؉' | '‱' | '؊'
@@ -18,19 +19,21 @@ fn is_close_kin(c: Char) -> Bool {
 fn is_dash(c: Char) -> Bool { unicode.category(c) is :dash_punctuation }
 
 fn is_sign(c: Char) -> Bool {
-  is_close_kin(c) or is_dash(c) or (unicode.category(c) is :math_symbol and c is not '=' | '|')
+  joins_across_space(c)
+    or is_dash(c)
+    or (unicode.category(c) is :math_symbol and c is not '=' | '|')
 }
 
 fn is_sign_or_point(c: Char) -> Bool { is_sign(c) or c is '.' | ',' | '·' | '٫' }
 
 // A letter tells "A$5" from "$5", and "year-20%" from "-20%".
-fn can_begin(c: Char, next: Char?) -> Bool {
-  is_sign_or_point(c) or (c is 'a'..='z' and next is some(inner) and is_sign_or_point(inner))
+fn can_begin(c: Char, following: Char?) -> Bool {
+  is_sign_or_point(c) or (c is 'a'..='z' and following is some(next) and is_sign_or_point(next))
 }
 
 // The dash in "30-day" is only a hyphen.
-fn can_end(c: Char, next: Char?) -> Bool {
-  is_sign(c) and not (is_dash(c) and next is some(outer) and unicode.is_letter(outer))
+fn can_end(c: Char, following: Char?) -> Bool {
+  is_sign(c) and not (is_dash(c) and following is some(next) and unicode.is_letter(next))
 }
 
 // Returns those of the characters, which run outward from a number, that belong to it.
@@ -44,7 +47,7 @@ fn attached(outward: [Char], can_be_outermost: fn(Int) -> Bool) -> List<Char> {
     }
 
     if c is '\n' | '\r' | '\u{2028}' | '\u{2029}' { break }
-    if is_after_space and not is_close_kin(c) { break }
+    if is_after_space and not joins_across_space(c) { break }
     is_after_space = false
     passed.push(if c is '‐'..='–' | '−' { '-' } else { c })
     if can_be_outermost(at) { count = passed.size }
@@ -54,14 +57,21 @@ fn attached(outward: [Char], can_be_outermost: fn(Int) -> Bool) -> List<Char> {
   passed
 }
 
-// Returns a word that has digits, with its part of their figure. `before` and `after` reach to the
-// nearest character of the next word, so a figure's first and last words show that it ends there.
-pub fn around(before: [Char], word: [Char], after: [Char]) -> Text {
-  backward = before.reversed()
-  start = attached(backward, at => can_begin(backward[at], backward.get(at - 1)))
-  end = attached(after, at => can_end(after[at], after.get(at + 1)))
+// Returns a word with its part of a figure, or "" if it has no digit. That part reaches into any
+// word that carries the figure on, so a figure's first and last words show that it ends there.
+// `gaps` has what's before each word, and then what's after the last.
+pub fn at(words: [Text], gaps: [Text], i: Size) -> Text {
+  require i < words.size and gaps.size == words.size + 1
+
+  if not words[i].chars.any(unicode.is_digit) { return "" }
+
+  var before = gaps[i].char_list().reversed(), after = gaps[i + 1].char_list()
+  if words.get(i - 1)?.char_list().last() is some(c) { before.push(c) }
+  if words.get(i + 1)?.char_list().first() is some(c) { after.push(c) }
+  start = attached(before, place => can_begin(before[place], before.get(place - 1)))
+  end = attached(after, place => can_end(after[place], after.get(place + 1)))
 
   var figure = ""
-  for c in start.reversed() + word + end { figure.push_char(c) }
+  for c in start.reversed() + words[i].char_list() + end { figure.push_char(c) }
   figure
 }

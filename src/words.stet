@@ -125,43 +125,26 @@ fn plain_chars(text: Str) -> List<Char> {
 pub fn split(text: Str) -> Words {
   chars = plain_chars(text)
   var list = List<Text>(), sentences = List<Int>(), sentence = 0, is_in_word = false
-  var spans = List<Span>()
+  var gaps = List<Text>(), gap = ""
   for at, c in chars {
     kind = if is_decimal_point(chars, at) { Kind.gap } else { kind_of(c) }
     match kind {
-      :letter if is_in_word => {
-        list[list.size - 1].push_char(c)
-        spans[spans.size - 1].end = at + 1
-      }
+      :letter if is_in_word => list[list.size - 1].push_char(c)
       :letter | :whole_word => {
         list.push("{c}")
         sentences.push(sentence)
-        spans.push(Span { start: at, end: at + 1 })
+        gaps.push(replace(edit gap, ""))
       }
       :gap => {}
       :sentence_end => sentence += 1
     }
 
+    if kind is :gap | :sentence_end and c != seam { gap.push_char(c) }
     is_in_word = kind is :letter
   }
 
-  Words { list, sentences, figures: List.filled_by(spans.size, i => figure_at(chars, spans, i)) }
-}
-
-// Where a word is among a text's characters.
-data Span { start: Size, end: Size }
-
-fn figure_at(chars: [Char], spans: [Span], i: Int) -> Text {
-  Span { start, end } = spans[i]
-  if not chars[start..end].any(unicode.is_digit) { return "" }
-
-  first = if i == 0 { 0 } else { spans[i - 1].end - 1 }
-  last = if i == spans.size - 1 { chars.size } else { spans[i + 1].start + 1 }
-  figures.around(
-    chars[first..start].filter(c => c != seam),
-    chars[start..end],
-    chars[end..last].filter(c => c != seam),
-  )
+  gaps.push(gap)
+  Words { figures: List.filled_by(list.size, i => figures.at(list, gaps, i)), list, sentences }
 }
 
 // A sign or a raised letter may spell something, as in "¹⁰⁰%", or only mark a word, as in "sure¹

@@ -200,6 +200,8 @@ pub fn reword(
     safeguards.is_sound(old state, state, found.adviser, false)
   }
 
+  claim safeguards.keeps_messages(old state, state)
+
   check_direction(text)
   var waiting = line_for_message(state, id, number)
   earlier = waiting.reword(number, revision, text, state.policy, now) catch refusal {
@@ -332,7 +334,7 @@ spec fn delivers_only(state: State, was: State, id: Str, drafts: [Draft]) -> Boo
         draft.wording.text == delivery.text
           and state.records.row((id, draft.number))?.draft == draft
           and (draft.wording.approval is not none
-            or was.policy.allows(words.readings(delivery.text)))
+            or if words.readings(delivery.text) returns found { was.policy.allows(found) })
       }
     }
   }
@@ -379,6 +381,7 @@ fn release_and_save(
   claim safeguards.quotes_nothing_risky(old state, state)
   claim safeguards.quotes_as_written(old state, state)
   claim safeguards.only_corrects(old state, state)
+  claim safeguards.keeps_messages(old state, state)
   claim records_only(state, old state, id, old changed.waiting, none)
   claim state.chats.conversations.row(id)?.adviser == old state.chats.conversations.row(id)?.adviser
   claim state.lines.differs_only_at(old state.lines, id)
@@ -390,8 +393,36 @@ fn release_and_save(
     safeguards.is_on_record(state, id, state.line(id).waiting, was.number)
   }
 
-  adviser = state.chats.conversation(id).adviser
   released = changed.release(state.policy, prescreened, just_screened)
+  prove every draft in released { (old changed.waiting).has(draft) }
+  deliver_released(edit state, id, released, prescreened, now)
+  state.lines.put(id, changed)
+}
+
+fn deliver_released(
+  edit state: State,
+  id: Str,
+  released: [Draft],
+  prescreened: Prescreened,
+  now: Moment,
+) {
+  proved require every draft in released {
+    draft.wording.approval is not none
+      or (draft.corrects is none and state.policy.allows(words.readings(draft.wording.text)))
+  }
+
+  claim if released.is_empty() { identical(state.chats, old state.chats) }
+  claim every draft in released { state.records.row((id, draft.number)) is not none }
+  claim delivers_only(state, old state, id, released)
+  claim safeguards.previews_nothing_risky(old state, state)
+  claim safeguards.quotes_nothing_risky(old state, state)
+  claim safeguards.quotes_as_written(old state, state)
+  claim safeguards.only_corrects(old state, state)
+  claim safeguards.keeps_messages(old state, state)
+  claim records_only(state, old state, id, released, none)
+  claim state.chats.conversations.row(id)?.adviser == old state.chats.conversations.row(id)?.adviser
+
+  adviser = state.chats.conversation(id).adviser
   safe_texts = prescreened.allowed_among(quoting.texts_to_screen(state, id, released), state.policy)
   for done, draft in released {
     invariant every earlier in released[..done] {
@@ -399,27 +430,27 @@ fn release_and_save(
     }
 
     invariant if done == 0 { identical(state.chats, old state.chats) }
-    invariant delivers_only(state, old state, id, old changed.waiting)
+    invariant delivers_only(state, old state, id, released)
     invariant safeguards.previews_nothing_risky(old state, state)
     invariant safeguards.quotes_nothing_risky(old state, state)
     invariant safeguards.quotes_as_written(old state, state)
     invariant safeguards.only_corrects(old state, state)
-    invariant records_only(state, old state, id, old changed.waiting, none)
+    invariant safeguards.keeps_messages(old state, state)
+    invariant records_only(state, old state, id, released, none)
     invariant state.chats.conversations.row(id)?.adviser == adviser
 
-    prove (old changed.waiting).has(draft)
     prove draft.wording.approval is not none
       or (old state).policy.allows(words.readings(draft.wording.text))
     hides_preview =
       should_hide_preview(draft.wording.text, done == released.size - 1, state.policy, prescreened)
     quote = quoting.for_client(state, id, draft, safe_texts)
+    prove safeguards.is_quote_safe(state, id, quote)
     _ = deliver(edit state, id, :adviser, draft, hides_preview, quote, now)
+    prove safeguards.quotes_nothing_risky(old state, state)
     if draft.wording.approval is none {
       state.sampling.add_unreviewed(adviser, MessageId { conversation: id, number: draft.number })
     }
   }
-
-  state.lines.put(id, changed)
 }
 
 // A cut is judged as a message by itself. But of the messages that are released together, only the
@@ -456,6 +487,19 @@ fn deliver(
   claim state.records.differs_only_at(old state.records, (id, draft.number))
     and old state.records.row((id, draft.number)) is none
     and state.records.row((id, draft.number))?.draft == draft
+
+  claim state.chats.conversations.row(id)?.adviser == old state.chats.conversations.row(id)?.adviser
+  claim if draft.corrects is none or draft.wording.approval is not none {
+    safeguards.only_corrects(old state, state)
+  }
+
+  claim every chat: Text {
+    every given: Quote? {
+      if safeguards.is_quote_safe(old state, chat, given) {
+        safeguards.is_quote_safe(state, chat, given)
+      }
+    }
+  }
 
   corrects = draft.corrects.map(original => position_of(state, id, original))
   position = state.chats.deliver(id, Delivery {

@@ -3,7 +3,9 @@ import error
 import unicode
 import ./chats { Quote, Side }
 import ./line { Draft }
+import ./safeguards
 import ./state { State }
+import ./words
 
 const length = 60
 
@@ -65,6 +67,12 @@ pub fn texts_to_screen(state: State, id: Str, leaving: [Draft]) -> List<Text> {
 // What the client gets with a message that's being delivered. All that was written ahead of it has
 // been settled by then, and one that was stopped mustn't leave a trace.
 pub fn for_client(state: State, id: Str, draft: Draft, safe_texts: [Text]) -> Quote? {
+  claim if every text in safe_texts {
+    words.readings(text) returns _ and state.policy.allows(words.readings(text))
+  } {
+    safeguards.is_quote_safe(state, id, result)
+  }
+
   record =
     state.records.get((id, try draft.replies_to)) else panic("a reply comes after its message")
   :delivered(position) = record.fate else return none

@@ -8,6 +8,7 @@ import ./paging { Page, Wanted }
 import ./posting
 import ./reason { Reason }
 import ./records { Rejection }
+import ./safeguards
 import ./staff_view
 import ./state { database }
 
@@ -82,6 +83,7 @@ fn reject(
   database.write(request, caller, (state, tx) => {
     seat = access.seat_as(state, tx.user_id, id, :reviewer)
     rejection = Rejection { reviewer: tx.user_id, reason: rejected.reason }
+    spec before = state
     posting.stop(
       edit state,
       id,
@@ -91,6 +93,7 @@ fn reject(
       tx.now,
       prescreened,
     )
+    prove safeguards.is_sound(before, state, tx.user_id, false)
     http.json_of(200, staff_view.message(state, seat, number))
   })
 }

@@ -88,6 +88,8 @@ pub spec fn quotes_nothing_risky(before: State, after: State) -> Bool {
 }
 
 pub spec fn is_quote_safe(state: State, id: Str, quote: Quote?) -> Bool {
+  opaque
+
   if quote is some(given) {
     state.chats.deliveries.row((id, given.position)) is some(quoted)
       and if quoted.from is :adviser
@@ -407,6 +409,20 @@ pub spec fn only_corrects(before: State, after: State) -> Bool {
   }
 }
 
+// Every delivery, record, place in a population and replaced wording is still there, as it was.
+pub spec fn keeps_messages(before: State, after: State) -> Bool {
+  (every key: (Text, Int) {
+    (if before.chats.deliveries.row(key) is some(was) { after.chats.deliveries.row(key) == was })
+      and (if before.records.row(key) is some(was) { after.records.row(key) == was })
+      and if before.sampling.unreviewed.row(key) is some(was) {
+        after.sampling.unreviewed.row(key) == was
+      }
+  })
+    and every key: (Text, Int, Int) {
+      if before.replaced.row(key) is some(was) { after.replaced.row(key) == was }
+    }
+}
+
 // What `State.rules` needs to know about the messages in a change. Each function in posting.stet
 // claims it, so that the rules are proved one function at a time.
 pub spec fn is_sound(before: State, after: State, caller: Str, is_reviewer: Bool) -> Bool {
@@ -434,7 +450,8 @@ pub spec fn is_sound(before: State, after: State, caller: Str, is_reviewer: Bool
       if after.records.row(key) is some(record) and before.records.row(key) != record {
         is_rightly_credited(before, caller, key.0, record)
           and is_approval_sound(before.line(key.0).waiting, record.draft, reviewer)
-          and keeps_reviewed_quote(before.line(key.0).waiting, record.draft)
+          and (record.from is :client
+            or keeps_reviewed_quote(before.line(key.0).waiting, record.draft))
       }
     }
 }

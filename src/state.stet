@@ -380,7 +380,8 @@ pub State is saved_state.Stored {
     })
       and records.all_changes(before.records, ((id, _), _, now) => {
         now is some(record)
-          and safeguards.keeps_reviewed_quote(before.line(id).waiting, record.draft)
+          and (record.from is :client
+            or safeguards.keeps_reviewed_quote(before.line(id).waiting, record.draft))
       })
 
     kept_reviewed_quotes =

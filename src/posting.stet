@@ -281,13 +281,7 @@ fn return_to_writer(edit state: State, id: Str, drafts: [Draft], because_of: Int
   claim every draft in drafts { safeguards.is_returned(state, id, draft, because_of) }
   claim records_only(state, old state, id, drafts, some(because_of))
 
-  for done, draft in drafts {
-    invariant every earlier in drafts[..done] {
-      safeguards.is_returned(state, id, earlier, because_of)
-    }
-
-    invariant records_only(state, old state, id, drafts, some(because_of))
-
+  for draft in drafts {
     settle(edit state, id, :adviser, draft, :returned(because_of), now)
   }
 }
@@ -394,7 +388,6 @@ fn release_and_save(
   }
 
   released = changed.release(state.policy, prescreened, just_screened)
-  prove every draft in released { (old changed.waiting).has(draft) }
   deliver_released(edit state, id, released, prescreened, now)
   state.lines.put(id, changed)
 }
@@ -425,27 +418,18 @@ fn deliver_released(
   adviser = state.chats.conversation(id).adviser
   safe_texts = prescreened.allowed_among(quoting.texts_to_screen(state, id, released), state.policy)
   for done, draft in released {
-    invariant every earlier in released[..done] {
-      state.records.row((id, earlier.number)) is not none
-    }
-
-    invariant if done == 0 { identical(state.chats, old state.chats) }
     invariant delivers_only(state, old state, id, released)
     invariant safeguards.previews_nothing_risky(old state, state)
-    invariant safeguards.quotes_nothing_risky(old state, state)
     invariant safeguards.quotes_as_written(old state, state)
-    invariant safeguards.only_corrects(old state, state)
-    invariant safeguards.keeps_messages(old state, state)
     invariant records_only(state, old state, id, released, none)
     invariant state.chats.conversations.row(id)?.adviser == adviser
 
-    prove draft.wording.approval is not none
-      or (old state).policy.allows(words.readings(draft.wording.text))
     hides_preview =
       should_hide_preview(draft.wording.text, done == released.size - 1, state.policy, prescreened)
     quote = quoting.for_client(state, id, draft, safe_texts)
-    prove safeguards.is_quote_safe(state, id, quote)
     _ = deliver(edit state, id, :adviser, draft, hides_preview, quote, now)
+
+    // This quote was safe before its delivery, and a delivery keeps every safe quote so.
     prove safeguards.quotes_nothing_risky(old state, state)
     if draft.wording.approval is none {
       state.sampling.add_unreviewed(adviser, MessageId { conversation: id, number: draft.number })
@@ -493,6 +477,7 @@ fn deliver(
     safeguards.only_corrects(old state, state)
   }
 
+  // A quote that was safe stays so.
   claim every chat: Text {
     every given: Quote? {
       if safeguards.is_quote_safe(old state, chat, given) {

@@ -1,5 +1,11 @@
 # Notes
 
+## Open question for the owner
+**Should an approval also name the quote's revision?** It names only the reply's, and nothing records
+when a reviewer read it. So rule 17 can't see two cases. One is a reply that was read while only queued,
+had its quote edited, and was then held by a new rule. The other is a held reply whose quote an earlier
+release let change. Now either is approved as it stands, even by a reviewer who hasn't read it again.
+
 ## Rules that must always hold
 1. Risky wording never reaches a client unless a reviewer approved exactly that wording.
 2. A client gets an adviser's messages in the order that they were written, each at most once.
@@ -87,6 +93,8 @@ Replies
 - While a held or approved reply waits, an edit of the message that it answers gets 409
   `reply_in_review`, after every other conflict. A reply that's only queued doesn't stop one. So the
   adviser can withdraw the reply, or edit it until it's only queued, which also ends any approval.
+- If an earlier release allowed such an edit after the reply was approved, the client's quote has no
+  `text`. That goes by the two saved times.
 - A `replies_to` that names no message gets its 400 ahead of any conflict.
 
 Samples

@@ -3,7 +3,7 @@
 An HTTP service for a bank's advisers and their clients. It holds an adviser's risky wording for a
 reviewer, queues their later messages behind it, and draws a repeatable sample of the rest. Reviewers
 judge that sample, and sign it off once each message that failed is corrected or waived. NOTES.md has
-its rules.
+its rules, and a question that's still open.
 
 ## What it doesn't protect against
 - **A deliberate disguise gets past screening,** and only a sample would find it. Examples are
@@ -49,7 +49,7 @@ api "$rita" /samples/1/close '{}'                                     # signed o
 
 ## Figures in warnings and excuses
 **A figure is a number with whatever might belong to it, and it has to be written as the rule has it,**
-apart from spaces beside a sign, and how long a minus is. What might belong to a number is:
+apart from spaces beside a sign, and whether a minus is `-`, `–` or `−`. What might belong to a number is:
 - any point, comma, dash or sign that touches it, such as `+`, `<`, `£`, `A$` or `%`
 - any other digit, currency sign, percent sign or `−` that touches it, or is only a space away
 
@@ -161,7 +161,7 @@ that a route saves what it was asked to. That's only tested.
 - A waiting reply never changes which message it answers. If the client has that message, their quote
   points to it. If they don't, they get no quote.
 - While a reply is held, or approved and waiting, the text of the message that it answers never changes.
-  An edit that an earlier release allowed isn't undone.
+  That a reviewer read it during that time is taken on trust (NOTES.md).
 - A client sends at most 200 messages a day in one conversation.
 - Only a conversation's adviser writes, edits or withdraws its adviser's messages, and each edit
   makes a later revision. Only a reviewer approves or rejects one, under their own name.
@@ -228,7 +228,9 @@ with what they sent, is only tested.
 - That no warning or excuse is met by a different figure. Every pair of 182 figures is tried, and every
   currency sign, dash and digit in Unicode.
 - That a message or a reason with nothing visible in it is refused.
-- That a full line is released even if it, its preview or a quote takes seconds to screen.
+- That a full line is released even if it, its preview or a quote takes seconds to screen, and that
+  replies go out under the largest rules.
+- That an approved reply's quote has no text if an earlier release let it be edited after the approval.
 - That a preview or a quote does have its text when nothing above hides it. The `from` and `text` of
   staff's quotes.
 - That a reply is delivered and sampled when it would be without its quote, and that a client can't

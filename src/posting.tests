@@ -56,6 +56,34 @@ test "the quotes that are prescreened are those that will go out, in the wording
   expect texts.map(text => prescreened.has_passed(text.first_bytes(60))) == expected
 }
 
+test "a whole message is prescreened for its quote, unless it was approved" {
+  var state = new_state()
+  for text in ["fine", "risky"] {
+    _ = send_as_adviser(edit state, "c", text, false, Moment.epoch())
+  }
+
+  approval = Approval { reviewer: "rita", at: Moment.epoch() }
+  approve(edit state, "c", 2, 1, approval, Prescreened.nothing())
+
+  seat = access.seat(state, each("ann", "cy"), "c")
+  expect prescreen_quote(state, seat, 1).has_passed("fine")
+  expect quoting.text_to_screen(state, "c", 2, []) is none
+}
+
+test "a reply that was approved before an earlier release let its quote change has no text in it" {
+  (approved_at, edited_at) = (Moment.epoch() + 2s, Moment.epoch() + each(1s, 3s))
+  var state = new_state()
+  _ = send_as_adviser(edit state, "c", "risky", false, Moment.epoch())
+  reword(edit state, "c", 1, 1, "risky crypto", edited_at, Prescreened.nothing())
+  _ = send_as_adviser(edit state, "c", "risky too", false, Moment.epoch(), replies_to: 1)
+  for (number, revision) in [(2, 1), (1, 2)] {
+    approval = Approval { reviewer: "rita", at: approved_at }
+    approve(edit state, "c", number, revision, approval, Prescreened.nothing())
+  }
+
+  expect state.chats.deliveries.get(("c", 2))?.quote?.hides_text == (edited_at > approved_at)
+}
+
 type Chat = c | d
 type Burst = Int where 1 <= it <= 5  // times 50 messages
 type Hours = Int where -30 <= it <= 30

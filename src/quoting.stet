@@ -80,5 +80,15 @@ pub fn for_client(state: State, id: Str, draft: Draft, safe_texts: [Text]) -> Qu
   is_risky = quoted.from is :adviser
     and unapproved_excerpt(quoted.text, record.draft.wording.approval is not none) is some(shown)
     and not safe_texts.any(safe => safe == shown)
-  Quote { position, hides_text: is_risky or state.chats.correction_of(id, position) is not none }
+  is_corrected = state.chats.correction_of(id, position) is not none
+  Quote {
+    position,
+    hides_text: is_risky or is_corrected or is_edited_since_approval(record.draft, draft),
+  }
+}
+
+// Such an edit is refused, but a reply may have been waiting since a release that allowed it.
+fn is_edited_since_approval(quoted: Draft, reply: Draft) -> Bool {
+  approval = reply.wording.approval else return false
+  quoted.wording.revision > 1 and quoted.wording.written_at > approval.at
 }

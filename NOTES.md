@@ -1,11 +1,5 @@
 # Notes
 
-## Open question for the owner
-**Should an approval also name the quote's revision?** It names only the reply's, and nothing records
-when a reviewer read it. So rule 17 can't see two cases. One is a reply that was read while only queued,
-had its quote edited, and was then held by a new rule. The other is a held reply whose quote an earlier
-release let change. Now either is approved as it stands, even by a reviewer who hasn't read it again.
-
 ## Rules that must always hold
 1. Risky wording never reaches a client unless a reviewer approved exactly that wording.
 2. A client gets an adviser's messages in the order that they were written, each at most once.
@@ -32,7 +26,8 @@ release let change. Now either is approved as it stands, even by a reviewer who 
 14. A reply waits, is delivered and is sampled just as it would be without its quote.
 15. Inviting someone never gives them another person's account.
 16. No warning or excuse is met by a different figure, even under a rule from an earlier release.
-17. An approved reply never quotes wording that has changed since its reviewer read it.
+17. An approved reply never quotes wording that has changed since its reviewer read it, apart from the
+    two cases among README.md's limits, under "An approval names only the reply's revision".
 
 ## Other rules
 Screening

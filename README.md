@@ -3,7 +3,7 @@
 An HTTP service for a bank's advisers and their clients. It holds an adviser's risky wording for a
 reviewer, queues their later messages behind it, and draws a repeatable sample of the rest. Reviewers
 judge that sample, and sign it off once each message that failed is corrected or waived. NOTES.md has
-its rules, and a question that's still open.
+its rules.
 
 ## What it doesn't protect against
 - **A deliberate disguise gets past screening,** and only a sample would find it. Examples are
@@ -14,6 +14,10 @@ its rules, and a question that's still open.
   count as accents, so another word may pass for an excuse.
 - **A word beside a figure isn't part of it.** "Up to £85,000 million" has the excuse "up to £85,000",
   and "minus 5% fee" has the warning "5% fee".
+- **An approval names only the reply's revision,** and not its quote's. Nothing records when a reviewer
+  read a reply, so in two cases they can approve one whose quote has changed since. One is a reply that
+  they read while it was only queued, whose quote was then edited, and which a new rule then held. The
+  other is a held reply whose quote an earlier release let change.
 - **The admin can get at every conversation,** by inviting a reviewer and using the code themselves.
   Give that account only to someone who is trusted with them all.
 
@@ -161,7 +165,7 @@ that a route saves what it was asked to. That's only tested.
 - A waiting reply never changes which message it answers. If the client has that message, their quote
   points to it. If they don't, they get no quote.
 - While a reply is held, or approved and waiting, the text of the message that it answers never changes.
-  That a reviewer read it during that time is taken on trust (NOTES.md).
+  That a reviewer read it during that time is taken on trust (see the limits).
 - A client sends at most 200 messages a day in one conversation.
 - Only a conversation's adviser writes, edits or withdraws its adviser's messages, and each edit
   makes a later revision. Only a reviewer approves or rejects one, under their own name.

@@ -149,6 +149,24 @@ test "a renewal replaces the code of someone who has neither activated nor been 
   })
 }
 
+test "after two renewals and a restart, only the last code works, and for the role invited" {
+  with_server(() => {
+    admin = signed_in("admin")
+    first = invited(admin, "Ray", "reviewer")
+    second = renewed(admin, first)
+    third = renewed(admin, first)
+    kill()
+    start([])
+    for ended in [first, second] {
+      refused = accept("Ray", ended)
+      expect refused.status() == 403 and refused.text_at("error") == "bad_code"
+    }
+
+    expect accept("Ray", third).status() == 204
+    expect signed_in("Ray").get("/reviews").status() == 200
+  })
+}
+
 test "only the admin renews, and only for someone who was invited" {
   with_bank(bank => {
     invitation = invited(bank.admin, "Al", "client")

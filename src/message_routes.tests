@@ -3,7 +3,9 @@ import time
 import unicode
 import server/scenarios { TestClient, kill, start, wait }
 import ./reason { Reason }
-import ./scenes { Bank, column, disable, join, with_bank, with_owners_bank }
+import ./scenes {
+  Bank, column, disable, expect_conflict, join, with_bank, with_one_rule, with_owners_bank,
+}
 
 with scenarios
 
@@ -98,6 +100,22 @@ test "a warning with the wrong figure is missing" {
     for text in right { expect bank.try_out(text).text_at("status") == "delivered" }
     for text in wrong {
       sent = bank.try_out(text)
+      expect sent.text_at("status") == "held" and sent.text_at("missing_warnings.0") == warning
+    }
+  })
+}
+
+test "a warning is met after a lead-in, unless that could belong to its figure" {
+  with_one_rule(bank => {
+    warning = "74% of accounts lose money"
+    rule = json.object().put("phrase", "fund").put("warning", warning)
+    expect bank.reviewer.post("/rules", rule.finish()).status() == 201
+    for lead_in in ["Note: ", "Note — ", "• ", "1. ", "⚠\u{fe0f}", "Up 9%.\n"] {
+      expect bank.try_out("Our fund. {lead_in}{warning}.").text_at("status") == "delivered"
+    }
+
+    for lead_in in ["Note—", "1\u{fe0f}\u{20e3} ", "<"] {
+      sent = bank.try_out("Our fund. {lead_in}{warning}.")
       expect sent.text_at("status") == "held" and sent.text_at("missing_warnings.0") == warning
     }
   })
@@ -204,6 +222,23 @@ test "an adviser can neither send nor edit in anything that Unicode calls a dire
         is_override = control is '\u{202d}' | '\u{202e}'
         expect bank.say(bank.client, text).status() == if is_override { 400 } else { 201 }
       }
+    }
+  })
+}
+
+test "an adviser's direction mark is refused ahead of a 404, but after a disabled client's 409" {
+  with_one_rule(bank => {
+    marked = "Hello\u{200e}"
+    expect bank.say(bank.client, marked).status() == 201
+    expect bank.say(bank.adviser, marked).status() == 400
+    expect bank.reword(9, marked).status() == 400 and bank.reword(9, "Hello").status() == 404
+
+    disable(bank.admin, "cy")
+    expect_conflict(bank.say(bank.adviser, marked), "client_disabled")
+
+    // What nobody may write is refused before anything else.
+    for text in ["Hello\u{202e}", "\u{200b}"] {
+      expect bank.say(bank.adviser, text).status() == 400
     }
   })
 }

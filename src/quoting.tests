@@ -1,6 +1,8 @@
 import json
 import server/scenarios { kill, start }
-import ./scenes { Bank, column, disable, expect_conflict, new_bank, with_owners_bank, with_server }
+import ./scenes {
+  Bank, column, disable, expect_conflict, new_bank, with_one_rule, with_owners_bank, with_server,
+}
 
 with scenarios
 
@@ -203,11 +205,6 @@ test "a reply to a waiting message quotes the wording and the position that it e
   })
 }
 
-// Where the owner's later examples begin.
-fn with_one_rule(scene: fn(Bank)) {
-  with_server(() => scene(new_bank([`{"phrase":"guaranteed"}`])))
-}
-
 const deposits = "Deposits up to the limit are guaranteed."
 const crypto = "Our crypto fund pays 20% a year."
 
@@ -344,5 +341,61 @@ test "a client's quote doesn't repeat a message whose correction they already ha
       kill()
       start([])
     }
+  })
+}
+
+test "an edit's new wording is screened for the quotes and the preview that it releases" {
+  with_one_rule(bank => {
+    rule = `{"phrase":"fund","warning":"Capital at risk"}`
+    expect bank.reviewer.post("/rules", rule).status() == 201
+    long = "Our fund has done well in each of the last five years, as you know. Capital at risk."
+    bank.advise(["It is guaranteed"])
+    expect bank.reply(bank.adviser, long, 1).text_at("status") == "queued"
+    expect bank.reply(bank.adviser, "See above.", 2).text_at("status") == "queued"
+    expect bank.reword(1, long).status() == 200
+    expect bank.client_sees() == "{long}, {long}, See above."
+    for position in [2, 3] {
+      expect bank.quote_at(position) == client_quote(position - 1, "adviser", none)
+    }
+
+    expect bank.client.get(bank.path()).text_at("preview.text") == "See above."
+
+    bank.advise(["It is guaranteed"])
+    expect bank.reword(4, long).text_at("status") == "delivered"
+    summary = bank.client.get(bank.path())
+    expect summary.int_at("preview.position") == 4 and not summary.contains(`"text"`)
+  })
+}
+
+test "a message can be edited once its approved reply has been edited until it's only queued" {
+  with_one_rule(bank => {
+    bank.advise(["It is guaranteed"])
+    expect bank.reply(bank.adviser, "That is guaranteed too", 1).status() == 201
+    expect bank.approve(2).status() == 200
+    expect_conflict(bank.reword(1, "It is likely"), "reply_in_review")
+    expect bank.reword(2, "That is likely too").text_at("status") == "queued"
+    expect bank.reword(1, "It is likely").status() == 200
+    expect bank.client_sees() == "It is likely, That is likely too"
+    expect bank.quote_at(2) == client_quote(1, "adviser", "It is likely")
+    expect bank.reviewer.post("/samples", "").int_at("items.0.population") == 2
+  })
+}
+
+test "in one release, a quote has text ahead of its message's correction, and none behind it" {
+  with_one_rule(bank => {
+    text = "The fee is nil."
+    bank.advise([text])
+    _ = bank.reviewer.post("/samples", "")
+    expect bank.fail_place(0).status() == 201
+    bank.advise(["It is guaranteed"])
+    expect bank.reply(bank.adviser, "As I said.", 1).status() == 201
+    body = `{"text":"There is a fee.","corrects":1}`
+    expect bank.adviser.post("{bank.path()}/messages", body).status() == 201
+    expect bank.reply(bank.adviser, "Sorry.", 1).status() == 201
+
+    expect bank.approve(4).status() == 200 and bank.approve(2).status() == 200
+    expect bank.client_sees() == "{text}, It is guaranteed, As I said., There is a fee., Sorry."
+    expect bank.quote_at(3) == client_quote(1, "adviser", text)
+    expect bank.quote_at(5) == client_quote(1, "adviser", none)
   })
 }

@@ -1,6 +1,6 @@
 import tasks
 import server/scenarios { kill, move_clock, start }
-import ./scenes { Bank, column, expect_conflict, join, with_bank, with_sample }
+import ./scenes { Bank, column, expect_conflict, join, with_bank, with_one_rule, with_sample }
 
 with scenarios
 
@@ -218,5 +218,32 @@ test "a place that wasn't picked stands in for no pick, but its fail has to be s
     }
 
     expect column(bank.reviewer.get("/samples/1/picks"), "place") == "{pick}"
+  })
+}
+
+test "samples come in pages, latest first, and only `open=true` leaves out the closed ones" {
+  with_one_rule(bank => {
+    for _ in 0..3 {
+      bank.advise(["Hello"])
+      _ = bank.reviewer.post("/samples", "")
+    }
+
+    expect bank.pass_place(0, sample: 2).status() == 201 and bank.close(2).status() == 200
+    for (filter, expected) in [
+      ("&open=true", "3, 1"),
+      ("&open=false", "3, 2, 1"),
+      ("", "3, 2, 1"),
+    ] {
+      var pages = List<Text>(), from = ""
+      loop {
+        page = bank.reviewer.get("/samples?limit=1&from={from}{filter}")
+        expect page.int_at("items.size") == 1
+        pages.push(column(page, "number"))
+        if page.json_at("next") == "null" { break }
+        from = page.text_at("next")
+      }
+
+      expect pages.join(", ") == expected
+    }
   })
 }

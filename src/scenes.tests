@@ -68,6 +68,15 @@ const owners_rules: List<Text> = [
 
 pub fn with_owners_bank(scene: fn(Bank)) { with_server(() => scene(new_bank(owners_rules))) }
 
+// The only rule is against "guaranteed", and a sample picks every message.
+pub fn with_one_rule(scene: fn(Bank)) {
+  with_server(() => {
+    bank = new_bank([`{"phrase":"guaranteed"}`])
+    expect bank.reviewer.put("/sampling", `{"percent":100}`).status() == 200
+    scene(bank)
+  })
+}
+
 pub fn Bank.path(self) -> Text { "/conversations/{@id}" }
 
 pub fn Bank.say(self, writer: TestClient, text: Str) -> Reply {

@@ -2,8 +2,6 @@
 // joins the back of the line, and can only be delivered from the front.
 import server/store
 import ./policy { Policy }
-import ./prescreening { Prescreened }
-import ./preview
 import ./words
 
 const max_waiting = 50
@@ -26,7 +24,7 @@ pub data Draft {
 
 fn Draft.waiting_since(self) -> Moment { @first_written_at else @wording.written_at }
 
-fn Draft.needs_approval(self) -> Bool { not @broken_rules.is_empty() or @corrects is not none }
+pub fn Draft.needs_approval(self) -> Bool { not @broken_rules.is_empty() or @corrects is not none }
 
 pub fn Draft.is_held(self) -> Bool { @needs_approval() and @wording.approval is none }
 
@@ -35,7 +33,7 @@ fn Draft.is_reviewed_reply_to(self, number: Int) -> Bool {
   @replies_to == number and (@is_held() or @wording.approval is not none)
 }
 
-fn Draft.depends_on(self, earlier: Int) -> Bool { @number > earlier and not @stands_alone }
+pub fn Draft.depends_on(self, earlier: Int) -> Bool { @number > earlier and not @stands_alone }
 
 pub type Line { pub readonly waiting: List<Draft> = [], pub readonly last_released: Int = 0 }
   // allow(slow-guard): a line has at most `max_waiting` messages
@@ -228,59 +226,6 @@ pub fn Line.stop(edit self, number: Int, revision: Int) -> Stopped {
   Stopped { draft: stopped, dependents }
 }
 
-// What's about to be done to a waiting message. To stop it is to reject or withdraw it.
-pub type Action = approve | reword | stop
-
-// Screens whatever might be released by a change to this message. Only the first holds others up.
-pub fn Line.prescreen(
-  self,
-  number: Int,
-  revision: Int,
-  action: Action,
-  policy: Policy,
-) -> Prescreened {
-  if not @is_first(number, revision) { return Prescreened.nothing() }
-
-  var prescreened = Prescreened.nothing()
-  for draft in @waiting {
-    if not draft.needs_approval() { prescreened.screen(draft.wording.text, policy) }
-  }
-
-  // The last to go out will be the preview. An edit's own wording is left to the change.
-  if @leaving(number, revision, action, prescreened).last() is some(last)
-      and not (action is :reword and last.number == number)
-      and preview.cut(last.wording.text) is some(cut) {
-    prescreened.screen(cut, policy)
-  }
-
-  prescreened
-}
-
-fn Line.is_first(self, number: Int, revision: Int) -> Bool {
-  @waiting.first() is some(front) and front.number == number and front.wording.revision == revision
-}
-
-// Returns the messages that a change to this one would release, if an edit clears it.
-pub fn Line.leaving(
-  self,
-  number: Int,
-  revision: Int,
-  action: Action,
-  prescreened: Prescreened,
-) -> List<Draft> {
-  if not @is_first(number, revision) { return [] }
-
-  var leaving: List<Draft> = if action is :stop { [] } else { [@waiting[0]] }
-  for draft in @waiting[1..] {
-    if action is :stop and draft.depends_on(number) { continue }
-    is_cleared = draft.wording.approval is not none or prescreened.has_passed(draft.wording.text)
-    if draft.is_held() or not is_cleared { break }
-    leaving.push(draft)
-  }
-
-  leaving
-}
-
 // The message with this number, if there is one, is held if it breaks a rule that's now in force.
 pub spec fn Line.is_up_to_date(self, number: Int?, policy: Policy) -> Bool {
   every draft in @waiting {
@@ -291,15 +236,18 @@ pub spec fn Line.is_up_to_date(self, number: Int?, policy: Policy) -> Bool {
   }
 }
 
-// Removes and returns the messages that can be delivered now. `just_screened` is the number of one
-// that this change added or edited, and so needn't screen again.
+// Removes and returns the messages that can be delivered now. It needn't screen the texts that have
+// `passed`, or the message numbered `just_screened`, which this change added or edited.
 pub fn Line.release(
   edit self,
   policy: Policy,
-  prescreened: Prescreened,
+  passed: [Text],
   just_screened: Int? = none,
 ) -> List<Draft> {
   proved require @is_up_to_date(just_screened, policy)
+  proved require every text in passed {
+    words.readings(text) returns _ and policy.allows(words.readings(text))
+  }
 
   // They come from the front, and the rest keep their places and their wording.
   claim result.size + @waiting.size == old @waiting.size and result == (old @waiting)[..result.size]
@@ -328,7 +276,6 @@ pub fn Line.release(
 
   claim @last_released >= old @last_released
 
-  allowed = prescreened.allowed_by(policy)
   var count = 0, newly_broken = List<Int>()
   while count < @waiting.size and not @waiting[count].is_held() {
     invariant every i in 0..count {
@@ -341,7 +288,7 @@ pub fn Line.release(
 
     // A rule may have been added while it waited.
     wording = @waiting[count].wording
-    is_screened = @waiting[count].number == just_screened or allowed.has(wording.text)
+    is_screened = @waiting[count].number == just_screened or passed.has(wording.text)
     if wording.approval is none and not is_screened {
       newly_broken = policy.broken_by(words.readings(wording.text))
     }

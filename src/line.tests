@@ -22,7 +22,7 @@ fn line_of(texts: [Str]) -> Line {
 }
 
 fn Line.released(edit self) -> List<Int> {
-  @release(forbidding(["risky"]), Prescreened.nothing()).map(draft => draft.number)
+  @release(forbidding(["risky"]), []).map(draft => draft.number)
 }
 
 fn by_rita() -> Approval { Approval { reviewer: "rita", at: now } }
@@ -43,60 +43,9 @@ test "only a held message can be approved, in the revision that it's at" {
   expect line.approve(3, 1, by_rita()) fails :not_waiting
 }
 
-test "a rule that's added while a message waits holds it too" {
-  var line = line_of(["risky", "fine", "certain", "bye"])
-
-  // The rule may come before the line is prescreened, or just after, and may replace another.
-  prescreened = line.prescreen(
-    1,
-    1,
-    :approve,
-    forbidding(match each("before", "after", "replacing") {
-      "before" => ["risky", "certain"]
-      "after" => ["risky"]
-      else => ["risky", "sure"]
-    }),
-  )
-
-  line.approve(1, 1, by_rita())
-  expect line.release(forbidding(["risky", "certain"]), prescreened).size == 2
-  expect line.waiting.map(draft => draft.is_held()) == [true, false]
-}
-
-// Returns the numbers of the messages whose cuts are screened ahead of an action on the first.
-fn cuts_prescreened(line: Line, action: Action, policy: Policy) -> List<Int> {
-  prescreened = line.prescreen(1, 1, action, policy)
-  line.waiting
-    .filter(draft => prescreened.has_passed(draft.wording.text.first_bytes(80)))
-    .map(draft => draft.number)
-}
-
-test "the only cut that's prescreened is that of the last message to go out" {
-  endings = ["risky", "risky!", "fine", "certain", "fine", "risky", "fine!"]
-  texts = List.filled_by(endings.size, i => "{i} {"-".repeat(80)} {endings[i]}")
-  var line = line_of(texts.map(text => text[..]))
-  policy = forbidding(["risky"])
-  expect cuts_prescreened(line, :approve, policy) == [1]
-  expect cuts_prescreened(line, each(:reword, :stop), policy).is_empty()
-
-  line.approve(2, 1, by_rita())
-  expect cuts_prescreened(line, each(:approve, :reword), policy) == [5]
-  expect cuts_prescreened(line, :approve, forbidding(["risky", "certain"])) == [3]
-  expect cuts_prescreened(line, :stop, policy) == [7]
-}
-
-test "a prescreened verdict only stands while the rules are the same" {
-  var prescreened = Prescreened.nothing()
-  prescreened.screen("risky", forbidding(each(["risky"], ["sure"])))
-  expect prescreened.is_allowed("risky", forbidding(["sure"]))
-  expect not prescreened.is_allowed("risky", forbidding(["risky"]))
-  expect prescreened.allowed_among(["risky", "sure"], forbidding(["sure"])) == ["risky"]
-  expect prescreened.allowed_among(["risky", "sure"], forbidding(["risky"])) == ["sure"]
-}
-
 test "a held message stays held when its rule is retired" {
   var line = line_of(["risky"])
-  expect line.release(forbidding([]), Prescreened.nothing()).is_empty()
+  expect line.release(forbidding([]), []).is_empty()
 }
 
 test "a line has room for 50" {

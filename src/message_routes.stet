@@ -62,7 +62,7 @@ data NewMessage is Json {
 fn send(caller: SignedIn<Text>, request: Request, id: Str, new: NewMessage) -> Response {
   prescreened = match new.replies_to {
     some(named) => database.read(request, state => {
-      posting.prescreen_quote(state, access.seat(state, caller.id, id), named)
+      prescreening.for_reply(state, access.seat(state, caller.id, id), named)
     })
     none => Prescreened.nothing()
   }
@@ -114,7 +114,7 @@ fn reword(
 ) -> Response {
   prescreened = database.read(request, state => {
     seat = access.seat_as(state, caller.id, id, :adviser)
-    posting.prescreen(state, seat, number, new.revision, :reword, new.text)
+    prescreening.for_action(state, seat, number, new.revision, :reword(new.text))
   })
 
   database.write(request, caller, (state, tx) => {
@@ -135,7 +135,7 @@ fn withdraw(
 ) -> Response {
   prescreened = database.read(request, state => {
     seat = access.seat_as(state, caller.id, id, :adviser)
-    posting.prescreen(state, seat, number, given.revision, :stop)
+    prescreening.for_action(state, seat, number, given.revision, :stop)
   })
 
   database.write(request, caller, (state, tx) => {

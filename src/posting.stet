@@ -1,8 +1,7 @@
 // Moves messages from their writers, through the line, to the conversation.
 import error
-import ./access { Seat }
 import ./chats { Delivery, Quote, Side }
-import ./line { Action, Approval, Draft, Line, Refusal, Wording }
+import ./line { Approval, Draft, Line, Refusal, Wording }
 import ./policy { Policy }
 import ./prescreening { Prescreened }
 import ./preview
@@ -121,38 +120,6 @@ pub fn send_as_adviser(
 
   release_and_save(edit state, id, waiting, prescreened, now, just_screened: number)
   number
-}
-
-// Call this in a read, before the change that approves, edits or stops the message.
-pub fn prescreen(
-  state: State,
-  seat: Seat,
-  number: Int,
-  revision: Int,
-  action: Action,
-  new_text: Str? = none,
-) -> Prescreened {
-  waiting = state.line(seat.conversation)
-  var prescreened = waiting.prescreen(number, revision, action, state.policy)
-  var leaving = waiting.leaving(number, revision, action, prescreened)
-  if new_text is some(text) and not leaving.is_empty() { leaving[0].wording.text = text }
-  for quoted in quoting.texts_to_screen(state, seat.conversation, leaving) {
-    prescreened.screen(quoted, state.policy)
-  }
-
-  prescreened
-}
-
-// Call this in a read, before the change that sends a reply, so that its quote takes none of the
-// change's time.
-pub fn prescreen_quote(state: State, seat: Seat, named: Int) -> Prescreened {
-  number = quoting.number_of(state, seat.conversation, seat.side(), named)
-  var prescreened = Prescreened.nothing()
-  if quoting.text_to_screen(state, seat.conversation, number, []) is some(quoted) {
-    prescreened.screen(quoted, state.policy)
-  }
-
-  prescreened
 }
 
 spec fn is_behind_held(line: Line, number: Int) -> Bool {
@@ -387,7 +354,7 @@ fn release_and_save(
     safeguards.is_on_record(state, id, state.line(id).waiting, was.number)
   }
 
-  released = changed.release(state.policy, prescreened, just_screened)
+  released = changed.release(state.policy, prescreened.still_passed(state.policy), just_screened)
   deliver_released(edit state, id, released, prescreened, now)
   state.lines.put(id, changed)
 }
@@ -444,7 +411,7 @@ fn should_hide_preview(text: Str, is_last: Bool, policy: Policy, prescreened: Pr
     == (preview.cut(text) is some(cut) and not (is_last and policy.allows(words.readings(cut))))
 
   cut = preview.cut(text) else return false
-  not is_last or not prescreened.is_allowed(cut, policy)
+  not is_last or not prescreened.allowed_among([cut], policy).has(cut)
 }
 
 fn deliver(

@@ -1,4 +1,3 @@
-import ./access
 import ./chats { Conversation }
 import ./screening { Phrase, Rule }
 
@@ -32,42 +31,6 @@ test "each side has a quota of its own" {
       ..,
     }
   }
-}
-
-test "the quotes that are prescreened are those that will go out, in the wording that will" {
-  var state = new_state()
-  texts = List.filled_by(4, i => "{i} {"-".repeat(60)} {if i == 1 { "risky" } else { "fine" }}")
-  for text in texts[..3] {
-    _ = send_as_adviser(edit state, "c", text, false, Moment.epoch())
-  }
-
-  for number in 1..=3 {
-    _ = send_as_adviser(edit state, "c", "PS", true, Moment.epoch(), replies_to: number)
-  }
-
-  (action, expected) = each<(Action, List<Bool>)>(
-    (:approve, [true, true, true, false]),
-    (:reword, [true, false, true, true]),
-    (:stop, [true, false, false, false]),
-  )
-
-  new_text: Str? = if action is :reword { texts[3] } else { none }
-  prescreened = prescreen(state, access.seat(state, "ann", "c"), 2, 1, action, new_text)
-  expect texts.map(text => prescreened.has_passed(text.first_bytes(60))) == expected
-}
-
-test "a whole message is prescreened for its quote, unless it was approved" {
-  var state = new_state()
-  for text in ["fine", "risky"] {
-    _ = send_as_adviser(edit state, "c", text, false, Moment.epoch())
-  }
-
-  approval = Approval { reviewer: "rita", at: Moment.epoch() }
-  approve(edit state, "c", 2, 1, approval, Prescreened.nothing())
-
-  seat = access.seat(state, each("ann", "cy"), "c")
-  expect prescreen_quote(state, seat, 1).has_passed("fine")
-  expect quoting.text_to_screen(state, "c", 2, []) is none
 }
 
 test "a reply that was approved before an earlier release let its quote change has no text in it" {

@@ -6,6 +6,7 @@ import ./access
 import ./line { Approval }
 import ./paging { Page, Wanted }
 import ./posting
+import ./prescreening
 import ./reason { Reason }
 import ./records { Rejection }
 import ./safeguards
@@ -54,7 +55,7 @@ fn approve(
 ) -> Response {
   prescreened = database.read(request, state => {
     seat = access.seat_as(state, caller.id, id, :reviewer)
-    posting.prescreen(state, seat, number, reviewed.revision, :approve)
+    prescreening.for_action(state, seat, number, reviewed.revision, :approve)
   })
 
   database.write(request, caller, (state, tx) => {
@@ -77,7 +78,7 @@ fn reject(
 ) -> Response {
   prescreened = database.read(request, state => {
     seat = access.seat_as(state, caller.id, id, :reviewer)
-    posting.prescreen(state, seat, number, rejected.revision, :stop)
+    prescreening.for_action(state, seat, number, rejected.revision, :stop)
   })
 
   database.write(request, caller, (state, tx) => {

@@ -124,10 +124,19 @@ pub fn Prescreened.allowed_among(self, texts: [Text], policy: Policy) -> List<Te
 
   if texts.is_empty() { return [] }
   is_current = texts.any(text => @has(text)) and policy.has_in_force(@rules)
-  texts.filter(text => {
-    if is_current and @has(text) { return @passed.has(text) }
-    policy.broken_by(words.readings(text)).is_empty()
-  })
+  var allowed = List<Text>()
+  for text in texts {
+    is_allowed = if is_current and @has(text) {
+      @passed.has(text)
+    } else {
+      policy.broken_by(words.readings(text)).is_empty()
+    }
+
+    prove words.readings(text) returns _ and is_allowed == policy.allows(words.readings(text))
+    if is_allowed { allowed.push(text) }
+  }
+
+  allowed
 }
 
 // Returns the texts that needn't be screened again, which is none if the rules have changed. This

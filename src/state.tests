@@ -5,10 +5,11 @@ import ./chats { Conversation, Delivery, Quote, Side }
 import ./findings { Finding, Waiver }
 import ./judging
 import ./line { Approval, Wording }
+import ./policy { Listed }
 import ./posting
 import ./prescreening { Prescreened }
 import ./records { Fate, Record, Rejection }
-import ./sampling { Outcome, Sample, SignOff, Verdict }
+import ./sampling { MessageId, Outcome, Sample, SignOff, Verdict }
 import ./screening { Phrase, Rule }
 
 const epoch = Moment.epoch()

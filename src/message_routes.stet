@@ -1,12 +1,11 @@
 // The routes that write and read a conversation's messages.
 import error
 import json { Json }
-import unicode
 import server/http { Created, Reply, Request, Response, SignedIn }
 import server/verbs { Verbs }
 import ./access
-import ./blank
 import ./client_view
+import ./message_text { MessageText }
 import ./paging { Page, Since, Wanted }
 import ./posting
 import ./prescreening { Prescreened }
@@ -23,22 +22,6 @@ pub fn add_routes(edit router: http.Router<Text>) {
   router.read("GET /conversations/:id/messages/:number/revisions", list_revisions)
   router.read("GET /returned", list_returned)
 }
-
-// These could make a screen show other wording than was screened, as by reversing its letters.
-fn is_misleading(c: Char) -> Bool {
-  match c {
-    '\u{202d}' | '\u{202e}' => true
-
-    // Hangul's fillers are drawn as a space on some screens, and as nothing on others.
-    '\u{115f}' | '\u{1160}' | '\u{3164}' | '\u{ffa0}' => true
-    '\t' | '\n' | '\r' => false
-    else => unicode.category(c) is :control
-  }
-}
-
-type MessageText = Text
-  where not blank.looks_empty(it) and it.char_count() <= 4_000 and not it.chars.any(is_misleading),
-    "needs 1 to 4,000 characters, with no control characters, fillers or direction overrides"
 
 fn list(caller: SignedIn<Text>, request: Request, id: Str, since: Since) -> Response {
   database.read(request, state => {

@@ -2,7 +2,6 @@ import json
 import time
 import unicode
 import server/scenarios { TestClient, kill, start, wait }
-import ./reason { Reason }
 import ./scenes {
   Bank, column, disable, expect_conflict, join, with_bank, with_one_rule, with_owners_bank,
 }
@@ -358,30 +357,4 @@ test "the daily limit ends at midnight UTC" {
     send_many(bank, bank.client, 200)
     expect_daily_limit(bank)
   })
-}
-
-fn chars_with(property: Str) -> List<Char> {
-  ranges = unicode.property_ranges(property) else unicode.category_ranges(property)
-  var chars = List<Char>()
-  for range in (ranges else panic("it's a property or a category")).chunks(2) {
-    for code in range[0]..=range[1] {
-      chars.push(Char.of(u32(code)) else panic("it's a character"))
-    }
-  }
-
-  chars
-}
-
-test "a message or a reason needs a character that can be seen, and one is enough" {
-  // Braille and music each have a blank that Unicode takes for a symbol.
-  unseen = ["White_Space", "Default_Ignorable_Code_Point", "Cf"].flat_map(name => chars_with(name))
-  for c in unseen + "\u{2800}\u{1d159}".char_list() {
-    for text in ["{c}", " {c}\n{c}\u{200b}"] {
-      expect MessageText.of(text) is none and Reason.of(text) is none
-      for seen in ["a", "?", "👍"] {
-        expect Reason.of("{text}{seen}") is not none
-        expect (MessageText.of("{seen}{text}") is none) == is_misleading(c)
-      }
-    }
-  }
 }

@@ -22,8 +22,8 @@ import ./sampling { MessageId, Sample, Sampling, Verdict }
 import ./state { State, admin_role }
 import ./words
 
-// What `State.rules` needs to know about the messages in a change. Each function in posting.stet
-// claims it, so that the rules are proved one function at a time.
+// What `State.rules` needs to know about the messages in a change. Each of the five actions in
+// posting.stet claims it, so that the rules are proved one action at a time.
 pub spec fn is_sound(before: State, after: State, caller: Str, is_reviewer: Bool) -> Bool {
   reviewer: Str? = if is_reviewer { caller } else { none }
   delivers_nothing_risky(before, after, caller, is_reviewer)

@@ -1,11 +1,11 @@
 // The stored data, and where each change to it is checked against the rules.
 import server/saved_state { Tx }
 import server/store
-import ./chats { Chats }
+import ./chats { Chats, Side }
 import ./findings { Finding, FindingStatus, Findings, Settlement }
 import ./line { Draft, Line, LineIndexes }
 import ./policy { Policy }
-import ./records { Records }
+import ./records { Fate, Record, Records }
 import ./safeguards
 import ./sampling { Sampling }
 
@@ -52,6 +52,12 @@ pub fn State.line(self, id: Str) -> Line { @lines.get(id) else Line.new() }
 pub fn State.last_number(self, id: Str) -> Int { @records.count_under(id) + @line(id).waiting.size }
 
 pub fn State.has_message(self, id: Str, number: Int) -> Bool { 1 <= number <= @last_number(id) }
+
+// For a message that has been delivered or stopped.
+pub fn State.put_on_record(edit self, id: Str, from: Side, draft: Draft, fate: Fate, now: Moment) {
+  writer = @chats.conversation(id).person_on(from)
+  @records.insert((id, draft.number), Record { from, writer, draft, fate, settled_at: now })
+}
 
 // Returns none if the message has no finding.
 pub fn State.finding_status(self, id: Str, number: Int) -> FindingStatus? {

@@ -1,14 +1,14 @@
 // These tests break each rule in `State.rules` on purpose. The routes never do, so nothing else
 // would notice if a rule were weakened or removed.
 import server/members
-import ./chats { Conversation, Delivery, Quote, Side }
+import ./chats { Conversation, Delivery, Quote }
 import ./findings { Finding, Waiver }
 import ./judging
 import ./line { Approval, Wording }
 import ./policy { Listed }
 import ./posting
 import ./prescreening { Prescreened }
-import ./records { Fate, Record, Rejection }
+import ./records { Rejection }
 import ./sampling { MessageId, Outcome, Sample, SignOff, Verdict }
 import ./screening { Phrase, Rule }
 

@@ -161,3 +161,30 @@ fn is_wording_kept(after: State, id: Str, waiting: [Draft], was: Draft) -> Bool 
     or after.records.get((id, was.number))?.draft.wording.revision == revision
     or after.replaced.get((id, was.number, revision)) == was
 }
+
+// The records are as they were, apart from new ones for some of these drafts. Those say that they
+// were returned with message `because_of`, or if that's none, that they were delivered.
+pub spec fn records_only(
+  state: State,
+  was: State,
+  id: Str,
+  drafts: [Draft],
+  because_of: Int?,
+) -> Bool {
+  every key: (Text, Int) {
+    if was.records.row(key) is some(record) {
+      state.records.row(key) == record
+    } else if state.records.row(key) is some(record) {
+      key.0 == id
+        and key.1 == record.draft.number
+        and drafts.has(record.draft)
+        and record.from is :adviser
+        and was.chats.conversations.row(id)?.adviser == record.writer
+        and match record.fate {
+          :delivered(_) => because_of is none
+          :returned(number) => because_of == number
+          :rejected(_) | :withdrawn => false
+        }
+    }
+  }
+}

@@ -1,9 +1,10 @@
 // Finds what belongs to a number besides its digits, such as the "-£" and the "," in "-£85,000".
-// Whatever might belong to it does, so that a doubtful figure matches no other.
+// Whatever might belong to it does, so that a doubtful figure matches no other. It's given text
+// that words.stet has made plain, and that may have its placeholders.
 import unicode
 
-// This stands for a currency sign or a number that can't be left as it's written.
-pub const stand_in = '¤'
+// This ends a figure, as it does a sentence.
+pub fn is_line_end(c: Char) -> Bool { c is '\n' | '\r' | '\u{2028}' | '\u{2029}' }
 
 // Unlike "-" and "+", these are never just punctuation.
 pub fn is_plus_or_minus(c: Char) -> Bool { c is '−' | '˗' | '⁒' | '➖' | '➕' }
@@ -18,6 +19,7 @@ fn joins_across_space(c: Char) -> Bool {
 
 fn is_dash(c: Char) -> Bool { unicode.category(c) is :dash_punctuation }
 
+// Whatever belongs to a number that it touches, such as "-", "<", "£", "%" or another digit.
 fn is_sign(c: Char) -> Bool {
   joins_across_space(c)
     or is_dash(c)
@@ -46,7 +48,7 @@ fn attached(outward: [Char], can_be_outermost: fn(Int) -> Bool) -> List<Char> {
       continue
     }
 
-    if c is '\n' | '\r' | '\u{2028}' | '\u{2029}' { break }
+    if is_line_end(c) { break }
     if is_after_space and not joins_across_space(c) { break }
     is_after_space = false
     passed.push(if c is '‐'..='–' | '−' { '-' } else { c })

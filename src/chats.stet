@@ -3,7 +3,7 @@
 import error
 import time
 import server/store
-import ./preview
+import ./excerpts { Excerpt }
 
 pub type Side = adviser | client
 
@@ -42,7 +42,7 @@ pub data Delivery {
 }
 
 pub fn Delivery.preview_text(self) -> Text? {
-  if @hides_preview { none } else { some(preview.cut(@text) else @text) }
+  if @hides_preview { none } else { some(Excerpt.preview.take_from(@text)) }
 }
 
 pub data DeliveryIndexes {

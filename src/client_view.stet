@@ -2,8 +2,8 @@
 // message was delivered, since the time that it was written would show that it had waited.
 import json { Json }
 import ./chats { Chats, Quote, Side }
+import ./excerpts { Excerpt }
 import ./paging { Messages, Since }
-import ./quoting
 
 pub data QuoteView { position: Int, from: Side, text: Text? }
 
@@ -25,7 +25,7 @@ pub fn message(chats: Chats, id: Str, position: Int) -> Message {
       chats.deliveries.row((id, shown.position)) is some(quoted)
         and shown.from == quoted.from
         and if shown.text is some(text) {
-          delivery.quote?.hides_text == false and text == quoting.excerpt(quoted.text)
+          delivery.quote?.hides_text == false and text == Excerpt.quote.take_from(quoted.text)
         }
     }
 
@@ -46,7 +46,7 @@ fn quote_of(chats: Chats, id: Str, quote: Quote) -> QuoteView {
   QuoteView {
     position: quote.position,
     from: quoted.from,
-    text: if quote.hides_text { none } else { some(quoting.excerpt(quoted.text)) },
+    text: if quote.hides_text { none } else { some(Excerpt.quote.take_from(quoted.text)) },
   }
 }
 

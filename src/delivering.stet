@@ -1,9 +1,9 @@
 // Takes messages from the front of a line to the client, and settles each one's preview and quote.
 import ./chats { Delivery, Quote, Side }
+import ./excerpts { Excerpt }
 import ./line { Draft, Line }
 import ./policy { Policy }
 import ./prescreening { Prescreened }
-import ./preview
 import ./quoting
 import ./safeguards
 import ./sampling { MessageId }
@@ -111,9 +111,10 @@ fn deliver_released(
 // last is ever previewed. The others' cuts are hidden unread, so that a long line is no slower.
 fn should_hide_preview(text: Str, is_last: Bool, policy: Policy, prescreened: Prescreened) -> Bool {
   claim result
-    == (preview.cut(text) is some(cut) and not (is_last and policy.allows(words.readings(cut))))
+    == (Excerpt.preview.cut(text) is some(cut)
+      and not (is_last and policy.allows(words.readings(cut))))
 
-  cut = preview.cut(text) else return false
+  cut = Excerpt.preview.cut(text) else return false
   not is_last or not prescreened.allowed_among([cut], policy).has(cut)
 }
 

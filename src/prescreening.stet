@@ -4,9 +4,9 @@
 // This only saves the change time, and decides nothing. The change itself screens whatever wasn't
 // foreseen here, and everything if the rules have changed in between.
 import ./access { Seat }
+import ./excerpts { Excerpt }
 import ./line { Draft, Wording }
 import ./policy { Policy }
-import ./preview
 import ./quoting
 import ./screening { Rule }
 import ./state { State }
@@ -40,7 +40,7 @@ pub fn for_action(
   leaving = would_leave(waiting, action, prescreened.passed)
   if leaving.last() is some(last)
       and not (action is :reword(_) and last.number == number)
-      and preview.cut(last.wording.text) is some(cut) {
+      and Excerpt.preview.cut(last.wording.text) is some(cut) {
     prescreened.screen(cut, state.policy)
   }
 

@@ -1,21 +1,12 @@
-// Which message a reply answers, and how much of it is quoted.
+// Which message a reply answers, and whether the client's quote of it has text.
 import error
-import unicode
 import ./chats { Quote, Side }
-import ./line { Draft }
+import ./excerpts { Excerpt }
+import ./line { Approval, Draft }
+import ./records { Record }
 import ./safeguards
 import ./state { State }
 import ./words
-
-const length = 60
-
-// Returns the start of the text, or none if all of it fits.
-pub fn cut(text: Str) -> Str? {
-  start = unicode.first_graphemes(text, length)
-  if start.size < text.size { start } else { none }
-}
-
-pub fn excerpt(text: Str) -> Text { cut(text) else text }
 
 // Returns the number of the message that a writer names, which a client does by its position.
 pub fn number_of(state: State, id: Str, writer: Side, named: Int) -> Int {
@@ -36,22 +27,30 @@ pub fn number_of(state: State, id: Str, writer: Side, named: Int) -> Int {
   number
 }
 
-// What a quote shows of an adviser's message, unless a reviewer approved just that. A cut can lose
-// a warning or an excuse, and a whole message may break a rule that's newer than it.
-fn unapproved_excerpt(text: Str, is_approved: Bool) -> Text? {
-  if is_approved and cut(text) is none { none } else { some(excerpt(text)) }
+// What a quote shows of an adviser's text, unless a reviewer approved just that. A cut can lose a
+// warning or an excuse, and a whole message may break a rule that's newer than it.
+fn unapproved_excerpt(text: Str, approval: Approval?) -> Text? {
+  if Excerpt.quote.cut(text) is some(cut) { return some(cut) }
+  if approval is none { some(text) } else { none }
 }
 
-// What has to be screened before a client is shown a quote of this message, which may be among
-// those that are `leaving` the line with its reply.
+// What has to be screened before a client is shown a quote of this message. `for_client` goes by
+// this too, so it asks for just the texts that `texts_to_screen` had screened.
+fn unapproved_quote(state: State, id: Str, record: Record) -> Text? {
+  :delivered(position) = record.fate else return none
+  quoted = state.chats.deliveries.get((id, position)) else panic("positions have no gaps")
+  if quoted.from is :client { return none }
+  unapproved_excerpt(quoted.text, record.draft.wording.approval)
+}
+
+// The same, by the message's number. If it's among those that are `leaving` the line with its
+// reply, it has no record yet, but will have one in these words by the time that it's quoted.
 pub fn text_to_screen(state: State, id: Str, number: Int, leaving: [Draft]) -> Text? {
   if leaving.first_where(draft => draft.number == number) is some(quoted) {
-    return unapproved_excerpt(quoted.wording.text, quoted.wording.approval is not none)
+    return unapproved_excerpt(quoted.wording.text, quoted.wording.approval)
   }
 
-  record = try state.records.get((id, number))
-  if record.from is :client or record.fate is not :delivered(_) { return none }
-  unapproved_excerpt(record.draft.wording.text, record.draft.wording.approval is not none)
+  unapproved_quote(state, id, try state.records.get((id, number)))
 }
 
 pub fn texts_to_screen(state: State, id: Str, leaving: [Draft]) -> List<Text> {
@@ -65,7 +64,8 @@ pub fn texts_to_screen(state: State, id: Str, leaving: [Draft]) -> List<Text> {
 }
 
 // What the client gets with a message that's being delivered. All that was written ahead of it has
-// been settled by then, and one that was stopped mustn't leave a trace.
+// been settled by then, and one that was stopped mustn't leave a trace. `safe_texts` are those of
+// `texts_to_screen` that passed.
 pub fn for_client(state: State, id: Str, draft: Draft, safe_texts: [Text]) -> Quote? {
   claim if every text in safe_texts {
     words.readings(text) returns _ and state.policy.allows(words.readings(text))
@@ -76,10 +76,8 @@ pub fn for_client(state: State, id: Str, draft: Draft, safe_texts: [Text]) -> Qu
   record =
     state.records.get((id, try draft.replies_to)) else panic("a reply comes after its message")
   :delivered(position) = record.fate else return none
-  quoted = state.chats.deliveries.get((id, position)) else panic("positions have no gaps")
-  is_risky = quoted.from is :adviser
-    and unapproved_excerpt(quoted.text, record.draft.wording.approval is not none) is some(shown)
-    and not safe_texts.any(safe => safe == shown)
+  is_risky =
+    unapproved_quote(state, id, record) is some(shown) and not safe_texts.any(safe => safe == shown)
   is_corrected = state.chats.correction_of(id, position) is not none
   Quote {
     position,

@@ -139,14 +139,6 @@ test "each side names and sees the earlier message as they know it" {
   })
 }
 
-test "a quote has 60 characters, as a reader would count them" {
-  letter = each("e", "é", "e\u{301}", "🇬🇧", "👩\u{200d}👩\u{200d}👧")
-  for count in [59, 60, 61] {
-    expect excerpt(letter.repeat(count)) == letter.repeat(min(count, 60))
-    expect (cut(letter.repeat(count)) is none) == (count <= 60)
-  }
-}
-
 test "a long message is cut for its quote, which doesn't count toward the reply's length" {
   with_question(bank => {
     bank.advise(["It is guaranteed", "a".repeat(100), "Bye"])

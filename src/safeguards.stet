@@ -13,10 +13,10 @@ import server/members { Members }
 import server/saved_state { Tx }
 import ./chats { Chats, Delivery, Quote }
 import ./draw
+import ./excerpts { Excerpt }
 import ./findings { Finding }
 import ./line { Draft }
 import ./policy { Listed, Policy }
-import ./quoting
 import ./records { Fate, Record }
 import ./sampling { MessageId, Sample, Sampling, Verdict }
 import ./state { State, admin_role }

@@ -4,10 +4,10 @@
 import json { Json }
 import ./access { Seat }
 import ./chats { Side }
+import ./excerpts { Excerpt }
 import ./findings { FindingStatus }
 import ./line { Draft }
 import ./paging { Messages, Since }
-import ./quoting
 import ./records { Record }
 import ./state { State }
 
@@ -130,12 +130,16 @@ pub fn of_record(state: State, seat: Seat, record: Record) -> Message {
 // A message that's still waiting may yet be edited, so a reply keeps no copy of its text.
 fn quote_of(state: State, id: Str, number: Int) -> QuoteView {
   if state.records.get((id, number)) is some(record) {
-    return QuoteView { number, from: record.from, text: quoting.excerpt(record.draft.wording.text) }
+    return QuoteView {
+      number,
+      from: record.from,
+      text: Excerpt.quote.take_from(record.draft.wording.text),
+    }
   }
 
   some(some(text)) =
     state.lines.read(id, line => line.text_of(number)) else panic("numbers have no gaps")
-  QuoteView { number, from: :adviser, text: quoting.excerpt(text) }
+  QuoteView { number, from: :adviser, text: Excerpt.quote.take_from(text) }
 }
 
 fn finding_of(state: State, seat: Seat, number: Int) -> FindingView? {

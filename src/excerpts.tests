@@ -100,3 +100,11 @@ test "a preview has the whole message if a reader would count 80 characters" {
     expect_preview(bank, 2, none)
   })
 }
+
+test "a quote has 60 characters, as a reader would count them" {
+  letter = each("e", "é", "e\u{301}", "🇬🇧", "👩\u{200d}👩\u{200d}👧")
+  for count in [59, 60, 61] {
+    expect Excerpt.quote.take_from(letter.repeat(count)) == letter.repeat(min(count, 60))
+    expect (Excerpt.quote.cut(letter.repeat(count)) is none) == (count <= 60)
+  }
+}

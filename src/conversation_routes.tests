@@ -1,5 +1,5 @@
 import server/scenarios
-import ./scenes { Bank, disable, invited, join, with_bank, with_owners_bank }
+import ./scenes { Bank, disable, invited, join, with_bank, with_rule_of_each_kind }
 
 with scenarios
 
@@ -38,7 +38,7 @@ test "other advisers, other clients and the admin can't find a conversation" {
 }
 
 test "a disabled client gets no new conversation, and keeps the one that they have" {
-  with_owners_bank(bank => {
+  with_rule_of_each_kind(bank => {
     bob = join(bank.admin, "bob", "adviser")
     disable(bank.admin, "cy")
     refused = bob.post("/conversations", `{"client":"cy"}`)
@@ -51,7 +51,7 @@ test "a disabled client gets no new conversation, and keeps the one that they ha
 }
 
 test "a client who has no password yet can be written to, until they're disabled" {
-  with_owners_bank(bank => {
+  with_rule_of_each_kind(bank => {
     expect invited(bank.admin, "eve", "client").status() == 201
     opened = bank.adviser.post("/conversations", `{"client":"eve"}`)
     expect opened.status() == 201

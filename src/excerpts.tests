@@ -1,6 +1,6 @@
 import json
 import server/scenarios { kill, start }
-import ./scenes { Bank, with_owners_bank }
+import ./scenes { Bank, with_rule_of_each_kind }
 
 with scenarios
 
@@ -23,7 +23,7 @@ fn expect_preview(bank: Bank, position: Int, text: Str?, from: Str = "adviser") 
 }
 
 test "a preview that would lose its warning has no text, even once the rule is retired" {
-  with_owners_bank(bank => {
+  with_rule_of_each_kind(bank => {
     bank.advise(["{praise} {warning}"])
     expect bank.client_sees() == "{praise} {warning}"
     expect_preview(bank, 1, none)
@@ -43,7 +43,7 @@ test "a preview that would lose its warning has no text, even once the rule is r
 }
 
 test "a preview that broke no rule outlasts a new one, and a client's is never screened" {
-  with_owners_bank(bank => {
+  with_rule_of_each_kind(bank => {
     bank.advise(["{warning} {praise}"])
     cut = "Your capital is at risk. This fund has made high returns every year, and I think"
     expect_preview(bank, 1, cut)
@@ -56,7 +56,7 @@ test "a preview that broke no rule outlasts a new one, and a client's is never s
 }
 
 test "a preview has no text if its cut drops an excuse, or makes a risky word" {
-  with_owners_bank(bank => {
+  with_rule_of_each_kind(bank => {
     opening = "As I said when we spoke on the phone on Monday,"
     bank.advise(["{opening} the income would be guaranteed never, only likely."])
     expect_preview(bank, 1, none)
@@ -67,7 +67,7 @@ test "a preview has no text if its cut drops an excuse, or makes a risky word" {
 }
 
 test "approved wording is previewed whole or not at all" {
-  with_owners_bank(bank => {
+  with_rule_of_each_kind(bank => {
     bank.advise(["Your deposit is guaranteed."])
     expect bank.approve(1).status() == 200
     expect_preview(bank, 1, "Your deposit is guaranteed.")
@@ -80,7 +80,7 @@ test "approved wording is previewed whole or not at all" {
 }
 
 test "a queued message's preview goes by the rules in force when it's delivered" {
-  with_owners_bank(bank => {
+  with_rule_of_each_kind(bank => {
     bank.advise(["It is guaranteed", "{cut_at_sure}ly have all they need."])
     expect bank.statuses() == "held, queued"
     expect bank.reviewer.delete("/rules/3").status() == 204
@@ -91,7 +91,7 @@ test "a queued message's preview goes by the rules in force when it's delivered"
 }
 
 test "a preview has the whole message if a reader would count 80 characters" {
-  with_owners_bank(bank => {
+  with_rule_of_each_kind(bank => {
     fits = "guaranteed " + each("e", "é", "e\u{301}", "🇬🇧").repeat(69)
     bank.advise([fits, "{fits}."])
     expect bank.approve(1).status() == 200

@@ -1,15 +1,6 @@
-import ./screening { Phrase, Rule }
+import ./phrases { forbidding }
 
 const now = Moment.epoch()
-
-fn forbidding(texts: [Str]) -> Policy {
-  var forbidden = Policy {}
-  for text in texts {
-    _ = forbidden.add(Rule { phrase: Phrase.from_text(text) else panic("no words") }, "rita", now)
-  }
-
-  forbidden
-}
 
 // The messages are numbered from 1. "risky" is forbidden, and one that ends in "!" stands alone.
 fn line_of(texts: [Str]) -> Line {

@@ -1,9 +1,9 @@
 import json
 import time
-import unicode
 import server/scenarios { TestClient, kill, start, wait }
+import ./characters { chars_with }
 import ./scenes {
-  Bank, column, disable, expect_conflict, join, with_bank, with_one_rule, with_owners_bank,
+  Bank, column, disable, expect_conflict, join, with_bank, with_one_rule, with_rule_of_each_kind,
 }
 
 with scenarios
@@ -211,16 +211,13 @@ test "wording that direction controls would show in another order doesn't reach 
 test "an adviser can neither send nor edit in anything that Unicode calls a direction control" {
   with_bank(bank => {
     bank.advise(["שלום, مرحبا", "guaranteed"])
-    for range in (unicode.property_ranges("Bidi_Control") else panic("it's a property")).chunks(2) {
-      for code in range[0]..=range[1] {
-        control = Char.of(u32(code)) else panic("it's a character")
-        text = "a{control}b"
-        expect bank.say(bank.adviser, text).status() == 400 and bank.reword(2, text).status() == 400
+    for control in chars_with("Bidi_Control") {
+      text = "a{control}b"
+      expect bank.say(bank.adviser, text).status() == 400 and bank.reword(2, text).status() == 400
 
-        // A client's words aren't screened, so they have nothing to get around.
-        is_override = control is '\u{202d}' | '\u{202e}'
-        expect bank.say(bank.client, text).status() == if is_override { 400 } else { 201 }
-      }
+      // A client's words aren't screened, so they have nothing to get around.
+      is_override = control is '\u{202d}' | '\u{202e}'
+      expect bank.say(bank.client, text).status() == if is_override { 400 } else { 201 }
     }
   })
 }
@@ -284,7 +281,7 @@ test "withdrawing a message returns its dependent follow-ups" {
 }
 
 test "an adviser is told that their client is disabled, and what was waiting still goes out" {
-  with_owners_bank(bank => {
+  with_rule_of_each_kind(bank => {
     bank.advise(["It is guaranteed", "Call me"])
     disable(bank.admin, "cy")
     refused = bank.say(bank.adviser, "Please sign by Friday.")
@@ -320,7 +317,7 @@ fn expect_daily_limit(bank: Bank) {
 
 test "a client's daily limit counts only their own messages in one conversation" {
   set_time_limit(2m)
-  with_owners_bank(bank => {
+  with_rule_of_each_kind(bank => {
     bank.advise(["It is guaranteed"])
     expect bank.reject(1).status() == 200
     bank.advise(["Hello"])
@@ -346,7 +343,7 @@ test "a client's daily limit counts only their own messages in one conversation"
 
 test "the daily limit ends at midnight UTC" {
   set_time_limit(2m)
-  with_owners_bank(bank => {
+  with_rule_of_each_kind(bank => {
     midnight = time.date(Clock.now()).start_of_day() + 24h
     wait(midnight - 1h - Clock.now())
     send_many(bank, bank.client, 200)

@@ -1,16 +1,5 @@
+import ./characters { chars_with }
 import ./reason { Reason }
-
-fn chars_with(property: Str) -> List<Char> {
-  ranges = unicode.property_ranges(property) else unicode.category_ranges(property)
-  var chars = List<Char>()
-  for range in (ranges else panic("it's a property or a category")).chunks(2) {
-    for code in range[0]..=range[1] {
-      chars.push(Char.of(u32(code)) else panic("it's a character"))
-    }
-  }
-
-  chars
-}
 
 test "a message or a reason needs a character that can be seen, and one is enough" {
   // Braille and music each have a blank that Unicode takes for a symbol.

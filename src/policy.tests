@@ -1,12 +1,11 @@
-import ./screening { Phrase }
+import ./phrases { forbidding, rule_against }
 
 fn forbid(edit policy: Policy, text: Str) -> Int {
-  policy.add(Rule { phrase: Phrase.from_text(text) else panic("no words") }, "rita", Moment.epoch())
+  policy.add(rule_against(text), "rita", Moment.epoch())
 }
 
 test "a text is tested against each rule that's in force" {
-  var policy = Policy {}
-  for text in ["safe", "sure", "certain"] { _ = forbid(edit policy, text) }
+  var policy = forbidding(["safe", "sure", "certain"])
   expect policy.broken_by(words.readings("certain, safe and sure")) == [1, 2, 3]
   policy.retire(2, "rita", Moment.epoch())
   expect policy.broken_by(words.readings("certain, safe and sure")) == [1, 3]

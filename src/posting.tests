@@ -1,16 +1,14 @@
 import ./chats { Conversation }
-import ./screening { Phrase, Rule }
+import ./phrases { forbidding }
 
 // Cy has conversations "c" and "d", and "risky" is forbidden.
 fn new_state() -> State {
-  var state = State {}
+  var state = State { policy: forbidding(["risky"]) }
   for (id, adviser) in [("c", "ann"), ("d", "al")] {
     conversation = Conversation { adviser, client: "cy", active_at: Moment.epoch() }
     state.chats.conversations.insert(id, conversation)
   }
 
-  rule = Rule { phrase: Phrase.from_text("risky") else panic("it has a word") }
-  _ = state.policy.add(rule, "rita", Moment.epoch())
   state
 }
 

@@ -1,18 +1,9 @@
 import ./chats { Conversation }
 import ./line { Approval }
+import ./phrases { forbidding }
 import ./posting
-import ./screening { Phrase }
 
 const now = Moment.epoch()
-
-fn forbidding(texts: [Str]) -> Policy {
-  var forbidden = Policy {}
-  for text in texts {
-    _ = forbidden.add(Rule { phrase: Phrase.from_text(text) else panic("no words") }, "rita", now)
-  }
-
-  forbidden
-}
 
 // Ann has sent these to Cy, in conversation "c". "risky" is forbidden, and a message that ends in
 // "!" stands alone.

@@ -1,25 +1,15 @@
 import json
 import server/scenarios { kill, start }
 import ./scenes {
-  Bank, column, disable, expect_conflict, new_bank, with_one_rule, with_owners_bank, with_server,
+  Bank, column, disable, expect_conflict, with_exchange, with_one_rule, with_rule_of_each_kind,
 }
 
 with scenarios
 
 const question = "Can I take money out?"
 
-// The history in the owner's examples. The client has messages 2 and 3, at positions 1 and 2.
-fn with_question(scene: fn(Bank)) {
-  with_server(() => {
-    bank = new_bank([`{"phrase":"guaranteed"}`])
-    expect bank.reviewer.put("/sampling", `{"percent":100}`).status() == 200
-    bank.advise(["It is guaranteed"])
-    expect bank.withdraw(1).status() == 200
-    expect bank.say(bank.client, question).status() == 201
-    bank.advise(["I will check."])
-    scene(bank)
-  })
-}
+// The client has messages 2 and 3, at positions 1 and 2.
+fn with_question(scene: fn(Bank)) { with_exchange(question, ["I will check."], scene) }
 
 fn staff_quote(number: Int, from: Str, text: Str) -> Text {
   json.object().put("number", number).put("from", from).put("text", text).finish()
@@ -226,7 +216,8 @@ test "a message can be edited under a reply that's only queued, or was withdrawn
   })
 }
 
-// The first 60 characters of each break one of the owner's rules. Only the last does as a whole.
+// The first 60 characters of each break a rule of `with_rule_of_each_kind`. Only the last does as a
+// whole.
 const risky_when_cut: List<Text> = [
   "This fund has made high returns in every one of its years. Your capital is at risk.",
   "As I said when we spoke on Monday, your income is guaranteed never, only likely.",
@@ -235,7 +226,7 @@ const risky_when_cut: List<Text> = [
 ]
 
 test "a client's quote has no text if its cut would be held, whoever replies" {
-  with_owners_bank(bank => {
+  with_rule_of_each_kind(bank => {
     text = each(risky_when_cut)
     if bank.say(bank.adviser, text).text_at("status") == "held" {
       expect bank.approve(1).status() == 200
@@ -256,7 +247,7 @@ test "a client's quote has no text if its cut would be held, whoever replies" {
 }
 
 test "a quote's cut goes by the rules in force when its reply is delivered" {
-  with_owners_bank(bank => {
+  with_rule_of_each_kind(bank => {
     text = risky_when_cut[0]
     bank.advise([text, "It is guaranteed"])
     expect bank.reply(bank.client, "Before", 1).status() == 201
@@ -274,7 +265,7 @@ test "a quote's cut goes by the rules in force when its reply is delivered" {
 }
 
 test "approved wording that fits in a quote is shown whole" {
-  with_owners_bank(bank => {
+  with_rule_of_each_kind(bank => {
     fits = "guaranteed " + "e\u{301}".repeat(49)
     bank.advise([fits])
     expect bank.reply(bank.adviser, "As I said", 1).status() == 201

@@ -59,14 +59,16 @@ pub fn new_bank(rules: [Text] = usual_rules) -> Bank {
 
 pub fn with_bank(scene: fn(Bank)) { with_server(() => scene(new_bank())) }
 
-// The rules that the owner's own examples use.
-const owners_rules: List<Text> = [
+// Rule 1 needs a warning, rule 2 has excuses, and rule 3 has neither.
+const rule_of_each_kind: List<Text> = [
   `{"phrase":"high returns","warning":"Your capital is at risk."}`,
   `{"phrase":"guaranteed","excuses":["not","never"]}`,
   `{"phrase":"sure"}`,
 ]
 
-pub fn with_owners_bank(scene: fn(Bank)) { with_server(() => scene(new_bank(owners_rules))) }
+pub fn with_rule_of_each_kind(scene: fn(Bank)) {
+  with_server(() => scene(new_bank(rule_of_each_kind)))
+}
 
 // The only rule is against "guaranteed", and a sample picks every message.
 pub fn with_one_rule(scene: fn(Bank)) {
@@ -130,16 +132,21 @@ pub fn Bank.withdraw(self, number: Int, revision: Int = 1) -> Reply {
   @adviser.post("{@path()}/messages/{number}/withdraw", "\{\"revision\":{revision}}")
 }
 
-// The history in the owner's examples. Sample 1's places 0 and 1 are messages 3 and 4, which the
-// client has at positions 2 and 3.
-pub fn with_sample(scene: fn(Bank)) {
-  with_server(() => {
-    bank = new_bank([`{"phrase":"guaranteed"}`])
-    expect bank.reviewer.put("/sampling", `{"percent":100}`).status() == 200
+// Message 1 was withdrawn, so each later one has a position that's one less than its number. The
+// client's question is message 2, and the adviser's answers follow it.
+pub fn with_exchange(question: Str, answers: [Str], scene: fn(Bank)) {
+  with_one_rule(bank => {
     bank.advise(["It is guaranteed"])
     expect bank.withdraw(1).status() == 200
-    expect bank.say(bank.client, "Is it safe?").status() == 201
-    bank.advise(["You cannot lose.", "Call me."])
+    expect bank.say(bank.client, question).status() == 201
+    bank.advise(answers)
+    scene(bank)
+  })
+}
+
+// Sample 1's places 0 and 1 are messages 3 and 4, which the client has at positions 2 and 3.
+pub fn with_sample(scene: fn(Bank)) {
+  with_exchange("Is it safe?", ["You cannot lose.", "Call me."], bank => {
     expect bank.reviewer.post("/samples", "").int_at("items.0.size") == 2
     scene(bank)
   })
@@ -180,7 +187,7 @@ pub fn Bank.counts(self) -> List<Int> {
   ["unjudged", "failed", "unsettled"].map(count => samples.int_at("items.0.{count}"))
 }
 
-// The same history, once message 3 has failed and message 4 has passed.
+// As `with_sample`, once message 3 has failed and message 4 has passed.
 pub fn with_finding(scene: fn(Bank)) {
   with_sample(bank => {
     expect bank.pass_place(1).status() == 201 and bank.fail_place(0).status() == 201

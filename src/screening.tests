@@ -1,6 +1,6 @@
 import unicode
-
-fn phrase(text: Str) -> Phrase { Phrase.from_text(text) else panic("it has no words") }
+import ./characters { chars_where, chars_with }
+import ./phrases { phrase }
 
 fn holds(rule: Rule, text: Str) -> Bool { rule.is_broken_by(words.readings(text)) }
 
@@ -21,11 +21,9 @@ fn can_annotate(c: Char) -> Bool {
 
 test "no mark on a phrase's words, or between them, hides it or excuses it" {
   rule = Rule { phrase: phrase("sure thing"), excuses: [phrase("no"), phrase("a")] }
-  for code in 0..=0x10ffff {
-    if Char.of(u32(code)) is some(c) and can_annotate(c) {
-      for text in ["sure{c} thing", "sure {c} thing", "{c}sure ({c}) thing{c}", "{c} sure thing"] {
-        expect holds(rule, text)
-      }
+  for c in chars_where(can_annotate) {
+    for text in ["sure{c} thing", "sure {c} thing", "{c}sure ({c}) thing{c}", "{c} sure thing"] {
+      expect holds(rule, text)
     }
   }
 }
@@ -33,17 +31,14 @@ test "no mark on a phrase's words, or between them, hides it or excuses it" {
 // Every form that Unicode's grammar allows an emoji to have.
 fn emoji_forms() -> List<Text> {
   var forms = List<Text>()
-  for range in (unicode.property_ranges("Emoji") else panic("it's a property")).chunks(2) {
-    for code in range[0]..=range[1] {
-      base = Char.of(u32(code)) else panic("it's a character")
-      endings = if code < 128 {
-        ["\u{20e3}", "\u{fe0f}\u{20e3}", "\u{fe0e}\u{20e3}", "\u{200b}\u{20e3}\u{fe0f}"]
-      } else {
-        ["", "\u{fe0f}", "🏽\u{200d}{base}", "\u{e0067}\u{e0062}\u{e007f}"]
-      }
-
-      for ending in endings { forms.push("{base}{ending}") }
+  for base in chars_with("Emoji") {
+    endings = if Int(base) < 128 {
+      ["\u{20e3}", "\u{fe0f}\u{20e3}", "\u{fe0e}\u{20e3}", "\u{200b}\u{20e3}\u{fe0f}"]
+    } else {
+      ["", "\u{fe0f}", "🏽\u{200d}{base}", "\u{e0067}\u{e0062}\u{e007f}"]
     }
+
+    for ending in endings { forms.push("{base}{ending}") }
   }
 
   forms
@@ -150,8 +145,7 @@ test "a warning or an excuse is met by its own figure, and by no other" {
 }
 
 test "every currency sign, percent sign, dash and digit that touches a figure makes it another" {
-  for code in 0..=0x10ffff {
-    c = Char.of(u32(code)) else continue
+  for c in chars_where(_ => true) {
     is_unit = unicode.category(c) is :currency_symbol or "%٪﹪％‰؉‱؊−".contains("{c}")
     is_sign = unicode.category(c) is :dash_punctuation or "+±<>~⁺⁻₋˗⁒➕➖".contains("{c}")
     if is_unit or is_sign or unicode.is_digit(c) or "¹₁½①".contains("{c}") {

@@ -5,19 +5,18 @@ import ./chats { Conversation, Delivery, Quote }
 import ./findings { Finding, Waiver }
 import ./judging
 import ./line { Approval, Wording }
+import ./phrases { rule_against }
 import ./policy { Listed }
 import ./posting
 import ./prescreening { Prescreened }
 import ./records { Rejection }
 import ./sampling { MessageId, Outcome, Sample, SignOff, Verdict }
-import ./screening { Phrase, Rule }
 
 const epoch = Moment.epoch()
 const unscreened = Prescreened.nothing()
 
 fn forbid(text: Str) -> Listed {
-  rule = Rule { phrase: Phrase.from_text(text) else panic("it has no words") }
-  Listed { rule, added_by: "rita", added_at: Moment.epoch() }
+  Listed { rule: rule_against(text), added_by: "rita", added_at: Moment.epoch() }
 }
 
 fn between(adviser: Str, client: Str) -> Conversation {

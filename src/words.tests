@@ -1,14 +1,6 @@
 // Every proof about screening starts from what `split` returns, so these tests are all that checks
 // it. They try every character, and drawn text.
-
-fn chars_where(is_wanted: fn(Char) -> Bool) -> List<Char> {
-  var found = List<Char>()
-  for code in 0..=0x10ffff {
-    if Char.of(u32(code)) is some(c) and is_wanted(c) { found.push(c) }
-  }
-
-  found
-}
+import ./characters { chars_where, chars_with }
 
 fn words_in(text: Str) -> Text { split(text).list.join(" ") }
 
@@ -26,14 +18,8 @@ test "each ASCII character is part of a word, a gap or the end of a sentence" {
   }
 }
 
-test "every script's full stops, question marks and semicolons end a sentence" {
-  for range in (unicode.property_ranges("Sentence_Terminal") else panic("it's a property")).chunks(
-    2
-  ) {
-    for code in range[0]..=range[1] {
-      expect split("a{Char.of(u32(code)) else panic("it's a character")}b").sentences[1] > 0
-    }
-  }
+test "whatever Unicode lists as a sentence's end is one, and so are some semicolons" {
+  for c in chars_with("Sentence_Terminal") { expect split("a{c}b").sentences[1] > 0 }
 
   // Unicode's list leaves out semicolons and emoji.
   for c in ";؛፤⁏❓❔❕❗".chars { expect split("a{c}b").sentences == [0, 1] }

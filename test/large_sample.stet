@@ -2,18 +2,14 @@
 // line of the longest corrections settles 50 of them after a crash, and the rest are waived.
 import exec
 import json { Json }
-import settings
 import tasks
 import web
-import ./helpers { join, log_in, start }
+import ./helpers { Bank, Numbered, join, new_bank, open_conversation, start, stop }
 
 const size = 10_000
-const conversation_count = 2  // A full one would have no room for corrections.
 const correction_count = 50
 const at_once = 16
 
-data Opened is Json { id: Text }
-data Numbered is Json { number: Int }
 data Item is Json { place: Int?, conversation: Text, message: Numbered }
 data Page is Json { items: List<Item>, next: Text? }
 data Counts is Json { unjudged: Int, failed: Int, unsettled: Int }
@@ -35,20 +31,15 @@ fn check_counts(reviewer: web.Client, expected: Counts) {
 }
 
 fn main() {
-  url = settings.url("URL") else panic("URL isn't set")
   var server = start()
-  admin = log_in(url, "admin")
-  (reviewer, adviser) = (join(url, admin, "rita", "reviewer"), join(url, admin, "anna", "adviser"))
-  ids = List.filled_by(conversation_count, i => {
-    _ = join(url, admin, "client{i}", "client")
-    adviser.post_json<Opened>(
-      "/conversations",
-      json.object().put("client", "client{i}").finish(),
-    ).id
-  })
+  bank = new_bank()
+  Bank { admin, reviewer, adviser, .. } = bank
 
+  // A full conversation would have no room for corrections, so the messages are shared between two.
+  _ = join(admin, "cleo", "client")
+  ids: List<Text> = [bank.id, open_conversation(adviser, "cleo")]
   _ = tasks.map_index(size, max_tasks: at_once, i => {
-    adviser.post("/conversations/{ids[i % conversation_count]}/messages", :json(`{"text":"Hello"}`))
+    adviser.post("/conversations/{ids[i % ids.size]}/messages", :json(`{"text":"Hello"}`))
   })
 
   _ = reviewer.request("/sampling", web.Request { method: "PUT", body: :json(`{"percent":100}`) })
@@ -66,7 +57,7 @@ fn main() {
 
   for original in 1..=correction_count {
     correction = json.object().put("text", "c".repeat(4_000)).put("corrects", original).finish()
-    _ = adviser.post("/conversations/{ids[0]}/messages", :json(correction))
+    _ = adviser.post("/conversations/{bank.id}/messages", :json(correction))
   }
 
   _ = exec.stop(server, :kill, 0s)
@@ -75,8 +66,8 @@ fn main() {
 
   // The first is approved last, so that one change delivers them all.
   for place in reverse 1..=correction_count {
-    number = size / conversation_count + place
-    _ = reviewer.post("/conversations/{ids[0]}/messages/{number}/approve", :json(`{"revision":1}`))
+    number = size / ids.size + place
+    bank.approve(number)
   }
 
   check_counts(reviewer, Counts { unjudged: 0, failed: size, unsettled: size - correction_count })
@@ -93,5 +84,5 @@ fn main() {
     panic("the closed sample's counts are wrong")
   }
 
-  if exec.stop(server, :term, 10s) is not :exited(0) { panic("the server didn't stop cleanly") }
+  stop(server)
 }

@@ -1,19 +1,10 @@
 // What the scripts share, to release a line that takes seconds to screen.
 import json { Json }
 import web
+import ./helpers { Bank, NewRule, Numbered, Quoting }
 
-data Numbered is Json { number: Int }
 data Preview { position: Int }
 data Summary is Json { unread: Int, preview: Preview? }
-pub data Quote { text: Text? }
-pub data Quoting is Json { quote: Quote? }
-
-pub data NewRule is Json {
-  phrase: Text,
-  excuses: List<Text> = [],
-  distance: Int = 20,
-  warning: Text? = none,
-}
 
 // What's slow to screen in a line: its messages in all, the cut for each one's preview, or the cut
 // that they quote.
@@ -40,25 +31,11 @@ fn Slow.rule(self) -> NewRule {
 // Enough that even an optimized build takes well over a second to screen a line, or one cut.
 pub const slow_rule_count = 45
 
-// Returns the rules' numbers.
-fn add_slow_rules(reviewer: web.Client, slow: Slow) -> List<Int> {
-  List.filled_by(
-    slow_rule_count,
-    _ => reviewer.post_json<Numbered>("/rules", json.encode(slow.rule())).number,
-  )
-}
-
-pub fn retire(reviewer: web.Client, numbers: [Int]) {
-  for number in numbers {
-    _ = reviewer.request("/rules/{number}", web.Request { method: "DELETE" })
-  }
-}
-
 // Each side replies to a delivered message whose cut takes seconds to screen.
-fn quote_slow_cut(adviser: web.Client, client: web.Client, id: Str, number: Int, position: Int) {
-  for (writer, named) in [(adviser, number), (client, position)] {
+fn quote_slow_cut(bank: Bank, number: Int, position: Int) {
+  for (writer, named) in [(bank.adviser, number), (bank.client, position)] {
     reply = json.object().put("text", "See above").put("replies_to", named).finish()
-    sent = writer.post_json<Quoting>("/conversations/{id}/messages", reply)
+    sent = writer.post_json<Quoting>("/conversations/{bank.id}/messages", reply)
     if sent.quote?.text?.starts_with("㊙") != true { panic("the reply lacks its quote") }
   }
 }
@@ -67,14 +44,8 @@ fn quote_slow_cut(adviser: web.Client, client: web.Client, id: Str, number: Int,
 pub type Ending = approve | reject | withdraw | reword
 
 // Fills a line with messages that take seconds to screen in all, and then lets them go.
-pub fn release_slow_line(
-  reviewer: web.Client,
-  adviser: web.Client,
-  client: web.Client,
-  id: Str,
-  slow: Slow,
-  ending: Ending,
-) {
+pub fn release_slow_line(bank: Bank, slow: Slow, ending: Ending) {
+  Bank { reviewer, adviser, client, id, .. } = bank
   unread = client.get_json<Summary>("/conversations/{id}").unread
   held = adviser.post_json<Numbered>("/conversations/{id}/messages", `{"text":"guaranteed"}`).number
   message = json.object().put("text", slow.text()).put("stands_alone", true).finish()
@@ -89,12 +60,10 @@ pub fn release_slow_line(
       "/conversations/{id}/messages",
       if is_reply { reply } else { message },
     ).number
-    if slow is not :messages and not is_reply {
-      _ = reviewer.post("/conversations/{id}/messages/{number}/approve", :json(`{"revision":1}`))
-    }
+    if slow is not :messages and not is_reply { bank.approve(number) }
   }
 
-  slow_rules = add_slow_rules(reviewer, slow)
+  slow_rules = List.filled_by(slow_rule_count, _ => bank.add_rule(slow.rule()))
   _ = match ending {
     :approve =>
       reviewer.post("/conversations/{id}/messages/{held}/approve", :json(`{"revision":1}`))
@@ -115,8 +84,8 @@ pub fn release_slow_line(
   if released != if ending is :approve | :reword { 50 } else { 49 } { panic("the line is stuck") }
   if slow is :quotes and ending is :withdraw {
     last = summary.preview?.position else panic("messages were delivered")
-    quote_slow_cut(adviser, client, id, number: held + 1, position: last - released + 1)
+    quote_slow_cut(bank, number: held + 1, position: last - released + 1)
   }
 
-  retire(reviewer, slow_rules)
+  bank.retire(slow_rules)
 }

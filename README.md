@@ -5,22 +5,6 @@ reviewer, queues their later messages behind it, and draws a repeatable sample o
 judge that sample, and sign it off once each message that failed is corrected or waived. NOTES.md has
 its rules.
 
-## What it doesn't protect against
-- **A deliberate disguise gets past screening,** and only a sample would find it. Examples are
-  "guaran-teed", a hair space inside a word, a Cyrillic "а" for "a", Arabic's stretching line for a
-  space, a struck-through "not", and a phrase that's split over two messages.
-- **Some languages aren't screened reliably.** A phrase isn't found in running Lao, Khmer or Burmese,
-  in a Korean word with an ending, or in another script's digits. Hindi's and Thai's vowel signs
-  count as accents, so another word may pass for an excuse.
-- **A word beside a figure isn't part of it.** "Up to £85,000 million" has the excuse "up to £85,000",
-  and "minus 5% fee" has the warning "5% fee".
-- **An approval names only the reply's revision,** and not its quote's. Nothing records when a reviewer
-  read a reply, so in two cases they can approve one whose quote has changed since. One is a reply that
-  they read while it was only queued, whose quote was then edited, and which a new rule then held. The
-  other is a held reply whose quote an earlier release let change.
-- **The admin can get at every conversation,** by inviting a reviewer and using the code themselves.
-  Give that account only to someone who is trusted with them all.
-
 ## Running it
 Build it with `stet build`, and start it with a name and password for the first admin:
 
@@ -150,7 +134,7 @@ that's too long for a preview or a quote.
 The proofs take the store's word for what it saves, and the library's for who is signed in. They also
 take these on trust, which are only tested:
 - **How text is split into words, sentences and figures.** "Breaks a rule" below is judged on those, so
-  a slip there can let risky wording through. REVIEWS.md has examples.
+  a slip there can let risky wording through. The limits have examples.
 - **Where a cut falls.**
 - **The counting** of a client's messages, for a day or in all, and of an adviser's unreviewed ones.
 
@@ -226,7 +210,7 @@ with what they sent, is only tested.
 **Only tested**
 - That case, accents, punctuation around words and invisible characters make no difference to a
   text's words. That's tried for every such character in Unicode, and on drawn text.
-- That a sign such as ™ or ¹ on a phrase doesn't hide it, that every script's full stop ends a
+- That a sign such as ™ or ¹ on a phrase doesn't hide it, that Unicode's sentence marks end a
   sentence, and that an adviser's direction controls are refused. Each such character is tried, and so
   is each emoji that's made of several, such as 1️⃣.
 - That no warning or excuse is met by a different figure. Every pair of 182 figures is tried, and every
@@ -252,3 +236,51 @@ with what they sent, is only tested.
 - The whole server, against a plain model with two advisers and three conversations. Its rules and
   share change and a client is disabled, and it checks what each person sees, the order of the
   reviews, which messages each sample holds, and each quote, verdict, finding and sign-off.
+
+## Limits
+Screening compares words, and doesn't understand them. Only a sample would find what it misses.
+- **An excuse or a warning counts whatever it means.** "Not" excuses "Not only guaranteed", and "no
+  capital at risk" has the warning "Capital at risk". "Can't" counts as the excuse "can", and one "not"
+  can excuse two uses of a phrase. A warning is met across a full stop, as in "It is not. FDIC insured".
+- **An ordinary spelling can get past a rule.** "$1000" gets past "$1,000", "safe & secure" past "safe
+  and secure", "10×" past "10x", and "risk[1] free" past "risk free". "SafeBond" and "ℹ️SafeBond™" both get
+  past "SafeBond™".
+- **A deliberate disguise gets past too.** Examples are "guaran-teed", a hair space inside a word, a
+  Cyrillic "а" for "a", Arabic's stretching line for a space, a struck-through "not", and a phrase that's
+  split over two messages.
+- **Some languages aren't screened reliably.** An excuse reaches past Greek's raised dot and Tibetan's
+  full stop, and matches inside a Chinese word. Japanese voicing marks, Vietnamese tones and Hindi's and
+  Thai's vowel signs count as accents, so another word may pass for an excuse. A phrase isn't found in
+  running Lao, Khmer or Burmese, in a Korean word with an ending, in an Arabic or Hebrew word with "and"
+  joined on, in Persian with a half-space or Arabic's "ي", or in another script's digits.
+- **A word beside a figure isn't part of it.** "Up to £85,000 million" has the excuse "up to £85,000",
+  and "minus 5% fee" has the warning "5% fee".
+- **Nothing marks where a preview or a quote was cut.** It can cut "£1500" to "£150", or show a risky
+  phrase less its last letter.
+
+Review has these gaps.
+- **An approval names only the reply's revision,** and not its quote's. Nothing records when a reviewer
+  read a reply, so in two cases they can approve one whose quote has changed since. One is a reply that
+  they read while it was only queued, whose quote was then edited, and which a new rule then held. The
+  other is a held reply whose quote an earlier release let change.
+- **An approved message isn't screened again,** even by a rule that's added while it still waits.
+- **A message that was approved, or is in a closed sample, can't get a new finding,** and so can't be
+  corrected with `corrects`.
+- **A message can go out without the one that it relied on.** That happens to a follow-up that's sent
+  just after a rejection, unless it has `follows`, and to a reply to a stopped message. Staff aren't told
+  when a client's quote is missing or has no text.
+- **A client can tell that messages waited,** since those that are released together have one time.
+- **`POST /samples` ignores its body and its `Idempotency-Key`,** so a retry may return no samples.
+
+Whoever runs the service should know these.
+- **A client can write to a disabled adviser, and isn't told.** No reviewer is alerted either.
+- **The admin can get at every conversation,** by inviting a reviewer and using the code themselves.
+- **An admin can't be shut out.** A new `ADMIN_PASSWORD` leaves the old one in force, and a new
+  `ADMIN_NAME` only adds another admin.
+- **Some things are for good.** A password can't be changed or reset. A disabling can't be undone, and
+  doesn't show in `GET /people`. An adviser with 10,000 messages in a conversation can't send even a
+  correction there.
+- **One adviser can fill the memory, which stops everyone's writes.** Advisers have no daily limit, no
+  route removes anything, and `/healthz` doesn't show it.
+- **Rules that are slow to screen can hold up a line.** A release that needs over 30 s fails, until a
+  reviewer rejects some messages from the line's back.

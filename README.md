@@ -1,17 +1,29 @@
 # Held Messages Keep Their Place
 
-An HTTP service for a bank's advisers and their clients. It holds an adviser's risky wording for a
-reviewer, queues their later messages behind it, and draws a repeatable sample of the rest. Reviewers
-judge that sample, and sign it off once each message that failed is corrected or waived. NOTES.md has
-its rules.
+This is an HTTP service through which a bank's advisers write to their clients, while compliance staff
+review what they say. Reviewers write rules about risky wording. An adviser's message that breaks a rule
+is *held* until a reviewer decides on it, and their later messages are *queued* behind it, so that the
+client gets them in the order written. The waiting messages in one conversation are called its *line*.
+
+Reviewers also draw a repeatable *sample* of the messages that went out unreviewed. They judge it, and
+sign it off once each message that failed is corrected or waived.
+
+Read the [limits](#limits) before you rely on it. SPEC.md is the owner's brief, NOTES.md has the rules
+that must always hold and some finer ones, and AGENTS.md is for whoever changes the code.
 
 ## Running it
-Build it with `stet build`, and start it with a name and password for the first admin:
+Build the server, and start it with a name and a password for the first admin:
 
-    ADMIN_NAME=admin ADMIN_PASSWORD='admin password' tmp/main
+```sh
+stet build
+ADMIN_NAME=admin ADMIN_PASSWORD='admin password' tmp/main
+```
 
 It listens on `HOST` and `PORT` (127.0.0.1:8080), and saves its data in `DATA` (./data). All of the
-data is also kept in memory. In another shell:
+data is also kept in memory.
+
+Then run this in another shell. It needs Python 3, curl 7.82 or later, and a server with no data yet. It
+sets up a reviewer, an adviser and a client, and takes two messages through review and a sample.
 
 ```sh
 api() { curl -s "127.0.0.1:8080$2" -H "Authorization: Bearer $1" ${3:+--json "$3"}; echo; }
@@ -34,17 +46,6 @@ api "$rita" /samples '{}'                                             # 1 of 1 u
 api "$rita" /samples/1/verdicts '{"place":0,"result":"pass"}'
 api "$rita" /samples/1/close '{}'                                     # signed off
 ```
-
-## Figures in warnings and excuses
-**A figure is a number with whatever might belong to it, and it has to be written as the rule has it,**
-apart from spaces beside a sign, and whether a minus is `-`, `–` or `−`. What might belong to a number is:
-- any point, comma, dash or sign that touches it, such as `+`, `<`, `£`, `A$` or `%`
-- any other digit, currency sign, percent sign or `−` that touches it, or is only a space away
-
-Brackets and quotes around it don't, nor does a full stop or a comma after it, the hyphen in "30-day",
-or a dash with a space between. So the warning "5% fee" is met by "Fund - 5% fee" and "(5 % fee)". It isn't
-met by "0.5% fee" or "£5 fee", or by the doubtful "Fund-5% fee" and "In 2024 5% fee". A phrase is found
-whatever its signs and separators, so "100% safe" catches "100 safe".
 
 ## Routes
 Bodies are JSON, and a `?` marks an optional field. `…` stands for `/conversations/:id`.
@@ -79,11 +80,46 @@ Bodies are JSON, and a `?` marks an optional field. `…` stands for `/conversat
 | | `POST …/messages/:number/waive` | `reason` |
 | | `POST /samples/:number/close` | Returns the sample, with `closed_by` and `closed_at` |
 
-- Staff know a message by its `number`, in the order written. Its `status` is held, queued,
-  delivered, rejected, withdrawn or returned. A client sees only a `position`, in the order delivered.
-- A `revision` is the one that the caller read. If there's a newer one, they get 409 `wording_changed`.
-- A `preview` has the last delivery's first 80 characters. It has no `text` if that cuts an adviser's
-  message down to wording that would have been held when it was delivered.
+Lists take a `limit` of 1 to 200. A conversation's or a sample's messages take `after`, which is the
+count to skip, and other lists take `from`, which is the `next` of the page before.
+
+### Accounts
+- The admin invites each person, and hands them the code with which they choose a password. Inviting a
+  name that's in use, in any case, gets 409 `taken`, even if its holder hasn't activated.
+- A lost or expired code is renewed instead. That gets 409 `not_renewable` for someone who has activated
+  or is disabled.
+- An adviser's new message to a disabled client gets 409 `client_disabled`, as does a new conversation.
+
+### Rules
+- A rule holds an adviser's message that has its `phrase`. Phrases, excuses and warnings match whole
+  words, whatever their case, accents, punctuation or invisible characters.
+- A use of the phrase is excused if one of the `excuses` comes before or after it in the same sentence,
+  with at most `distance` words between them. That's 0 to 20, and 3 by default.
+- A rule with a `warning` doesn't hold a message that has the warning anywhere in it.
+- A figure in a warning or an excuse has to be written as the rule has it, apart from spaces beside a
+  sign, and whether a minus is `-`, `–` or `−`. A phrase is found whatever its signs and separators, so
+  "100% safe" catches "100 safe".
+- A figure is a number with whatever might belong to it. That's any point, comma, dash or sign that
+  touches it, such as `+`, `<`, `£`, `A$` or `%`, and any other digit, currency sign, percent sign or `−`
+  that's at most a space away. It leaves out brackets and quotes around it, a full stop or a comma after
+  it, the hyphen in "30-day", and a dash with a space between.
+- So the warning "5% fee" is met by "Fund - 5% fee" and "(5 % fee)". It isn't met by "0.5% fee" or "£5
+  fee", or by the doubtful "Fund-5% fee" and "In 2024 5% fee".
+
+### Messages
+- Staff know a message by its `number`, in the order written. Its `status` is held, queued, delivered,
+  rejected, withdrawn or returned. A client sees only a `position`, in the order delivered.
+- Whoever acts on a waiting message sends the `revision` that they read. If there's a newer one, they get
+  409 `wording_changed`.
+- When a message is rejected or withdrawn, those waiting behind it are returned to the adviser, even if
+  they were approved, unless they were marked `stands_alone`. All three are ways to be *stopped*.
+- A new message that `follows` the number of one that was stopped gets 409 `follows_stopped`.
+- After 200 messages in one conversation, a client gets 409 `daily_limit` there until midnight UTC.
+- Send an `Idempotency-Key` header with a message, so that a retry doesn't write it twice.
+
+### Previews and quotes
+- A conversation's `preview` has the last delivery's first 80 characters. It has no `text` if that cuts an
+  adviser's message down to wording that would have been held when it was delivered.
 - `replies_to` names an earlier message, by its `number` for an adviser and its `position` for a client,
   or else gets 400. An edit keeps it. The reply has a `quote`, with that message's `from`, its first 60
   characters as `text`, and its `number` for staff or its `position` for the client.
@@ -91,13 +127,12 @@ Bodies are JSON, and a `?` marks an optional field. `…` stands for `/conversat
   adviser's message has no `text` if that would have been held when the reply was delivered, unless it's
   the whole of an approved message. Nor has it if the message's correction was delivered before the
   reply. In each case the reply goes out as usual, and staff see the whole quote.
-- Inviting a name that's in use, in any case, gets 409 `taken`, even if its holder hasn't activated.
-  A lost or expired code is renewed instead. That gets 409 `not_renewable` for someone who has activated
-  or is disabled.
 - While a held or approved reply waits, an edit of the message that it answers gets 409
-  `reply_in_review`. The adviser can withdraw the reply first.
-- An adviser's new message to a disabled client gets 409 `client_disabled`, as does a new conversation.
-- After 200 messages in one conversation, a client gets 409 `daily_limit` there until midnight UTC.
+  `reply_in_review`. The adviser can withdraw the reply first, or edit it until it's only queued.
+
+### Samples and findings
+- A sample's *population* is what reached clients unreviewed since its adviser's last sample. Each of
+  those messages has a `place`, and the *picks* are the places that have to be judged.
 - A verdict is final, and another for that place gets 409 `already_judged`. A fail gives the message a
   `finding` in staff's versions, with the `reason` and a `status`: open, correcting, corrected or
   waived. The first two are unsettled. Only reviewers see its `waiver`.
@@ -109,9 +144,6 @@ Bodies are JSON, and a `?` marks an optional field. `…` stands for `/conversat
 - A sample counts its `unjudged` picks, its `failed` places and its `unsettled` findings. A close gets
   409 `sample_unfinished` until the first and last are 0. After it, a verdict or a close gets 409
   `sample_closed`.
-- Lists take `limit` (1 to 200). A conversation's or a sample's messages take `after`, the count to
-  skip, and other lists take `from`, the `next` of the page before.
-- Send an `Idempotency-Key` header with a message, so that a retry doesn't write it twice.
 
 An auditor can repeat a draw from the sample's own fields. This returns the `place` of each pick:
 
@@ -128,114 +160,47 @@ def picks(seed, population, percent):
 ```
 
 ## How sure it is
-A *line* is the adviser's waiting messages in one conversation. A *cut* is the start of a message
-that's too long for a preview or a quote.
+`stet prove --thorough` checks the proofs, and `stet test --thorough --scripts` runs the tests. The proofs
+take the store's word for what it saves, and the library's for who is signed in.
 
-The proofs take the store's word for what it saves, and the library's for who is signed in. They also
-take these on trust, which are only tested:
-- **How text is split into words, sentences and figures.** "Breaks a rule" below is judged on those, so
-  a slip there can let risky wording through. The limits have examples.
-- **Where a cut falls.**
-- **The counting** of a client's messages, for a day or in all, and of an adviser's unreviewed ones.
-
-**Proved of every change that any route saves.** These don't say that a request is ever accepted, or
-that a route saves what it was asked to. That's only tested.
-- An adviser's text is delivered only if it breaks no rule in force, or a reviewer approved exactly
-  that text. Only the conversation's client can have a text delivered as the client's.
-- A preview shows a cut of an adviser's message only if that cut broke no rule when the message was
-  delivered, even if it was approved. Messages from before previews were screened aren't covered.
+**These are proved of every change that any route saves.**
+- An adviser's text is delivered only if it breaks no rule in force, or a reviewer approved exactly that
+  text. A preview shows part of it only if that part broke no rule on delivery.
 - A client's quote shows an adviser's words only if they broke no rule when the reply was delivered, or
-  are the whole of an approved message. Replies from an earlier release keep the quotes that they had.
-- A waiting reply never changes which message it answers. If the client has that message, their quote
-  points to it. If they don't, they get no quote.
-- While a reply is held, or approved and waiting, the text of the message that it answers never changes.
-  That a reviewer read it during that time is taken on trust (see the limits).
-- A client sends at most 200 messages a day in one conversation.
-- Only a conversation's adviser writes, edits or withdraws its adviser's messages, and each edit
-  makes a later revision. Only a reviewer approves or rejects one, under their own name.
-- When a message is rejected or withdrawn, those waiting behind it are returned to their writer, unless
-  they're marked `stands_alone`. Nothing else is returned, so a reply that's sent afterwards isn't.
-- A message that leaves a line is put on record. The first one that still waits is always held.
-- Only reviewers draw samples or set the share. A sample has the share in force, and begins where
-  its adviser's last one ended. Its stored seed gives the same picks again. That a draw reaches every
-  adviser is only tested.
-- Only a reviewer judges, waives or closes, under their own name. A place gets one verdict, and only
-  while its sample is open. Each fail opens a finding, and nothing else does.
-- A sample is closed only if every pick has a verdict, and each message that failed is corrected or
-  waived. A finding is corrected only by a delivery in approved wording, which is marked with the
-  original's position.
-- Delivered messages and their previews, the records of stopped ones, replaced wordings, verdicts,
-  waivers and sign-offs never change. Nor does a sample, apart from being closed. That a correction
-  can't replace a waiver rests on a check at its delivery.
+  are the whole of an approved message. Previews and quotes from earlier releases stay as they were.
+- A client's quote points to the message that the reply answers, and is left out if they don't have it.
+  That message's text never changes while the reply is held, or approved and waiting.
+- Only its writer writes, edits or withdraws a message. Only reviewers approve, reject, set the share,
+  draw, judge, waive or close. A client sends at most 200 messages a day in one conversation.
+- A message that leaves a line is put on record, and the first that still waits is held. A rejection or
+  a withdrawal returns just the messages behind it that don't stand alone.
+- A sample has the share in force, rounded up, begins where the last one ended, and can be drawn again.
+  It's closed only if every pick is judged, and each fail is waived or corrected in approved wording.
+- Deliveries, records, replaced wordings, verdicts and sign-offs never change.
 
-**Proved of the functions that the routes call.** That each route calls them, for its own caller and
-with what they sent, is only tested.
-- An adviser's new or edited message is held exactly when it breaks a rule in force, or is a
-  correction. What it replies to makes no difference.
-- A new reply is saved as answering the message that its writer named, and staff's quote has that
-  message's number.
-- A client's quote or a preview shows no text but the start of its own message, and none if that was
-  hidden at delivery.
-- A line releases only from the front, in the order written.
-- An approval goes only to the revision that it names. An edit removes it, and keeps the time that
-  the message began to wait.
-- None of these changes the data that clients are shown:
-  - sending a message that's held or queued
-  - editing or approving a message behind a held one, or an edit that leaves the first one held
-  - a rejection or a withdrawal, if what's left of the line is empty or begins with a held message
-  - a verdict, a waiver or a sign-off
+**These are proved of the functions that the routes call.**
+- A new or edited message of an adviser's is held exactly when it breaks a rule or is a correction. A line
+  releases from the front, in the order written, and an approval goes only to the revision that it names.
 - A preview or an unread count doesn't depend on any wording that's waiting, stopped or replaced.
-- A verdict is accepted exactly for an unjudged place in an open sample, a waiver for an unsettled
-  finding with no correction waiting, and a close for an open sample that's judged and settled.
-- A client's message is over their limits exactly when they've sent 200 that day or 10,000 in all, in
-  that conversation. Nothing undelivered counts toward either.
-- A sample's size is the share of its population, rounded up, and no place in it is picked twice.
-- The check for a conversation admits just its client, its adviser and reviewers. The one for a
-  staff route admits just its adviser, or just reviewers, as the route asks.
+- A verdict is accepted exactly for an unjudged place in an open sample, a waiver for an open finding, and
+  a close for an open sample that's judged and settled.
+- The check for a conversation admits just its client, its adviser and reviewers.
 
-**Checked on every change,** which isn't saved if it fails:
-- Each stored delivery has a record in the same words, and an adviser's come in the order written.
-- A message that's on record as delivered is at the end of the client's conversation.
-- An edit keeps the wording that it replaces.
-- A reply answers an earlier message.
-- A client's quote has no text if its message was corrected before the reply was delivered.
-- A disabled client gets no new conversation or message, apart from those that were already waiting.
-- Only a delivery moves a conversation in its client's list, and each side marks only its own reading.
-- Every unreviewed delivery can be sampled, just once, and nothing else can.
-- Each waiting correction has an unsettled finding to itself, and its delivery settles that finding.
-  No other delivery is marked as a correction.
-- Only the admin gives a role, and no role or pair of people in a conversation is ever rewritten.
-- Only reviewers add or retire a rule, under their own names, and nothing else about it changes.
+**These aren't proved, but are checked on every change,** which isn't saved if it fails.
+- An adviser's deliveries are stored in the order written, and each unreviewed one can be sampled once.
+- A client's quote has no text if its message was already corrected. A correction never replaces a waiver.
+- An edit keeps the wording that it replaces, and no new message is written to a disabled client.
+- Only the admin gives a role, only reviewers add or retire a rule, and neither is ever rewritten.
 
-**Only tested**
-- That case, accents, punctuation around words and invisible characters make no difference to a
-  text's words. That's tried for every such character in Unicode, and on drawn text.
-- That a sign such as ™ or ¹ on a phrase doesn't hide it, that Unicode's sentence marks end a
-  sentence, and that an adviser's direction controls are refused. Each such character is tried, and so
-  is each emoji that's made of several, such as 1️⃣.
-- That no warning or excuse is met by a different figure. Every pair of 182 figures is tried, and every
-  currency sign, dash and digit in Unicode.
-- That a message or a reason with nothing visible in it is refused.
-- That a full line is released even if it, its preview or a quote takes seconds to screen, and that
-  replies go out under the largest rules.
-- That an approved reply's quote has no text if an earlier release let it be edited after the approval.
-- That a preview or a quote does have its text when nothing above hides it. The `from` and `text` of
-  staff's quotes.
-- That a reply is delivered and sampled when it would be without its quote, and that a client can't
-  tell one to a stopped message from an ordinary message.
-- The contents of each response, including the unread counts, who sees which fields, and `follows`.
-- That an invitation never opens an account that exists, and that a renewal ends the old code.
-- That a client can't tell from any route that messages were held, edited, approved behind a held
-  one, rejected or withdrawn, or of a verdict, a waiver or an undelivered correction. That an adviser
-  can't tell what was sampled or passed, who decided, or what failed for another adviser, even from a
-  page's cursor. Timing isn't compared.
-- A sample's three counts, the lists of picks and findings, and `corrected_by`.
-- That a sample from the release before verdicts, and one of 10,000 fails, can be reviewed to the end.
-- That picks are evenly spread and match the Python above; accounts; and races, crashes and disk
-  faults.
-- The whole server, against a plain model with two advisers and three conversations. Its rules and
-  share change and a client is disabled, and it checks what each person sees, the order of the
-  reviews, which messages each sample holds, and each quote, verdict, finding and sign-off.
+**The rest is only tested,** against examples, a plain model of the server, races, crashes and disk faults.
+- The proofs rely on how text is split into words, sentences and figures, where it's cut short, and how
+  messages are counted. Those are only tested, so a slip in them could let risky wording through.
+- No proof says that a route ever accepts a request, that it passes on its own caller and what they sent,
+  or what most of its response has.
+- Tests compare what a client or an adviser can read with and without what they mustn't learn of, such as
+  held messages and verdicts. They don't compare timing.
+- Accounts, what a message may contain, how evenly picks are spread, data from earlier releases and the
+  largest inputs are only tested too.
 
 ## Limits
 Screening compares words, and doesn't understand them. Only a sample would find what it misses.

@@ -88,7 +88,10 @@ fn deliver_released(
   adviser = state.chats.conversation(id).adviser
   safe_texts = prescreened.allowed_among(quoting.texts_to_screen(state, id, released), state.policy)
   for done, draft in released {
+    // So far, only cleared wording has gone out.
     invariant delivers_only(state, old state, id, released)
+
+    // No preview so far is risky, even of a message that was approved.
     invariant safeguards.previews_nothing_risky(old state, state)
     invariant safeguards.quotes_as_written(old state, state)
     invariant safeguards.records_only(state, old state, id, released, none)
